@@ -1,0 +1,40 @@
+// courier carries lessons and homework between schools and an office in a hand-delivered folder.
+import cli
+import io
+import ./names { StationName }
+import ./station { Station }
+
+// Trades files with other stations through a folder that someone carries between them.
+data Options { command: Command }
+
+type Command =
+  | init(home: cli.File, name: StationName, partners: Partners)  // set up a school or an office
+  | add(home: cli.File, partners: Partners)                      // trade with more stations
+
+type Partners = List<StationName> where it.size > 0
+
+Options is cli.Cli { command as "COMMAND" }
+
+fn print_partners(here: Station) {
+  for partner in here.profile.partners {
+    Console.print("{here.profile.name} shares {here.home.name_of(partner)} with {partner}.")
+  }
+}
+
+fn run(command: Command) -> u8 {
+  match command {
+    :init(home, name, partners) => print_partners(station.create(home.path(), name, partners))
+    :add(home, partners) => {
+      var here = station.open(home.path())
+      here.add_partners(partners)
+      print_partners(here)
+    }
+  }
+
+  0
+}
+
+fn main() -> u8 {
+  options = cli.read<Options>("courier") catch e { return cli.report(e) }
+  run(options.command) catch e { io.report(2, "courier: {e}") }
+}

@@ -1,0 +1,74 @@
+// A station is a school's or an office's home folder:
+//
+//     PARTNER/           the work that it shares with that partner
+//     .courier/station   its name and its partners
+import bytes { Bytes }
+import io
+import ./names { StationName }
+import ./seal
+
+const records_folder = ".courier"
+const profile_file = ".courier/station"
+
+// How long a run waits for another to finish with a folder.
+pub const lock_wait = 5s
+
+pub data Profile { name: StationName, partners: List<StationName> = [] }
+Profile is Bytes { is_saved = true }
+
+// Why a station can't be used as asked.
+pub type Refusal = not_a_station(Text) | already_a_station(Text) | own_partner | damaged(Text)
+
+Refusal is Shown {
+  fn text(self) -> LogLine {
+    match self {
+      :not_a_station(home) => "{home} isn't a station. Set it up with `courier init`"
+      :already_a_station(home) => "{home} is already a station"
+      :own_partner => "a station can't be its own partner"
+      :damaged(file) => "{file} is damaged"
+    }
+  }
+}
+
+// An open station. No other run can change it until this is dropped.
+pub type Station { pub readonly home: io.Folder, pub readonly profile: Profile, lock: io.Lock }
+
+pub fn create(path: Path, name: StationName, partners: [StationName]) -> Station {
+  if partners.has(name) { fail Refusal.own_partner }
+  home = io.Folder.open_or_create(path)
+  lock = home.lock(lock_wait)
+  if home.exists(profile_file) { fail Refusal.already_a_station(home.name) }
+  home.make_folders(records_folder)
+  var station = Station { home, profile: Profile { name }, lock }
+  station.add_partners(partners)
+  station
+}
+
+pub fn open(path: Path) -> Station {
+  home = io.Folder.open_to_edit(path)
+  lock = home.lock(lock_wait)
+  profile = read_profile(home)
+  Station { home, profile, lock }
+}
+
+fn read_profile(home: io.Folder) -> Profile {
+  sealed = home.read(profile_file) catch io.Error { reason: :missing, .. } {
+    fail Refusal.not_a_station(home.name)
+  }
+
+  body = seal.unwrap(sealed) else fail Refusal.damaged(home.name_of(profile_file))
+  bytes.try_decode<Profile>(body) else fail Refusal.damaged(home.name_of(profile_file))
+}
+
+// Adding a partner again changes nothing.
+pub fn Station.add_partners(edit self, partners: [StationName]) {
+  if partners.has(@profile.name) { fail Refusal.own_partner }
+  for partner in partners {
+    @home.make_folders(partner)
+    @profile.partners.push_unique(partner)
+  }
+
+  @save_profile()
+}
+
+fn Station.save_profile(self) { @home.save(profile_file, seal.wrap(bytes.encode(@profile))) }
