@@ -1,0 +1,67 @@
+// Decides which of two versions of a file is newer. There are no times here: each version lists
+// the ones that it was made from.
+import bytes { Bytes }
+import codec
+
+// Names one version of one file, and the parcel that carries it. It's random and not the parcel's
+// number, because a station that's restored from a backup uses its numbers again.
+pub data Id { high: u64, low: u64 }
+pub Id is Bytes
+
+pub fn Id.random() -> Id {
+  drawn = Random.bytes(16)
+  Id { high: drawn.be64(0) else panic("16 bytes"), low: drawn.be64(8) else panic("16 bytes") }
+}
+
+pub fn Id.hex(self) -> Text { codec.hex(concat([@high.be_bytes(), @low.be_bytes()])) }
+
+// Stands for a file's bytes.
+pub data Fingerprint { size: Size, sha256: [u8; 32] }
+
+pub data Version { id: Id, contents: Fingerprint, made_from: List<Id> = [] }
+
+// Returns the version that someone makes by changing this one.
+pub fn Version.edited(self, id: Id, contents: Fingerprint) -> Version {
+  // An edit remembers all of its past, so it's known to be newer even if the parcels between are
+  // lost.
+  claim every past: Id {
+    result.made_from.has(past) == (past == @id or @made_from.has(past))
+  }
+
+  claim result.id == id and result.contents == contents
+
+  Version { id, contents, made_from: @made_from + [@id] }
+}
+
+// Returns one version that stands for both this and `twin`, which has the same bytes. An edit of
+// it is newer than either.
+pub fn Version.joined(self, twin: Version) -> Version {
+  var joined = copy twin
+  for past in @made_from { joined.made_from.push_unique(past) }
+  joined.made_from.push_unique(@id)
+  joined
+}
+
+// How a version that has arrived stands to the one that's here.
+pub type Standing = older | same_contents | newer | conflicting
+
+pub fn compare(arrived: Version, here: Version) -> Standing {
+  // Nobody's work gives way to a version that wasn't made from it.
+  claim if result is :newer { arrived.made_from.has(here.id) }
+  claim if result is :older { here.made_from.has(arrived.id) }
+  claim if result is :same_contents { arrived.contents == here.contents }
+
+  // An old version never takes the place of one that was made from it.
+  claim if here.made_from.has(arrived.id) { result is :older }
+
+  // There's a conflict only if both sides changed the file, and in different ways.
+  claim if result is :conflicting {
+    arrived.contents != here.contents
+      and not arrived.made_from.has(here.id)
+      and not here.made_from.has(arrived.id)
+  }
+
+  if here.made_from.has(arrived.id) { return :older }
+  if arrived.contents == here.contents { return :same_contents }
+  if arrived.made_from.has(here.id) { :newer } else { :conflicting }
+}
