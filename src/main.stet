@@ -3,6 +3,7 @@ import cli
 import io
 import ./names { StationName }
 import ./station { Station }
+import ./visit
 
 // Trades files with other stations through a folder that someone carries between them.
 data Options { command: Command }
@@ -10,6 +11,7 @@ data Options { command: Command }
 type Command =
   | init(home: cli.File, name: StationName, partners: Partners)  // set up a school or an office
   | add(home: cli.File, partners: Partners)                      // trade with more stations
+  | visit(home: cli.File)                                        // queue new work
 
 type Partners = List<StationName> where it.size > 0
 
@@ -29,6 +31,7 @@ fn run(command: Command) -> u8 {
       here.add_partners(partners)
       print_partners(here)
     }
+    :visit(home) => if not visit.visit(station.open(home.path())) { return 1 }
   }
 
   0

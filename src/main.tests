@@ -30,3 +30,43 @@ test "bad names and homes are refused" {
     expect run_command("add b office") == refusal(`"b/.courier/station" is damaged`)
   })
 }
+
+test "each new or changed file is queued once, and hidden files aren't" {
+  with_tool(() => {
+    _ = run_command("init school chaska office")
+    expect run_command("visit school").stdout == "== chaska and office ==\nNothing is owed.\n"
+    write_file("school/office/math/ana.txt", "2+2=5")
+    write_file("school/office/math/.~lock.ana.txt#", "")
+    write_file("school/office/.git/config", "")
+    _ = run_command("visit school")
+    _ = run_command("visit school")
+    write_file("school/office/math/ana.txt", "2+2=4")
+    expect run_command("visit school") == CommandResult {
+      stdout: """
+        == chaska and office ==
+        Owed to office, until it confirms (2):
+          #1 math/ana.txt
+          #2 math/ana.txt
+
+        """,
+    }
+  })
+}
+
+test "a damaged ledger isn't taken for an empty one" {
+  with_tool(() => {
+    _ = run_command("init office office chaska pisac")
+    write_file("office/.courier/partners/chaska/ledger", "")
+    expect run_command("visit office") == CommandResult {
+      exit_code: 1,
+      stdout: """
+        == office and pisac ==
+        Nothing is owed.
+
+        Problems (1):
+          Couldn't trade with chaska: "office/.courier/partners/chaska/ledger" is damaged.
+
+        """,
+    }
+  })
+}

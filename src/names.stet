@@ -1,4 +1,5 @@
-// The names of stations.
+// The names of stations, and of the files that they share.
+import system
 
 // A station's name is also a folder's name on the courier's disk, which may ignore case.
 pub type StationName = Text
@@ -8,5 +9,23 @@ fn is_station_name(name: Str) -> Bool {
   1 <= name.size <= 64 and name.bytes.all(byte => byte is 'a'..='z' | '0'..='9' | '-')
 }
 
+// Linux's limit on one name in a path.
+const max_name_bytes = 255
+
+// A file's path below a shared folder. A parcel that names anything else can't be read.
+pub type WorkPath = Text where is_work_path(it)
+
+fn is_work_path(path: Str) -> Bool {
+  raw = system.encode_file_name(path) else return false
+  raw.split('/')
+    .all(name => 1 <= name.size <= max_name_bytes and name[0] != '.' and not name.has(0))
+}
+
+// Hidden files belong to editors and other programs, and don't travel.
+pub fn is_hidden(path: Str) -> Bool { path.starts_with(".") or path.contains("/.") }
+
 expect is_station_name("chaska-2")
 expect not is_station_name(each("", "Chaska", "a/b", "..", "a_b"))
+expect is_work_path(each("a", "matemáticas/semana 1.odt", "a..b"))
+expect not is_work_path(each("", "/a", "a/", "a//b", "../a", "a/../b", "a/.ssh/b", "a\0"))
+expect not is_work_path("a".repeat(256))

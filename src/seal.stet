@@ -12,6 +12,13 @@ const checksum_size = 32
 // How many bytes come before the body.
 pub const prefix_size = 16
 
+// One of a station's own records has a broken seal.
+pub data Damaged { file: Text }
+
+Damaged is Shown {
+  fn text(self) -> LogLine { "{@file} is damaged" }
+}
+
 pub fn wrap(body: [u8]) -> List<u8> {
   var sealed = copy magic.bytes
   sealed.put_be32(u32(body.size))

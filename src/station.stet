@@ -4,6 +4,7 @@
 //     .courier/station   its name and its partners
 import bytes { Bytes }
 import io
+import ./link
 import ./names { StationName }
 import ./seal
 
@@ -17,7 +18,7 @@ pub data Profile { name: StationName, partners: List<StationName> = [] }
 Profile is Bytes { is_saved = true }
 
 // Why a station can't be used as asked.
-pub type Refusal = not_a_station(Text) | already_a_station(Text) | own_partner | damaged(Text)
+pub type Refusal = not_a_station(Text) | already_a_station(Text) | own_partner
 
 Refusal is Shown {
   fn text(self) -> LogLine {
@@ -25,7 +26,6 @@ Refusal is Shown {
       :not_a_station(home) => "{home} isn't a station. Set it up with `courier init`"
       :already_a_station(home) => "{home} is already a station"
       :own_partner => "a station can't be its own partner"
-      :damaged(file) => "{file} is damaged"
     }
   }
 }
@@ -56,15 +56,15 @@ fn read_profile(home: io.Folder) -> Profile {
     fail Refusal.not_a_station(home.name)
   }
 
-  body = seal.unwrap(sealed) else fail Refusal.damaged(home.name_of(profile_file))
-  bytes.try_decode<Profile>(body) else fail Refusal.damaged(home.name_of(profile_file))
+  body = seal.unwrap(sealed) else fail seal.Damaged { file: home.name_of(profile_file) }
+  bytes.try_decode<Profile>(body) else fail seal.Damaged { file: home.name_of(profile_file) }
 }
 
 // Adding a partner again changes nothing.
 pub fn Station.add_partners(edit self, partners: [StationName]) {
   if partners.has(@profile.name) { fail Refusal.own_partner }
   for partner in partners {
-    @home.make_folders(partner)
+    link.create(@home, partner)
     @profile.partners.push_unique(partner)
   }
 

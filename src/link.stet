@@ -1,0 +1,72 @@
+// A station's trade with one partner, as it's kept in the station's home:
+//
+//     .courier/partners/PARTNER/ledger     the Ledger
+//     .courier/partners/PARTNER/queue/ID   the bytes of each queued parcel
+import bytes
+import io
+import ./ledger { Ledger }
+import ./names { StationName }
+import ./seal
+import ./versions { Id }
+
+// `ledger` is always one that's durable on the disk, so it's safe to act on.
+pub type Link {
+  pub readonly home: read io.Folder,
+  pub readonly partner: StationName,
+  pub readonly ledger: Ledger,
+}
+
+fn records_folder(partner: Str) -> Text { ".courier/partners/{partner}" }
+fn ledger_file(partner: Str) -> Text { "{records_folder(partner)}/ledger" }
+fn queue_folder(partner: Str) -> Text { "{records_folder(partner)}/queue" }
+
+// Sets up a new partner's records, unless they're there already.
+pub fn create(home: io.Folder, partner: StationName) {
+  home.make_folders(partner)
+  home.make_folders(queue_folder(partner))
+  if not home.exists(ledger_file(partner)) { save_ledger(home, partner, Ledger.new()) }
+}
+
+pub fn read_ledger(home: io.Folder, partner: StationName) -> Ledger {
+  path = ledger_file(partner)
+  sealed = home.read(path)
+  body = seal.unwrap(sealed) else fail seal.Damaged { file: home.name_of(path) }
+  bytes.try_decode<Ledger>(body) else fail seal.Damaged { file: home.name_of(path) }
+}
+
+fn save_ledger(home: io.Folder, partner: StationName, ledger: Ledger) {
+  home.save(ledger_file(partner), seal.wrap(bytes.encode(ledger)))
+}
+
+pub fn open(home: io.Folder, partner: StationName) -> Link {
+  ledger = read_ledger(home, partner)
+
+  // The last run may have been killed before its save was durable.
+  save_ledger(home, partner, ledger)
+
+  // The user may have removed the shared folder, and a backup may have left out an empty one.
+  for folder in [copy partner, queue_folder(partner)] { home.make_folders(folder) }
+  Link { home, partner, ledger }
+}
+
+// Changes the ledger and saves it. After a failure the disk may hold either ledger, so the caller
+// has to give up on this Link.
+pub fn Link.change(edit self, update: fn(edit Ledger)) {
+  var next = copy @ledger
+  update(edit next)
+  save_ledger(@home, @partner, next)
+  @ledger = next
+}
+
+// These return paths below `home`.
+pub fn Link.work_file(self, path: Str) -> Text { "{@partner}/{path}" }
+pub fn Link.queued_file(self, id: Id) -> Text { "{queue_folder(@partner)}/{id.hex()}" }
+
+// Removes the copies that the ledger has no use for, such as those that a killed run left.
+pub fn Link.sweep(self) {
+  needed = Set.of(@ledger.queue.map(parcel => @queued_file(parcel.version.id)))
+  folder = queue_folder(@partner)
+  for name in @home.list_names(folder) {
+    if not needed.has("{folder}/{name}") { @home.remove("{folder}/{name}", durable: false) }
+  }
+}

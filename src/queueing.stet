@@ -1,0 +1,54 @@
+// Finds the files that are new or changed, and queues a copy of each. Every file is read at every
+// visit, since neither its size nor its times can show that it's unchanged.
+import io
+import ./contents
+import ./link { Link }
+import ./names { WorkPath }
+import ./versions { Fingerprint, Id }
+
+type Snapshot { path: WorkPath, id: Id, contents: Fingerprint }
+
+// A file that can't be queued adds a line to `problems`, and doesn't hold up the others.
+pub fn queue_changes(edit link: Link, edit problems: List<Text>) {
+  entries = link.home.walk(
+    link.partner,
+    enter: folder => not names.is_hidden(folder),
+    on_failure: (_, e) => problems.push("Couldn't look for new work in {e.unquoted()}."),
+  )
+
+  var snapshots = List<Snapshot>()
+  for entry in entries {
+    if entry.stat.kind is :folder or names.is_hidden(entry.name) { continue }
+    shown = link.work_file(entry.name)
+    if entry.stat.kind is :file and WorkPath.of(entry.name) is some(path) {
+      snapshot = snapshot_if_changed(link, path) catch failure {
+        problems.push(match failure {
+          contents.Mismatch(_) => "Couldn't queue {shown}: it's being changed."
+          io.Error(e) => "Couldn't queue {shown}: {e.reason}."
+        })
+
+        continue
+      }
+
+      if snapshot is some(taken) { snapshots.push(taken) }
+    } else {
+      problems.push("Couldn't queue {shown}: only ordinary files travel.")
+    }
+  }
+
+  if snapshots.is_empty() { return }
+  link.change(
+    (edit ledger) => for snapshot in snapshots {
+      ledger.enqueue(snapshot.path, snapshot.id, snapshot.contents)
+    }
+  )
+}
+
+fn snapshot_if_changed(link: Link, path: WorkPath) -> Snapshot? {
+  file = link.home.open(link.work_file(path))
+  found = contents.fingerprint(file)
+  if not link.ledger.is_changed(path, found) { return none }
+  id = Id.random()
+  contents.save_checked(file, found, link.home, link.queued_file(id))
+  Snapshot { path, id, contents: found }
+}

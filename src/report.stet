@@ -1,0 +1,28 @@
+// The plain report that ends a visit.
+import printf
+import ./ledger { Ledger }
+import ./names { StationName }
+
+pub type Report { pub text: Text = "" }
+
+// Adds a heading and its lines, unless there are none. A file's name can't start a line of its own.
+fn Report.add_list(edit self, heading: Str, lines: [Text]) {
+  if lines.is_empty() { return }
+  @text.add("{heading} ({lines.size}):\n")
+  for line in lines { @text.add("  {printf.replace_control_chars(line)}\n") }
+}
+
+pub fn Report.add_partner(edit self, here: StationName, partner: StationName, ledger: Ledger) {
+  if not @text.is_empty() { @text.add("\n") }
+  @text.add("== {here} and {partner} ==\n")
+  @add_list(
+    "Owed to {partner}, until it confirms",
+    ledger.queue.map(parcel => "#{parcel.number} {parcel.path}"),
+  )
+  if ledger.queue.is_empty() { @text.add("Nothing is owed.\n") }
+}
+
+pub fn Report.add_problems(edit self, problems: [Text]) {
+  if not @text.is_empty() and not problems.is_empty() { @text.add("\n") }
+  @add_list("Problems", problems)
+}
