@@ -39,23 +39,24 @@ fn save_ledger(home: io.Folder, partner: StationName, ledger: Ledger) {
 }
 
 pub fn open(home: io.Folder, partner: StationName) -> Link {
-  ledger = read_ledger(home, partner)
-
-  // The last run may have been killed before its save was durable.
-  save_ledger(home, partner, ledger)
+  var link = Link { home, partner, ledger: read_ledger(home, partner) }
 
   // The user may have removed the shared folder, and a backup may have left out an empty one.
   for folder in [copy partner, queue_folder(partner)] { home.make_folders(folder) }
-  Link { home, partner, ledger }
+
+  // Save it again, since the last run may have been killed before its own save was durable.
+  link.change(_ => {})
+  link
 }
 
-// Changes the ledger and saves it. After a failure the disk may hold either ledger, so the caller
-// has to give up on this Link.
+// Changes the ledger and saves it. If the save fails, the disk may hold either ledger, so copies
+// are only swept away after one that succeeded.
 pub fn Link.change(edit self, update: fn(edit Ledger)) {
   var next = copy @ledger
   update(edit next)
   save_ledger(@home, @partner, next)
   @ledger = next
+  @sweep()
 }
 
 // These return paths below `home`.
@@ -63,7 +64,7 @@ pub fn Link.work_file(self, path: Str) -> Text { "{@partner}/{path}" }
 pub fn Link.queued_file(self, id: Id) -> Text { "{queue_folder(@partner)}/{id.hex()}" }
 
 // Removes the copies that the ledger has no use for, such as those that a killed run left.
-pub fn Link.sweep(self) {
+fn Link.sweep(self) {
   needed = Set.of(@ledger.queue.map(parcel => @queued_file(parcel.version.id)))
   folder = queue_folder(@partner)
   for name in @home.list_names(folder) {

@@ -1,6 +1,7 @@
 // courier carries lessons and homework between schools and an office in a hand-delivered folder.
 import cli
 import io
+import ./bag
 import ./names { StationName }
 import ./station { Station }
 import ./visit
@@ -11,7 +12,7 @@ data Options { command: Command }
 type Command =
   | init(home: cli.File, name: StationName, partners: Partners)  // set up a school or an office
   | add(home: cli.File, partners: Partners)                      // trade with more stations
-  | visit(home: cli.File)                                        // queue new work
+  | visit(home: cli.File, folder: cli.File)                      // trade with the courier's folder
 
 type Partners = List<StationName> where it.size > 0
 
@@ -23,6 +24,13 @@ fn print_partners(here: Station) {
   }
 }
 
+fn run_visit(home: Path, folder: Path) -> u8 {
+  if io.is_within(folder, home) or io.is_within(home, folder) { fail station.Refusal.overlap }
+  here = station.open(home)
+  carried = bag.open(folder, station.lock_wait)
+  if visit.visit(here, carried) { 0 } else { 1 }
+}
+
 fn run(command: Command) -> u8 {
   match command {
     :init(home, name, partners) => print_partners(station.create(home.path(), name, partners))
@@ -31,7 +39,7 @@ fn run(command: Command) -> u8 {
       here.add_partners(partners)
       print_partners(here)
     }
-    :visit(home) => if not visit.visit(station.open(home.path())) { return 1 }
+    :visit(home, folder) => return run_visit(home.path(), folder.path())
   }
 
   0

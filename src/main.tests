@@ -1,9 +1,17 @@
 // These tests run the real main on a simulated machine.
-import server/scenarios { CommandResult, run_command, write_file }
+import server/scenarios { CommandResult, read_file_bytes, remove_file, run_command, write_file }
+import ./scene { damage, files_in, parcels_in, set_up_district, visit }
 
 with scenarios
 
 fn with_tool(scene: fn()) { scenarios.run(main, autostart: false, scene) }
+
+fn with_district(story: fn()) {
+  with_tool(() => {
+    set_up_district()
+    story()
+  })
+}
 
 fn refusal(message: Str) -> CommandResult {
   CommandResult { exit_code: 2, stderr: "courier: {message}\n" }
@@ -32,32 +40,29 @@ test "bad names and homes are refused" {
 }
 
 test "each new or changed file is queued once, and hidden files aren't" {
-  with_tool(() => {
-    _ = run_command("init school chaska office")
-    expect run_command("visit school").stdout == "== chaska and office ==\nNothing is owed.\n"
-    write_file("school/office/math/ana.txt", "2+2=5")
-    write_file("school/office/math/.~lock.ana.txt#", "")
-    write_file("school/office/.git/config", "")
-    _ = run_command("visit school")
-    _ = run_command("visit school")
-    write_file("school/office/math/ana.txt", "2+2=4")
-    expect run_command("visit school") == CommandResult {
-      stdout: """
-        == chaska and office ==
-        Owed to office, until it confirms (2):
-          #1 math/ana.txt
-          #2 math/ana.txt
+  with_district(() => {
+    expect visit("chaska") == "== chaska and office ==\nNothing is owed.\n"
+    write_file("chaska/office/math/ana.txt", "2+2=5")
+    write_file("chaska/office/math/.~lock.ana.txt#", "")
+    write_file("chaska/office/.git/config", "")
+    _ = visit("chaska")
+    _ = visit("chaska")
+    write_file("chaska/office/math/ana.txt", "2+2=4")
+    expect visit("chaska") == """
+      == chaska and office ==
+      Owed to office, until it confirms (2):
+        #1 math/ana.txt (in the folder)
+        #2 math/ana.txt (in the folder)
 
-        """,
-    }
+      """
+    expect parcels_in("bag/to-office/from-chaska").size == 2
   })
 }
 
 test "a damaged ledger isn't taken for an empty one" {
-  with_tool(() => {
-    _ = run_command("init office office chaska pisac")
+  with_district(() => {
     write_file("office/.courier/partners/chaska/ledger", "")
-    expect run_command("visit office") == CommandResult {
+    expect run_command("visit office bag") == CommandResult {
       exit_code: 1,
       stdout: """
         == office and pisac ==
@@ -68,5 +73,44 @@ test "a damaged ledger isn't taken for an empty one" {
 
         """,
     }
+  })
+}
+
+test "a visit needs a folder of its own" {
+  with_district(() => {
+    expect run_command("visit chaska stick") == refusal(`"stick": no such file or folder`)
+    expect run_command("visit chaska {each("chaska/office", ".")}")
+      == refusal("the station and the courier's folder can't be inside one another")
+  })
+}
+
+test "a parcel that was damaged in the bag is packed afresh" {
+  with_district(() => {
+    write_file("chaska/office/ana.txt", "2+2=4")
+    _ = visit("chaska")
+    parcel = parcels_in("bag")[0]
+    sound = read_file_bytes(parcel)
+    damage(parcel, each(0, 9, 40, -1))
+    _ = visit("chaska")
+    expect read_file_bytes(parcel) == sound
+  })
+}
+
+test "a queued copy that has decayed is never packed, but the original will do" {
+  with_district(() => {
+    write_file("chaska/office/ana.txt", "2+2=4")
+    _ = visit("chaska")
+    parcel = parcels_in("bag")[0]
+    sound = read_file_bytes(parcel)
+    damage(files_in("chaska/.courier/partners/office/queue")[0], 0)
+    remove_file(parcel)
+    _ = visit("chaska")
+    expect read_file_bytes(parcel) == sound
+
+    remove_file(parcel)
+    remove_file("chaska/office/ana.txt")
+    result = run_command("visit chaska bag")
+    expect result.exit_code == 1 and parcels_in("bag").is_empty()
+    expect result.stdout.contains("Couldn't pack #1 ana.txt for office: its queued copy is damaged")
   })
 }

@@ -2,6 +2,7 @@
 import printf
 import ./ledger { Ledger }
 import ./names { StationName }
+import ./versions { Id }
 
 pub type Report { pub text: Text = "" }
 
@@ -12,13 +13,21 @@ fn Report.add_list(edit self, heading: Str, lines: [Text]) {
   for line in lines { @text.add("  {printf.replace_control_chars(line)}\n") }
 }
 
-pub fn Report.add_partner(edit self, here: StationName, partner: StationName, ledger: Ledger) {
+// `packed` has the parcels that are in the courier's folder.
+pub fn Report.add_partner(
+  edit self,
+  here: StationName,
+  partner: StationName,
+  ledger: Ledger,
+  packed: Set<Id>,
+) {
   if not @text.is_empty() { @text.add("\n") }
   @text.add("== {here} and {partner} ==\n")
-  @add_list(
-    "Owed to {partner}, until it confirms",
-    ledger.queue.map(parcel => "#{parcel.number} {parcel.path}"),
-  )
+  @add_list("Owed to {partner}, until it confirms", ledger.queue.map(parcel => {
+    where_now = if packed.has(parcel.version.id) { "in the folder" } else { "left behind" }
+    "#{parcel.number} {parcel.path} ({where_now})"
+  }))
+
   if ledger.queue.is_empty() { @text.add("Nothing is owed.\n") }
 }
 

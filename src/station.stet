@@ -18,7 +18,7 @@ pub data Profile { name: StationName, partners: List<StationName> = [] }
 Profile is Bytes { is_saved = true }
 
 // Why a station can't be used as asked.
-pub type Refusal = not_a_station(Text) | already_a_station(Text) | own_partner
+pub type Refusal = not_a_station(Text) | already_a_station(Text) | own_partner | overlap
 
 Refusal is Shown {
   fn text(self) -> LogLine {
@@ -26,6 +26,7 @@ Refusal is Shown {
       :not_a_station(home) => "{home} isn't a station. Set it up with `courier init`"
       :already_a_station(home) => "{home} is already a station"
       :own_partner => "a station can't be its own partner"
+      :overlap => "the station and the courier's folder can't be inside one another"
     }
   }
 }

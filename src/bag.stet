@@ -1,0 +1,77 @@
+// The bag is the folder that the courier carries. It has a pocket for each sender and recipient:
+//
+//     to-office/from-chaska/000012-ID.parcel   a sealed Label, and then the file's bytes
+//
+// Nothing in it is the only copy of anything, and nothing is believed until its checksums hold.
+import bytes { Bytes }
+import file_trees
+import io
+import ./contents
+import ./ledger { Parcel }
+import ./names { StationName }
+import ./seal
+
+pub data Pocket { from: StationName, to: StationName }
+
+pub fn Pocket.folder(self) -> Text { "to-{@to}/from-{@from}" }
+
+pub fn Pocket.parcel_file(self, parcel: Parcel) -> Text {
+  "{@folder()}/{parcel.number.zero_pad(6)}-{parcel.version.id.hex()}.parcel"
+}
+
+data Label { pocket: Pocket, parcel: Parcel }
+Label is Bytes { is_saved = true }
+
+fn sealed_label(pocket: Pocket, parcel: Parcel) -> List<u8> {
+  seal.wrap(bytes.encode(Label { pocket, parcel }))
+}
+
+// A parcel whose label is sound. The bytes of `file` from `at` on haven't been checked yet.
+pub type OpenParcel { pub parcel: Parcel, pub file: io.File, pub at: Size }
+
+// An open bag. No other run can use it until this is dropped.
+pub type Bag { folder: io.Folder, lock: io.Lock }
+
+pub fn open(path: Path, wait: Duration) -> Bag {
+  folder = io.Folder.open_to_edit(path)
+  lock = folder.lock(wait)
+  Bag { folder, lock }
+}
+
+// Returns none if the label is damaged, or belongs in another pocket.
+pub fn Bag.open_parcel(self, pocket: Pocket, path: Str) -> OpenParcel? {
+  file = @folder.open(path)
+  size = try seal.whole_size(try file.read_exact(0, seal.prefix_size))
+  if size > file.size() { return none }
+  sealed = try file.read_exact(0, size)
+  label = try bytes.try_decode<Label>(try seal.unwrap(sealed))
+  if label.pocket != pocket { return none }
+  OpenParcel { parcel: label.parcel, file, at: size }
+}
+
+// Reads the whole parcel to be sure. One that can't be read isn't intact.
+fn Bag.has_intact(self, pocket: Pocket, parcel: Parcel) -> Bool {
+  {
+    found = @open_parcel(pocket, pocket.parcel_file(parcel)) else return false
+    found.parcel == parcel and contents.fingerprint(found.file, found.at) == parcel.version.contents
+  } catch io.Error(_) {
+    false
+  }
+}
+
+// Makes a pocket ready for its sender, and clears it of writes that were cut off.
+pub fn Bag.prepare(self, pocket: Pocket) {
+  @folder.make_folders(pocket.folder())
+  for name in @folder.list_names(pocket.folder()) {
+    if file_trees.is_unfinished(name) { @folder.remove("{pocket.folder()}/{name}") }
+  }
+}
+
+// Packs a parcel whose bytes are in `source`, unless a sound copy is in the bag already.
+pub fn Bag.put(self, pocket: Pocket, parcel: Parcel, source: io.File) {
+  if @has_intact(pocket, parcel) { return }
+  path = pocket.parcel_file(parcel)
+  @folder.remove_tree(path, durable: false)
+  header = sealed_label(pocket, parcel)
+  contents.save_checked(source, parcel.version.contents, @folder, path, header: header)
+}

@@ -1,0 +1,35 @@
+// Helpers for tests that run the real main on a simulated machine. The office and two schools each
+// have a home there, named after them, and the courier's folder is `bag`.
+import server/scenarios { CommandResult, main_host, read_file_bytes, run_command, write_file }
+
+pub fn set_up_district() {
+  expect run_command("init office office chaska pisac").exit_code == 0
+  expect run_command("init chaska chaska office").exit_code == 0
+  expect run_command("init pisac pisac office").exit_code == 0
+  write_file("bag/README", "Please carry me to the office.")
+}
+
+// Makes a visit that has no problems, and returns its report.
+pub fn visit(station: Str, options: Str = "") -> Text {
+  result = run_command("visit {station} bag {options}")
+  expect result == CommandResult { stdout: result.stdout }
+  result.stdout
+}
+
+// Returns the paths of all the files below a folder, sorted.
+pub fn files_in(folder: Str) -> List<Text> {
+  main_host()
+    .edit_disk(disk => disk.files.keys().filter(path => path.starts_with("{folder}/")))
+    .sorted()
+}
+
+pub fn parcels_in(folder: Str) -> List<Text> {
+  files_in(folder).filter(path => path.ends_with(".parcel"))
+}
+
+// Flips a bit of the byte at `at`, which counts from the end if it's negative.
+pub fn damage(path: Str, at: Int) {
+  var contents = read_file_bytes(path) else panic("there's no {path}")
+  contents[at.floor_mod(contents.size)] ^= 1
+  write_file(path, contents)
+}
