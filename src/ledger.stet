@@ -6,6 +6,15 @@ import ./versions { Fingerprint, Id, Version }
 // One version of one file. Each station numbers the parcels for each partner from 1.
 pub data Parcel { number: Int, path: WorkPath, version: Version }
 
+// Where an arriving parcel's file goes.
+pub type Placement =
+  | fresh  // At its own path, where there's nothing.
+  // There, once the old file is among the earlier versions.
+  | replacing(old_contents: Fingerprint, kept_as: WorkPath)
+  | already_here                 // Nowhere, since its path has those bytes.
+  | outdated(kept_as: WorkPath)  // Among the earlier versions.
+  | beside(WorkPath)             // Under another name, since both sides changed the file.
+
 pub type Ledger {
   // The version that each shared file had when it was last queued or arrived.
   pub readonly files: Map<Text, Version> = Map(),

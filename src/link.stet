@@ -61,6 +61,7 @@ pub fn Link.change(edit self, update: fn(edit Ledger)) {
 
 // These return paths below `home`.
 pub fn Link.work_file(self, path: Str) -> Text { "{@partner}/{path}" }
+pub fn Link.earlier_folder(self) -> Text { "earlier_versions/{@partner}" }
 pub fn Link.queued_file(self, id: Id) -> Text { "{queue_folder(@partner)}/{id.hex()}" }
 
 // Removes the copies that the ledger has no use for, such as those that a killed run left.

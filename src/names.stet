@@ -24,6 +24,32 @@ fn is_work_path(path: Str) -> Bool {
 // Hidden files belong to editors and other programs, and don't travel.
 pub fn is_hidden(path: Str) -> Bool { path.starts_with(".") or path.contains("/.") }
 
+pub fn file_name(path: WorkPath) -> WorkPath {
+  (first, last) = path.cut_last('/')
+  last else first
+}
+
+// Anything longer is taken for part of the name.
+const max_extension_bytes = 16
+
+// Turns a/b.txt into "a/b (note).txt", and shortens the b if the name would be too long.
+pub fn with_note(path: WorkPath, note: Str) -> WorkPath {
+  name = file_name(path)
+  (before_dot, after_dot) = name.cut_last('.')
+  stem = if after_dot is some(extension) and extension.size <= max_extension_bytes {
+    before_dot
+  } else {
+    name[..]
+  }
+
+  ending = " ({note}){name[stem.size..]}"
+  "{path[..path.size - name.size]}{stem.first_bytes(max_name_bytes - ending.size)}{ending}"
+}
+
+expect with_note("a.b/c.tar.gz", "mine") == "a.b/c.tar (mine).gz"
+expect with_note("a.b/c", "mine") == "a.b/c (mine)"
+expect with_note("{"ñ".repeat(125)}.txt", "mine") == "{"ñ".repeat(122)} (mine).txt"
+expect with_note("a.{"b".repeat(253)}", "mine") == "a.{"b".repeat(246)} (mine)"
 expect is_station_name("chaska-2")
 expect not is_station_name(each("", "Chaska", "a/b", "..", "a_b"))
 expect is_work_path(each("a", "matemáticas/semana 1.odt", "a..b"))

@@ -1,0 +1,112 @@
+// Decides where an arriving file goes. Nothing here changes the disk.
+import io
+import ./contents
+import ./ledger { Parcel, Placement }
+import ./link { Link }
+import ./names { WorkPath }
+import ./versions { Fingerprint, Version }
+
+// The user is working on the file that an arrival concerns, so that has to wait for another visit.
+pub data InUse {}
+
+// What's at a path. An obstacle is a folder or a link there, or a file in place of a folder above
+// it.
+pub type Found = nothing | obstacle | file(Fingerprint)
+
+type Choice = fill_gap | replace(Fingerprint) | keep_same | file_away | keep_both | wait
+
+// `known` is the ledger's version of the file, and `found` is what's really there.
+fn choose(arrived: Version, known: Version?, found: Found) -> Choice {
+  // A file is only replaced by a version that was made from the very bytes that it holds.
+  claim if result is :replace(old_contents) {
+    known is some(mine)
+      and arrived.made_from.has(mine.id)
+      and found == :file(mine.contents)
+      and old_contents == mine.contents
+  }
+
+  // An arrival is only left out if its bytes are there, and only filed away if it's out of date.
+  claim if result is :keep_same { found == :file(arrived.contents) }
+  claim (result is :file_away) == (known is some(mine) and mine.made_from.has(arrived.id))
+  claim if result is :fill_gap { found is :nothing }
+
+  // When both sides changed a file, both copies are kept.
+  claim if known is some(mine)
+      and found == :file(mine.contents)
+      and mine.contents != arrived.contents
+      and not arrived.made_from.has(mine.id)
+      and not mine.made_from.has(arrived.id) {
+    result is :keep_both
+  }
+
+  // An arrival only waits for an edit that hasn't been queued yet.
+  claim if result is :wait { found is :file(now) and known?.contents != now }
+
+  if known is some(mine) and versions.compare(arrived, mine) is :older { return :file_away }
+  match found {
+    :nothing => :fill_gap
+    :obstacle => :keep_both
+    :file(now) => {
+      mine = known else return :wait
+      if now != mine.contents { return :wait }
+      match versions.compare(arrived, mine) {
+        :older => :file_away
+        :same_contents => :keep_same
+        :newer => :replace(now)
+        :conflicting => :keep_both
+      }
+    }
+  }
+}
+
+pub fn place(link: Link, parcel: Parcel) -> Placement {
+  found = look(link.home, link.work_file(parcel.path))
+  number = parcel.number
+  match choose(parcel.version, link.ledger.files.get(parcel.path), found) {
+    :fill_gap => :fresh
+    :keep_same => :already_here
+    :replace(old_contents) => :replacing(
+      old_contents,
+      free_path(link, link.earlier_folder(), parcel.path, "before parcel {number}"),
+    )
+    :file_away => :outdated(free_path(link, link.earlier_folder(), parcel.path, "parcel {number}"))
+    :keep_both =>
+      :beside(free_path(link, link.partner, parcel.path, "from {link.partner}, parcel {number}"))
+    :wait => fail InUse {}
+  }
+}
+
+pub fn look(home: io.Folder, path: Str) -> Found {
+  if is_blocked(home, path) { return :obstacle }
+  stat = home.stat(path) else return :nothing
+  if stat.kind is :file { :file(contents.fingerprint(home.open(path))) } else { :obstacle }
+}
+
+// Whether something other than a folder is in the place of one above `path`.
+fn is_blocked(home: io.Folder, path: Str) -> Bool {
+  for at, byte in path.bytes {
+    if byte == '/' and home.stat(path[..at]) is some(stat) and stat.kind is not :folder {
+      return true
+    }
+  }
+
+  false
+}
+
+// Returns an unused path below `folder` for a copy of `path`, with `note` in its name. If the copy
+// can't go in the same subfolder, it goes at the top.
+fn free_path(link: Link, folder: Str, path: WorkPath, note: Str) -> WorkPath {
+  original = if is_blocked(link.home, "{folder}/{path}") {
+    names.file_name(path)
+  } else {
+    copy path
+  }
+
+  var candidate = names.with_note(original, note), attempt = 1
+  while link.home.exists("{folder}/{candidate}") or link.ledger.files.has(candidate) {
+    attempt += 1
+    candidate = names.with_note(original, "{note}, copy {attempt}")
+  }
+
+  candidate
+}
