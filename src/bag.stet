@@ -38,9 +38,23 @@ pub fn open(path: Path, wait: Duration) -> Bag {
   Bag { folder, lock }
 }
 
+// Returns the paths of the parcels in a pocket. Their names aren't believed beyond that.
+pub fn Bag.parcel_files(self, pocket: Pocket) -> List<Text> {
+  listed = @folder.list_names(pocket.folder()) catch io.Error { reason: :missing, .. } { [] }
+  listed
+    .filter(name => name.ends_with(".parcel") and not names.is_hidden(name))
+    .map(name => "{pocket.folder()}/{name}")
+}
+
+// This isn't synced, since a parcel that comes back is just an old copy.
+pub fn Bag.remove(self, path: Str) { @folder.remove_tree(path, durable: false) }
+
 // Returns none if the label is damaged, or belongs in another pocket.
 pub fn Bag.open_parcel(self, pocket: Pocket, path: Str) -> OpenParcel? {
-  file = @folder.open(path)
+  file = @folder.open(path) catch io.Error { reason: :is_folder | :link | :not_file, .. } {
+    return none
+  }
+
   size = try seal.whole_size(try file.read_exact(0, seal.prefix_size))
   if size > file.size() { return none }
   sealed = try file.read_exact(0, size)
@@ -71,7 +85,7 @@ pub fn Bag.prepare(self, pocket: Pocket) {
 pub fn Bag.put(self, pocket: Pocket, parcel: Parcel, source: io.File) {
   if @has_intact(pocket, parcel) { return }
   path = pocket.parcel_file(parcel)
-  @folder.remove_tree(path, durable: false)
+  @remove(path)
   header = sealed_label(pocket, parcel)
   contents.save_checked(source, parcel.version.contents, @folder, path, header: header)
 }

@@ -15,12 +15,20 @@ pub type Placement =
   | outdated(kept_as: WorkPath)  // Among the earlier versions.
   | beside(WorkPath)             // Under another name, since both sides changed the file.
 
+pub data Arrival { parcel: Parcel, placement: Placement }
+
 pub type Ledger {
   // The version that each shared file had when it was last queued or arrived.
   pub readonly files: Map<Text, Version> = Map(),
   // The parcels that the partner hasn't confirmed, oldest first.
   pub readonly queue: List<Parcel> = [],
   last_number: Int = 0,
+  // The partner's parcels that are safely here.
+  pub readonly saved: Set<Id> = Set(),
+  // The arrivals that are being moved into place.
+  pub readonly unpacking: List<Arrival> = [],
+  // The arrivals that no report has told of yet.
+  pub readonly arrived_news: List<Arrival> = [],
 }
 
 pub Ledger is Bytes { is_saved = true }
@@ -39,3 +47,34 @@ pub fn Ledger.enqueue(edit self, path: WorkPath, id: Id, contents: Fingerprint) 
   @queue.push(Parcel { number: @last_number, path, version })
   @files[path] = version
 }
+
+pub fn Ledger.begin_unpacking(edit self, arrivals: [Arrival]) {
+  require @unpacking.is_empty()
+  require arrivals.all(arrival => not @saved.has(arrival.parcel.version.id))
+
+  @unpacking = copy arrivals
+}
+
+// Records the arrivals that are `done`, and gives up the others.
+pub fn Ledger.end_unpacking(edit self, done: Set<Id>) {
+  for arrival in replace(edit @unpacking, []) {
+    if not done.has(arrival.parcel.version.id) { continue }
+    track(edit @files, arrival)
+    @saved.add(arrival.parcel.version.id)
+    @arrived_news.push(arrival)
+  }
+}
+
+// Notes the version of a file that has arrived, so that it isn't taken for the user's own work.
+fn track(edit files: Map<Text, Version>, arrival: Arrival) {
+  Parcel { path, version, .. } = arrival.parcel
+  match arrival.placement {
+    :fresh | :replacing(_, _) => files[path] = version
+    :already_here => files[path] = files.get(path)?.joined(version) else version
+    :beside(other_path) => files[other_path] = version
+    :outdated(_) => {}
+  }
+}
+
+pub fn Ledger.has_news(self) -> Bool { not @arrived_news.is_empty() }
+pub fn Ledger.forget_news(edit self) { @arrived_news.clear() }

@@ -1,10 +1,13 @@
 // A station's trade with one partner, as it's kept in the station's home:
 //
-//     .courier/partners/PARTNER/ledger     the Ledger
-//     .courier/partners/PARTNER/queue/ID   the bytes of each queued parcel
+//     PARTNER/                                the work that they share
+//     earlier_versions/PARTNER/               versions of it that newer ones have replaced
+//     .courier/partners/PARTNER/ledger        the Ledger
+//     .courier/partners/PARTNER/queue/ID      the bytes of each queued parcel
+//     .courier/partners/PARTNER/incoming/ID   the bytes of each parcel that's being unpacked
 import bytes
 import io
-import ./ledger { Ledger }
+import ./ledger { Arrival, Ledger }
 import ./names { StationName }
 import ./seal
 import ./versions { Id }
@@ -19,6 +22,7 @@ pub type Link {
 fn records_folder(partner: Str) -> Text { ".courier/partners/{partner}" }
 fn ledger_file(partner: Str) -> Text { "{records_folder(partner)}/ledger" }
 fn queue_folder(partner: Str) -> Text { "{records_folder(partner)}/queue" }
+fn incoming_folder(partner: Str) -> Text { "{records_folder(partner)}/incoming" }
 
 // Sets up a new partner's records, unless they're there already.
 pub fn create(home: io.Folder, partner: StationName) {
@@ -42,7 +46,9 @@ pub fn open(home: io.Folder, partner: StationName) -> Link {
   var link = Link { home, partner, ledger: read_ledger(home, partner) }
 
   // The user may have removed the shared folder, and a backup may have left out an empty one.
-  for folder in [copy partner, queue_folder(partner)] { home.make_folders(folder) }
+  for folder in [copy partner, queue_folder(partner), incoming_folder(partner)] {
+    home.make_folders(folder)
+  }
 
   // Save it again, since the last run may have been killed before its own save was durable.
   link.change(_ => {})
@@ -63,12 +69,24 @@ pub fn Link.change(edit self, update: fn(edit Ledger)) {
 pub fn Link.work_file(self, path: Str) -> Text { "{@partner}/{path}" }
 pub fn Link.earlier_folder(self) -> Text { "earlier_versions/{@partner}" }
 pub fn Link.queued_file(self, id: Id) -> Text { "{queue_folder(@partner)}/{id.hex()}" }
+pub fn Link.incoming_file(self, id: Id) -> Text { "{incoming_folder(@partner)}/{id.hex()}" }
+pub fn Link.earlier_file(self, path: Str) -> Text { "{@earlier_folder()}/{path}" }
+
+pub fn Link.destination(self, arrival: Arrival) -> Text {
+  match arrival.placement {
+    :fresh | :replacing(_, _) | :already_here => @work_file(arrival.parcel.path)
+    :beside(path) => @work_file(path)
+    :outdated(path) => @earlier_file(path)
+  }
+}
 
 // Removes the copies that the ledger has no use for, such as those that a killed run left.
 fn Link.sweep(self) {
-  needed = Set.of(@ledger.queue.map(parcel => @queued_file(parcel.version.id)))
-  folder = queue_folder(@partner)
-  for name in @home.list_names(folder) {
-    if not needed.has("{folder}/{name}") { @home.remove("{folder}/{name}", durable: false) }
+  var needed = Set.of(@ledger.queue.map(parcel => @queued_file(parcel.version.id)))
+  needed.extend(@ledger.unpacking.map(arrival => @incoming_file(arrival.parcel.version.id)))
+  for folder in [queue_folder(@partner), incoming_folder(@partner)] {
+    for name in @home.list_names(folder) {
+      if not needed.has("{folder}/{name}") { @home.remove("{folder}/{name}", durable: false) }
+    }
   }
 }

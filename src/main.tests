@@ -1,5 +1,7 @@
 // These tests run the real main on a simulated machine.
-import server/scenarios { CommandResult, read_file_bytes, remove_file, run_command, write_file }
+import server/scenarios {
+  CommandResult, read_file, read_file_bytes, remove_file, run_command, write_file,
+}
 import ./scene { damage, files_in, parcels_in, set_up_district, visit }
 
 with scenarios
@@ -41,7 +43,7 @@ test "bad names and homes are refused" {
 
 test "each new or changed file is queued once, and hidden files aren't" {
   with_district(() => {
-    expect visit("chaska") == "== chaska and office ==\nNothing is owed.\n"
+    expect visit("chaska") == "== chaska and office ==\nNothing arrived.\nNothing is owed.\n"
     write_file("chaska/office/math/ana.txt", "2+2=5")
     write_file("chaska/office/math/.~lock.ana.txt#", "")
     write_file("chaska/office/.git/config", "")
@@ -50,6 +52,7 @@ test "each new or changed file is queued once, and hidden files aren't" {
     write_file("chaska/office/math/ana.txt", "2+2=4")
     expect visit("chaska") == """
       == chaska and office ==
+      Nothing arrived.
       Owed to office, until it confirms (2):
         #1 math/ana.txt (in the folder)
         #2 math/ana.txt (in the folder)
@@ -66,6 +69,7 @@ test "a damaged ledger isn't taken for an empty one" {
       exit_code: 1,
       stdout: """
         == office and pisac ==
+        Nothing arrived.
         Nothing is owed.
 
         Problems (1):
@@ -112,5 +116,20 @@ test "a queued copy that has decayed is never packed, but the original will do" 
     result = run_command("visit chaska bag")
     expect result.exit_code == 1 and parcels_in("bag").is_empty()
     expect result.stdout.contains("Couldn't pack #1 ana.txt for office: its queued copy is damaged")
+  })
+}
+
+test "one courier takes each school its own lessons" {
+  with_district(() => {
+    write_file("office/chaska/math/week 1.txt", "fractions")
+    write_file("office/pisac/empty", "")
+    _ = visit("office")
+    expect visit("chaska").contains("Arrived (1):\n  #1 math/week 1.txt\nNothing is owed.")
+    expect read_file("chaska/office/math/week 1.txt") == "fractions"
+    expect files_in("chaska/office").size == 1
+    expect parcels_in("bag/to-chaska").is_empty() and parcels_in("bag/to-pisac").size == 1
+    _ = visit("pisac")
+    expect read_file("pisac/office/empty") == ""
+    expect visit("chaska").contains("Nothing arrived.")
   })
 }

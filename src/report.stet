@@ -1,6 +1,6 @@
 // The plain report that ends a visit.
 import printf
-import ./ledger { Ledger }
+import ./ledger { Arrival, Ledger }
 import ./names { StationName }
 import ./versions { Id }
 
@@ -13,16 +13,29 @@ fn Report.add_list(edit self, heading: Str, lines: [Text]) {
   for line in lines { @text.add("  {printf.replace_control_chars(line)}\n") }
 }
 
-// `packed` has the parcels that are in the courier's folder.
+// `packed` has the parcels that are in the courier's folder, and `repeats` counts the old copies
+// that were found there.
 pub fn Report.add_partner(
   edit self,
   here: StationName,
   partner: StationName,
   ledger: Ledger,
   packed: Set<Id>,
+  repeats: Int,
 ) {
   if not @text.is_empty() { @text.add("\n") }
   @text.add("== {here} and {partner} ==\n")
+  @add_list(
+    "Arrived",
+    ledger.arrived_news
+      .sorted_by(arrival => arrival.parcel.number)
+      .map(arrival => arrival_line(partner, arrival)),
+  )
+  if ledger.arrived_news.is_empty() { @text.add("Nothing arrived.\n") }
+  if repeats > 0 {
+    @text.add("Skipped {repeats.with_noun("parcel", "parcels")} that had arrived before.\n")
+  }
+
   @add_list("Owed to {partner}, until it confirms", ledger.queue.map(parcel => {
     where_now = if packed.has(parcel.version.id) { "in the folder" } else { "left behind" }
     "#{parcel.number} {parcel.path} ({where_now})"
@@ -34,4 +47,16 @@ pub fn Report.add_partner(
 pub fn Report.add_problems(edit self, problems: [Text]) {
   if not @text.is_empty() and not problems.is_empty() { @text.add("\n") }
   @add_list("Problems", problems)
+}
+
+fn arrival_line(partner: StationName, arrival: Arrival) -> Text {
+  remark = match arrival.placement {
+    :fresh => ""
+    :replacing(_, _) => " (updated; the old one is in earlier_versions)"
+    :already_here => " (the same as yours)"
+    :outdated(_) => " (older than yours, so it's in earlier_versions)"
+    :beside(path) => " (YOU BOTH CHANGED IT: yours is untouched, and theirs is {partner}/{path})"
+  }
+
+  "#{arrival.parcel.number} {arrival.parcel.path}{remark}"
 }

@@ -1,37 +1,58 @@
 // One stop on the courier's route.
 import io
-import ./bag { Bag }
+import ./bag { Bag, Pocket }
 import ./link { Link }
+import ./names { StationName }
 import ./packing
 import ./queueing
 import ./report { Report }
 import ./station { Station }
+import ./unpacking
 
 // Prints the report, and returns whether there were no problems. Trouble with one partner or one
 // file doesn't hold up the rest.
 pub fn visit(here: Station, carried: Bag) -> Bool {
-  var links = List<Link>(), problems = List<Text>()
+  name = here.profile.name
+  var links = List<Link>(), repeats = Map<Text, Int>(), problems = List<Text>()
   for partner in here.profile.partners {
     var trade = link.open(here.home, partner) catch e {
       problems.push("Couldn't trade with {partner}: {e}.")
       continue
     }
 
-    queueing.queue_changes(edit trade, edit problems) catch e {
-      problems.push("Couldn't queue work for {partner}: {e.unquoted()}.")
+    {
+      repeats[partner] = catch_up(edit trade, name, carried, edit problems)
+    } catch e {
+      problems.push("Couldn't finish trading with {partner}: {e.unquoted()}.")
     }
 
     links.push(trade)
   }
 
-  packed = packing.pack(carried, here.profile.name, links, edit problems)
+  packed = packing.pack(carried, name, links, edit problems)
 
   var report = Report {}
   for trade in links {
-    report.add_partner(here.profile.name, trade.partner, trade.ledger, packed)
+    report.add_partner(name, trade.partner, trade.ledger, packed, repeats.get(trade.partner) else 0)
   }
 
   report.add_problems(problems)
   io.write_stdout(report.text)
+
+  // News is only forgotten once it's told, so a visit that's cut off leaves its news to the next.
+  for edit trade in links {
+    if trade.ledger.has_news() { trade.change((edit ledger) => ledger.forget_news()) }
+  }
+
   problems.is_empty()
+}
+
+// Brings the ledger up to date with the user's files and the bag, and returns the number of
+// repeats.
+fn catch_up(edit trade: Link, here: StationName, carried: Bag, edit problems: List<Text>) -> Int {
+  // The order matters. A half-unpacked file would look like the user's own edit, and an edit has
+  // to be queued before an arrival can be compared with it.
+  unpacking.finish(edit trade, edit problems)
+  queueing.queue_changes(edit trade, edit problems)
+  unpacking.take_in(edit trade, carried, Pocket { from: trade.partner, to: here }, edit problems)
 }

@@ -1,0 +1,87 @@
+// Moves an arrival's checked copy to where the ledger says. This is the only code that changes the
+// user's files, and it never renames one over another.
+import io
+import ./contents
+import ./ledger { Arrival }
+import ./link { Link }
+import ./placing { InUse }
+import ./versions { Fingerprint }
+
+// When this returns, the arrival is durable and its incoming copy is gone. It may be called again
+// after any interruption.
+pub fn put_in_place(link: Link, arrival: Arrival) {
+  home = link.home
+  expected = arrival.parcel.version.contents
+  incoming = link.incoming_file(arrival.parcel.version.id)
+  target = link.destination(arrival)
+  if home.exists(incoming) {
+    if not holds(home, incoming, expected) { fail contents.Mismatch {} }
+    match arrival.placement {
+      :fresh | :outdated(_) | :beside(_) => move(home, incoming, target)
+      :replacing(old_contents, kept_as) =>
+        replace_file(home, incoming, target, old_contents, link.earlier_file(kept_as))
+      :already_here => {
+        if not holds(home, target, expected) { fail InUse {} }
+        home.sync(target)
+        home.remove(incoming)
+      }
+    }
+  }
+
+  // The run that moved it may have been killed before it synced.
+  for at, byte in target.bytes {
+    if byte != '/' { continue }
+    if home.stat(target[..at])?.kind != :folder { break }  // The user has removed it since.
+    home.sync(target[..at])
+  }
+
+  home.sync(parent(incoming))
+}
+
+fn replace_file(
+  home: io.Folder,
+  incoming: Str,
+  target: Str,
+  old_contents: Fingerprint,
+  kept_as: Str,
+) {
+  if home.exists(target) and (not home.exists(kept_as) or is_same_file(home, target, kept_as)) {
+    if home.is_open_for_writing(target) == true { fail InUse {} }
+    move(home, target, kept_as)
+  }
+
+  {
+    // The old file is checked after its move, so that no edit can slip in between the two.
+    if home.exists(kept_as) and not holds(home, kept_as, old_contents) { fail InUse {} }
+    move(home, incoming, target)
+  } catch failure {
+    if home.exists(kept_as) and not home.exists(target) { move(home, kept_as, target) }
+    fail failure
+  }
+}
+
+// Fails with `exists` if `to` is taken.
+fn move(home: io.Folder, from: Str, to: Str) {
+  // On some disks, a move that's cut off leaves the file with both names.
+  if is_same_file(home, from, to) {
+    home.sync(parent(to))
+    home.remove(from)
+  } else {
+    // One at a time, since a killed run may have left any of them unsynced.
+    for at, byte in to.bytes {
+      if byte == '/' { home.make_folders(to[..at]) }
+    }
+
+    home.rename_new(from, to)
+  }
+}
+
+fn holds(home: io.Folder, path: Str, expected: Fingerprint) -> Bool {
+  placing.look(home, path) == :file(expected)
+}
+
+fn is_same_file(home: io.Folder, first: Str, second: Str) -> Bool {
+  home.stat(first) is some(one) and home.stat(second) is some(other) and one.is_same_file(other)
+}
+
+fn parent(path: Str) -> Str { path.cut_last('/').0 }

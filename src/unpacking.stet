@@ -1,0 +1,159 @@
+// Takes parcels out of the bag, in steps that are safe to cut off anywhere:
+//
+// 1. Copy the parcel's bytes to the station's own disk, and check them.
+// 2. Save in the ledger where that copy is to go.
+// 3. Rename it to there.
+// 4. Save in the ledger that it has arrived.
+//
+// Between 2 and 4, the copy is missing just if the rename has happened. So a later run can tell
+// whether the file arrived, even if the user has edited, moved or deleted it since.
+import io
+import ./bag { Bag, Pocket }
+import ./contents
+import ./ledger { Arrival, Parcel }
+import ./link { Link }
+import ./moving
+import ./placing
+import ./versions { Id }
+
+// A parcel, and its path in the bag.
+type Waiting { path: Text, parcel: Parcel }
+
+// Takes in what's in `pocket`, and returns how many of its parcels had arrived before.
+pub fn take_in(edit link: Link, carried: Bag, pocket: Pocket, edit problems: List<Text>) -> Int {
+  var waiting = read_labels(carried, pocket, edit problems), repeats = 0
+
+  // With the newest first, a file that was changed several times is only replaced once.
+  waiting.sort_by(item => item.parcel.number)
+  waiting.reverse()
+
+  // Where a version goes depends on the one before it, so a round has one parcel for each path.
+  while not waiting.is_empty() {
+    var round = Map<Text, Waiting>(), later = List<Waiting>()
+    for item in take waiting {
+      if link.ledger.saved.has(item.parcel.version.id) {
+        repeats += 1
+        discard(carried, item.path, edit problems)
+      } else if round.has(item.parcel.path) {
+        later.push(item)
+      } else {
+        round[copy item.parcel.path] = item
+      }
+    }
+
+    unpack_round(edit link, carried, pocket, round.values().reversed(), edit problems)
+    waiting = later
+  }
+
+  repeats
+}
+
+fn read_labels(carried: Bag, pocket: Pocket, edit problems: List<Text>) -> List<Waiting> {
+  var waiting = List<Waiting>()
+  for path in carried.parcel_files(pocket) {
+    opened = carried.open_parcel(pocket, path) catch e {
+      problems.push("Couldn't read a parcel from {pocket.from}: {e.unquoted()}.")
+      continue
+    }
+
+    if opened is some(found) {
+      waiting.push(Waiting { path, parcel: found.parcel })
+    } else {
+      problems.push(
+        "Threw away a damaged parcel from {pocket.from}. If it's owed, it will come again."
+      )
+      discard(carried, path, edit problems)
+    }
+  }
+
+  waiting
+}
+
+fn unpack_round(
+  edit link: Link,
+  carried: Bag,
+  pocket: Pocket,
+  round: [Waiting],
+  edit problems: List<Text>,
+) {
+  var arrivals = List<Arrival>()
+  for item in round {
+    arrival = stage(link, carried, pocket, item) catch failure {
+      problems.push(match failure {
+        contents.Mismatch(_) => {
+          discard(carried, item.path, edit problems)
+          "Threw away {describe(link, item.parcel)}, which was damaged. It will come again."
+        }
+        placing.InUse(_) => in_use(link, item.parcel)
+        io.Error(e) => not_unpacked(link, item.parcel, e)
+      })
+
+      continue
+    }
+
+    arrivals.push(arrival)
+  }
+
+  if arrivals.is_empty() { return }
+  link.change((edit ledger) => ledger.begin_unpacking(arrivals))
+  finish(edit link, edit problems)
+  for item in round {
+    if link.ledger.saved.has(item.parcel.version.id) { discard(carried, item.path, edit problems) }
+  }
+}
+
+// Step 1, and the decision for step 2.
+fn stage(link: Link, carried: Bag, pocket: Pocket, item: Waiting) -> Arrival {
+  opened = carried.open_parcel(pocket, item.path) else fail contents.Mismatch {}
+  version = item.parcel.version
+  contents.save_checked(
+    opened.file,
+    version.contents,
+    link.home,
+    link.incoming_file(version.id),
+    at: opened.at,
+  )
+  Arrival { parcel: item.parcel, placement: placing.place(link, item.parcel) }
+}
+
+// Steps 3 and 4, whether this run took the first two or an earlier one did. A file that can't be
+// moved is given up, and since it's never confirmed, it comes again.
+pub fn finish(edit link: Link, edit problems: List<Text>) {
+  if link.ledger.unpacking.is_empty() { return }
+  var done = Set<Id>()
+  for arrival in link.ledger.unpacking {
+    id = arrival.parcel.version.id
+    moving.put_in_place(link, arrival) catch failure {
+      // If the rename happened after all, the plan has to stay for the next run to finish.
+      if failure is io.Error(e) and not link.home.exists(link.incoming_file(id)) { fail e }
+      problems.push(match failure {
+        contents.Mismatch(_) =>
+          "Threw away {describe(link, arrival.parcel)}, which was damaged. It will come again."
+        placing.InUse(_) => in_use(link, arrival.parcel)
+        io.Error(e) => not_unpacked(link, arrival.parcel, e)
+      })
+
+      continue
+    }
+
+    done.add(id)
+  }
+
+  link.change((edit ledger) => ledger.end_unpacking(done))
+}
+
+fn discard(carried: Bag, path: Str, edit problems: List<Text>) {
+  carried.remove(path) catch e { problems.push("Couldn't clear away {e.unquoted()}.") }
+}
+
+fn describe(link: Link, parcel: Parcel) -> Text {
+  "#{parcel.number} {parcel.path} from {link.partner}"
+}
+
+fn in_use(link: Link, parcel: Parcel) -> Text {
+  "Couldn't unpack {describe(link, parcel)}: your copy is being changed. Close it and visit again."
+}
+
+fn not_unpacked(link: Link, parcel: Parcel, cause: io.Error) -> Text {
+  "Couldn't unpack {describe(link, parcel)}: {cause.unquoted()}."
+}
