@@ -1,6 +1,8 @@
 // Helpers for tests that run the real main on a simulated machine. The office and two schools each
 // have a home there, named after them, and the courier's folder is `bag`.
-import server/scenarios { CommandResult, main_host, read_file_bytes, run_command, write_file }
+import server/scenarios {
+  CommandResult, main_host, read_file_bytes, remove_file, run_command, write_file,
+}
 
 pub fn set_up_district() {
   expect run_command("init office office chaska pisac").exit_code == 0
@@ -32,4 +34,23 @@ pub fn damage(path: Str, at: Int) {
   var contents = read_file_bytes(path) else panic("there's no {path}")
   contents[at.floor_mod(contents.size)] ^= 1
   write_file(path, contents)
+}
+
+// A folder's files at one moment, by their paths below it.
+pub type FolderCopy = List<(Text, List<u8>)>
+
+pub fn copy_of(folder: Str) -> FolderCopy {
+  files_in(folder)
+    .map(path => (copy path[folder.size + 1..], read_file_bytes(path) else panic("{path}")))
+}
+
+// Replaces the files below `folder`. An empty copy of the bag stands for a trip that was lost.
+pub fn restore(folder: Str, saved: FolderCopy) {
+  for path in files_in(folder) { remove_file(path) }
+  for (path, contents) in saved { write_file("{folder}/{path}", contents) }
+}
+
+// Returns a line for each text file below `folder`, with its path and its contents.
+pub fn listing(folder: Str) -> List<Text> {
+  copy_of(folder).map(((path, contents)) => "{path}: {contents.utf8_lossy()}")
 }

@@ -1,0 +1,151 @@
+// Stories of trips that go wrong, and of files that both sides change.
+import server/scenarios { read_file, read_file_bytes, remove_file, run_command, write_file }
+import ./main
+import ./scene { copy_of, damage, listing, parcels_in, restore, set_up_district, visit }
+
+with scenarios
+
+fn with_district(story: fn()) {
+  scenarios.run(main.main, autostart: false, () => {
+    set_up_district()
+    story()
+  })
+}
+
+// The office writes a file for Chaska, and packs it.
+fn office_sends(name: Str, text: Str) {
+  write_file("office/chaska/{name}", text)
+  _ = visit("office")
+}
+
+test "a newer version takes the file's place, and the old one is kept" {
+  with_district(() => {
+    office_sends("math/plan.txt", "draft")
+    _ = visit("chaska")
+    office_sends("math/plan.txt", "final")
+    expect visit("chaska").contains("#2 math/plan.txt (updated;")
+    expect listing("chaska/office") == ["math/plan.txt: final"]
+    expect listing("chaska/earlier_versions") == ["office/math/plan (before parcel 2).txt: draft"]
+  })
+}
+
+test "an old copy of the bag brings nothing twice, not even a file that was deleted" {
+  with_district(() => {
+    office_sends("plan.txt", "draft")
+    old_bag = copy_of("bag")
+    _ = visit("chaska")
+    remove_file("chaska/office/plan.txt")
+    restore("bag", old_bag)
+    expect visit("chaska").contains("Nothing arrived.\nSkipped 1 parcel that had arrived before.")
+    expect listing("chaska/office").is_empty() and parcels_in("bag").is_empty()
+  })
+}
+
+test "a parcel that's in the bag twice arrives once" {
+  with_district(() => {
+    office_sends("plan.txt", "draft")
+    contents = read_file_bytes(parcels_in("bag")[0]) else panic("it was packed")
+    write_file("bag/to-chaska/from-office/copy of it.parcel", contents)
+    expect visit("chaska").contains("Arrived (1):\n  #1 plan.txt\nSkipped 1 parcel")
+  })
+}
+
+test "a version that turns up after a newer one doesn't replace it" {
+  with_district(() => {
+    office_sends("plan.txt", "draft")
+    late_bag = copy_of("bag")
+    office_sends("plan.txt", "final")
+    remove_file(parcels_in("bag")[0])
+    _ = visit("chaska")
+    restore("bag", late_bag)
+    expect visit("chaska").contains("#1 plan.txt (older than yours")
+    expect listing("chaska/office") == ["plan.txt: final"]
+    expect listing("chaska/earlier_versions") == ["office/plan (parcel 1).txt: draft"]
+  })
+}
+
+test "a damaged parcel is thrown away, and comes again" {
+  with_district(() => {
+    office_sends("plan.txt", "draft")
+    parcel = parcels_in("bag")[0]
+    sound = read_file_bytes(parcel) else panic("it was packed")
+    match each(0..8) {
+      0 => write_file(parcel, "")
+      1 => write_file(parcel, sound[..40])
+      2 => write_file(parcel, sound[..sound.size - 1])
+      3 => write_file(parcel, concat([sound, "x"]))
+      4 => write_file(parcel, List.filled(sound.size, u8(0)))
+      5 => damage(parcel, 8)
+      6 => damage(parcel, 60)
+      else => damage(parcel, -1)
+    }
+
+    result = run_command("visit chaska bag")
+    expect result.exit_code == 1 and result.stdout.contains("Threw away")
+    expect listing("chaska/office").is_empty() and parcels_in("bag").is_empty()
+    _ = visit("office")
+    _ = visit("chaska")
+    expect listing("chaska/office") == ["plan.txt: draft"]
+  })
+}
+
+test "a parcel that's moved to another school's pocket doesn't arrive there" {
+  with_district(() => {
+    office_sends("marks.txt", "private")
+    restore("bag/to-pisac", copy_of("bag/to-chaska"))
+    expect run_command("visit pisac bag").exit_code == 1
+    expect listing("pisac/office").is_empty()
+  })
+}
+
+test "when both sides change a file, each gets both copies, until one gives way" {
+  with_district(() => {
+    office_sends("marks.csv", "blank")
+    _ = visit("chaska")
+    write_file("chaska/office/marks.csv", "teacher's")
+    office_sends("marks.csv", "office's")
+    expect visit("chaska").contains("#2 marks.csv (YOU BOTH CHANGED IT")
+    expect visit("office").contains("theirs is chaska/marks (from chaska, parcel 1).csv)")
+    _ = visit("chaska")
+    expect listing("chaska/office")
+      == ["marks (from office, parcel 2).csv: office's", "marks.csv: teacher's"]
+    expect listing("office/chaska")
+      == ["marks (from chaska, parcel 1).csv: teacher's", "marks.csv: office's"]
+
+    // The office takes the teacher's copy. After that, an edit is simply newer.
+    remove_file("office/chaska/marks (from chaska, parcel 1).csv")
+    office_sends("marks.csv", "teacher's")
+    expect visit("chaska").contains("#3 marks.csv (the same as yours)")
+    write_file("chaska/office/marks.csv", "June")
+    _ = visit("chaska")
+    _ = visit("office")
+    expect listing("office/chaska") == ["marks.csv: June"]
+  })
+}
+
+test "a conflicting copy never takes a name that's in use" {
+  with_district(() => {
+    write_file("chaska/office/a.txt", "mine")
+    write_file("chaska/office/a (from office, parcel 1).txt", "also mine")
+    office_sends("a.txt", "theirs")
+    _ = visit("chaska")
+    expect listing("chaska/office") == [
+      "a (from office, parcel 1).txt: also mine",
+      "a (from office, parcel 1, copy 2).txt: theirs",
+      "a.txt: mine",
+    ]
+  })
+}
+
+test "a file on one side may be a folder on the other" {
+  with_district(() => {
+    write_file("chaska/office/math", "a file")
+    office_sends("math/plan.txt", "in a folder")
+    _ = visit("chaska")
+    _ = visit("office")
+    expect listing("chaska/office")
+      == ["math: a file", "plan (from office, parcel 1).txt: in a folder"]
+    expect listing("office/chaska")
+      == ["math (from chaska, parcel 1): a file", "math/plan.txt: in a folder"]
+  })
+}
