@@ -1,13 +1,14 @@
 // The bag is the folder that the courier carries. It has a pocket for each sender and recipient:
 //
 //     to-office/from-chaska/000012-ID.parcel   a sealed Label, and then the file's bytes
+//     to-office/from-chaska/receipt            a sealed Letter
 //
 // Nothing in it is the only copy of anything, and nothing is believed until its checksums hold.
 import bytes { Bytes }
 import file_trees
 import io
 import ./contents
-import ./ledger { Parcel }
+import ./ledger { Parcel, Receipt }
 import ./names { StationName }
 import ./seal
 
@@ -18,6 +19,11 @@ pub fn Pocket.folder(self) -> Text { "to-{@to}/from-{@from}" }
 pub fn Pocket.parcel_file(self, parcel: Parcel) -> Text {
   "{@folder()}/{parcel.number.zero_pad(6)}-{parcel.version.id.hex()}.parcel"
 }
+
+pub fn Pocket.receipt_file(self) -> Text { "{@folder()}/receipt" }
+
+data Letter { pocket: Pocket, receipt: Receipt }
+Letter is Bytes { is_saved = true }
 
 data Label { pocket: Pocket, parcel: Parcel }
 Label is Bytes { is_saved = true }
@@ -49,8 +55,8 @@ pub fn Bag.parcel_files(self, pocket: Pocket) -> List<Text> {
 // This isn't synced, since a parcel that comes back is just an old copy.
 pub fn Bag.remove(self, path: Str) { @folder.remove_tree(path, durable: false) }
 
-// Returns none if the label is damaged, or belongs in another pocket.
-pub fn Bag.open_parcel(self, pocket: Pocket, path: Str) -> OpenParcel? {
+// Opens a file and reads the sealed bytes that it begins with, or returns none if it has none.
+fn Bag.open_sealed(self, path: Str) -> (io.File, List<u8>)? {
   file = @folder.open(path) catch io.Error { reason: :is_folder | :link | :not_file, .. } {
     return none
   }
@@ -58,9 +64,15 @@ pub fn Bag.open_parcel(self, pocket: Pocket, path: Str) -> OpenParcel? {
   size = try seal.whole_size(try file.read_exact(0, seal.prefix_size))
   if size > file.size() { return none }
   sealed = try file.read_exact(0, size)
+  (file, sealed)
+}
+
+// Returns none if the label is damaged, or belongs in another pocket.
+pub fn Bag.open_parcel(self, pocket: Pocket, path: Str) -> OpenParcel? {
+  (file, sealed) = try @open_sealed(path)
   label = try bytes.try_decode<Label>(try seal.unwrap(sealed))
   if label.pocket != pocket { return none }
-  OpenParcel { parcel: label.parcel, file, at: size }
+  OpenParcel { parcel: label.parcel, file, at: sealed.size }
 }
 
 // Reads the whole parcel to be sure. One that can't be read isn't intact.
@@ -88,4 +100,25 @@ pub fn Bag.put(self, pocket: Pocket, parcel: Parcel, source: io.File) {
   @remove(path)
   header = sealed_label(pocket, parcel)
   contents.save_checked(source, parcel.version.contents, @folder, path, header: header)
+}
+
+pub fn Bag.put_receipt(self, pocket: Pocket, receipt: Receipt) {
+  @remove(pocket.receipt_file())
+  @folder.save(pocket.receipt_file(), seal.wrap(bytes.encode(Letter { pocket, receipt })))
+}
+
+pub type ReceiptState = absent | damaged | sound(Receipt)
+
+pub fn Bag.read_receipt(self, pocket: Pocket) -> ReceiptState {
+  if not @folder.exists(pocket.receipt_file()) { return :absent }
+  (_, sealed) = @open_sealed(pocket.receipt_file()) else return :damaged
+  body = seal.unwrap(sealed) else return :damaged
+  letter = bytes.try_decode<Letter>(body) else return :damaged
+  if letter.pocket == pocket { :sound(letter.receipt) } else { :damaged }
+}
+
+// Returns the stations that have a pocket for `recipient`.
+pub fn Bag.senders_to(self, recipient: StationName) -> List<StationName> {
+  listed = @folder.list_names("to-{recipient}") catch io.Error { reason: :missing, .. } { [] }
+  listed.filter_map(name => StationName.of(try name.strip_prefix("from-")))
 }

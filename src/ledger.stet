@@ -6,6 +6,15 @@ import ./versions { Fingerprint, Id, Version }
 // One version of one file. Each station numbers the parcels for each partner from 1.
 pub data Parcel { number: Int, path: WorkPath, version: Version }
 
+// Enough about a parcel to name it in a report.
+pub data Notice { id: Id, number: Int, path: WorkPath }
+
+fn Parcel.notice(self) -> Notice { Notice { id: @version.id, number: @number, path: @path } }
+
+// What a station tells its partner at every visit: all the parcels that it has ever saved from it,
+// and all that it still owes. So any one receipt makes up for those that were lost before it.
+pub data Receipt { saved: Set<Id>, owed: List<Notice> }
+
 // Where an arriving parcel's file goes.
 pub type Placement =
   | fresh  // At its own path, where there's nothing.
@@ -23,13 +32,28 @@ pub type Ledger {
   // The parcels that the partner hasn't confirmed, oldest first.
   pub readonly queue: List<Parcel> = [],
   last_number: Int = 0,
+  // The parcels that have left the queue.
+  pub readonly confirmed: Set<Id> = Set(),
   // The partner's parcels that are safely here.
   pub readonly saved: Set<Id> = Set(),
   // The arrivals that are being moved into place.
   pub readonly unpacking: List<Arrival> = [],
-  // The arrivals that no report has told of yet.
+  // The parcels that the partner has said it owes, and that aren't here yet.
+  pub readonly expected: Map<Id, Notice> = Map(),
+  // What no report has told of yet.
   pub readonly arrived_news: List<Arrival> = [],
+  pub readonly confirmed_news: List<Notice> = [],
 }
+  // Only a receipt takes work off the queue.
+  claim every method except [accept] {
+    every parcel in (old self).queue { @queue.has(parcel) }
+  }
+
+  // A parcel that has arrived is never forgotten, and only unpacking counts one as arrived.
+  claim every method {
+    every id in (old self).saved { @saved.has(id) }
+  }
+  claim every method except [end_unpacking] { @saved == (old self).saved }
 
 pub Ledger is Bytes { is_saved = true }
 
@@ -42,10 +66,42 @@ pub fn Ledger.is_changed(self, path: Str, contents: Fingerprint) -> Bool {
 
 // Queues a file's new contents. Its earlier versions stay queued too, until each is confirmed.
 pub fn Ledger.enqueue(edit self, path: WorkPath, id: Id, contents: Fingerprint) {
+  claim @queue.last() is some(parcel)
+    and parcel.path == path
+    and parcel.version.id == id
+    and parcel.version.contents == contents
+
   version = @files.get(path)?.edited(id, contents) else Version { id, contents }
   @last_number += 1
   @queue.push(Parcel { number: @last_number, path, version })
   @files[path] = version
+}
+
+pub fn Ledger.receipt(self) -> Receipt {
+  // A receipt confirms what has been saved, and nothing else.
+  claim result.saved == @saved
+
+  Receipt { saved: @saved, owed: @queue.map(parcel => parcel.notice()) }
+}
+
+// Takes in the partner's receipt. An old one says less than a new one, but nothing that's wrong.
+pub fn Ledger.accept(edit self, receipt: Receipt) {
+  // A parcel leaves the queue just if the receipt names it.
+  claim every parcel in old @queue {
+    @queue.has(parcel) == not receipt.saved.has(parcel.version.id)
+  }
+
+  for parcel in @queue {
+    if receipt.saved.has(parcel.version.id) {
+      @confirmed.add(parcel.version.id)
+      @confirmed_news.push(parcel.notice())
+    }
+  }
+
+  @queue.retain(parcel => not receipt.saved.has(parcel.version.id))
+  for notice in receipt.owed {
+    if not @saved.has(notice.id) { @expected[notice.id] = notice }
+  }
 }
 
 pub fn Ledger.begin_unpacking(edit self, arrivals: [Arrival]) {
@@ -57,10 +113,16 @@ pub fn Ledger.begin_unpacking(edit self, arrivals: [Arrival]) {
 
 // Records the arrivals that are `done`, and gives up the others.
 pub fn Ledger.end_unpacking(edit self, done: Set<Id>) {
+  claim every id in @saved { (old @saved).has(id) or done.has(id) }
+  claim every arrival in old @unpacking {
+    if done.has(arrival.parcel.version.id) { @saved.has(arrival.parcel.version.id) }
+  }
+
   for arrival in replace(edit @unpacking, []) {
     if not done.has(arrival.parcel.version.id) { continue }
     track(edit @files, arrival)
     @saved.add(arrival.parcel.version.id)
+    _ = @expected.swap_remove(arrival.parcel.version.id)
     @arrived_news.push(arrival)
   }
 }
@@ -76,5 +138,11 @@ fn track(edit files: Map<Text, Version>, arrival: Arrival) {
   }
 }
 
-pub fn Ledger.has_news(self) -> Bool { not @arrived_news.is_empty() }
-pub fn Ledger.forget_news(edit self) { @arrived_news.clear() }
+pub fn Ledger.has_news(self) -> Bool {
+  not @arrived_news.is_empty() or not @confirmed_news.is_empty()
+}
+
+pub fn Ledger.forget_news(edit self) {
+  @arrived_news.clear()
+  @confirmed_news.clear()
+}

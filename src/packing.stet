@@ -1,5 +1,5 @@
-// Puts the queued parcels in the bag. Each is packed at every visit until it's confirmed, since
-// there's no telling which trips will arrive.
+// Puts receipts and the queued parcels in the bag. Each is packed at every visit until it's
+// confirmed, since there's no telling which trips will arrive.
 import io
 import ./bag { Bag, Pocket }
 import ./contents
@@ -13,7 +13,11 @@ pub fn pack(carried: Bag, here: StationName, links: [Link], edit problems: List<
   var packed = Set<Id>()
   for link in links {
     pocket = Pocket { from: here, to: link.partner }
-    carried.prepare(pocket) catch e {
+    {
+      carried.prepare(pocket)
+      clear_out(carried, pocket, link)
+      carried.put_receipt(pocket, link.ledger.receipt())
+    } catch e {
       problems.push("Couldn't pack for {link.partner}: {e.unquoted()}.")
       continue
     }
@@ -34,6 +38,21 @@ pub fn pack(carried: Bag, here: StationName, links: [Link], edit problems: List<
   }
 
   packed
+}
+
+// Removes this station's parcels that are damaged or have been confirmed. One that the ledger has
+// never heard of stays, since a station that was restored from a backup may have no other copy.
+fn clear_out(carried: Bag, pocket: Pocket, link: Link) {
+  for path in carried.parcel_files(pocket) {
+    opened = carried.open_parcel(pocket, path) catch _ { continue }  // Packing it again mends it.
+    is_useless = if opened is some(found) {
+      link.ledger.confirmed.has(found.parcel.version.id)
+    } else {
+      true
+    }
+
+    if is_useless { carried.remove(path) }
+  }
 }
 
 // If the queued copy has decayed, the user's own file will do, as long as it has the same bytes.

@@ -1,6 +1,6 @@
 // The plain report that ends a visit.
 import printf
-import ./ledger { Arrival, Ledger }
+import ./ledger { Arrival, Ledger, Notice }
 import ./names { StationName }
 import ./versions { Id }
 
@@ -36,18 +36,25 @@ pub fn Report.add_partner(
     @text.add("Skipped {repeats.with_noun("parcel", "parcels")} that had arrived before.\n")
   }
 
+  @add_list("Confirmed as saved by {partner}", ledger.confirmed_news.map(notice_line))
   @add_list("Owed to {partner}, until it confirms", ledger.queue.map(parcel => {
     where_now = if packed.has(parcel.version.id) { "in the folder" } else { "left behind" }
     "#{parcel.number} {parcel.path} ({where_now})"
   }))
 
-  if ledger.queue.is_empty() { @text.add("Nothing is owed.\n") }
+  @add_list(
+    "Still to come from {partner}",
+    ledger.expected.values().sorted_by(notice => notice.number).map(notice_line),
+  )
+  if ledger.queue.is_empty() and ledger.expected.is_empty() { @text.add("Nothing is owed.\n") }
 }
 
 pub fn Report.add_problems(edit self, problems: [Text]) {
   if not @text.is_empty() and not problems.is_empty() { @text.add("\n") }
   @add_list("Problems", problems)
 }
+
+fn notice_line(notice: Notice) -> Text { "#{notice.number} {notice.path}" }
 
 fn arrival_line(partner: StationName, arrival: Arrival) -> Text {
   remark = match arrival.placement {

@@ -149,3 +149,100 @@ test "a file on one side may be a folder on the other" {
       == ["math (from chaska, parcel 1): a file", "math/plan.txt: in a folder"]
   })
 }
+
+test "work is owed until a receipt gets back, however many trips are lost" {
+  with_district(() => {
+    office_sends("plan.txt", "draft")
+    restore("bag", [])
+    expect visit("chaska").contains("Nothing arrived.")
+    expect visit("office").contains("#1 plan.txt (in the folder)")
+    _ = visit("chaska")
+    restore("bag", [])
+    expect visit("office").contains("#1 plan.txt (in the folder)")
+
+    // This receipt comes in another bag, which never held the parcel.
+    restore("bag", [])
+    _ = visit("chaska")
+    expect visit("office")
+      .contains("Confirmed as saved by chaska (1):\n  #1 plan.txt\nNothing is owed.")
+    expect listing("office/.courier/partners/chaska/queue").is_empty()
+  })
+}
+
+test "queued work still travels after its file is deleted" {
+  with_district(() => {
+    office_sends("plan.txt", "draft")
+    remove_file("office/chaska/plan.txt")
+    restore("bag", [])
+    _ = visit("office")
+    _ = visit("chaska")
+    expect listing("chaska/office") == ["plan.txt: draft"]
+  })
+}
+
+test "an old, damaged or misplaced receipt confirms nothing new" {
+  with_district(() => {
+    office_sends("plan.txt", "draft")
+    _ = visit("chaska")
+    _ = visit("pisac")
+    old_bag = copy_of("bag")
+    office_sends("plan.txt", "final")
+    _ = visit("chaska")
+    match each(0..3) {
+      0 => restore("bag", old_bag)
+      1 => damage("bag/to-office/from-chaska/receipt", 30)
+      else => restore("bag/to-office/from-chaska", copy_of("bag/to-office/from-pisac"))
+    }
+
+    expect run_command("visit office bag").stdout.contains("confirms (1):\n  #2 plan.txt (in the")
+  })
+}
+
+test "the sender clears confirmed parcels out of an old bag" {
+  with_district(() => {
+    office_sends("plan.txt", "draft")
+    old_bag = copy_of("bag")
+    _ = visit("chaska")
+    _ = visit("office")
+    restore("bag", old_bag)
+    _ = visit("office")
+    expect parcels_in("bag").is_empty()
+  })
+}
+
+test "a school is told what's still to come" {
+  with_district(() => {
+    office_sends("plan.txt", "draft")
+    remove_file(parcels_in("bag")[0])
+    old_bag = copy_of("bag")
+    expect visit("chaska").ends_with("Still to come from office (1):\n  #1 plan.txt\n")
+    _ = visit("office")
+    expect visit("chaska").ends_with("Nothing is owed.\n")
+    restore("bag", old_bag)
+    expect visit("chaska").ends_with("Nothing is owed.\n")
+  })
+}
+
+test "a station that's restored from a backup loses no work by using a number again" {
+  with_district(() => {
+    backup = copy_of("office")
+    office_sends("a.txt", "before the crash")
+    if each(true, false) { _ = visit("chaska") }
+    restore("office", backup)
+    office_sends("b.txt", "after it")
+    expect visit("chaska").contains("#1 b.txt")
+    expect listing("chaska/office") == ["a.txt: before the crash", "b.txt: after it"]
+  })
+}
+
+test "mail from a stranger waits until it's added as a partner" {
+  with_district(() => {
+    _ = run_command("init lares lares office")
+    write_file("lares/office/hello.txt", "hola")
+    _ = visit("lares")
+    expect run_command("visit office bag").stdout.contains("Left mail from lares in the folder.")
+    _ = run_command("add office lares")
+    _ = visit("office")
+    expect listing("office/lares") == ["hello.txt: hola"]
+  })
+}

@@ -19,8 +19,31 @@ import ./versions { Id }
 // A parcel, and its path in the bag.
 type Waiting { path: Text, parcel: Parcel }
 
-// Takes in what's in `pocket`, and returns how many of its parcels had arrived before.
-pub fn take_in(edit link: Link, carried: Bag, pocket: Pocket, edit problems: List<Text>) -> Int {
+pub fn take_receipt(edit link: Link, carried: Bag, pocket: Pocket, edit problems: List<Text>) {
+  state = carried.read_receipt(pocket) catch e {
+    problems.push("Couldn't read the receipt from {pocket.from}: {e.unquoted()}.")
+    return
+  }
+
+  match state {
+    :absent => {}
+    :sound(receipt) => link.change((edit ledger) => ledger.accept(receipt))
+    :damaged => {
+      problems.push(
+        "Threw away a damaged receipt from {pocket.from}. The next will make up for it."
+      )
+      discard(carried, pocket.receipt_file(), edit problems)
+    }
+  }
+}
+
+// Takes in the parcels in `pocket`, and returns how many of them had arrived before.
+pub fn take_parcels(
+  edit link: Link,
+  carried: Bag,
+  pocket: Pocket,
+  edit problems: List<Text>,
+) -> Int {
   var waiting = read_labels(carried, pocket, edit problems), repeats = 0
 
   // With the newest first, a file that was changed several times is only replaced once.

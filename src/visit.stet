@@ -29,6 +29,7 @@ pub fn visit(here: Station, carried: Bag) -> Bool {
     links.push(trade)
   }
 
+  note_strangers(here, carried, edit problems)
   packed = packing.pack(carried, name, links, edit problems)
 
   var report = Report {}
@@ -54,5 +55,19 @@ fn catch_up(edit trade: Link, here: StationName, carried: Bag, edit problems: Li
   // to be queued before an arrival can be compared with it.
   unpacking.finish(edit trade, edit problems)
   queueing.queue_changes(edit trade, edit problems)
-  unpacking.take_in(edit trade, carried, Pocket { from: trade.partner, to: here }, edit problems)
+  pocket = Pocket { from: trade.partner, to: here }
+  unpacking.take_receipt(edit trade, carried, pocket, edit problems)
+  unpacking.take_parcels(edit trade, carried, pocket, edit problems)
+}
+
+fn note_strangers(here: Station, carried: Bag, edit problems: List<Text>) {
+  senders = carried.senders_to(here.profile.name) catch e {
+    problems.push("Couldn't read {e.unquoted()}.")
+    return
+  }
+
+  for sender in senders {
+    if here.profile.partners.has(sender) { continue }
+    problems.push("Left mail from {sender} in the folder. To trade with it, use `courier add`.")
+  }
 }
