@@ -32,6 +32,14 @@ fn sealed_label(pocket: Pocket, parcel: Parcel) -> List<u8> {
   seal.wrap(bytes.encode(Label { pocket, parcel }))
 }
 
+pub fn packed_size(pocket: Pocket, parcel: Parcel) -> Size {
+  sealed_label(pocket, parcel).size + parcel.version.contents.size
+}
+
+pub fn sealed_receipt(pocket: Pocket, receipt: Receipt) -> List<u8> {
+  seal.wrap(bytes.encode(Letter { pocket, receipt }))
+}
+
 // A parcel whose label is sound. The bytes of `file` from `at` on haven't been checked yet.
 pub type OpenParcel { pub parcel: Parcel, pub file: io.File, pub at: Size }
 
@@ -76,7 +84,7 @@ pub fn Bag.open_parcel(self, pocket: Pocket, path: Str) -> OpenParcel? {
 }
 
 // Reads the whole parcel to be sure. One that can't be read isn't intact.
-fn Bag.has_intact(self, pocket: Pocket, parcel: Parcel) -> Bool {
+pub fn Bag.has_intact(self, pocket: Pocket, parcel: Parcel) -> Bool {
   {
     found = @open_parcel(pocket, pocket.parcel_file(parcel)) else return false
     found.parcel == parcel and contents.fingerprint(found.file, found.at) == parcel.version.contents
@@ -93,19 +101,37 @@ pub fn Bag.prepare(self, pocket: Pocket) {
   }
 }
 
-// Packs a parcel whose bytes are in `source`, unless a sound copy is in the bag already.
+// Packs a parcel whose bytes are in `source`.
 pub fn Bag.put(self, pocket: Pocket, parcel: Parcel, source: io.File) {
-  if @has_intact(pocket, parcel) { return }
-  path = pocket.parcel_file(parcel)
-  @remove(path)
   header = sealed_label(pocket, parcel)
-  contents.save_checked(source, parcel.version.contents, @folder, path, header: header)
+  contents.save_checked(
+    source,
+    parcel.version.contents,
+    @folder,
+    pocket.parcel_file(parcel),
+    header: header,
+  )
 }
 
-pub fn Bag.put_receipt(self, pocket: Pocket, receipt: Receipt) {
+// The old receipt goes first, since a full disk has no room for both.
+pub fn Bag.put_receipt(self, pocket: Pocket, sealed: [u8]) {
   @remove(pocket.receipt_file())
-  @folder.save(pocket.receipt_file(), seal.wrap(bytes.encode(Letter { pocket, receipt })))
+  @folder.save(pocket.receipt_file(), sealed)
 }
+
+// Stands in for the free space of a disk that doesn't say, which is filled until a write fails.
+const unknown_space = 1 << 50
+
+pub fn Bag.free_space(self) -> Size {
+  match Disk.free_space(@folder.handle) {
+    :ok(free) => min(free, unknown_space)
+    :failed(:unsupported) => unknown_space
+    :failed(reason) => fail @folder.error("", reason)
+  }
+}
+
+// A file that isn't there takes no room.
+pub fn Bag.size_of(self, path: Str) -> Size { @folder.stat(path)?.size else 0 }
 
 pub type ReceiptState = absent | damaged | sound(Receipt)
 

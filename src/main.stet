@@ -1,6 +1,7 @@
 // courier carries lessons and homework between schools and an office in a hand-delivered folder.
 import cli
 import io
+import settings
 import ./bag
 import ./names { StationName }
 import ./station { Station }
@@ -12,10 +13,29 @@ data Options { command: Command }
 type Command =
   | init(home: cli.File, name: StationName, partners: Partners)  // set up a school or an office
   | add(home: cli.File, partners: Partners)                      // trade with more stations
-  | visit(home: cli.File, folder: cli.File)                      // trade with the courier's folder
+  | visit(home: cli.File, folder: cli.File, Visit)               // trade with the courier's folder
+
+data Visit {
+  space: Space?,  // pack at most this much, such as 500K or 2G
+}
+
+data Space { bytes: Size }
+
+Space is Shown {
+  fn text(self) -> Text { "{@bytes}" }
+}
+
+Space is FromText {
+  misfit = "must be a size, such as 500K or 2G"
+
+  fn read(text: Str) -> Space? {
+    Space { bytes: try Size.of(try settings.SizeBase.binary.parse_size(text)) }
+  }
+}
 
 type Partners = List<StationName> where it.size > 0
 
+Visit is cli.Cli { space as "--space SIZE" }
 Options is cli.Cli { command as "COMMAND" }
 
 fn print_partners(here: Station) {
@@ -24,11 +44,11 @@ fn print_partners(here: Station) {
   }
 }
 
-fn run_visit(home: Path, folder: Path) -> u8 {
+fn run_visit(home: Path, folder: Path, space: Size?) -> u8 {
   if io.is_within(folder, home) or io.is_within(home, folder) { fail station.Refusal.overlap }
-  here = station.open(home)
+  var here = station.open(home)
   carried = bag.open(folder, station.lock_wait)
-  if visit.visit(here, carried) { 0 } else { 1 }
+  if visit.visit(edit here, carried, space) { 0 } else { 1 }
 }
 
 fn run(command: Command) -> u8 {
@@ -39,7 +59,8 @@ fn run(command: Command) -> u8 {
       here.add_partners(partners)
       print_partners(here)
     }
-    :visit(home, folder) => return run_visit(home.path(), folder.path())
+    :visit(home, folder, options) =>
+      return run_visit(home.path(), folder.path(), options.space?.bytes)
   }
 
   0

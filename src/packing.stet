@@ -1,48 +1,80 @@
-// Puts receipts and the queued parcels in the bag. Each is packed at every visit until it's
+// Puts receipts and queued parcels in the bag. A parcel is packed at every visit until it's
 // confirmed, since there's no telling which trips will arrive.
 import io
 import ./bag { Bag, Pocket }
 import ./contents
 import ./ledger { Parcel }
 import ./link { Link }
-import ./names { StationName }
+import ./loading
+import ./station { Profile }
 import ./versions { Id }
 
-// Returns the parcels that are now in the bag.
-pub fn pack(carried: Bag, here: StationName, links: [Link], edit problems: List<Text>) -> Set<Id> {
-  var packed = Set<Id>()
-  for link in links {
-    pocket = Pocket { from: here, to: link.partner }
-    {
-      carried.prepare(pocket)
-      clear_out(carried, pocket, link)
-      carried.put_receipt(pocket, link.ledger.receipt())
-    } catch e {
+// What became of a queued parcel at this visit.
+pub type Outcome = packed | no_room | failed
+
+// A queued parcel. `link` is a position in the list of links, and `size` includes the label.
+type Candidate { link: Size, pocket: Pocket, parcel: Parcel, size: Size }
+
+fn Candidate.path(self) -> Text { @pocket.parcel_file(@parcel) }
+
+// `space` limits the total size of this station's parcels. Receipts always travel. A parcel that's
+// missing from the result wasn't tried, and `problems` says why.
+pub fn pack(
+  carried: Bag,
+  here: Profile,
+  links: [Link],
+  space: Size?,
+  edit problems: List<Text>,
+) -> Map<Id, Outcome> {
+  var ranked = List<((Int, Int), Candidate)>(), receipts = List<(Pocket, List<u8>)>()
+  for at, link in links {
+    pocket = Pocket { from: here.name, to: link.partner }
+    clear_out(carried, pocket, link) catch e {
       problems.push("Couldn't pack for {link.partner}: {e.unquoted()}.")
       continue
     }
 
-    for parcel in link.ledger.queue {
-      pack_parcel(carried, pocket, link, parcel) catch failure {
-        reason = match failure {
-          contents.Mismatch(_) => "its queued copy is damaged"
-          io.Error(e) => e.unquoted()
-        }
-
-        problems.push("Couldn't pack #{parcel.number} {parcel.path} for {link.partner}: {reason}.")
-        continue
-      }
-
-      packed.add(parcel.version.id)
+    receipts.push((pocket, bag.sealed_receipt(pocket, link.ledger.receipt())))
+    for position, parcel in link.ledger.queue {
+      candidate = Candidate { link: at, pocket, parcel, size: bag.packed_size(pocket, parcel) }
+      ranked.push((loading.place_in_line(position, at, links.size, here.visits), candidate))
     }
   }
 
-  packed
+  ranked.sort_by(item => item.0)
+  var line = ranked.map(item => item.1), outcomes = Map<Id, Outcome>()
+  {
+    // What this station packed at earlier visits has no more right to the room than the rest.
+    on_disk = carried.free_space() + line.sum(candidate => carried.size_of(candidate.path()))
+    headroom = loading.headroom(on_disk)
+    left = max(on_disk - headroom - receipts.sum(receipt => receipt.1.size), 0)
+    room = if space is some(limit) { min(limit, left) } else { left }
+
+    var chosen = make_room(carried, line, room, edit outcomes)
+    for (pocket, sealed) in receipts {
+      carried.put_receipt(pocket, sealed) catch e {
+        problems.push("Couldn't pack the receipt for {pocket.to}: {e.unquoted()}.")
+      }
+    }
+
+    // A parcel that can't be packed gives its share of the room to those behind it.
+    loop {
+      dropped = pack_all(carried, links, chosen, headroom, edit outcomes, edit problems)
+      if dropped.is_empty() { break }
+      line.retain(candidate => not dropped.has(candidate.parcel.version.id))
+      chosen = make_room(carried, line, room, edit outcomes)
+    }
+  } catch e {
+    problems.push("Couldn't finish packing: {e.unquoted()}.")
+  }
+
+  outcomes
 }
 
 // Removes this station's parcels that are damaged or have been confirmed. One that the ledger has
 // never heard of stays, since a station that was restored from a backup may have no other copy.
 fn clear_out(carried: Bag, pocket: Pocket, link: Link) {
+  carried.prepare(pocket)
   for path in carried.parcel_files(pocket) {
     opened = carried.open_parcel(pocket, path) catch _ { continue }  // Packing it again mends it.
     is_useless = if opened is some(found) {
@@ -55,11 +87,79 @@ fn clear_out(carried: Bag, pocket: Pocket, link: Link) {
   }
 }
 
+// Returns the parcels that fit in `room`, and takes the others out of the bag.
+fn make_room(
+  carried: Bag,
+  line: [Candidate],
+  room: Size,
+  edit outcomes: Map<Id, Outcome>,
+) -> List<Candidate> {
+  var chosen = List<Candidate>()
+  for at, travels in loading.choose(line.map(candidate => candidate.size), room) {
+    if travels {
+      chosen.push(line[at])
+    } else {
+      outcomes[line[at].parcel.version.id] = :no_room
+      carried.remove(line[at].path())
+    }
+  }
+
+  chosen
+}
+
+// Returns the parcels that couldn't be packed after all.
+fn pack_all(
+  carried: Bag,
+  links: [Link],
+  chosen: [Candidate],
+  headroom: Size,
+  edit outcomes: Map<Id, Outcome>,
+  edit problems: List<Text>,
+) -> Set<Id> {
+  var dropped = Set<Id>()
+  for candidate in chosen {
+    parcel = candidate.parcel
+    if outcomes.get(parcel.version.id) == :packed { continue }
+    outcome = pack_one(carried, links[candidate.link], candidate, headroom) catch failure {
+      reason = match failure {
+        contents.Mismatch(_) => "its queued copy is damaged"
+        io.Error(e) => e.unquoted()
+      }
+
+      problems.push(
+        "Couldn't pack #{parcel.number} {parcel.path} for {candidate.pocket.to}: {reason}."
+      )
+      Outcome.failed
+    }
+
+    outcomes[parcel.version.id] = outcome
+    if outcome is not :packed { dropped.add(parcel.version.id) }
+  }
+
+  dropped
+}
+
+fn pack_one(carried: Bag, link: Link, candidate: Candidate, headroom: Size) -> Outcome {
+  if carried.has_intact(candidate.pocket, candidate.parcel) { return :packed }
+  carried.remove(candidate.path())
+
+  // Files take more room than their sizes, and FAT has a limit on each.
+  if carried.free_space() - headroom < candidate.size { return :no_room }
+  write_parcel(carried, link, candidate.pocket, candidate.parcel) catch io.Error {
+    reason: :full | :too_large,
+    ..,
+  } {
+    return :no_room
+  }
+
+  :packed
+}
+
 // If the queued copy has decayed, the user's own file will do, as long as it has the same bytes.
-fn pack_parcel(carried: Bag, pocket: Pocket, link: Link, parcel: Parcel) {
+fn write_parcel(carried: Bag, link: Link, pocket: Pocket, parcel: Parcel) {
   carried.put(pocket, parcel, link.home.open(link.queued_file(parcel.version.id))) catch failure {
     if failure is io.Error(e) and e.reason is not :missing { fail e }
-    original = link.home.open(link.work_file(parcel.path)) catch _ { fail contents.Mismatch {} }
-    carried.put(pocket, parcel, original)
+    if not link.home.exists(link.work_file(parcel.path)) { fail contents.Mismatch {} }
+    carried.put(pocket, parcel, link.home.open(link.work_file(parcel.path)))
   }
 }

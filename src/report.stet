@@ -2,6 +2,7 @@
 import printf
 import ./ledger { Arrival, Ledger, Notice }
 import ./names { StationName }
+import ./packing { Outcome }
 import ./versions { Id }
 
 pub type Report { pub text: Text = "" }
@@ -13,14 +14,14 @@ fn Report.add_list(edit self, heading: Str, lines: [Text]) {
   for line in lines { @text.add("  {printf.replace_control_chars(line)}\n") }
 }
 
-// `packed` has the parcels that are in the courier's folder, and `repeats` counts the old copies
+// `outcomes` says which parcels are in the courier's folder, and `repeats` counts the old copies
 // that were found there.
 pub fn Report.add_partner(
   edit self,
   here: StationName,
   partner: StationName,
   ledger: Ledger,
-  packed: Set<Id>,
+  outcomes: Map<Id, Outcome>,
   repeats: Int,
 ) {
   if not @text.is_empty() { @text.add("\n") }
@@ -38,7 +39,13 @@ pub fn Report.add_partner(
 
   @add_list("Confirmed as saved by {partner}", ledger.confirmed_news.map(notice_line))
   @add_list("Owed to {partner}, until it confirms", ledger.queue.map(parcel => {
-    where_now = if packed.has(parcel.version.id) { "in the folder" } else { "left behind" }
+    where_now = match outcomes.get(parcel.version.id) {
+      some(:packed) => "in the folder"
+      some(:no_room) =>
+        "left behind: no room for its {parcel.version.contents.size.with_commas()} bytes"
+      some(:failed) | none => "left behind: see the problems below"
+    }
+
     "#{parcel.number} {parcel.path} ({where_now})"
   }))
 

@@ -1,7 +1,7 @@
 // A station is a school's or an office's home folder:
 //
 //     PARTNER/           the work that it shares with that partner
-//     .courier/station   its name and its partners
+//     .courier/station   its Profile
 import bytes { Bytes }
 import io
 import ./link
@@ -14,7 +14,7 @@ const profile_file = ".courier/station"
 // How long a run waits for another to finish with a folder.
 pub const lock_wait = 5s
 
-pub data Profile { name: StationName, partners: List<StationName> = [] }
+pub data Profile { name: StationName, partners: List<StationName> = [], visits: Size = 0 }
 Profile is Bytes { is_saved = true }
 
 // Why a station can't be used as asked.
@@ -69,6 +69,11 @@ pub fn Station.add_partners(edit self, partners: [StationName]) {
     @profile.partners.push_unique(partner)
   }
 
+  @save_profile()
+}
+
+pub fn Station.count_visit(edit self) {
+  @profile.visits += 1
   @save_profile()
 }
 

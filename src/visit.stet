@@ -11,9 +11,12 @@ import ./unpacking
 
 // Prints the report, and returns whether there were no problems. Trouble with one partner or one
 // file doesn't hold up the rest.
-pub fn visit(here: Station, carried: Bag) -> Bool {
+pub fn visit(edit here: Station, carried: Bag, space: Size?) -> Bool {
+  var problems = List<Text>()
+  here.count_visit() catch e { problems.push("Couldn't save {e.unquoted()}.") }
+
   name = here.profile.name
-  var links = List<Link>(), repeats = Map<Text, Int>(), problems = List<Text>()
+  var links = List<Link>(), repeats = Map<Text, Int>()
   for partner in here.profile.partners {
     var trade = link.open(here.home, partner) catch e {
       problems.push("Couldn't trade with {partner}: {e}.")
@@ -30,11 +33,17 @@ pub fn visit(here: Station, carried: Bag) -> Bool {
   }
 
   note_strangers(here, carried, edit problems)
-  packed = packing.pack(carried, name, links, edit problems)
+  outcomes = packing.pack(carried, here.profile, links, space, edit problems)
 
   var report = Report {}
   for trade in links {
-    report.add_partner(name, trade.partner, trade.ledger, packed, repeats.get(trade.partner) else 0)
+    report.add_partner(
+      name,
+      trade.partner,
+      trade.ledger,
+      outcomes,
+      repeats.get(trade.partner) else 0,
+    )
   }
 
   report.add_problems(problems)

@@ -1,0 +1,54 @@
+// What travels first when space is short.
+
+// A parcel's place in line: its position in its partner's queue, and then that partner's turn. So
+// partners take turns, each with its oldest parcel first. A different partner leads at each visit,
+// so that every partner's oldest parcel gets the first pick of the room sooner or later.
+pub fn place_in_line(position: Size, partner: Size, partners: Size, visit: Size) -> (Int, Int) {
+  require partner < partners
+
+  (position, (partner - visit).floor_mod(partners))
+}
+
+// Says which parcels travel, given their sizes in the order of the line. One that doesn't fit
+// doesn't hold up the smaller ones behind it.
+pub fn choose(sizes: [Size], room: Size) -> List<Bool> {
+  claim result.size == sizes.size
+  claim load(sizes, result) <= room
+
+  // A parcel is left behind only if it wouldn't fit beside those that are ahead of it.
+  claim every at in 0..sizes.size { result[at] or load(sizes, result[..at]) + sizes[at] > room }
+
+  var chosen = List<Bool>(), left = room
+  for at, size in sizes {
+    invariant chosen.size == at and left == room - load(sizes, chosen)
+    invariant every past in 0..at {
+      chosen[past] or load(sizes, chosen[..past]) + sizes[past] > room
+    }
+
+    fits = size <= left
+    if fits { left -= size }
+    chosen.push(fits)
+  }
+
+  chosen
+}
+
+// The total size of the parcels that are chosen.
+spec fn load(sizes: [Size], chosen: [Bool]) -> Int {
+  is_chosen = chosen.last() else return 0
+  at = chosen.size - 1
+  load(sizes, chosen[..at]) + if is_chosen and at < sizes.size { sizes[at] } else { 0 }
+}
+
+// How much of the disk's `room` to leave free, so that the next stops can write their receipts.
+pub fn headroom(room: Size) -> Size { min(room / 16, 1 << 20) }
+
+expect choose([5, 9, 3, 2, 1], 10) == [true, false, true, true, false]
+expect choose([11], 10) == [false]
+expect choose([], 0) == []
+
+test "every partner leads in turn" {
+  for visit in 0..7 {
+    expect [0, 1, 2].min_by(partner => place_in_line(0, partner, 3, visit)) == visit % 3
+  }
+}
