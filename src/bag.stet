@@ -60,7 +60,13 @@ pub fn Bag.parcel_files(self, pocket: Pocket) -> List<Text> {
     .map(name => "{pocket.folder()}/{name}")
 }
 
-// This isn't synced, since a parcel that comes back is just an old copy.
+// Makes the removals between two stations durable, so that the disk can be pulled out.
+pub fn Bag.flush(self, one: StationName, other: StationName) {
+  @folder.sync(Pocket { from: one, to: other }.folder())
+  @folder.sync(Pocket { from: other, to: one }.folder())
+}
+
+// This isn't durable until `flush`. A parcel that comes back is just an old copy.
 pub fn Bag.remove(self, path: Str) { @folder.remove_tree(path, durable: false) }
 
 // Opens a file and reads the sealed bytes that it begins with, or returns none if it has none.

@@ -85,8 +85,8 @@ fn Link.sweep(self) {
   var needed = Set.of(@ledger.queue.map(parcel => @queued_file(parcel.version.id)))
   needed.extend(@ledger.unpacking.map(arrival => @incoming_file(arrival.parcel.version.id)))
   for folder in [queue_folder(@partner), incoming_folder(@partner)] {
-    for name in @home.list_names(folder) {
-      if not needed.has("{folder}/{name}") { @home.remove("{folder}/{name}", durable: false) }
-    }
+    unneeded = @home.list_names(folder).filter(name => not needed.has("{folder}/{name}"))
+    for name in unneeded { @home.remove("{folder}/{name}", durable: false) }
+    if not unneeded.is_empty() { @home.sync(folder) }
   }
 }

@@ -48,7 +48,8 @@ fn run_visit(home: Path, folder: Path, space: Size?) -> u8 {
   if io.is_within(folder, home) or io.is_within(home, folder) { fail station.Refusal.overlap }
   var here = station.open(home)
   carried = bag.open(folder, station.lock_wait)
-  if visit.visit(edit here, carried, space) { 0 } else { 1 }
+  went_well = visit.visit(edit here, carried, space) catch e { return io.report(1, "courier: {e}") }
+  if went_well { 0 } else { 1 }
 }
 
 fn run(command: Command) -> u8 {

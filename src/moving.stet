@@ -14,7 +14,9 @@ pub fn put_in_place(link: Link, arrival: Arrival) {
   expected = arrival.parcel.version.contents
   incoming = link.incoming_file(arrival.parcel.version.id)
   target = link.destination(arrival)
-  if home.exists(incoming) {
+  if is_same_file(home, incoming, target) {
+    move(home, incoming, target)
+  } else if home.exists(incoming) {
     if not holds(home, incoming, expected) { fail contents.Mismatch {} }
     match arrival.placement {
       :fresh | :outdated(_) | :beside(_) => move(home, incoming, target)
@@ -38,6 +40,13 @@ pub fn put_in_place(link: Link, arrival: Arrival) {
   home.sync(parent(incoming))
 }
 
+// Whether the user can have seen the file, even though `put_in_place` failed.
+pub fn has_moved(link: Link, arrival: Arrival) -> Bool {
+  incoming = link.incoming_file(arrival.parcel.version.id)
+  not link.home.exists(incoming) or is_same_file(link.home, incoming, link.destination(arrival))
+}
+
+// If this fails, it tries to put the old file back.
 fn replace_file(
   home: io.Folder,
   incoming: Str,
@@ -45,12 +54,12 @@ fn replace_file(
   old_contents: Fingerprint,
   kept_as: Str,
 ) {
-  if home.exists(target) and (not home.exists(kept_as) or is_same_file(home, target, kept_as)) {
-    if home.is_open_for_writing(target) == true { fail InUse {} }
-    move(home, target, kept_as)
-  }
-
   {
+    if home.exists(target) and (not home.exists(kept_as) or is_same_file(home, target, kept_as)) {
+      if home.is_open_for_writing(target) == true { fail InUse {} }
+      move(home, target, kept_as)
+    }
+
     // The old file is checked after its move, so that no edit can slip in between the two.
     if home.exists(kept_as) and not holds(home, kept_as, old_contents) { fail InUse {} }
     move(home, incoming, target)

@@ -34,13 +34,15 @@ Refusal is Shown {
 // An open station. No other run can change it until this is dropped.
 pub type Station { pub readonly home: io.Folder, pub readonly profile: Profile, lock: io.Lock }
 
+// It's safe to repeat this with the same name, as after a run that was cut off.
 pub fn create(path: Path, name: StationName, partners: [StationName]) -> Station {
   if partners.has(name) { fail Refusal.own_partner }
   home = io.Folder.open_or_create(path)
   lock = home.lock(lock_wait)
-  if home.exists(profile_file) { fail Refusal.already_a_station(home.name) }
+  profile = if home.exists(profile_file) { read_profile(home) } else { Profile { name } }
+  if profile.name != name { fail Refusal.already_a_station(home.name) }
   home.make_folders(records_folder)
-  var station = Station { home, profile: Profile { name }, lock }
+  var station = Station { home, profile, lock }
   station.add_partners(partners)
   station
 }

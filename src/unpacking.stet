@@ -148,7 +148,7 @@ pub fn finish(edit link: Link, edit problems: List<Text>) {
     id = arrival.parcel.version.id
     moving.put_in_place(link, arrival) catch failure {
       // If the rename happened after all, the plan has to stay for the next run to finish.
-      if failure is io.Error(e) and not link.home.exists(link.incoming_file(id)) { fail e }
+      if failure is io.Error(e) and moving.has_moved(link, arrival) { fail e }
       problems.push(match failure {
         contents.Mismatch(_) =>
           "Threw away {describe(link, arrival.parcel)}, which was damaged. It will come again."

@@ -34,6 +34,9 @@ pub fn visit(edit here: Station, carried: Bag, space: Size?) -> Bool {
 
   note_strangers(here, carried, edit problems)
   outcomes = packing.pack(carried, here.profile, links, space, edit problems)
+  for trade in links {
+    carried.flush(name, trade.partner) catch e { problems.push("Couldn't sync {e.unquoted()}.") }
+  }
 
   var report = Report {}
   for trade in links {

@@ -1,0 +1,194 @@
+// Visits that are killed, lose power, meet a failing disk, or run beside a user or another visit.
+import sim
+import tasks
+import server/scenarios { main_host, read_file, remove_file, run_command, write_file }
+import ./main
+import ./scene { copy_of, files_in, listing, parcels_in, restore, set_up_district, visit }
+
+with scenarios
+
+fn with_district(story: fn()) {
+  scenarios.run(main.main, autostart: false, () => {
+    set_up_district()
+    story()
+  })
+}
+
+// What the next visit at Chaska will find in the bag, and what it has to leave in the two folders.
+table Case | work: Str     | earlier: Str {
+  fresh    | "math/a: new" | ""
+  update   | "math/a: new" | "office/math/a (before parcel 2): old"
+  two      | "math/a: new" | "office/math/a (parcel 1): old"
+  same     | "math/a: new" | ""
+  conflict | "math/a: mine, math/a (from office, parcel 1): new" | ""
+}
+
+fn prepare(case: Case) {
+  if case is :update | :two {
+    write_file("office/chaska/math/a", "old")
+    _ = visit("office")
+  }
+
+  if case is :update { _ = visit("chaska") }
+  if case is :same { write_file("chaska/office/math/a", "new") }
+  if case is :conflict { write_file("chaska/office/math/a", "mine") }
+  write_file("office/chaska/math/a", "new")
+  _ = visit("office")
+}
+
+fn expect_unpacked(case: Case) {
+  expect listing("chaska/office").join(", ") == case.work
+  var earlier = listing("chaska/earlier_versions").join(", ")
+
+  // If the newer of two can't be unpacked at first, the older comes in and is replaced later.
+  if case is :two { earlier = earlier.replace("(before parcel 2)", "(parcel 1)") }
+  expect earlier == case.earlier
+}
+
+fn interrupted_visit(station: Str) { _ = simulate(() => run_command("visit {station} bag")) }
+
+// Whatever fails, the next visit finishes the work, even if the power fails in between.
+fn expect_to_arrive_once(case: Case) {
+  with_district(() => {
+    prepare(case)
+    old_bag = copy_of("bag")
+    interrupted_visit("chaska")
+    restore("bag", old_bag)
+    report = visit("chaska")
+    main_host().power_loss()
+    expect_unpacked(case)
+
+    // An arrival isn't taken for the teacher's own work.
+    expect report.contains("confirms (1)") == (case is :same | :conflict)
+    expect report.contains("Nothing is owed") == (case is not :same | :conflict)
+    _ = visit("office")
+    expect files_in("office/.courier/partners/chaska/queue").is_empty()
+  })
+}
+
+test "a new file arrives once" {
+  set_time_limit(120s)
+  expect_to_arrive_once(:fresh)
+}
+
+test "an update arrives once" {
+  set_time_limit(120s)
+  expect_to_arrive_once(:update)
+}
+
+test "two versions arrive once each" { expect_to_arrive_once(:two) }
+
+test "a file that's here already isn't doubled" {
+  set_time_limit(120s)
+  expect_to_arrive_once(:same)
+}
+
+test "a conflicting copy arrives once" {
+  set_time_limit(120s)
+  expect_to_arrive_once(:conflict)
+}
+
+test "a file that the teacher takes away after an interrupted visit doesn't arrive again" {
+  with_district(() => {
+    prepare(:fresh)
+
+    // A power cut can leave a file on the simulated disk with both its old name and its new. If the
+    // new one is then deleted, no program can tell that the rename happened, and it arrives again.
+    _ = simulate(except: [:power_loss], () => run_command("visit chaska bag"))
+    seen = read_file("chaska/office/math/a")
+    expect seen is none or seen == "new"
+    remove_file("chaska/office/math/a")
+    _ = run_command("visit chaska bag")
+    expect read_file("chaska/office/math/a") == if seen is none { some("new") } else { none }
+  })
+}
+
+test "what an interrupted visit confirms survives a power cut" {
+  with_district(() => {
+    prepare(:update)
+    interrupted_visit("chaska")
+    carried_away = copy_of("bag")
+    main_host().power_loss()
+    restore("bag", carried_away)
+    _ = run_command("visit office bag")
+    if files_in("office/.courier/partners/chaska/queue").is_empty() { expect_unpacked(:update) }
+  })
+}
+
+test "an arrival is reported, by the visit that was interrupted or by the next" {
+  with_district(() => {
+    prepare(:fresh)
+    first = simulate(() => run_command("visit chaska bag"))
+    second = run_command("visit chaska bag")
+    expect (first.stdout + second.stdout).contains("Arrived (1):\n  #1 math/a\n")
+  })
+}
+
+test "a bag that's snatched while it's packed delivers sound work or none, and loses nothing" {
+  with_district(() => {
+    write_file("chaska/office/essay", "once upon a time")
+    interrupted_visit("chaska")
+    _ = run_command("visit office bag")
+    expect listing("office/chaska").all(line => line == "essay: once upon a time")
+    _ = visit("chaska")
+    _ = visit("office")
+    expect listing("office/chaska") == ["essay: once upon a time"]
+    expect files_in("office/earlier_versions").is_empty()
+    expect visit("chaska").ends_with("Nothing is owed.\n")
+    expect files_in("bag/to-office") == ["bag/to-office/from-chaska/receipt"]
+  })
+}
+
+test "once the report is printed, the bag can be pulled out" {
+  with_district(() => {
+    prepare(:fresh)
+    write_file("chaska/office/essay", "once upon a time")
+    _ = visit("chaska")
+    as_reported = copy_of("bag")
+    main_host().power_loss()
+    expect copy_of("bag") == as_reported
+  })
+}
+
+test "an interrupted setup can be run again" {
+  with_district(() => {
+    _ = simulate(() => run_command("init lares lares office"))
+    expect run_command("init lares lares office").exit_code == 0
+    expect visit("lares").ends_with("Nothing is owed.\n")
+  })
+}
+
+test "two visits at once unpack a parcel once" {
+  with_district(() => {
+    prepare(:conflict)
+    write_file("second bag/README", "")
+    restore("second bag", copy_of("bag"))
+    other = each("visit chaska 'second bag'", "visit office bag")
+    _ = simulate(
+      only: [],
+      () => tasks.all(() => run_command("visit chaska bag"), () => run_command(other)),
+    )
+    _ = visit("chaska")
+    expect_unpacked(:conflict)
+  })
+}
+
+test "an edit that's saved at any moment of a visit stays in the teacher's folder" {
+  with_district(() => {
+    prepare(:update)
+    operation = each(1..=400)
+    (_, edit_made) = sim.pause_at_file_operation(
+      operation,
+      1m,
+      () => run_command("visit chaska bag"),
+      _ => write_file("chaska/office/math/a", "my edit"),
+    )
+
+    if operation == 400 { expect edit_made is none }  // So no operation was left out.
+    if edit_made is none { return }
+    _ = visit("chaska")
+    _ = visit("office")
+    expect read_file("chaska/office/math/a") == "my edit"
+    expect listing("office/chaska").any(line => line.ends_with("my edit"))
+  })
+}
