@@ -69,5 +69,11 @@ fn run(command: Command) -> u8 {
 
 fn main() -> u8 {
   options = cli.read<Options>("courier") catch e { return cli.report(e) }
-  run(options.command) catch e { io.report(2, "courier: {e}") }
+  run(options.command) catch failure {
+    if failure is io.Error(e) and e.reason is :busy {
+      return io.report(2, "courier: {e.path} is in use. Try again when the other visit has ended")
+    }
+
+    io.report(2, "courier: {failure}")
+  }
 }
