@@ -7,6 +7,9 @@ import ./names { StationName }
 import ./station { Station }
 import ./visit
 
+// Nothing that this program decides can depend on the date.
+claim never uses Clock.now
+
 // Trades files with other stations through a folder that someone carries between them.
 data Options { command: Command }
 

@@ -10,12 +10,35 @@ import ./versions { Fingerprint }
 // When this returns, the arrival is durable and its incoming copy is gone. It may be called again
 // after any interruption.
 pub fn put_in_place(link: Link, arrival: Arrival) {
+  // It writes over nothing, and only removes the incoming copy or a file's second name.
+  claim never uses files except [
+    files.read,
+    io.Folder.rename_new,
+    io.Folder.make_folders,
+    io.Folder.sync,
+    io.Folder.remove,
+    io.Folder.is_open_for_writing,
+  ]
+  claim before io.Folder.remove(_, removed, _) {
+    removed == link.incoming_file(arrival.parcel.version.id)
+      or last is_same_file(_, removed, _) returned true
+  }
+
+  // Nothing is renamed until the incoming copy has been found to hold the parcel's very bytes.
+  claim before io.Folder.rename_new(_, _, _, _, _) {
+    holds(
+      _,
+      link.incoming_file(arrival.parcel.version.id),
+      arrival.parcel.version.contents,
+    ) returned true
+  }
+
   home = link.home
   expected = arrival.parcel.version.contents
   incoming = link.incoming_file(arrival.parcel.version.id)
   target = link.destination(arrival)
   if is_same_file(home, incoming, target) {
-    move(home, incoming, target)
+    drop_old_name(home, incoming, target)
   } else if home.exists(incoming) {
     if not holds(home, incoming, expected) { fail contents.Mismatch {} }
     match arrival.placement {
@@ -71,10 +94,8 @@ fn replace_file(
 
 // Fails with `exists` if `to` is taken.
 fn move(home: io.Folder, from: Str, to: Str) {
-  // On some disks, a move that's cut off leaves the file with both names.
   if is_same_file(home, from, to) {
-    home.sync(parent(to))
-    home.remove(from)
+    drop_old_name(home, from, to)
   } else {
     // One at a time, since a killed run may have left any of them unsynced.
     for at, byte in to.bytes {
@@ -83,6 +104,12 @@ fn move(home: io.Folder, from: Str, to: Str) {
 
     home.rename_new(from, to)
   }
+}
+
+// On some disks, a move that's cut off leaves the file with both names.
+fn drop_old_name(home: io.Folder, from: Str, to: Str) {
+  home.sync(parent(to))
+  home.remove(from)
 }
 
 fn holds(home: io.Folder, path: Str, expected: Fingerprint) -> Bool {

@@ -10,7 +10,7 @@
 import io
 import ./bag { Bag, Pocket }
 import ./contents
-import ./ledger { Arrival, Parcel }
+import ./ledger { Arrival, Ledger, Parcel }
 import ./link { Link }
 import ./moving
 import ./placing
@@ -118,6 +118,8 @@ fn unpack_round(
   }
 
   if arrivals.is_empty() { return }
+
+  // allow(slow-guard): one pass over a round is nothing beside its writes
   link.change((edit ledger) => ledger.begin_unpacking(arrivals))
   finish(edit link, edit problems)
   for item in round {
@@ -142,6 +144,13 @@ fn stage(link: Link, carried: Bag, pocket: Pocket, item: Waiting) -> Arrival {
 // Steps 3 and 4, whether this run took the first two or an earlier one did. A file that can't be
 // moved is given up, and since it's never confirmed, it comes again.
 pub fn finish(edit link: Link, edit problems: List<Text>) {
+  // Only a file that has been put in place is counted as saved.
+  claim before Ledger.end_unpacking(_, finished) {
+    every id in finished {
+      any moving.put_in_place(_, placed) returned _ { placed.parcel.version.id == id }
+    }
+  }
+
   if link.ledger.unpacking.is_empty() { return }
   var done = Set<Id>()
   for arrival in link.ledger.unpacking {
