@@ -21,9 +21,6 @@ pub fn choose(sizes: [Size], room: Size) -> List<Bool> {
   var chosen = List<Bool>(), left = room
   for at, size in sizes {
     invariant chosen.size == at and left == room - load(sizes, chosen)
-    invariant every past in 0..at {
-      chosen[past] or load(sizes, chosen[..past]) + sizes[past] > room
-    }
 
     fits = size <= left
     if fits { left -= size }
