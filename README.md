@@ -1,4 +1,78 @@
 # Coursework by Courier
 
-`courier` carries lessons and homework between village schools and a district office in a
-hand-delivered folder. SPEC.md says what it's for, and NOTES.md has its rules.
+`courier` carries lessons and homework between village schools and a district office, in a folder
+that someone takes from one to the next, such as on a USB stick. It recovers from lost trips, old
+copies of the folder and writes that were cut off.
+
+Build it for Linux with `stet release -o out/courier`, and put out/ on your PATH.
+
+## Using it
+Each school or office is a *station*, with a home folder, a name and some partners. Its home has a
+folder for each partner. Whatever is put or changed there travels to that partner.
+
+```sh
+courier init district office chaska pisac   # at the office: HOME NAME PARTNERS...
+courier init school chaska office           # at a school
+mkdir stick                                 # the courier's folder
+
+echo "Add fractions" > district/chaska/lesson.txt
+courier visit district stick
+
+echo "1/2 + 1/4 = 3/4" > school/office/ana.txt
+courier visit school stick
+```
+The last visit prints:
+```text
+== chaska and office ==
+Arrived (1):
+  #1 lesson.txt
+Owed to office, until it confirms (1):
+  #1 ana.txt (in the folder)
+```
+- `courier add district lares` adds a partner.
+- `courier visit district stick --space 500M` packs no more than that. Use it at the office to keep
+  room for homework from the first schools on the route.
+- A visit exits with 0, with 1 if it met problems, or with 2 if it couldn't start. After any
+  trouble, just visit again. The courier's folder never has the only copy of queued work, so it may
+  be emptied or replaced.
+
+**When both sides change a file,** each keeps its own, and gets the other's beside it, as in
+`marks (from office, parcel 2).csv`. To settle it, one side moves the other's copy over its own.
+
+**When a newer version arrives,** the old one moves to `earlier_versions/` in the home folder. The
+program never deletes your files, so empty that when you like.
+
+**When space is short,** receipts go first. Then partners take turns, each with its oldest parcel
+first, and a parcel that doesn't fit lets smaller ones pass.
+
+## How it works
+A parcel is one version of one file, with checksums and a list of the versions that it was made
+from. That list is what makes it newer. At every visit, a station packs again all that's not yet
+confirmed, and a receipt for all that it has ever saved. src/visit.stet has the steps of a visit,
+src/bag.stet the folder's layout, and src/unpacking.stet the reason why a kill is safe.
+
+## What's proved, and what's tested
+Proved, for every input:
+- A parcel leaves the ledger's queue only through a receipt that names it. A receipt names just the
+  parcels that the ledger counts as saved, and the ledger never forgets one of those.
+- A parcel is counted as saved only after the step that puts it in place has succeeded. That step
+  renames nothing until the copy has matched its checksum, and never writes or renames over a file.
+- The program only chooses to replace a file with a version that was made from it. If both sides
+  changed the file in different ways, it chooses to keep both. Finding the changes and carrying out
+  the choice are only tested.
+- The program never reads the date. That it ignores file times is only tested.
+- The parcels that are chosen fit in the room, and one is passed over only if it doesn't fit beside
+  those ahead of it. Measuring the room and taking turns are only tested.
+
+Checked on every run: the checksums of each parcel, receipt and ledger, and that a parcel is for
+this station and names a file inside the shared folder.
+
+Only tested:
+- That nothing is lost or arrives twice through a kill, a power cut, a failing disk, a second visit
+  or an edit at the same moment (src/faults.tests), and through real kills (test/kills.py).
+- That everything arrives in the end. src/year.tests rehearses twelve school years of lost trips,
+  old and damaged folders, wrong clocks, kills and conflicts.
+- That schools leave each other's parcels alone, and the wording of the report.
+
+By hand, on a fast disk: a visit with 10,000 new files took 7 s, and one with a 5 GB file 24 s, each
+in under 25 MB of memory. It hasn't been tried on a real FAT stick.
