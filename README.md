@@ -54,9 +54,11 @@ src/bag.stet the folder's layout, and src/unpacking.stet the reason why a kill i
 ## What's proved, and what's tested
 Proved, for every input:
 - A parcel leaves the ledger's queue only through a receipt that names it. A receipt names just the
-  parcels that the ledger counts as saved, and the ledger never forgets one of those.
+  parcels that the ledger counts as saved, and the ledger never forgets one of those. Saving
+  and reading ledgers and receipts is only tested.
 - A parcel is counted as saved only after the step that puts it in place has succeeded. That step
-  renames nothing until the copy has matched its checksum, and never writes or renames over a file.
+  renames nothing until the copy has passed its check, and never writes or renames over a file. That
+  the check finds damage is only tested.
 - The program only chooses to replace a file with a version that was made from it. If both sides
   changed the file in different ways, it chooses to keep both. Finding the changes and carrying out
   the choice are only tested.

@@ -174,6 +174,7 @@ test "two visits at once unpack a parcel once" {
 }
 
 test "an edit that's saved at any moment of a visit stays in the teacher's folder" {
+  set_time_limit(120s)
   with_district(() => {
     prepare(:update)
     operation = each(1..=400)

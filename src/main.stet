@@ -3,12 +3,18 @@ import cli
 import io
 import settings
 import ./bag
+import ./ledger
 import ./names { StationName }
 import ./station { Station }
+import ./unpacking
 import ./visit
 
 // Nothing that this program decides can depend on the date.
 claim never uses Clock.now
+
+// There's no other way to count a parcel as saved, or to take one off the queue.
+claim never uses ledger.Ledger.end_unpacking except [unpacking.finish]
+claim never uses ledger.Ledger.accept except [unpacking.take_receipt]
 
 // Trades files with other stations through a folder that someone carries between them.
 data Options { command: Command }
