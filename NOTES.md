@@ -1,12 +1,7 @@
 # Notes
 
 ## Open questions about the spec
-- **Is the courier trusted?** The spec speaks of accidents only, so parcels have checksums but are
-  neither signed nor encrypted. Whoever holds the folder can read work, and could forge a receipt.
-- **Should deleting a file travel?** The spec doesn't say. It doesn't travel, since that can't lose
-  anybody's work. A renamed file travels as a new one.
-- **Must a file that's larger than the courier's folder travel?** Files aren't cut into pieces. Such
-  a file stays queued, and each report says so, until a larger folder comes.
+None.
 
 ## Rules that must always hold
 1. My work stays queued until its recipient confirms that it's safely saved, and nobody confirms
@@ -19,6 +14,11 @@
 7. A school takes only what's addressed to it, and leaves the other schools' parcels alone.
 
 ## Other rules that a user would notice
+- The courier is trusted. Parcels have checksums, but are neither signed nor encrypted, so whoever
+  holds the folder can read work, and could forge a receipt.
+- Deleting a file doesn't travel. A renamed file travels as a new one.
+- Files aren't cut into pieces. One that's larger than the courier's folder stays queued, and each
+  report says so, until a larger folder comes.
 - Only ordinary files travel, with their names and bytes. Hidden files and empty folders are passed
   over, links and pipes are reported, and permissions and times stay behind.
 - Every version that a visit finds is delivered. One that arrives after a newer one goes straight to
