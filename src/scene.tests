@@ -54,3 +54,5 @@ pub fn restore(folder: Str, saved: FolderCopy) {
 pub fn listing(folder: Str) -> List<Text> {
   copy_of(folder).map(((path, contents)) => "{path}: {contents.utf8_lossy()}")
 }
+
+pub fn kilobytes(count: Size) -> Text { "x".repeat(count * 1024) }

@@ -3,7 +3,7 @@ import server/scenarios {
   main_host, read_file, read_file_bytes, remove_file, run_command, write_file,
 }
 import ./main
-import ./scene { copy_of, damage, listing, parcels_in, restore, set_up_district, visit }
+import ./scene { copy_of, damage, kilobytes, listing, parcels_in, restore, set_up_district, visit }
 
 with scenarios
 
@@ -248,8 +248,6 @@ test "mail from a stranger waits until it's added as a partner" {
     expect listing("office/lares") == ["hello.txt: hola"]
   })
 }
-
-fn kilobytes(count: Size) -> Text { "x".repeat(count * 1024) }
 
 test "when space is short, schools take turns, and a large file doesn't hold up small ones" {
   with_district(() => {
