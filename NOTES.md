@@ -12,6 +12,10 @@ None.
 5. Which version is newer never depends on a clock or on a file's times.
 6. However many trips go wrong, a few good ones deliver all that's owed and fits in the folder.
 7. A school takes only what's addressed to it, and leaves the other schools' parcels alone.
+8. With N partners and the same room each time, each partner's oldest parcel that fits the room by
+   itself arrives within N good trips in a row. That's so however often I visit between trips,
+   whatever is queued for the others, and even if some other school is never reached.
+9. Visiting again before the courier leaves never costs a school its turn.
 
 ## Other rules that a user would notice
 - The courier is trusted. Parcels have checksums, but are neither signed nor encrypted, so whoever
@@ -33,6 +37,9 @@ None.
 - The courier's folder has to exist, and can't be inside the home or hold it.
 - A sixteenth of the disk's room, up to 1 MiB, is left free for the next stops' receipts. Receipts
   don't count toward `--space`, and grow by about 23 bytes for each parcel ever saved.
+- Adding a partner doesn't move the lead. If the partner that leads has nothing to travel, or its
+  records are damaged, the next goes first, and still leads the next trip.
+- A receipt from a program without stamps is removed from the folder once it's taken in.
 - A visit that's cut off leaves its news to the next report, which may repeat some.
 - Confirmed work isn't sent again, even to a station that has lost its disk. To resend a file,
   rename it.

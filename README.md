@@ -45,6 +45,24 @@ program never deletes your files, so empty that when you like.
 **When space is short,** receipts go first. Then partners take turns, each with its oldest parcel
 first, and a parcel that doesn't fit lets smaller ones pass.
 
+**The lead passes once for each trip.** The partner that has the first turn *leads*. A station's
+first visit is led by its second partner, if it has two or more.
+- The lead stays at a visit that finds the folder as this station's previous visit left it, with no
+  partner having visited since. So visit as often as you like before the courier leaves. New work
+  takes its place in line, and with the same work and room, the same parcels stay in the folder.
+- At any other visit it passes to the next partner, in the order that they were added. That includes
+  an empty or a different folder, and one that a partner has visited with nothing to take or to say.
+
+A station goes by a random stamp that each visit leaves on its receipts, and by the names of its own
+parcels. That has limits:
+- A trip that reached no partner, or an exact copy of the folder, looks like no trip. So does a
+  partner's visit that took nothing and couldn't write a receipt, or whose receipt can't be read.
+- Other files, other stations' mail to each other and damage inside a parcel aren't signs of a trip.
+- After a visit that was cut off, only a change in the stamps that others left is a sign of one.
+- If you alternate between two folders, the lead passes at every change.
+- The first visit after an upgrade from a program without stamps always passes the lead. Partners may
+  go on using that program, but it can't open a home that this one has written to.
+
 ## How it works
 A parcel is one version of one file, with checksums and a list of the versions that it was made
 from. That list is what makes it newer. At every visit, a station packs again all that's not yet

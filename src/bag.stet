@@ -1,7 +1,7 @@
 // The bag is the folder that the courier carries. It has a pocket for each sender and recipient:
 //
 //     to-office/from-chaska/000012-ID.parcel   a sealed Label, and then the file's bytes
-//     to-office/from-chaska/receipt            a sealed Letter
+//     to-office/from-chaska/receipt            a sealed Letter, and then a sealed stamp
 //
 // Nothing in it is the only copy of anything, and nothing is believed until its checksums hold.
 import bytes { Bytes }
@@ -11,6 +11,7 @@ import ./contents
 import ./ledger { Parcel, Receipt }
 import ./names { StationName }
 import ./seal
+import ./versions { Id }
 
 pub data Pocket { from: StationName, to: StationName }
 
@@ -36,8 +37,10 @@ pub fn packed_size(pocket: Pocket, parcel: Parcel) -> Size {
   sealed_label(pocket, parcel).size + parcel.version.contents.size
 }
 
+// The stamp is random, so no two visits leave the same receipt. It's outside the Letter so that a
+// program from before stamps can still read that.
 pub fn sealed_receipt(pocket: Pocket, receipt: Receipt) -> List<u8> {
-  seal.wrap(bytes.encode(Letter { pocket, receipt }))
+  seal.wrap(bytes.encode(Letter { pocket, receipt })) + seal.wrap(bytes.encode(Id.random()))
 }
 
 // A parcel whose label is sound. The bytes of `file` from `at` on haven't been checked yet.
@@ -75,10 +78,14 @@ fn Bag.open_sealed(self, path: Str) -> (io.File, List<u8>)? {
     return none
   }
 
-  size = try seal.whole_size(try file.read_exact(0, seal.prefix_size))
-  if size > file.size() { return none }
-  sealed = try file.read_exact(0, size)
+  sealed = try read_sealed(file, 0)
   (file, sealed)
+}
+
+fn read_sealed(file: io.File, at: Size) -> List<u8>? {
+  size = try seal.whole_size(try file.read_exact(at, seal.prefix_size))
+  if size > file.size() - at { return none }
+  file.read_exact(at, size)
 }
 
 // Returns none if the label is damaged, or belongs in another pocket.
@@ -139,14 +146,18 @@ pub fn Bag.free_space(self) -> Size {
 // A file that isn't there takes no room.
 pub fn Bag.size_of(self, path: Str) -> Size { @folder.stat(path)?.size else 0 }
 
-pub type ReceiptState = absent | damaged | sound(Receipt)
+pub type ReceiptState = absent | damaged | sound(Receipt, stamp: Id?)
 
 pub fn Bag.read_receipt(self, pocket: Pocket) -> ReceiptState {
   if not @folder.exists(pocket.receipt_file()) { return :absent }
-  (_, sealed) = @open_sealed(pocket.receipt_file()) else return :damaged
+  (file, sealed) = @open_sealed(pocket.receipt_file()) else return :damaged
   body = seal.unwrap(sealed) else return :damaged
   letter = bytes.try_decode<Letter>(body) else return :damaged
-  if letter.pocket == pocket { :sound(letter.receipt) } else { :damaged }
+  if letter.pocket != pocket { return :damaged }
+  if file.size() == sealed.size { return :sound(letter.receipt, none) }
+  sealed_stamp = read_sealed(file, sealed.size) else return :damaged
+  stamp = bytes.try_decode<Id>(seal.unwrap(sealed_stamp) else return :damaged) else return :damaged
+  :sound(letter.receipt, stamp)
 }
 
 // Returns the stations that have a pocket for `recipient`.

@@ -1,12 +1,12 @@
 // What travels first when space is short.
 
 // A parcel's place in line: its position in its partner's queue, and then that partner's turn. So
-// partners take turns, each with its oldest parcel first. A different partner leads at each visit,
+// partners take turns, each with its oldest parcel first. A different partner leads on each trip,
 // so that every partner's oldest parcel gets the first pick of the room sooner or later.
-pub fn place_in_line(position: Size, partner: Size, partners: Size, visit: Size) -> (Int, Int) {
+pub fn place_in_line(position: Size, partner: Size, partners: Size, lead: Size) -> (Int, Int) {
   require partner < partners
 
-  (position, (partner - visit).floor_mod(partners))
+  (position, (partner - lead).floor_mod(partners))
 }
 
 // Says which parcels travel, given their sizes in the order of the line. One that doesn't fit
@@ -45,7 +45,7 @@ expect choose([11], 10) == [false]
 expect choose([], 0) == []
 
 test "every partner leads in turn" {
-  for visit in 0..7 {
-    expect [0, 1, 2].min_by(partner => place_in_line(0, partner, 3, visit)) == visit % 3
+  for lead in 0..7 {
+    expect [0, 1, 2].min_by(partner => place_in_line(0, partner, 3, lead)) == lead % 3
   }
 }

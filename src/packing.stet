@@ -35,9 +35,11 @@ pub fn pack(
     }
 
     receipts.push((pocket, bag.sealed_receipt(pocket, link.ledger.receipt())))
+    partner = here.partners.find(link.partner) else panic("each link is with a partner")
     for position, parcel in link.ledger.queue {
       candidate = Candidate { link: at, pocket, parcel, size: bag.packed_size(pocket, parcel) }
-      ranked.push((loading.place_in_line(position, at, links.size, here.visits), candidate))
+      place = loading.place_in_line(position, partner, here.partners.size, here.lead)
+      ranked.push((place, candidate))
     }
   }
 

@@ -7,6 +7,7 @@ import io
 import ./link
 import ./names { StationName }
 import ./seal
+import ./survey { Survey }
 
 const records_folder = ".courier"
 const profile_file = ".courier/station"
@@ -14,8 +15,19 @@ const profile_file = ".courier/station"
 // How long a run waits for another to finish with a folder.
 pub const lock_wait = 5s
 
-pub data Profile { name: StationName, partners: List<StationName> = [], visits: Size = 0 }
-Profile is Bytes { is_saved = true }
+pub data Profile {
+  name: StationName,
+  partners: List<StationName> = [],
+  // The position of the partner that leads. Older programs saved a count of visits here, which
+  // wraps around to the same partner.
+  lead: Size = 0,
+  left: Survey? = none,  // The bag as the last visit left it.
+}
+
+Profile is Bytes {
+  is_saved = true
+  lead as "visits"
+}
 
 // Why a station can't be used as asked.
 pub type Refusal = not_a_station(Text) | already_a_station(Text) | own_partner | overlap
@@ -71,12 +83,29 @@ pub fn Station.add_partners(edit self, partners: [StationName]) {
     @profile.partners.push_unique(partner)
   }
 
-  @save_profile()
+  @save(@profile)
 }
 
-pub fn Station.count_visit(edit self) {
-  @profile.visits += 1
-  @save_profile()
+// Passes the lead on, unless the bag hasn't been anywhere. This comes before any change to the bag,
+// so that a visit that's cut off isn't taken for a trip.
+pub fn Station.begin_visit(edit self, found: Survey) {
+  if @profile.left is some(left) and left.matches(found) {
+    // What was known before outlasts a read that failed just now, and may have hidden a trip.
+    @profile.left = left.during_visit()
+  } else {
+    @profile.lead = (@profile.lead + 1) % @profile.partners.size
+    @profile.left = found.during_visit()
+  }
+
+  @save(@profile)
 }
 
-fn Station.save_profile(self) { @home.save(profile_file, seal.wrap(bytes.encode(@profile))) }
+// Saves the bag as it's left, for the next run.
+pub fn Station.end_visit(self, last: Survey) {
+  begun = @profile.left else panic("the visit has begun")
+  @save(Profile { ..@profile, left: begun.completed_by(last) })
+}
+
+fn Station.save(self, profile: Profile) {
+  @home.save(profile_file, seal.wrap(bytes.encode(profile)))
+}

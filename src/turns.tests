@@ -1,7 +1,8 @@
 // Stories of an office that has more lessons than the courier has room for.
-import server/scenarios { run_command, write_file }
+import codec
+import server/scenarios { read_file_bytes, remove_file, run_command, write_file }
 import ./main
-import ./scene { files_in, kilobytes, set_up_district, visit }
+import ./scene { damage, files_in, kilobytes, parcels_in, set_up_district, visit }
 
 with scenarios
 
@@ -39,5 +40,101 @@ test "three visits a week shut none of three schools out" {
   with_district(() => {
     add_lares()
     expect term(["chaska", "pisac", "lares"], 3) == [4, 4, 4]
+  })
+}
+
+// No lesson leaves room for another, and a school that gets one is still owed one.
+fn write_lessons() {
+  for path in ["chaska/1", "chaska/2", "pisac/1", "pisac/2"] {
+    write_file("office/{path}", kilobytes(3))
+  }
+}
+
+// Visits the office, and returns the school whose lesson is packed.
+fn leader() -> Text {
+  _ = run_command("visit office bag {space}")
+  [parcel] = parcels_in("bag") else panic("there's room for just one")
+  copy parcel.trim_prefix("bag/to-").cut('/').0
+}
+
+test "a visit that's cut off, and then made again, costs no school its turn" {
+  set_time_limit(120s)
+  is_repeat = each(false, true)
+  with_district(() => {
+    write_lessons()
+    expect leader() == "pisac"
+    _ = visit("chaska")
+    if is_repeat { expect leader() == "chaska" }
+    _ = simulate(() => run_command("visit office bag {space}"))
+    expect leader() == "chaska"
+  })
+}
+
+test "the lead passes after a trip, even if the visit before it was cut off" {
+  set_time_limit(120s)
+  with_district(() => {
+    write_lessons()
+    expect leader() == "pisac"
+    _ = simulate(() => run_command("visit office bag {space}"))
+    _ = run_command("visit chaska bag")
+    expect leader() == "chaska"
+  })
+}
+
+test "a visit shows even if its receipt is damaged, or it took a parcel and left no receipt" {
+  with_district(() => {
+    write_lessons()
+    expect leader() == "pisac"
+    _ = visit("pisac")
+    receipt = "bag/to-office/from-pisac/receipt"
+    match each(0..3) {
+      0 => damage(receipt, 30)
+      1 => damage(receipt, -1)
+      else => remove_file(receipt)
+    }
+
+    expect leader() == "chaska"
+    expect leader() == "chaska"
+  })
+}
+
+test "a partner whose records are damaged doesn't move the lead" {
+  with_district(() => {
+    add_lares()
+    write_lessons()
+    write_file("office/lares/lesson", kilobytes(3))
+    expect leader() == "pisac"
+    damage("office/.courier/partners/chaska/ledger", 0)
+    expect leader() == "pisac"
+  })
+}
+
+// The program from before stamps wrote these: the office's profile after three visits, and Pisac's
+// receipt for nothing.
+const old_profile = "434f5552494552310000001dffffffe283ee00df30e4ab03466f66666963656246636861736b61"
+  + "4570697361637d1960deed9411a1fbca9a2b224ddccf35ea869265c93626600ae5d34a2faa2a"
+
+const old_receipt = "434f5552494552310000001effffffe182a828a55882610ab815466f6666696365457069736163"
+  + "82777db3fc60608f35121510012c1e3450255338913dfaa52c6ca5ed9b026a6fc4788c54c7e1a3"
+
+fn write_hex(path: Str, hex: Str) { write_file(path, codec.from_hex(hex) else panic("it's hex")) }
+
+test "an older program's home goes on in its order, and its visits to the folder show" {
+  with_district(() => {
+    write_hex("office/.courier/station", old_profile)
+    write_lessons()
+    for school in ["chaska", "pisac", "chaska"] {
+      write_hex("bag/to-office/from-pisac/receipt", old_receipt)
+      _ = visit("office", space)
+      expect leader() == school
+    }
+  })
+}
+
+test "a receipt begins with all that an older program reads" {
+  with_district(() => {
+    _ = visit("pisac")
+    written = read_file_bytes("bag/to-office/from-pisac/receipt") else panic("it was packed")
+    expect codec.hex(written).starts_with(old_receipt)
   })
 }

@@ -27,7 +27,12 @@ pub fn take_receipt(edit link: Link, carried: Bag, pocket: Pocket, edit problems
 
   match state {
     :absent => {}
-    :sound(receipt) => link.change((edit ledger) => ledger.accept(receipt))
+    :sound(receipt, stamp) => {
+      link.change((edit ledger) => ledger.accept(receipt))
+
+      // An older program may write the very same receipt again, so only a gap can show its visit.
+      if stamp is none { discard(carried, pocket.receipt_file(), edit problems) }
+    }
     :damaged => {
       problems.push(
         "Threw away a damaged receipt from {pocket.from}. The next will make up for it."

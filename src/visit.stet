@@ -7,15 +7,18 @@ import ./packing
 import ./queueing
 import ./report { Report }
 import ./station { Station }
+import ./survey
 import ./unpacking
 
 // Prints the report, and returns whether there were no problems. Trouble with one partner or one
 // file doesn't hold up the rest.
 pub fn visit(edit here: Station, carried: Bag, space: Size?) -> Bool {
   var problems = List<Text>()
-  here.count_visit() catch e { problems.push("Couldn't save {e.unquoted()}.") }
-
   name = here.profile.name
+  here.begin_visit(survey.of(carried, name, here.profile.partners)) catch e {
+    problems.push("Couldn't save {e.unquoted()}.")
+  }
+
   var links = List<Link>(), repeats = Map<Text, Int>()
   for partner in here.profile.partners {
     var trade = link.open(here.home, partner) catch e {
@@ -36,6 +39,10 @@ pub fn visit(edit here: Station, carried: Bag, space: Size?) -> Bool {
   outcomes = packing.pack(carried, here.profile, links, space, edit problems)
   for trade in links {
     carried.flush(name, trade.partner) catch e { problems.push("Couldn't sync {e.unquoted()}.") }
+  }
+
+  here.end_visit(survey.of(carried, name, here.profile.partners)) catch e {
+    problems.push_unique("Couldn't save {e.unquoted()}.")
   }
 
   var report = Report {}

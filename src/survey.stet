@@ -1,0 +1,81 @@
+// What a station can tell from the bag about whether it has been on a trip. Each visit leaves a new
+// stamp on its receipts, so it shows even if the visitor had nothing to take or to say.
+import bytes { Bytes }
+import sha256
+import ./bag { Bag, Pocket }
+import ./names { StationName }
+import ./versions { Id }
+
+// What one sender's receipt shows.
+type Trace = absent | stamped(Id) | unstamped | unknown
+
+// A part that's unknown is no sign of a trip.
+pub type Survey {
+  theirs: Map<StationName, Trace>,
+  ours: [u8; 32]?,  // A hash of this station's own stamps and parcels' names, if they're known.
+}
+
+pub Survey is Bytes
+
+// Whatever can't be read is unknown here, and is reported by the step that needs it.
+pub fn of(carried: Bag, here: StationName, partners: [StationName]) -> Survey {
+  // A stranger may be a partner by the next visit.
+  var senders = Set.of(partners), theirs = Map<StationName, Trace>()
+  senders.extend(carried.senders_to(here) catch _ { [] })
+  for sender in senders {
+    theirs[sender] = trace_in(carried, Pocket { from: sender, to: here }) catch _ { :unknown }
+  }
+
+  Survey { theirs, ours: some(hash_own_mail(carried, here, partners)) catch _ { none } }
+}
+
+fn trace_in(carried: Bag, pocket: Pocket) -> Trace {
+  match carried.read_receipt(pocket) {
+    :absent => :absent
+    :sound(_, some(stamp)) => :stamped(stamp)
+    :sound(_, none) | :damaged => :unstamped
+  }
+}
+
+fn hash_own_mail(carried: Bag, here: StationName, partners: [StationName]) -> [u8; 32] {
+  var lines = List<Text>()
+  for partner in partners {
+    pocket = Pocket { from: here, to: partner }
+    if trace_in(carried, pocket) is :stamped(stamp) { lines.push(stamp.hex()) }
+    lines.append(carried.parcel_files(pocket))
+  }
+
+  sha256.sha256(lines.join("\n"))
+}
+
+fn Survey.trace(self, sender: StationName) -> Trace { @theirs.get(sender) else :absent }
+
+fn agree(one: Trace, other: Trace) -> Bool { one == other or one is :unknown or other is :unknown }
+
+// Whether the bag that's `found` is as it was when this was taken.
+pub fn Survey.matches(self, found: Survey) -> Bool {
+  (@ours is none or found.ours is none or @ours == found.ours)
+    and @theirs.all((sender, left) => agree(left, found.trace(sender)))
+    and found.theirs.all((sender, now) => agree(@trace(sender), now))
+}
+
+// What stays true of the bag wherever this station's own visit is cut off. A visit packs its own
+// mail afresh, and throws away the receipts that have no sound stamp.
+pub fn Survey.during_visit(self) -> Survey {
+  var theirs = copy @theirs
+  for _, edit seen in theirs {
+    if seen is :unstamped { seen = :unknown }
+  }
+
+  Survey { theirs, ours: none }
+}
+
+// Fills in what `during_visit` left unknown, from a survey at the visit's end.
+pub fn Survey.completed_by(self, last: Survey) -> Survey {
+  var theirs = copy @theirs
+  for sender, edit seen in theirs {
+    if seen is :unknown { seen = last.trace(sender) }
+  }
+
+  Survey { theirs, ours: last.ours }
+}
