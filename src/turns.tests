@@ -1,6 +1,6 @@
 // Stories of an office that has more lessons than the courier has room for.
 import codec
-import server/scenarios { read_file_bytes, remove_file, run_command, write_file }
+import server/scenarios { CommandResult, read_file_bytes, remove_file, run_command, write_file }
 import ./main
 import ./scene { damage, files_in, kilobytes, parcels_in, set_up_district, visit }
 
@@ -40,6 +40,53 @@ test "three visits a week shut none of three schools out" {
   with_district(() => {
     add_lares()
     expect term(["chaska", "pisac", "lares"], 3) == [4, 4, 4]
+  })
+}
+
+test "a film that's larger than the room doesn't shut its school out" {
+  with_district(() => {
+    write_file("office/chaska/a film", kilobytes(20))
+    expect term(["chaska", "pisac"], 1) == [6, 6]
+    expect visit("office", space).contains("#1 a film (left behind: no room for its 20,480 bytes)")
+  })
+}
+
+test "the ticket's own visits" {
+  with_district(() => {
+    write_file("office/chaska/a-film.txt", "x".repeat(3000))
+    for path in ["chaska/b-lesson.txt", "pisac/week1.txt", "pisac/week2.txt"] {
+      write_file("office/{path}", "x".repeat(1000))
+    }
+
+    packed = "(in the folder)"
+    left = "(left behind: no room for its 1,000 bytes)"
+    chaska = """
+      == office and chaska ==
+      Nothing arrived.
+      Owed to chaska, until it confirms (2):
+        #1 a-film.txt (left behind: no room for its 3,000 bytes)
+        #2 b-lesson.txt
+      """
+    pisac = "\n\n== office and pisac ==\nNothing arrived.\n"
+    both_weeks = "Owed to pisac, until it confirms (2):\n  #1 week1.txt {packed}\n  #2 week2.txt"
+    confirmed = "Confirmed as saved by pisac (1):\n  #1 week1.txt\n"
+    week_2 = "Owed to pisac, until it confirms (1):\n  #2 week2.txt"
+
+    expect visit("office", "--space 2700") == "{chaska} {packed}{pisac}{both_weeks} {left}\n"
+    expect visit("office", "--space 1500") == "{chaska} {left}{pisac}{both_weeks} {left}\n"
+    expect visit("pisac") == """
+      == pisac and office ==
+      Arrived (1):
+        #1 week1.txt
+      Still to come from office (1):
+        #2 week2.txt
+
+      """
+    expect visit("office", "--space 1500") == "{chaska} {packed}{pisac}{confirmed}{week_2} {left}\n"
+    expect visit("office", "--space 1500") == "{chaska} {packed}{pisac}{week_2} {left}\n"
+    write_file("spare/label.txt", "spare")
+    expect run_command("visit office spare --space 1500")
+      == CommandResult { stdout: "{chaska} {left}{pisac}{week_2} {packed}\n" }
   })
 }
 
