@@ -1,8 +1,10 @@
 // Draws histories of work, visits and folders, and checks who gets the room. The model is written
 // from README.md's rule, and takes only the list of what's owed from the program.
-import server/scenarios { run_command, write_file }
+import server/scenarios { main_host, read_file, remove_file, run_command, write_file }
 import ./main
-import ./scene { FolderCopy, copy_of, files_in, parcels_in, restore, set_up_district, visit }
+import ./scene {
+  FolderCopy, copy_of, damage, files_in, parcels_in, restore, set_up_district, visit,
+}
 
 with scenarios
 
@@ -10,14 +12,31 @@ with scenarios
 type School = chaska | pisac | lares
 
 // Sizes are in units, and the room has some bytes to spare for the parcels' labels.
-const unit = 2000
+const unit = 4000
 const room = 5
-const office_visit = "visit office bag --space {room * unit + 1500}"
+const largest_file = 4
 
-table Work | units: Size {
-  note     | 1
-  lesson   | 2
-  book     | 4
+table Work     | units: Size | can_travel: Bool {
+  note         | 1           | true
+  lesson       | 2           | true
+  book         | 4           | true
+  film         | 6           | false  // It's larger than the room.
+  video        | 5           | false  // It's larger than the disk's largest file.
+  spoiled_note | 1           | false  // These two have no sound copy left.
+  spoiled_book | 4           | false
+}
+
+// Returns the report. The simulated machine has one disk, so its limit is lifted for a visit that
+// only queues.
+fn run_office_visit(units: Size) -> Text {
+  if units > 0 { limit_files_to(largest_file * unit + 1500) }
+  result = run_command("visit office bag --space {units * unit + 1500}")
+  limit_files_to(1 << 30)
+  result.stdout
+}
+
+fn limit_files_to(size: Int) {
+  main_host().edit_disk((edit disk) => disk.max_file_size = size)
 }
 
 type Folder { files: FolderCopy = [], left_by: Int? = none }
@@ -42,19 +61,27 @@ fn District.add_lares(edit self) {
   @partners.push_unique(:lares)
 }
 
-// Returns the new file's name. Names sort in the order that they were made.
-fn District.write(edit self, school: School, work: Work) -> Text {
+// Names sort in the order that they were made.
+fn District.write(edit self, school: School, work: Work) {
   name = "{@works.size.zero_pad(3)}-{school.name}-{work.name}"
-  write_file("office/{school.name}/{name}", "x".repeat(work.units * unit))
+  contents = name.pad_end(work.units * unit)
+  write_file("office/{school.name}/{name}", contents)
   @works[name] = work
-  name
+  if work is :video | :spoiled_note | :spoiled_book { @visit_office(0) }
+  if work is :spoiled_note | :spoiled_book {
+    remove_file("office/{school.name}/{name}")
+    for path in files_in("office/.courier/partners/{school.name}/queue") {
+      if read_file(path) == contents { damage(path, 0) }
+    }
+  }
 }
 
 // Returns the files that should travel.
-fn District.load(self, owed: [Text]) -> List<Text> {
+fn District.load(self, owed: [Text], units: Size) -> List<Text> {
   schools = @partners[@lead..] + @partners[..@lead]
-  var queues = schools.map(school => owed.filter(name => name.contains(school.name)))
-  var packed = List<Text>(), left: Int = room
+  able = owed.filter(name => @works[name].can_travel)
+  var queues = schools.map(school => able.filter(name => name.contains(school.name)))
+  var packed = List<Text>(), left: Int = units
   while queues.any(queue => not queue.is_empty()) {
     for edit queue in queues {
       if queue.is_empty() { continue }
@@ -68,15 +95,15 @@ fn District.load(self, owed: [Text]) -> List<Text> {
   packed.sorted()
 }
 
-fn District.visit_office(edit self) {
+fn District.visit_office(edit self, units: Size = room) {
   if @left_by != @visits { @lead = (@lead + 1) % @partners.size }
   @visits += 1
   @left_by = @visits
 
-  lines = run_command(office_visit).stdout.lines().map(line => copy line)
+  lines = run_office_visit(units).lines().map(line => copy line)
   owed = @works.keys().filter(name => lines.any(line => line.contains("{name} (")))
   packed = owed.filter(name => lines.any(line => line.ends_with("{name} (in the folder)")))
-  expect packed == @load(owed)
+  expect packed == @load(owed, units)
   expect parcels_in("bag").size == packed.size
 }
 
@@ -95,7 +122,7 @@ type Step =
 
 fn District.take_step(edit self, step: Step) {
   match step {
-    :write(school, work) => if @partners.has(school) { _ = @write(school, work) }
+    :write(school, work) => if @partners.has(school) { @write(school, work) }
     :visit_office => @visit_office()
     :visit_school(school) => @visit_school(school)
     :empty_the_folder => {
@@ -109,7 +136,7 @@ fn District.take_step(edit self, step: Step) {
     }
     :add_lares => {
       @add_lares()
-      _ = @write(:lares, :book)
+      @write(:lares, :book)
     }
   }
 }
@@ -122,7 +149,7 @@ test "each visit packs what the rule says" (steps: Steps) {
     var district = District.new()
 
     // No two books fit together, so the folder shows who leads.
-    for school in [School.chaska, School.pisac] { _ = district.write(school, :book) }
+    for school in [School.chaska, School.pisac] { district.write(school, :book) }
     district.visit_office()
     for step in steps { district.take_step(step) }
     district.visit_office()
@@ -131,6 +158,22 @@ test "each visit packs what the rule says" (steps: Steps) {
 
 type Backlog = List<(School, Work)> where it.size <= 9
 type Visits = Int where 1 <= it <= 4
+
+type Queues = List<(School, Work)> where 6 <= it.size <= 14
+
+// Longer queues than most histories have, with each partner leading once.
+test "a parcel that can't travel changes nothing for the others" (queued: Queues) {
+  set_time_limit(120s)
+  scenarios.run(main.main, autostart: false, () => {
+    var district = District.new()
+    district.add_lares()
+    for (school, work) in queued { district.write(school, work) }
+    for _ in School.all {
+      district.take_step(:empty_the_folder)
+      for _ in 0..2 { district.visit_office() }
+    }
+  })
+}
 
 // The harm, whatever the rule is.
 test "a school that's reached waits three trips at most for its oldest parcel" (
@@ -142,14 +185,14 @@ test "a school that's reached waits three trips at most for its oldest parcel" (
   scenarios.run(main.main, autostart: false, () => {
     var district = District.new()
     district.add_lares()
-    for (school, work) in backlog { _ = district.write(school, work) }
+    for (school, work) in backlog { district.write(school, work) }
     for school in School.all {
-      for _ in 0..2 { _ = district.write(school, :book) }
+      for _ in 0..2 { district.write(school, :book) }
     }
 
     var trips_waited = Map<Text, Int>()
     for visits in visits_before_trips {
-      for _ in 0..visits { _ = run_command(office_visit) }
+      for _ in 0..visits { _ = run_office_visit(room) }
       for school in School.all {
         if school == never_reached { continue }
         oldest = district.oldest_to_come(school)
@@ -167,5 +210,5 @@ fn District.oldest_to_come(self, school: School) -> Text? {
   arrived = files_in("{school.name}/office")
   @works.keys()
     .filter(name => name.contains(school.name) and not arrived.any(path => path.ends_with(name)))
-    .first()
+    .first_where(name => @works[name].can_travel)
 }
