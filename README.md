@@ -43,7 +43,9 @@ Owed to office, until it confirms (1):
 program never deletes your files, so empty that when you like.
 
 **When space is short,** receipts go first. Then partners take turns, each with its oldest parcel
-first, and a parcel that doesn't fit lets smaller ones pass.
+first, and a parcel that doesn't fit lets smaller ones pass. A parcel that can't travel in this
+folder anyway uses up none of its partner's turns. That's one that is larger than all the room, or
+too large for the disk to hold as one file, or that can't be packed. It stays queued and is reported.
 
 **The lead passes once for each trip.** The partner that has the first turn *leads*. A station's
 first visit is led by its second partner, if it has two or more.

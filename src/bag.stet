@@ -110,7 +110,9 @@ pub fn Bag.has_intact(self, pocket: Pocket, parcel: Parcel) -> Bool {
 pub fn Bag.prepare(self, pocket: Pocket) {
   @folder.make_folders(pocket.folder())
   for name in @folder.list_names(pocket.folder()) {
-    if file_trees.is_unfinished(name) { @folder.remove("{pocket.folder()}/{name}") }
+    if file_trees.is_unfinished(name) or name == trial_name {
+      @folder.remove("{pocket.folder()}/{name}")
+    }
   }
 }
 
@@ -124,6 +126,23 @@ pub fn Bag.put(self, pocket: Pocket, parcel: Parcel, source: io.File) {
     pocket.parcel_file(parcel),
     header: header,
   )
+}
+
+// An empty file that's stretched to a parcel's size for a moment.
+const trial_name = ".trial"
+
+// Whether the disk refuses a file of this size, however much room it has.
+pub fn Bag.is_too_large(self, pocket: Pocket, size: Size) -> Bool {
+  path = "{pocket.folder()}/{trial_name}"
+  is_refused = {
+    @folder.open_to_write(path, durable: false).resize(size)
+    false
+  } catch e {
+    e.reason is :too_large
+  }
+
+  @remove(path)
+  is_refused
 }
 
 // The old receipt goes first, since a full disk has no room for both.

@@ -1,8 +1,8 @@
 // What travels first when space is short.
 
-// A parcel's place in line: its position in its partner's queue, and then that partner's turn. So
-// partners take turns, each with its oldest parcel first. A different partner leads on each trip,
-// so that every partner's oldest parcel gets the first pick of the room sooner or later.
+// A parcel's place in line: its position among its partner's parcels that can travel, and then that
+// partner's turn. So partners take turns, each with its oldest parcel first. A different partner
+// leads on each trip, so that every partner's oldest parcel gets the first pick of the room.
 pub fn place_in_line(position: Size, partner: Size, partners: Size, lead: Size) -> (Int, Int) {
   require partner < partners
 
@@ -37,12 +37,42 @@ spec fn load(sizes: [Size], chosen: [Bool]) -> Int {
   load(sizes, chosen[..at]) + if is_chosen and at < sizes.size { sizes[at] } else { 0 }
 }
 
+// Given the partner and the size of each parcel in line, returns the positions of the parcels that
+// are passed over and whose turns may cost their partners something. That's where another partner's
+// parcel travels from further back, while one of their own stays behind that would have fitted.
+pub fn costly_turns(line: [(Size, Size)], room: Size) -> List<Size> {
+  travels = choose(line.map(parcel => parcel.1), room)
+  var left = room
+  for at, (_, size) in line {
+    if travels[at] { left -= size }
+  }
+
+  // Going backward, these describe the parcels that are behind the one at `at`.
+  var served = Set<Size>(), smallest_staying = Map<Size, Size>(), costly = List<Size>()
+  for at, (partner, size) in reverse line {
+    if travels[at] {
+      left += size
+      served.add(partner)
+    } else {
+      edit smallest = smallest_staying.get_or_insert(partner, size)
+      if smallest <= left and served.any(other => other != partner) { costly.push(at) }
+      smallest = min(smallest, size)
+    }
+  }
+
+  costly
+}
+
 // How much of the disk's `room` to leave free, so that the next stops can write their receipts.
 pub fn headroom(room: Size) -> Size { min(room / 16, 1 << 20) }
 
 expect choose([5, 9, 3, 2, 1], 10) == [true, false, true, true, false]
 expect choose([11], 10) == [false]
 expect choose([], 0) == []
+
+expect costly_turns([(0, 3), (1, 4), (0, 2), (1, 2)], 5) == [1]
+expect costly_turns([(0, 3), (1, 4), (0, 2), (1, 3)], 5).is_empty()
+expect costly_turns([(0, 3), (0, 4), (0, 2), (0, 2)], 5).is_empty()
 
 test "every partner leads in turn" {
   for lead in 0..7 {

@@ -15,6 +15,7 @@ pub type Outcome = packed | no_room | failed
 // A queued parcel. `link` is a position in the list of links, and `size` includes the label.
 type Candidate { link: Size, pocket: Pocket, parcel: Parcel, size: Size }
 
+fn Candidate.id(self) -> Id { @parcel.version.id }
 fn Candidate.path(self) -> Text { @pocket.parcel_file(@parcel) }
 
 // `space` limits the total size of this station's parcels. Receipts always travel. A parcel that's
@@ -26,7 +27,7 @@ pub fn pack(
   space: Size?,
   edit problems: List<Text>,
 ) -> Map<Id, Outcome> {
-  var ranked = List<((Int, Int), Candidate)>(), receipts = List<(Pocket, List<u8>)>()
+  var waiting = List<Candidate>(), receipts = List<(Pocket, List<u8>)>()
   for at, link in links {
     pocket = Pocket { from: here.name, to: link.partner }
     clear_out(carried, pocket, link) catch e {
@@ -35,35 +36,42 @@ pub fn pack(
     }
 
     receipts.push((pocket, bag.sealed_receipt(pocket, link.ledger.receipt())))
-    partner = here.partners.find(link.partner) else panic("each link is with a partner")
-    for position, parcel in link.ledger.queue {
-      candidate = Candidate { link: at, pocket, parcel, size: bag.packed_size(pocket, parcel) }
-      place = loading.place_in_line(position, partner, here.partners.size, here.lead)
-      ranked.push((place, candidate))
+    for parcel in link.ledger.queue {
+      waiting.push(Candidate { link: at, pocket, parcel, size: bag.packed_size(pocket, parcel) })
     }
   }
 
-  ranked.sort_by(item => item.0)
-  var line = ranked.map(item => item.1), outcomes = Map<Id, Outcome>()
+  var outcomes = Map<Id, Outcome>()
   {
     // What this station packed at earlier visits has no more right to the room than the rest.
-    on_disk = carried.free_space() + line.sum(candidate => carried.size_of(candidate.path()))
+    on_disk = carried.free_space() + waiting.sum(candidate => carried.size_of(candidate.path()))
     headroom = loading.headroom(on_disk)
     left = max(on_disk - headroom - receipts.sum(receipt => receipt.1.size), 0)
     room = if space is some(limit) { min(limit, left) } else { left }
 
-    var chosen = make_room(carried, line, room, edit outcomes)
+    for candidate in waiting {
+      if candidate.size > room { leave_behind(carried, candidate, edit outcomes) }
+    }
+
+    waiting.retain(candidate => candidate.size <= room)
+    var line = line_up(waiting, here), chosen = make_room(carried, line, room, edit outcomes)
     for (pocket, sealed) in receipts {
       carried.put_receipt(pocket, sealed) catch e {
         problems.push("Couldn't pack the receipt for {pocket.to}: {e.unquoted()}.")
       }
     }
 
-    // A parcel that can't be packed gives its share of the room to those behind it.
+    // A parcel that can't travel gives its turn, and its share of the room, to those behind it.
+    var examined = Set<Id>()
     loop {
-      dropped = pack_all(carried, links, chosen, headroom, edit outcomes, edit problems)
+      var dropped = find_stuck(carried, links, line, room, edit examined)
+      if dropped.is_empty() {
+        dropped = pack_all(carried, links, chosen, headroom, edit outcomes, edit problems)
+      }
+
       if dropped.is_empty() { break }
-      line.retain(candidate => not dropped.has(candidate.parcel.version.id))
+      waiting.retain(candidate => not dropped.has(candidate.id()))
+      line = line_up(waiting, here)
       chosen = make_room(carried, line, room, edit outcomes)
     }
   } catch e {
@@ -71,6 +79,21 @@ pub fn pack(
   }
 
   outcomes
+}
+
+// `waiting` has each partner's parcels together, oldest first.
+fn line_up(waiting: [Candidate], here: Profile) -> List<Candidate> {
+  var ranked = List<((Int, Int), read Candidate)>()
+  for queue in waiting.chunks_by(candidate => candidate.link) {
+    partner = here.partners.find(queue[0].pocket.to) else panic("each link is with a partner")
+    for position, candidate in queue {
+      place = loading.place_in_line(position, partner, here.partners.size, here.lead)
+      ranked.push((place, candidate))
+    }
+  }
+
+  ranked.sort_by(item => item.0)
+  ranked.map(item => item.1)
 }
 
 // Removes this station's parcels that are damaged or have been confirmed. One that the ledger has
@@ -98,15 +121,49 @@ fn make_room(
 ) -> List<Candidate> {
   var chosen = List<Candidate>()
   for at, travels in loading.choose(line.map(candidate => candidate.size), room) {
-    if travels {
-      chosen.push(line[at])
-    } else {
-      outcomes[line[at].parcel.version.id] = :no_room
-      carried.remove(line[at].path())
-    }
+    if travels { chosen.push(line[at]) } else { leave_behind(carried, line[at], edit outcomes) }
   }
 
   chosen
+}
+
+fn leave_behind(carried: Bag, candidate: Candidate, edit outcomes: Map<Id, Outcome>) {
+  if outcomes.get(candidate.id()) == :no_room { return }
+  outcomes[candidate.id()] = :no_room
+  carried.remove(candidate.path())
+}
+
+// A parcel that's passed over is never tried, so nothing would show that it can't travel anyway.
+// This returns such parcels. To save reading them all, it looks only at those whose turns matter.
+fn find_stuck(
+  carried: Bag,
+  links: [Link],
+  line: [Candidate],
+  room: Size,
+  edit examined: Set<Id>,
+) -> Set<Id> {
+  var stuck = Set<Id>(), largest_held = 0
+  for at in loading.costly_turns(line.map(candidate => (candidate.link, candidate.size)), room) {
+    candidate = line[at]
+    if examined.has(candidate.id()) { continue }
+    examined.add(candidate.id())
+    if candidate.size > largest_held and carried.is_too_large(candidate.pocket, candidate.size) {
+      stuck.add(candidate.id())
+      continue
+    }
+
+    largest_held = max(largest_held, candidate.size)
+    if not has_sound_copy(links[candidate.link], candidate.parcel) { stuck.add(candidate.id()) }
+  }
+
+  stuck
+}
+
+// Whether `write_parcel` would find the parcel's bytes.
+fn has_sound_copy(link: Link, parcel: Parcel) -> Bool {
+  [link.queued_file(parcel.version.id), link.work_file(parcel.path)].any(path => {
+    (contents.fingerprint(link.home.open(path)) == parcel.version.contents) catch _ { false }
+  })
 }
 
 // Returns the parcels that couldn't be packed after all.

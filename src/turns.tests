@@ -1,6 +1,8 @@
 // Stories of an office that has more lessons than the courier has room for.
 import codec
-import server/scenarios { CommandResult, read_file_bytes, remove_file, run_command, write_file }
+import server/scenarios {
+  CommandResult, main_host, read_file_bytes, remove_file, run_command, write_file,
+}
 import ./main
 import ./scene { damage, files_in, kilobytes, parcels_in, set_up_district, visit }
 
@@ -102,6 +104,22 @@ fn leader() -> Text {
   _ = run_command("visit office bag {space}")
   [parcel] = parcels_in("bag") else panic("there's room for just one")
   copy parcel.trim_prefix("bag/to-").cut('/').0
+}
+
+test "a visit that's cut off while it tries the disk's limit leaves nothing behind" {
+  set_time_limit(120s)
+  with_district(() => {
+    write_file("office/chaska/0 film", kilobytes(4))
+    write_lessons()
+    _ = visit("office", "--space 0")
+    main_host().edit_disk((edit disk) => disk.max_file_size = 3500)
+    _ = simulate(() => run_command("visit office bag --space 7K"))
+
+    // The film fits in the room, but not beside Pisac's lesson, so it's never packed.
+    report = visit("office", "--space 7K")
+    expect report.contains("no room for its 4,096 bytes)\n  #2 1 (in the folder)")
+    expect files_in("bag/to-chaska").size == 2 and files_in("bag/to-pisac").size == 2
+  })
 }
 
 test "a visit that's cut off, and then made again, costs no school its turn" {
