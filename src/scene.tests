@@ -55,4 +55,11 @@ pub fn listing(folder: Str) -> List<Text> {
   copy_of(folder).map(((path, contents)) => "{path}: {contents.utf8_lossy()}")
 }
 
+// The room that the office's mail takes on a disk that has blocks of this size.
+pub fn room_taken(block: Size) -> Int {
+  copy_of("bag")
+    .filter(file => file.0.contains("/from-office/"))
+    .sum(file => file.1.size.round_up(block))
+}
+
 pub fn kilobytes(count: Size) -> Text { "x".repeat(count * 1024) }

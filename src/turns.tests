@@ -4,7 +4,7 @@ import server/scenarios {
   CommandResult, main_host, read_file_bytes, remove_file, run_command, write_file,
 }
 import ./main
-import ./scene { damage, files_in, kilobytes, parcels_in, set_up_district, visit }
+import ./scene { damage, files_in, kilobytes, parcels_in, room_taken, set_up_district, visit }
 
 with scenarios
 
@@ -171,6 +171,41 @@ test "a partner whose records are damaged doesn't move the lead" {
     expect leader() == "pisac"
     damage("office/.courier/partners/chaska/ledger", 0)
     expect leader() == "pisac"
+  })
+}
+
+// Visits the office with a disk that says it's this large, and that stores files in whole blocks.
+fn visit_with_disk_of(capacity: Size) -> Text {
+  Disk.free_space.answer_next(:ok(capacity - room_taken(512)))
+  visit("office")
+}
+
+test "visiting again leaves the same parcels on a disk that's just large enough" {
+  with_district(() => {
+    write_file("office/chaska/lesson", kilobytes(100))
+    capacity = 109_400 + 50 * each(0..20)
+    first = visit_with_disk_of(capacity)
+    expect visit_with_disk_of(capacity) == first
+  })
+}
+
+test "the blocks that an unreached school's small files take still count as room" {
+  with_district(() => {
+    for number in 0..150 { write_file("office/pisac/{number}", "a note") }
+    _ = visit_with_disk_of(150_000)
+    write_file("office/chaska/lesson", kilobytes(100))
+    _ = visit("chaska")
+    expect visit_with_disk_of(150_000).contains("#1 lesson (in the folder)")
+  })
+}
+
+test "on a disk that holds less than it says, the lead's parcel comes before one that's there" {
+  with_district(() => {
+    for school in ["chaska", "pisac"] { write_file("office/{school}/{school}", kilobytes(100)) }
+    _ = visit("office", "--space 150K")
+    _ = visit("chaska")
+    main_host().edit_disk((edit disk) => disk.free_bytes = 50_000)
+    expect visit_with_disk_of(300_000).contains("#1 chaska (in the folder)")
   })
 }
 
