@@ -3,7 +3,7 @@
 import server/scenarios { main_host, read_file, remove_file, run_command, write_file }
 import ./main
 import ./scene {
-  FolderCopy, copy_of, damage, files_in, parcels_in, restore, set_up_district, visit,
+  FolderCopy, copy_of, damage, files_in, parcels_in, restore, room_taken, set_up_district, visit,
 }
 
 with scenarios
@@ -12,7 +12,7 @@ with scenarios
 type School = chaska | pisac | lares
 
 // Sizes are in units, and the room has some bytes to spare for the parcels' labels.
-const unit = 4000
+const unit = 16_000
 const room = 5
 const largest_file = 4
 
@@ -33,6 +33,26 @@ fn run_office_visit(units: Size) -> Text {
   result = run_command("visit office bag --space {units * unit + 1500}")
   limit_files_to(1 << 30)
   result.stdout
+}
+
+// What sets the room. A disk that overstates it stands for one with large blocks.
+type Limit = option | disk | disk_that_overstates
+
+fn visit_office_within(limit: Limit) {
+  // A sixteenth is headroom, and there's some to spare for labels, receipts and ledgers.
+  free = room * unit * 16 / 15 + 5000 - room_taken(1)
+  match limit {
+    :option => {
+      _ = run_office_visit(room)
+      return
+    }
+    :disk => {}
+    :disk_that_overstates => Disk.free_space.answer_next(:ok(free + room * unit))
+  }
+
+  main_host().edit_disk((edit disk) => disk.free_bytes = free)
+  _ = run_office_visit(100 * room)
+  main_host().edit_disk((edit disk) => disk.free_bytes = 1 << 30)
 }
 
 fn limit_files_to(size: Int) {
@@ -180,6 +200,7 @@ test "a school that's reached waits three trips at most for its oldest parcel" (
   backlog: Backlog,
   visits_before_trips: [Visits; 6],
   never_reached: School?,
+  limit: Limit,
 ) {
   set_time_limit(120s)
   scenarios.run(main.main, autostart: false, () => {
@@ -190,9 +211,16 @@ test "a school that's reached waits three trips at most for its oldest parcel" (
       for _ in 0..2 { district.write(school, :book) }
     }
 
+    district.visit_office(0)
     var trips_waited = Map<Text, Int>()
     for visits in visits_before_trips {
-      for _ in 0..visits { _ = run_office_visit(room) }
+      visit_office_within(limit)
+      packed = parcels_in("bag")
+      for _ in 1..visits {
+        visit_office_within(limit)
+        expect parcels_in("bag") == packed
+      }
+
       for school in School.all {
         if school == never_reached { continue }
         oldest = district.oldest_to_come(school)
