@@ -39,7 +39,8 @@ None.
   don't count toward `--space`, and grow by about 23 bytes for each parcel ever saved.
 - Adding a partner doesn't move the lead. If the partner that leads has nothing to travel, or its
   records are damaged, the next goes first, and still leads the next trip.
-- A parcel that fits the room by itself, but not beside those ahead of it, does use up a turn.
+- A parcel that fits the room by itself, but not beside those ahead of it, does use up a turn. But
+  one that the disk turns down, though its size said that it would fit, doesn't.
 - A receipt from a program without stamps is removed from the folder once it's taken in.
 - A visit that's cut off leaves its news to the next report, which may repeat some.
 - Confirmed work isn't sent again, even to a station that has lost its disk. To resend a file,

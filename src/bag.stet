@@ -5,6 +5,7 @@
 //
 // Nothing in it is the only copy of anything, and nothing is believed until its checksums hold.
 import bytes { Bytes }
+import file_details
 import file_trees
 import io
 import ./contents
@@ -162,8 +163,11 @@ pub fn Bag.free_space(self) -> Size {
   }
 }
 
-// A file that isn't there takes no room.
-pub fn Bag.size_of(self, path: Str) -> Size { @folder.stat(path)?.size else 0 }
+// The room that removing a file would free, in whole blocks. A file that isn't there takes none.
+pub fn Bag.room_taken_by(self, path: Str) -> Size {
+  found = file_details.metadata_in(@folder, path) else return 0
+  max(found.size, found.blocks * 512)
+}
 
 pub type ReceiptState = absent | damaged | sound(Receipt, stamp: Id?)
 

@@ -1,6 +1,8 @@
 // Draws histories of work, visits and folders, and checks who gets the room. The model is written
 // from README.md's rule, and takes only the list of what's owed from the program.
-import server/scenarios { main_host, read_file, remove_file, run_command, write_file }
+import server/scenarios {
+  main_host, read_file, read_file_bytes, remove_file, run_command, write_file,
+}
 import ./main
 import ./scene {
   FolderCopy, copy_of, damage, files_in, parcels_in, restore, room_taken, set_up_district, visit,
@@ -48,6 +50,15 @@ fn visit_office_within(limit: Limit) {
     }
     :disk => {}
     :disk_that_overstates => Disk.free_space.answer_next(:ok(free + room * unit))
+  }
+
+  // The home is on the same disk, so the copies that this visit would sweep mustn't add to the
+  // room.
+  for school in School.all {
+    arrived = copy_of("{school.name}/office").map(file => file.1)
+    for path in files_in("office/.courier/partners/{school.name}/queue") {
+      if arrived.any(contents => read_file_bytes(path) == contents) { remove_file(path) }
+    }
   }
 
   main_host().edit_disk((edit disk) => disk.free_bytes = free)

@@ -10,7 +10,7 @@ import ./station { Profile }
 import ./versions { Id }
 
 // What became of a queued parcel at this visit.
-pub type Outcome = packed | no_room | failed
+pub type Outcome = packed | no_room | too_large | failed
 
 // A queued parcel. `link` is a position in the list of links, and `size` includes the label.
 type Candidate { link: Size, pocket: Pocket, parcel: Parcel, size: Size }
@@ -44,7 +44,9 @@ pub fn pack(
   var outcomes = Map<Id, Outcome>()
   {
     // What this station packed at earlier visits has no more right to the room than the rest.
-    on_disk = carried.free_space() + waiting.sum(candidate => carried.size_of(candidate.path()))
+    on_disk = carried.free_space()
+      + waiting.sum(candidate => carried.room_taken_by(candidate.path()))
+      + receipts.sum(receipt => carried.room_taken_by(receipt.0.receipt_file()))
     headroom = loading.headroom(on_disk)
     left = max(on_disk - headroom - receipts.sum(receipt => receipt.1.size), 0)
     room = if space is some(limit) { min(limit, left) } else { left }
@@ -166,7 +168,7 @@ fn has_sound_copy(link: Link, parcel: Parcel) -> Bool {
   })
 }
 
-// Returns the parcels that couldn't be packed after all.
+// Returns the parcels that couldn't be packed after all. If there are any, it may stop early.
 fn pack_all(
   carried: Bag,
   links: [Link],
@@ -175,27 +177,52 @@ fn pack_all(
   edit outcomes: Map<Id, Outcome>,
   edit problems: List<Text>,
 ) -> Set<Id> {
-  var dropped = Set<Id>()
-  for candidate in chosen {
-    parcel = candidate.parcel
-    if outcomes.get(parcel.version.id) == :packed { continue }
-    outcome = pack_one(carried, links[candidate.link], candidate, headroom) catch failure {
-      reason = match failure {
-        contents.Mismatch(_) => "its queued copy is damaged"
-        io.Error(e) => e.unquoted()
-      }
-
-      problems.push(
-        "Couldn't pack #{parcel.number} {parcel.path} for {candidate.pocket.to}: {reason}."
-      )
-      Outcome.failed
+  var dropped = Set<Id>(), has_cleared = false, is_out_of_turn = false
+  for at, candidate in chosen {
+    link = links[candidate.link]
+    var outcome = if outcomes.get(candidate.id()) == :packed {
+      Outcome.packed
+    } else {
+      pack_or_report(carried, link, candidate, headroom, edit problems)
     }
 
-    outcomes[parcel.version.id] = outcome
-    if outcome is not :packed { dropped.add(parcel.version.id) }
+    // The disk may hold less than the sums said. Then no parcel gives way to one that's behind it.
+    if outcome is :no_room and is_out_of_turn { break }
+    if outcome is :no_room and not has_cleared {
+      for later in chosen[at + 1..] { leave_behind(carried, later, edit outcomes) }
+      has_cleared = true
+      outcome = pack_or_report(carried, link, candidate, headroom, edit problems)
+    }
+
+    outcomes[candidate.id()] = outcome
+    if outcome is :packed {
+      // A drop changes the line, so a parcel that's packed after one may have jumped ahead.
+      is_out_of_turn = not dropped.is_empty()
+    } else {
+      dropped.add(candidate.id())
+    }
   }
 
   dropped
+}
+
+fn pack_or_report(
+  carried: Bag,
+  link: Link,
+  candidate: Candidate,
+  headroom: Size,
+  edit problems: List<Text>,
+) -> Outcome {
+  pack_one(carried, link, candidate, headroom) catch failure {
+    reason = match failure {
+      contents.Mismatch(_) => "its queued copy is damaged"
+      io.Error(e) => e.unquoted()
+    }
+
+    parcel = candidate.parcel
+    problems.push("Couldn't pack #{parcel.number} {parcel.path} for {link.partner}: {reason}.")
+    :failed
+  }
 }
 
 fn pack_one(carried: Bag, link: Link, candidate: Candidate, headroom: Size) -> Outcome {
@@ -204,11 +231,10 @@ fn pack_one(carried: Bag, link: Link, candidate: Candidate, headroom: Size) -> O
 
   // Files take more room than their sizes, and FAT has a limit on each.
   if carried.free_space() - headroom < candidate.size { return :no_room }
-  write_parcel(carried, link, candidate.pocket, candidate.parcel) catch io.Error {
-    reason: :full | :too_large,
-    ..,
-  } {
-    return :no_room
+  write_parcel(carried, link, candidate.pocket, candidate.parcel) catch failure {
+    if failure is io.Error(e) and e.reason is :full { return :no_room }
+    if failure is io.Error(e) and e.reason is :too_large { return :too_large }
+    fail failure
   }
 
   :packed

@@ -41,7 +41,7 @@ pub fn Report.add_partner(
   @add_list("Owed to {partner}, until it confirms", ledger.queue.map(parcel => {
     where_now = match outcomes.get(parcel.version.id) {
       some(:packed) => "in the folder"
-      some(:no_room) =>
+      some(:no_room) | some(:too_large) =>
         "left behind: no room for its {parcel.version.contents.size.with_commas()} bytes"
       some(:failed) | none => "left behind: see the problems below"
     }
