@@ -69,7 +69,8 @@ parcels. That has limits:
 A parcel is one version of one file, with checksums and a list of the versions that it was made
 from. That list is what makes it newer. At every visit, a station packs again all that's not yet
 confirmed, and a receipt for all that it has ever saved. src/visit.stet has the steps of a visit,
-src/bag.stet the folder's layout, and src/unpacking.stet the reason why a kill is safe.
+src/bag.stet the folder's layout, src/survey.stet the signs of a trip, and src/unpacking.stet the
+reason why a kill is safe.
 
 ## What's proved, and what's tested
 Proved, for every input:
@@ -84,7 +85,11 @@ Proved, for every input:
   the choice are only tested.
 - The program never reads the date. That it ignores file times is only tested.
 - The parcels that are chosen fit in the room, and one is passed over only if it doesn't fit beside
-  those ahead of it. Measuring the room and taking turns are only tested.
+  those ahead of it. The lead's oldest parcel ranks ahead of all others. Measuring the room, leaving
+  out the parcels that can't travel and sorting the line are only tested.
+- A station that knows which stamps it left in the folder takes any new one for a trip, and it never
+  takes a folder that looks just the same for one. Reading the folder, saving what was seen and
+  passing the lead are only tested.
 
 Checked on every run: the checksums of each parcel, receipt and ledger, and that a parcel is for
 this station and names a file inside the shared folder.
@@ -94,6 +99,9 @@ Only tested:
   or an edit at the same moment (src/faults.tests), and through real kills (test/kills.py).
 - That everything arrives in the end. src/year.tests rehearses twelve school years of lost trips,
   old and damaged folders, wrong clocks, kills and conflicts.
+- That with N partners and the same room, each one's oldest parcel that fits arrives within N good
+  trips, and that visiting again costs no school its turn. src/fairness.tests draws histories for up
+  to three schools, src/turns.tests cuts visits off, and test/term.py runs the built program.
 - That schools leave each other's parcels alone, and the wording of the report.
 
 By hand, on a fast disk: a visit with 10,000 new files took 7 s, and one with a 5 GB file 24 s, each

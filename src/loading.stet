@@ -9,6 +9,12 @@ pub fn place_in_line(position: Size, partner: Size, partners: Size, lead: Size) 
   (position, (partner - lead).floor_mod(partners))
 }
 
+// Whatever else is in line, nothing is ahead of the oldest parcel of the partner that leads.
+pub proof fn lead_goes_first(position: Size, partner: Size, partners: Size, lead: Size) {
+  require partner < partners and lead < partners and (position > 0 or partner != lead)
+  claim place_in_line(0, lead, partners, lead) < place_in_line(position, partner, partners, lead)
+}
+
 // Says which parcels travel, given their sizes in the order of the line. One that doesn't fit
 // doesn't hold up the smaller ones behind it.
 pub fn choose(sizes: [Size], room: Size) -> List<Bool> {

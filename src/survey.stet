@@ -54,6 +54,16 @@ fn agree(one: Trace, other: Trace) -> Bool { one == other or one is :unknown or 
 
 // Whether the bag that's `found` is as it was when this was taken.
 pub fn Survey.matches(self, found: Survey) -> Bool {
+  // A stamp that wasn't there before is always taken for a trip.
+  claim every sender, now in found.theirs {
+    if now is :stamped(_) and @trace(sender) != now and @trace(sender) is not :unknown {
+      not result
+    }
+  }
+
+  // A bag that looks just the same never is.
+  claim if identical(self, found) { result }
+
   (@ours is none or found.ours is none or @ours == found.ours)
     and @theirs.all((sender, left) => agree(left, found.trace(sender)))
     and found.theirs.all((sender, now) => agree(@trace(sender), now))
