@@ -45,7 +45,8 @@ program never deletes your files, so empty that when you like.
 **When space is short,** receipts go first. Then partners take turns, each with its oldest parcel
 first, and a parcel that doesn't fit lets smaller ones pass. A parcel that can't travel in this
 folder anyway uses up none of its partner's turns. That's one that is larger than all the room, or
-too large for the disk to hold as one file, or that can't be packed. It stays queued and is reported.
+too large for the disk to hold as one file, or that can't be packed. It stays queued, and is
+reported.
 
 **The lead passes once for each trip.** The partner that has the first turn *leads*. A station's
 first visit is led by its second partner, if it has two or more.
@@ -60,10 +61,10 @@ parcels. That has limits:
 - A trip that reached no partner, or an exact copy of the folder, looks like no trip. So does a
   partner's visit that took nothing and couldn't write a receipt, or whose receipt can't be read.
 - Other files, other stations' mail to each other and damage inside a parcel aren't signs of a trip.
-- After a visit that was cut off, only a change in the stamps that others left is a sign of one.
+- After a visit that was cut off, only a change in the others' receipts is a sign of one.
 - If you alternate between two folders, the lead passes at every change.
-- The first visit after an upgrade from a program without stamps always passes the lead. Partners may
-  go on using that program, but it can't open a home that this one has written to.
+- The first visit after an upgrade from a program without stamps always passes the lead. Partners
+  may go on using that program, but it can't open a home that this one has written to.
 
 ## How it works
 A parcel is one version of one file, with checksums and a list of the versions that it was made
