@@ -26,6 +26,15 @@ pub type Placement =
 
 pub data Arrival { parcel: Parcel, placement: Placement }
 
+// Where its bytes end up in the shared folder, if they do.
+spec fn Arrival.work_path(self) -> Text? {
+  match @placement {
+    :fresh | :replacing(_, _) | :already_here => @parcel.path
+    :beside(path) => path
+    :outdated(_) => none
+  }
+}
+
 pub type Ledger {
   // The version that each shared file had when it was last queued or arrived.
   pub readonly files: Map<Text, Version> = Map(),
@@ -55,6 +64,9 @@ pub type Ledger {
   }
   claim every method except [end_unpacking] { @saved == (old self).saved }
 
+  // A file's version only changes when it's edited or something arrives.
+  claim every method except [enqueue, end_unpacking] { identical(@files, (old self).files) }
+
 pub Ledger is Bytes { is_saved = true }
 
 pub fn Ledger.new() -> Ledger { Ledger {} }
@@ -70,6 +82,16 @@ pub fn Ledger.enqueue(edit self, path: WorkPath, id: Id, contents: Fingerprint) 
     and parcel.path == path
     and parcel.version.id == id
     and parcel.version.contents == contents
+    and @files.get(path) == parcel.version
+
+  // The new version has all of the file's past and no more, and no other file's changes.
+  claim every past: Id {
+    @files[path].made_from.has(past) == ((old @files).get(path) is some(was) and was.includes(past))
+  }
+
+  claim every other: Text {
+    other == path or @files.get(other) == (old @files).get(other)
+  }
 
   version = @files.get(path)?.edited(id, contents) else Version { id, contents }
   @last_number += 1
@@ -118,7 +140,16 @@ pub fn Ledger.end_unpacking(edit self, done: Set<Id>) {
     if done.has(arrival.parcel.version.id) { @saved.has(arrival.parcel.version.id) }
   }
 
-  for arrival in replace(edit @unpacking, []) {
+  // A file takes the version that arrived there, joined with its own if their bytes are the same.
+  claim every path: Text {
+    @files.get(path) == version_after((old @files).get(path), path, old @unpacking, done)
+  }
+
+  for at, arrival in replace(edit @unpacking, []) {
+    invariant every path: Text {
+      @files.get(path) == version_after((old @files).get(path), path, (old @unpacking)[..at], done)
+    }
+
     if not done.has(arrival.parcel.version.id) { continue }
     track(edit @files, arrival)
     @saved.add(arrival.parcel.version.id)
@@ -127,8 +158,29 @@ pub fn Ledger.end_unpacking(edit self, done: Set<Id>) {
   }
 }
 
+// What's known of the file at `path` once those of `arrivals` that are `done` have been put in
+// place.
+spec fn version_after(known: Version?, path: Str, arrivals: [Arrival], done: Set<Id>) -> Version? {
+  last = arrivals.last() else return known
+  before = version_after(known, path, arrivals[..arrivals.size - 1], done)
+  arrived = last.parcel.version
+  if not done.has(arrived.id) or last.work_path() != path { return before }
+  if last.placement is :already_here and before is some(mine) {
+    mine.joined(arrived)
+  } else {
+    arrived
+  }
+}
+
 // Notes the version of a file that has arrived, so that it isn't taken for the user's own work.
 fn track(edit files: Map<Text, Version>, arrival: Arrival) {
+  // Only a version that takes a file's place can make it lose any of its past.
+  claim every path, was in old files {
+    if arrival.placement is :already_here or arrival.work_path() != path {
+      every past: Id { not was.includes(past) or files[path].includes(past) }
+    }
+  }
+
   Parcel { path, version, .. } = arrival.parcel
   match arrival.placement {
     :fresh | :replacing(_, _) => files[path] = version

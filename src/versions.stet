@@ -36,11 +36,21 @@ pub fn Version.edited(self, id: Id, contents: Fingerprint) -> Version {
 // Returns one version that stands for both this and `twin`, which has the same bytes. An edit of
 // it is newer than either.
 pub fn Version.joined(self, twin: Version) -> Version {
+  // It remembers both pasts, and makes nothing up.
+  claim every past: Id {
+    result.made_from.has(past) == (past == @id or @made_from.has(past) or twin.made_from.has(past))
+  }
+
+  claim result.id == twin.id and result.contents == twin.contents
+
   var joined = copy twin
   for past in @made_from { joined.made_from.push_unique(past) }
   joined.made_from.push_unique(@id)
   joined
 }
+
+// Whether this is the version `id`, or was made from it.
+pub spec fn Version.includes(self, id: Id) -> Bool { id == @id or @made_from.has(id) }
 
 // How a version that has arrived stands to the one that's here.
 pub type Standing = older | same_contents | newer | conflicting
@@ -64,4 +74,11 @@ pub fn compare(arrived: Version, here: Version) -> Standing {
   if here.made_from.has(arrived.id) { return :older }
   if arrived.contents == here.contents { return :same_contents }
   if arrived.made_from.has(here.id) { :newer } else { :conflicting }
+}
+
+// Agreeing never turns an old version into a rival: whatever either side had before is older than
+// the next edit.
+pub proof fn agreeing_forgets_nothing(mine: Version, twin: Version, early: Version, next: Version) {
+  require mine.includes(early.id) or twin.includes(early.id)
+  claim compare(early, mine.joined(twin).edited(next.id, next.contents)) is :older
 }

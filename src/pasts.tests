@@ -1,0 +1,116 @@
+// Which version is newer rests on each file's past. These files often hold the same bytes twice,
+// which those in year.tests never do.
+import server/scenarios { remove_file, write_file }
+import ./main
+import ./scene { listing, parcels_in, restore, set_up_district, visit }
+
+with scenarios
+
+fn with_district(story: fn()) {
+  scenarios.run(main.main, autostart: false, () => {
+    set_up_district()
+    story()
+  })
+}
+
+table End | folder: Str {
+  office  | "office/chaska"
+  chaska  | "chaska/office"
+}
+
+// Writes the plan, and queues it on a trip that's lost.
+fn End.write(self, text: Str) {
+  write_file("{@folder}/plan", text)
+  _ = visit(@name)
+  restore("bag", [])
+}
+
+fn make_good_trips() {
+  for station in ["office", "chaska", "office", "chaska"] { _ = visit(station) }
+}
+
+fn expect_only(text: Str) {
+  for end in End.all { expect listing(end.folder) == ["plan: {text}"] }
+}
+
+test "when both sides have written the same thing, the next edit by either is an update" {
+  with_district(() => {
+    for end in End.all { end.write("agreed") }
+    make_good_trips()
+    each(End.all).write("next")
+    make_good_trips()
+    expect_only("next")
+  })
+}
+
+test "a file that both sides agree on still remembers its drafts" {
+  with_district(() => {
+    End.chaska.write("agreed")
+    for text in ["draft", "agreed"] { End.office.write(text) }
+    _ = visit("chaska")
+    expect visit("office").contains("#1 plan (the same as yours)")
+
+    // Chaska has cleared its copy away, and only the office's draft gets through.
+    remove_file("chaska/office/plan")
+    remove_file(parcels_in("bag")[1])
+    _ = visit("chaska")
+    expect listing("chaska/office") == ["plan: draft"]
+
+    End.office.write("final")
+    make_good_trips()
+    expect_only("final")
+  })
+}
+
+test "a version that took a file's place still knows the ones that it skipped" {
+  with_district(() => {
+    End.office.write("first")
+    make_good_trips()
+    for text in ["second", "third"] { End.office.write(text) }
+    _ = visit("office")
+    remove_file(parcels_in("bag")[0])
+    expect visit("chaska").contains("#3 plan (updated;")
+    make_good_trips()
+    expect_only("third")
+  })
+}
+
+type Wording = red | green | blue
+type Drafts = List<Wording> where it.size <= 2
+
+// One side works on the file, or both do and end up with the same words.
+type Round =
+  | alone(End, Drafts, last: Wording)
+  | together(at_office: Drafts, at_chaska: Drafts, last: Wording)
+
+type Rounds = List<Round> where it.size <= 5
+
+fn End.work(self, drafts: [Wording], last: Wording) {
+  for wording in drafts { @write(wording.name) }
+  @write(last.name)
+}
+
+// The harm, whatever the rule is.
+test "people who never disagree get no conflict, and both end with the last words" (
+  rounds: Rounds,
+) {
+  set_time_limit(120s)
+  with_district(() => {
+    for round in rounds {
+      agreed = match round {
+        :alone(end, drafts, last) => {
+          end.work(drafts, last)
+          last
+        }
+        :together(at_office, at_chaska, last) => {
+          End.office.work(at_office, last)
+          End.chaska.work(at_chaska, last)
+          last
+        }
+      }
+
+      make_good_trips()
+      expect_only(agreed.name)
+    }
+  })
+}
