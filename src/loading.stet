@@ -15,6 +15,38 @@ pub proof fn lead_goes_first(position: Size, partner: Size, partners: Size, lead
   claim place_in_line(0, lead, partners, lead) < place_in_line(position, partner, partners, lead)
 }
 
+// The position of the partner that leads the next trip.
+pub fn next_lead(lead: Size, partners: Size) -> Size {
+  require partners > 0
+
+  (lead + 1) % partners
+}
+
+spec fn lead_after(trips: Int, lead: Size, partners: Size) -> Size {
+  if trips <= 0 or partners == 0 { return lead }
+  next_lead(lead_after(trips - 1, lead, partners), partners)
+}
+
+// However many partners there are, and whoever leads now, each leads one of the next N trips.
+pub proof fn every_partner_leads(partner: Size, lead: Size, partners: Size) {
+  require partner < partners
+  claim any trips in 1..=partners { lead_after(trips, lead, partners) == partner }
+
+  first = next_lead(lead, partners)
+  wait = if partner >= first { partner - first } else { partner - first + partners }
+  lead_goes_round(wait, lead, partners)
+}
+
+proof fn lead_goes_round(wait: Int, lead: Size, partners: Size) {
+  require 0 <= wait < partners
+
+  spec ahead = next_lead(lead, partners) + wait
+  claim lead_after(wait + 1, lead, partners)
+    == if ahead < partners { ahead } else { ahead - partners }
+
+  if wait > 0 { lead_goes_round(wait - 1, lead, partners) }
+}
+
 // Says which parcels travel, given their sizes in the order of the line. One that doesn't fit
 // doesn't hold up the smaller ones behind it.
 pub fn choose(sizes: [Size], room: Size) -> List<Bool> {

@@ -16,6 +16,9 @@ claim never uses Clock.now
 claim never uses ledger.Ledger.end_unpacking except [unpacking.finish]
 claim never uses ledger.Ledger.accept except [unpacking.take_receipt]
 
+// The lead can pass only once in a run.
+claim before Station.begin_visit(_, _) { Station.begin_visit never called }
+
 // Trades files with other stations through a folder that someone carries between them.
 data Options { command: Command }
 

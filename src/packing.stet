@@ -83,17 +83,42 @@ pub fn pack(
   outcomes
 }
 
-// `waiting` has each partner's parcels together, oldest first.
+spec fn is_for(candidate: Candidate, here: Profile, partner: Int) -> Bool {
+  here.partners.find(candidate.pocket.to) == partner
+}
+
+// `waiting` has each partner's parcels oldest first.
 fn line_up(waiting: [Candidate], here: Profile) -> List<Candidate> {
-  var ranked = List<((Int, Int), read Candidate)>()
-  for queue in waiting.chunks_by(candidate => candidate.link) {
-    partner = here.partners.find(queue[0].pocket.to) else panic("each link is with a partner")
-    for position, candidate in queue {
-      place = loading.place_in_line(position, partner, here.partners.size, here.lead)
-      ranked.push((place, candidate))
-    }
+  claim is_permutation(result, waiting)
+
+  // The oldest parcel of the partner that leads is first in line.
+  claim if waiting.first_where(each => is_for(each, here, here.lead)) is some(oldest) {
+    result.first() == oldest
   }
 
+  var ranked = List<((Int, Int), read Candidate)>()
+  var lined_up = List<Size>.filled(here.partners.size, 0)
+  for at, candidate in waiting {
+    invariant ranked.size == at and lined_up.size == here.partners.size
+    invariant every i in 0..at { ranked[i].1 == waiting[i] }
+    invariant here.lead >= lined_up.size
+      or (lined_up[here.lead] == 0) == every i in 0..at { not is_for(waiting[i], here, here.lead) }
+    invariant every i in 0..at {
+      here.lead >= lined_up.size
+        or if waiting.find_where(each => is_for(each, here, here.lead)) == i {
+          ranked[i].0 == (0, 0)
+        } else {
+          ranked[i].0 > (0, 0)
+        }
+    }
+
+    partner = here.partners.find(candidate.pocket.to) else panic("each link is with a partner")
+    place = loading.place_in_line(lined_up[partner], partner, here.partners.size, here.lead)
+    ranked.push((place, candidate))
+    lined_up[partner] += 1
+  }
+
+  prove ranked.map(item => item.1) == waiting
   ranked.sort_by(item => item.0)
   ranked.map(item => item.1)
 }
@@ -121,6 +146,11 @@ fn make_room(
   room: Size,
   edit outcomes: Map<Id, Outcome>,
 ) -> List<Candidate> {
+  // The first in line travels, if it fits by itself.
+  claim if succeeds and line.first() is some(first) and first.size <= room {
+    result.first() == first
+  }
+
   var chosen = List<Candidate>()
   for at, travels in loading.choose(line.map(candidate => candidate.size), room) {
     if travels { chosen.push(line[at]) } else { leave_behind(carried, line[at], edit outcomes) }

@@ -5,6 +5,7 @@
 import bytes { Bytes }
 import io
 import ./link
+import ./loading
 import ./names { StationName }
 import ./seal
 import ./survey { Survey }
@@ -45,6 +46,11 @@ Refusal is Shown {
 
 // An open station. No other run can change it until this is dropped.
 pub type Station { pub readonly home: io.Folder, pub readonly profile: Profile, lock: io.Lock }
+  // Nothing but the start of a visit moves the lead.
+  claim every method except [begin_visit] { @profile.lead == (old self).profile.lead }
+
+  // Each partner keeps its place in the order.
+  claim every method { @profile.partners.starts_with((old self).profile.partners) }
 
 // It's safe to repeat this with the same name, as after a run that was cut off.
 pub fn create(path: Path, name: StationName, partners: [StationName]) -> Station {
@@ -89,11 +95,23 @@ pub fn Station.add_partners(edit self, partners: [StationName]) {
 // Passes the lead on, unless the bag hasn't been anywhere. This comes before any change to the bag,
 // so that a visit that's cut off isn't taken for a trip.
 pub fn Station.begin_visit(edit self, found: Survey) {
+  spec was = old @profile
+  claim @profile.lead
+    == if was.left is some(left) and left.matches(found) {
+      was.lead
+    } else {
+      loading.next_lead(was.lead, was.partners.size)
+    }
+
+  claim if succeeds {
+    last Station.save(_, saved) returned _ and saved.lead == @profile.lead
+  }
+
   if @profile.left is some(left) and left.matches(found) {
     // What was known before outlasts a read that failed just now, and may have hidden a trip.
     @profile.left = left.during_visit()
   } else {
-    @profile.lead = (@profile.lead + 1) % @profile.partners.size
+    @profile.lead = loading.next_lead(@profile.lead, @profile.partners.size)
     @profile.left = found.during_visit()
   }
 
@@ -102,6 +120,10 @@ pub fn Station.begin_visit(edit self, found: Survey) {
 
 // Saves the bag as it's left, for the next run.
 pub fn Station.end_visit(self, last: Survey) {
+  claim before Station.save(_, saved) {
+    saved.lead == @profile.lead and saved.partners == @profile.partners
+  }
+
   begun = @profile.left else panic("the visit has begun")
   @save(Profile { ..@profile, left: begun.completed_by(last) })
 }

@@ -72,6 +72,11 @@ pub fn Survey.matches(self, found: Survey) -> Bool {
 // What stays true of the bag wherever this station's own visit is cut off. A visit packs its own
 // mail afresh, and throws away the receipts that have no sound stamp.
 pub fn Survey.during_visit(self) -> Survey {
+  claim result.ours is none
+  claim every sender: StationName {
+    result.trace(sender) == if @trace(sender) is :unstamped { :unknown } else { @trace(sender) }
+  }
+
   var theirs = copy @theirs
   for _, edit seen in theirs {
     if seen is :unstamped { seen = :unknown }
@@ -82,10 +87,37 @@ pub fn Survey.during_visit(self) -> Survey {
 
 // Fills in what `during_visit` left unknown, from a survey at the visit's end.
 pub fn Survey.completed_by(self, last: Survey) -> Survey {
+  claim result.ours == last.ours
+  claim every sender: StationName {
+    result.trace(sender)
+      == if @trace(sender) is :unknown { last.trace(sender) } else { @trace(sender) }
+  }
+
   var theirs = copy @theirs
   for sender, edit seen in theirs {
     if seen is :unknown { seen = last.trace(sender) }
   }
 
   Survey { theirs, ours: last.ours }
+}
+
+// A visit changes its own mail, and may throw away a receipt that has no sound stamp. If that's all
+// that happens to the bag, the next visit doesn't take it for a trip, whether or not this one ends.
+pub proof fn own_visit_is_no_trip(found: Survey, left: Survey) {
+  require every sender: StationName {
+    left.trace(sender) == found.trace(sender) or found.trace(sender) is :unstamped
+  }
+
+  claim found.during_visit().matches(left)
+  claim found.during_visit().completed_by(left).matches(left)
+}
+
+// And whatever a visit saves, a stamp that it never saw is still a trip at the next.
+pub proof fn new_stamp_is_a_trip(found: Survey, left: Survey, next: Survey, sender: StationName) {
+  require next.trace(sender) is :stamped(_)
+  require every seen in [found, left] {
+    seen.trace(sender) != next.trace(sender) and seen.trace(sender) is not :unknown
+  }
+
+  claim not found.during_visit().completed_by(left).matches(next)
 }

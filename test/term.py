@@ -39,3 +39,4 @@ assert term("larger than the room", two, 1, film=2_000_000) == [6, 6]
 assert term("larger than a file can be", two, 1, film=450_000, largest_file=400_000) == [6, 6]
 assert term("two visits", two, 2) == [6, 6]
 assert term("three visits", two + ["lares"], 3) == [4, 4, 4]
+assert term("six schools", two + ["lares", "calca", "urubamba", "maras"], 2) == [2] * 6

@@ -1,0 +1,94 @@
+// Rules 8 and 9 in districts that have more schools than those in fairness.tests. There's room for
+// one lesson, so the folder shows who leads.
+import server/scenarios { read_file, run_command, write_file }
+import ./main
+import ./scene { files_in, kilobytes, parcels_in, visit }
+
+with scenarios
+
+fn school(at: Int) -> Text { "school-{at}" }
+
+// Sets up a school that's owed two lessons. The first one sets up the office too.
+fn add_school(at: Int) {
+  command = if at == 0 { "init office office" } else { "add office" }
+  expect run_command("{command} {school(at)}").exit_code == 0
+  expect run_command("init {school(at)} {school(at)} office").exit_code == 0
+  for name in ["a", "b"] { write_file("office/{school(at)}/{name}", kilobytes(3)) }
+}
+
+fn with_schools(count: Size, story: fn()) {
+  scenarios.run(main.main, autostart: false, () => {
+    write_file("bag/README", "")
+    for at in 0..count { add_school(at) }
+    story()
+  })
+}
+
+// Visits the office, and returns the school whose lesson is packed.
+fn leader() -> Text {
+  _ = visit("office", "--space 5K")
+  [parcel] = parcels_in("bag") else panic("there's room for just one")
+  copy parcel.trim_prefix("bag/to-").cut('/').0
+}
+
+test "each of N schools gets its oldest lesson within N trips" {
+  set_time_limit(120s)
+  count = each(1, 4, 5, 17)
+  with_schools(count, () => {
+    for trip in 1..=count {
+      for _ in 0..2 { expect leader() == school(trip % count) }
+      for at in 0..count { _ = visit(school(at)) }
+    }
+
+    for at in 0..count {
+      expect files_in("{school(at)}/office") == ["{school(at)}/office/a"]
+    }
+  })
+}
+
+test "a trip shows whichever school it reached, even if that took nothing" {
+  with_schools(9, () => {
+    for at in 0..9 {
+      expect leader() == school((at + 1) % 9)
+      _ = visit(school(at))
+    }
+
+    expect leader() == school(1)
+  })
+}
+
+test "a school that joins moves nobody's turn, and has its own after the others" {
+  count = each(2..=6)
+  with_schools(count, () => {
+    expect leader() == school(1)
+    add_school(count)
+    for at in 1..=count {
+      expect leader() == school(at)
+      _ = visit(school(0))
+    }
+
+    expect leader() == school(0)
+  })
+}
+
+type Visits = Int where 1 <= it <= 3
+data School { is_reached: Bool, visits_before_trip: Visits }
+type Schools = List<School> where 4 <= it.size <= 8
+
+// The harm, whatever the rule is. There are as many trips as schools.
+test "no school that's reached is shut out, whichever others never are" (schools: Schools) {
+  set_time_limit(120s)
+  with_schools(schools.size, () => {
+    for trip in schools {
+      first = leader()
+      for _ in 1..trip.visits_before_trip { expect leader() == first }
+      for at, stop in schools {
+        if stop.is_reached { _ = visit(school(at)) }
+      }
+    }
+
+    for at, stop in schools {
+      if stop.is_reached { expect read_file("{school(at)}/office/a") == kilobytes(3) }
+    }
+  })
+}
