@@ -91,6 +91,12 @@ fn read_sealed(file: io.File, at: Size) -> List<u8>? {
 
 // Returns none if the label is damaged, or belongs in another pocket.
 pub fn Bag.open_parcel(self, pocket: Pocket, path: Str) -> OpenParcel? {
+  claim if succeeds and result is some(opened) {
+    any seal.unwrap(_) returned some(body) {
+      bytes.try_decode<Label>(body) == Label { pocket, parcel: opened.parcel }
+    }
+  }
+
   (file, sealed) = try @open_sealed(path)
   label = try bytes.try_decode<Label>(try seal.unwrap(sealed))
   if label.pocket != pocket { return none }
@@ -172,6 +178,13 @@ pub fn Bag.room_taken_by(self, path: Str) -> Size {
 pub type ReceiptState = absent | damaged | sound(Receipt, stamp: Id?)
 
 pub fn Bag.read_receipt(self, pocket: Pocket) -> ReceiptState {
+  // A receipt is only believed if its seal holds, and it was written for the pocket that it's in.
+  claim if succeeds and result is :sound(receipt, _) {
+    any seal.unwrap(_) returned some(body) {
+      bytes.try_decode<Letter>(body) == Letter { pocket, receipt }
+    }
+  }
+
   if not @folder.exists(pocket.receipt_file()) { return :absent }
   (file, sealed) = @open_sealed(pocket.receipt_file()) else return :damaged
   body = seal.unwrap(sealed) else return :damaged

@@ -27,6 +27,13 @@ pub fn pack(
   space: Size?,
   edit problems: List<Text>,
 ) -> Map<Id, Outcome> {
+  // A partner is told just what this station has saved from it.
+  claim before bag.sealed_receipt(pocket, receipt) {
+    pocket.from == here.name and any link in links {
+      link.partner == pocket.to and receipt.saved == link.ledger.saved
+    }
+  }
+
   var waiting = List<Candidate>(), receipts = List<(Pocket, List<u8>)>()
   for at, link in links {
     pocket = Pocket { from: here.name, to: link.partner }

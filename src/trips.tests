@@ -100,6 +100,19 @@ test "a parcel that's moved to another school's pocket doesn't arrive there" {
   })
 }
 
+test "a parcel that's moved to another sender's pocket isn't taken for that sender's work" {
+  with_district(() => {
+    write_file("pisac/office/marks.txt", "Pisac's")
+    _ = visit("pisac")
+    parcel = read_file_bytes(parcels_in("bag")[0]) else panic("it was packed")
+    write_file("bag/to-office/from-chaska/moved.parcel", parcel)
+    expect run_command("visit office bag").stdout
+      .contains("Threw away a damaged parcel from chaska")
+    expect listing("office/chaska").is_empty()
+    expect listing("office/pisac") == ["marks.txt: Pisac's"]
+  })
+}
+
 test "when both sides change a file, each gets both copies, until one gives way" {
   with_district(() => {
     office_sends("marks.csv", "blank")
@@ -197,6 +210,24 @@ test "an old, damaged or misplaced receipt confirms nothing new" {
     }
 
     expect run_command("visit office bag").stdout.contains("confirms (1):\n  #2 plan.txt (in the")
+  })
+}
+
+test "a receipt in the wrong pocket is thrown away, and none of it is believed" {
+  with_district(() => {
+    _ = run_command("init lares lares chaska")
+    _ = run_command("add chaska lares")
+    for path in ["pisac/office/a", "chaska/lares/b", "office/chaska/c"] { write_file(path, "") }
+    for station in ["pisac", "chaska", "office"] { _ = visit(station) }
+
+    // Its sender is wrong, or its recipient, or they're the other way around. Each owes something.
+    elsewhere = each("to-office/from-pisac", "to-lares/from-chaska", "to-chaska/from-office")
+    receipt = read_file_bytes("bag/{elsewhere}/receipt") else panic("it was packed")
+    write_file("bag/to-office/from-chaska/receipt", receipt)
+    result = run_command("visit office bag")
+    expect result.exit_code == 1 and not result.stdout.contains("Still to come")
+    expect result.stdout.contains("Threw away a damaged receipt from chaska.")
+    expect read_file_bytes("bag/to-office/from-chaska/receipt") is none
   })
 }
 

@@ -1,6 +1,7 @@
 // One stop on the courier's route.
 import io
 import ./bag { Bag, Pocket }
+import ./ledger { Ledger }
 import ./link { Link }
 import ./names { StationName }
 import ./packing
@@ -70,6 +71,13 @@ pub fn visit(edit here: Station, carried: Bag, space: Size?) -> Bool {
 // Brings the ledger up to date with the user's files and the bag, and returns the number of
 // repeats.
 fn catch_up(edit trade: Link, here: StationName, carried: Bag, edit problems: List<Text>) -> Int {
+  // The only receipt that counts is a sound one from this partner to this station.
+  claim before Ledger.accept(_, receipt) {
+    any Bag.read_receipt(_, pocket) returned :sound(found, _) {
+      identical(found, receipt) and pocket.from == old trade.partner and pocket.to == here
+    }
+  }
+
   // The order matters. A half-unpacked file would look like the user's own edit, and an edit has
   // to be queued before an arrival can be compared with it.
   unpacking.finish(edit trade, edit problems)
