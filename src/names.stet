@@ -55,3 +55,31 @@ expect not is_station_name(each("", "Chaska", "a/b", "..", "a_b"))
 expect is_work_path(each("a", "matemáticas/semana 1.odt", "a..b"))
 expect not is_work_path(each("", "/a", "a/", "a//b", "../a", "a/../b", "a/.ssh/b", "a\0"))
 expect not is_work_path("a".repeat(256))
+
+// These are one byte, two, four, and a byte that isn't UTF-8, which takes four in a Text.
+type Letter = plain | dot | accented | emoji | latin
+
+test "a copy of any file has a name that's allowed, in the same folder" (
+  runs: List<(Letter, u8)>,
+  number: u32,
+) {
+  var raw = copy "a".bytes
+  for (letter, count) in runs {
+    spelled: List<u8> = match letter {
+      :plain => ['a']
+      :dot => ['.']
+      :accented => copy "ñ".bytes
+      :emoji => copy "🦙".bytes
+      :latin => [0xf1]
+    }
+
+    for _ in 0..count {
+      if raw.size + spelled.size <= max_name_bytes { raw.extend(spelled) }
+    }
+  }
+
+  note = "from {"s".repeat(64)}, parcel {number}, copy 2"
+  noted = with_note("math/{system.decode_file_name(raw)}", note)
+  expect is_work_path(noted) and noted.starts_with("math/a") and noted.count("/") == 1
+  expect noted.contains(" ({note})")
+}

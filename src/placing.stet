@@ -60,6 +60,22 @@ fn choose(arrived: Version, known: Version?, found: Found) -> Choice {
 }
 
 pub fn place(link: Link, parcel: Parcel) -> Placement {
+  // A conflicting copy never takes over another file's past, even if that file is gone.
+  claim if succeeds and result is :beside(path) { not link.ledger.files.has(path) }
+
+  // A file only gives way to a version that was made from the bytes that were found in it.
+  claim if succeeds and result is :replacing(old_contents, _) {
+    link.ledger.files.get(parcel.path) is some(mine)
+      and parcel.version.made_from.has(mine.id)
+      and old_contents == mine.contents
+      and look(_, link.work_file(parcel.path)) returned :file(old_contents)
+  }
+
+  // An arrival is only put among the earlier versions if the file here was made from it.
+  claim if succeeds and result is :outdated(_) {
+    link.ledger.files.get(parcel.path) is some(mine) and mine.made_from.has(parcel.version.id)
+  }
+
   found = look(link.home, link.work_file(parcel.path))
   number = parcel.number
   match choose(parcel.version, link.ledger.files.get(parcel.path), found) {
@@ -96,6 +112,10 @@ fn is_blocked(home: io.Folder, path: Str) -> Bool {
 // Returns an unused path below `folder` for a copy of `path`, with `note` in its name. If the copy
 // can't go in the same subfolder, it goes at the top.
 fn free_path(link: Link, folder: Str, path: WorkPath, note: Str) -> WorkPath {
+  // Nothing is there, and no deleted file's past is kept under that name.
+  claim if succeeds { io.Folder.exists(_, "{folder}/{result}") returned false }
+  claim if succeeds { not link.ledger.files.has(result) }
+
   original = if is_blocked(link.home, "{folder}/{path}") {
     names.file_name(path)
   } else {

@@ -152,6 +152,24 @@ test "a conflicting copy never takes a name that's in use" {
   })
 }
 
+test "a conflicting copy doesn't take the name, and so the past, of a file that was deleted" {
+  with_district(() => {
+    name = "a (from office, parcel 1).txt"
+    write_file("chaska/office/{name}", "first")
+    write_file("chaska/office/a.txt", "mine")
+    _ = visit("chaska")
+    remove_file("chaska/office/{name}")
+    office_sends("a.txt", "theirs")
+    _ = visit("chaska")
+    expect listing("chaska/office")
+      == ["a (from office, parcel 1, copy 2).txt: theirs", "a.txt: mine"]
+
+    write_file("chaska/office/{name}", "second")
+    _ = visit("chaska")
+    expect visit("office").contains("#3 {name} (updated;")
+  })
+}
+
 test "a file on one side may be a folder on the other" {
   with_district(() => {
     write_file("chaska/office/math", "a file")
