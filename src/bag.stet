@@ -5,13 +5,13 @@
 //
 // Nothing in it is the only copy of anything, and nothing is believed until its checksums hold.
 import bytes { Bytes }
-import file_details
 import file_trees
 import io
 import ./contents
 import ./ledger { Parcel, Receipt }
 import ./names { StationName }
 import ./seal
+import ./timeless
 import ./versions { Id }
 
 pub data Pocket { from: StationName, to: StationName }
@@ -169,11 +169,7 @@ pub fn Bag.free_space(self) -> Size {
   }
 }
 
-// The room that removing a file would free, in whole blocks. A file that isn't there takes none.
-pub fn Bag.room_taken_by(self, path: Str) -> Size {
-  found = file_details.metadata_in(@folder, path) else return 0
-  max(found.size, found.blocks * 512)
-}
+pub fn Bag.room_taken_by(self, path: Str) -> Size { timeless.room_taken_by(@folder, path) }
 
 pub type ReceiptState = absent | damaged | sound(Receipt, stamp: Id?)
 

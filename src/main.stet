@@ -6,11 +6,44 @@ import ./bag
 import ./ledger
 import ./names { StationName }
 import ./station { Station }
+import ./timeless
 import ./unpacking
 import ./visit
 
-// Nothing that this program decides can depend on the date.
+// Nothing that this program decides can depend on the date. A clock only limits a wait for a lock.
 claim never uses Clock.now
+claim never uses Clock except [io.Folder.lock]
+
+// Nor can it depend on a file's times, since none of these calls returns one. A call that does,
+// such as `stat` or `list`, belongs in timeless.stet.
+claim never uses files except [
+  timeless.kind_at,
+  timeless.is_same_file,
+  timeless.room_taken_by,
+  timeless.walk,
+  io.is_within,
+  io.Folder.open_to_edit,
+  io.Folder.open_or_create,
+  io.Folder.lock,
+  io.Folder.exists,
+  io.Folder.list_names,
+  io.Folder.is_open_for_writing,
+  io.Folder.read,
+  io.Folder.open,
+  io.Folder.open_to_write,
+  io.Folder.save,
+  io.Folder.save_with,
+  io.Folder.make_folders,
+  io.Folder.rename_new,
+  io.Folder.remove,
+  io.Folder.remove_tree,
+  io.Folder.sync,
+  io.File.size,
+  io.File.read_exact,
+  io.File.read_with,
+  io.File.resize,
+  Disk.free_space,
+]
 
 // There's no other way to count a parcel as saved, or to take one off the queue.
 claim never uses ledger.Ledger.end_unpacking except [unpacking.finish]

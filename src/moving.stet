@@ -5,6 +5,7 @@ import ./contents
 import ./ledger { Arrival }
 import ./link { Link }
 import ./placing { InUse }
+import ./timeless { is_same_file }
 import ./versions { Fingerprint }
 
 // When this returns, the arrival is durable and its incoming copy is gone. It may be called again
@@ -56,7 +57,7 @@ pub fn put_in_place(link: Link, arrival: Arrival) {
   // The run that moved it may have been killed before it synced.
   for at, byte in target.bytes {
     if byte != '/' { continue }
-    if home.stat(target[..at])?.kind != :folder { break }  // The user has removed it since.
+    if timeless.kind_at(home, target[..at]) != :folder { break }  // The user has removed it since.
     home.sync(target[..at])
   }
 
@@ -114,10 +115,6 @@ fn drop_old_name(home: io.Folder, from: Str, to: Str) {
 
 fn holds(home: io.Folder, path: Str, expected: Fingerprint) -> Bool {
   placing.look(home, path) == :file(expected)
-}
-
-fn is_same_file(home: io.Folder, first: Str, second: Str) -> Bool {
-  home.stat(first) is some(one) and home.stat(second) is some(other) and one.is_same_file(other)
 }
 
 fn parent(path: Str) -> Str { path.cut_last('/').0 }

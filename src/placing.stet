@@ -4,6 +4,7 @@ import ./contents
 import ./ledger { Parcel, Placement }
 import ./link { Link }
 import ./names { WorkPath }
+import ./timeless
 import ./versions { Fingerprint, Version }
 
 // The user is working on the file that an arrival concerns, so that has to wait for another visit.
@@ -94,14 +95,14 @@ pub fn place(link: Link, parcel: Parcel) -> Placement {
 
 pub fn look(home: io.Folder, path: Str) -> Found {
   if is_blocked(home, path) { return :obstacle }
-  stat = home.stat(path) else return :nothing
-  if stat.kind is :file { :file(contents.fingerprint(home.open(path))) } else { :obstacle }
+  kind = timeless.kind_at(home, path) else return :nothing
+  if kind is :file { :file(contents.fingerprint(home.open(path))) } else { :obstacle }
 }
 
 // Whether something other than a folder is in the place of one above `path`.
 fn is_blocked(home: io.Folder, path: Str) -> Bool {
   for at, byte in path.bytes {
-    if byte == '/' and home.stat(path[..at]) is some(stat) and stat.kind is not :folder {
+    if byte == '/' and timeless.kind_at(home, path[..at]) is some(kind) and kind is not :folder {
       return true
     }
   }

@@ -4,23 +4,25 @@ import io
 import ./contents
 import ./link { Link }
 import ./names { WorkPath }
+import ./timeless
 import ./versions { Fingerprint, Id }
 
 type Snapshot { path: WorkPath, id: Id, contents: Fingerprint }
 
 // A file that can't be queued adds a line to `problems`, and doesn't hold up the others.
 pub fn queue_changes(edit link: Link, edit problems: List<Text>) {
-  entries = link.home.walk(
+  entries = timeless.walk(
+    link.home,
     link.partner,
     enter: folder => not names.is_hidden(folder),
-    on_failure: (_, e) => problems.push("Couldn't look for new work in {e.unquoted()}."),
+    on_failure: e => problems.push("Couldn't look for new work in {e.unquoted()}."),
   )
 
   var snapshots = List<Snapshot>()
   for entry in entries {
-    if entry.stat.kind is :folder or names.is_hidden(entry.name) { continue }
+    if entry.kind is :folder or names.is_hidden(entry.name) { continue }
     shown = link.work_file(entry.name)
-    if entry.stat.kind is :file and WorkPath.of(entry.name) is some(path) {
+    if entry.kind is :file and WorkPath.of(entry.name) is some(path) {
       snapshot = snapshot_if_changed(link, path) catch failure {
         problems.push(match failure {
           contents.Mismatch(_) => "Couldn't queue {shown}: it's being changed."
