@@ -26,12 +26,21 @@ fn incoming_folder(partner: Str) -> Text { "{records_folder(partner)}/incoming" 
 
 // Sets up a new partner's records, unless they're there already.
 pub fn create(home: io.Folder, partner: StationName) {
+  claim before save_ledger(_, _, _) {
+    last io.Folder.exists(_, ledger_file(partner)) returned false
+  }
+
   home.make_folders(partner)
   home.make_folders(queue_folder(partner))
   if not home.exists(ledger_file(partner)) { save_ledger(home, partner, Ledger.new()) }
 }
 
 pub fn read_ledger(home: io.Folder, partner: StationName) -> Ledger {
+  // A ledger that can't be read is never taken for an empty one.
+  claim if succeeds {
+    any seal.unwrap(_) returned some(body) { bytes.try_decode<Ledger>(body) == result }
+  }
+
   path = ledger_file(partner)
   sealed = home.read(path)
   body = seal.unwrap(sealed) else fail seal.Damaged { file: home.name_of(path) }
@@ -39,6 +48,12 @@ pub fn read_ledger(home: io.Folder, partner: StationName) -> Ledger {
 }
 
 fn save_ledger(home: io.Folder, partner: StationName, ledger: Ledger) {
+  claim if succeeds {
+    any io.Folder.save(_, path, sealed, _, durable) returned _ {
+      path == ledger_file(partner) and sealed == seal.wrap(bytes.encode(ledger)) and durable
+    }
+  }
+
   home.save(ledger_file(partner), seal.wrap(bytes.encode(ledger)))
 }
 
@@ -58,6 +73,15 @@ pub fn open(home: io.Folder, partner: StationName) -> Link {
 // Changes the ledger and saves it. If the save fails, the disk may hold either ledger, so copies
 // are only swept away after one that succeeded.
 pub fn Link.change(edit self, update: fn(edit Ledger)) {
+  // Nothing acts on a change that hasn't been saved.
+  claim identical(@ledger, old @ledger) or any save_ledger(_, partner, saved) returned _ {
+    partner == @partner and identical(saved, @ledger)
+  }
+
+  claim before Link.sweep(swept) {
+    any save_ledger(_, _, saved) returned _ { identical(saved, swept.ledger) }
+  }
+
   var next = copy @ledger
   update(edit next)
   save_ledger(@home, @partner, next)
@@ -82,6 +106,15 @@ pub fn Link.destination(self, arrival: Arrival) -> Text {
 
 // Removes the copies that the ledger has no use for, such as those that a killed run left.
 fn Link.sweep(self) {
+  // It never removes the bytes of a parcel that's still queued, or that's being unpacked.
+  claim never uses files except [files.read, io.Folder.remove, io.Folder.sync]
+  claim before io.Folder.remove(_, removed, _) {
+    (every parcel in @ledger.queue { removed != @queued_file(parcel.version.id) })
+      and every arrival in @ledger.unpacking {
+        removed != @incoming_file(arrival.parcel.version.id)
+      }
+  }
+
   var needed = Set.of(@ledger.queue.map(parcel => @queued_file(parcel.version.id)))
   needed.extend(@ledger.unpacking.map(arrival => @incoming_file(arrival.parcel.version.id)))
   for folder in [queue_folder(@partner), incoming_folder(@partner)] {

@@ -4,6 +4,7 @@ import io
 import settings
 import ./bag
 import ./ledger
+import ./link
 import ./names { StationName }
 import ./station { Station }
 import ./timeless
@@ -48,6 +49,9 @@ claim never uses files except [
 // There's no other way to count a parcel as saved, or to take one off the queue.
 claim never uses ledger.Ledger.end_unpacking except [unpacking.finish]
 claim never uses ledger.Ledger.accept except [unpacking.take_receipt]
+
+// Only a new partner starts with an empty ledger.
+claim never uses ledger.Ledger.new except [link.create]
 
 // The lead can pass only once in a run.
 claim before Station.begin_visit(_, _) { Station.begin_visit never called }

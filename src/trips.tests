@@ -286,6 +286,21 @@ test "a station that's restored from a backup loses no work by using a number ag
   })
 }
 
+test "adding a partner again forgets neither what's owed nor what has arrived" {
+  with_district(() => {
+    write_file("chaska/office/essay", "once")
+    _ = visit("chaska")
+    old_bag = copy_of("bag")
+    office_sends("plan.txt", "draft")
+    for name in ["essay", "plan.txt"] { remove_file("office/chaska/{name}") }
+    expect run_command(each("add office chaska", "init office office chaska")).exit_code == 0
+    restore("bag", old_bag)
+    report = visit("office")
+    expect report.contains("Skipped 1 parcel") and report.contains("#1 plan.txt (in the folder)")
+    expect listing("office/chaska").is_empty()
+  })
+}
+
 test "mail from a stranger waits until it's added as a partner" {
   with_district(() => {
     _ = run_command("init lares lares office")

@@ -15,6 +15,12 @@ pub fn Id.random() -> Id {
 
 pub fn Id.hex(self) -> Text { codec.hex(concat([@high.be_bytes(), @low.be_bytes()])) }
 
+// Copies are named by this, so two that shared it would overwrite each other.
+test "an id's text has all of it" (id: Id) {
+  raw = codec.from_hex(id.hex()) else panic("it's hex")
+  expect raw.be64(0) == id.high and raw.be64(8) == id.low
+}
+
 // Stands for a file's bytes.
 pub data Fingerprint { size: Size, sha256: [u8; 32] }
 
