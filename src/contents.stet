@@ -31,6 +31,8 @@ pub fn save_checked(
   at: Size = 0,
   header: [u8] = [],
 ) {
+  claim if succeeds { pour returned expected }
+
   folder.save_with(path, add => {
     add(header)
     if pour(source, at, add) != expected { fail Mismatch {} }

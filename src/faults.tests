@@ -173,6 +173,54 @@ test "two visits at once unpack a parcel once" {
   })
 }
 
+// Kills Chaska's visit at this file operation, and returns false if the visit ended before that.
+fn kill_visit_at(operation: Int) -> Bool {
+  (_, killed) = sim.pause_at_file_operation(
+    operation,
+    1m,
+    () => run_command("visit chaska bag"),
+    _ => main_host().kill(),
+  )
+  killed is not none
+}
+
+// No visit here gets this far, so none of its operations is left out.
+const last_operation = 450
+
+test "a copy that decays between a kill and the next visit never shows up as homework" {
+  set_time_limit(120s)
+  run_as_written()
+  with_district(() => {
+    prepare(:fresh)
+    operation = each(1..=last_operation)
+    if not kill_visit_at(operation) { return }
+    expect operation < last_operation
+    for path in files_in("chaska/.courier/partners/office/incoming") { write_file(path, "nEw") }
+    _ = run_command("visit chaska bag")
+    expect listing("chaska/office").all(line => line == "math/a: new")
+    _ = visit("office")
+    _ = visit("chaska")
+    expect_unpacked(:fresh)
+  })
+}
+
+test "a parcel that matched my file isn't confirmed unsaved if I edit that after a kill" {
+  set_time_limit(120s)
+  run_as_written()
+  with_district(() => {
+    prepare(:same)
+    operation = each(1..=last_operation)
+    if not kill_visit_at(operation) { return }
+    expect operation < last_operation
+
+    // Once the checked copy is gone, the parcel has arrived, and the edit is just a newer version.
+    if files_in("chaska/.courier/partners/office/incoming").is_empty() { return }
+    write_file("chaska/office/math/a", "own")
+    _ = run_command("visit chaska bag")
+    expect listing("chaska/office") == ["math/a: own", "math/a (from office, parcel 1): new"]
+  })
+}
+
 test "an edit that's saved at any moment of a visit stays in the teacher's folder" {
   set_time_limit(120s)
   with_district(() => {

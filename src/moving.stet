@@ -34,6 +34,14 @@ pub fn put_in_place(link: Link, arrival: Arrival) {
     ) returned true
   }
 
+  // An arrival that needs no move only counts if the user's own file still has its bytes, durably.
+  spec own_copy = link.work_file(arrival.parcel.path)
+  claim before io.Folder.remove(_, _, _) {
+    last is_same_file(_, _, _) returned true
+      or (holds(_, own_copy, arrival.parcel.version.contents) returned true
+        and io.Folder.sync(_, own_copy) returned _)
+  }
+
   home = link.home
   expected = arrival.parcel.version.contents
   incoming = link.incoming_file(arrival.parcel.version.id)
@@ -109,11 +117,18 @@ fn move(home: io.Folder, from: Str, to: Str) {
 
 // On some disks, a move that's cut off leaves the file with both names.
 fn drop_old_name(home: io.Folder, from: Str, to: Str) {
+  // The new name has to be durable first, or a power cut could leave the file with neither.
+  claim before io.Folder.remove(_, _, _) { io.Folder.sync(_, parent(to)) returned _ }
+
   home.sync(parent(to))
   home.remove(from)
 }
 
 fn holds(home: io.Folder, path: Str, expected: Fingerprint) -> Bool {
+  claim if succeeds {
+    last placing.look(_, path) returned found and result == (found == :file(expected))
+  }
+
   placing.look(home, path) == :file(expected)
 }
 

@@ -94,6 +94,15 @@ pub fn place(link: Link, parcel: Parcel) -> Placement {
 }
 
 pub fn look(home: io.Folder, path: Str) -> Found {
+  // A file is read afresh every time, from its first byte.
+  claim if succeeds and result is :file(found) {
+    any io.Folder.open(_, opened) returned file {
+      opened == path and any contents.fingerprint(read, at) returned measured {
+        read.name == file.name and at == 0 and measured == found
+      }
+    }
+  }
+
   if is_blocked(home, path) { return :obstacle }
   kind = timeless.kind_at(home, path) else return :nothing
   if kind is :file { :file(contents.fingerprint(home.open(path))) } else { :obstacle }

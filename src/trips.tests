@@ -91,6 +91,33 @@ test "a damaged parcel is thrown away, and comes again" {
   })
 }
 
+test "damage and edits are found anywhere in a file that's read in many pieces" {
+  with_district(() => {
+    video = kilobytes(1500)
+    from_end = each(1, 700_000, video.size)
+    office_sends("video", video)
+    damage(parcels_in("bag")[0], -from_end)
+    expect run_command("visit chaska bag").stdout.contains("Threw away #1 video")
+    expect listing("chaska/office").is_empty()
+
+    damage("office/chaska/video", -from_end)
+    expect visit("office").contains("#2 video (in the folder)")
+    _ = visit("chaska")
+    expect copy_of("chaska/office") == copy_of("office/chaska")
+  })
+}
+
+test "a parcel that another has been copied over is packed afresh, even if their bytes agree" {
+  with_district(() => {
+    for name in ["a", "b"] { office_sends(name, "blank form") }
+    parcels = parcels_in("bag")
+    write_file(parcels[1], read_file_bytes(parcels[0]) else panic("it was packed"))
+    _ = visit("office")
+    _ = visit("chaska")
+    expect listing("chaska/office") == ["a: blank form", "b: blank form"]
+  })
+}
+
 test "a parcel that's moved to another school's pocket doesn't arrive there" {
   with_district(() => {
     office_sends("marks.txt", "private")
