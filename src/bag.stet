@@ -22,6 +22,9 @@ pub fn Pocket.parcel_file(self, parcel: Parcel) -> Text {
   "{@folder()}/{parcel.number.zero_pad(6)}-{parcel.version.id.hex()}.parcel"
 }
 
+// Whether `path` has the form of a name in this pocket's folder.
+pub spec fn Pocket.holds(self, path: Str) -> Bool { path.starts_with("{@folder()}/") }
+
 pub fn Pocket.receipt_file(self) -> Text { "{@folder()}/receipt" }
 
 data Letter { pocket: Pocket, receipt: Receipt }
@@ -58,6 +61,10 @@ pub fn open(path: Path, wait: Duration) -> Bag {
 
 // Returns the paths of the parcels in a pocket. Their names aren't believed beyond that.
 pub fn Bag.parcel_files(self, pocket: Pocket) -> List<Text> {
+  claim if succeeds {
+    every path in result { pocket.holds(path) }
+  }
+
   listed = @folder.list_names(pocket.folder()) catch io.Error { reason: :missing, .. } { [] }
   listed
     .filter(name => name.ends_with(".parcel") and not names.is_hidden(name))

@@ -3,7 +3,9 @@ import sim
 import tasks
 import server/scenarios { main_host, read_file, remove_file, run_command, write_file }
 import ./main
-import ./scene { copy_of, files_in, listing, parcels_in, restore, set_up_district, visit }
+import ./scene {
+  FolderCopy, copy_of, files_in, listing, parcels_in, restore, set_up_district, visit,
+}
 
 with scenarios
 
@@ -136,6 +138,39 @@ test "a bag that's snatched while it's packed delivers sound work or none, and l
     expect files_in("office/earlier_versions").is_empty()
     expect visit("chaska").ends_with("Nothing is owed.\n")
     expect files_in("bag/to-office") == ["bag/to-office/from-chaska/receipt"]
+  })
+}
+
+// All in the bag that's neither from nor to Chaska.
+fn mail_of_others() -> FolderCopy {
+  copy_of("bag").filter(((path, _)) => not path.contains("-chaska/"))
+}
+
+test "whatever goes wrong at one school, the others' mail stays just as it was" {
+  set_time_limit(120s)
+  with_district(() => {
+    _ = run_command("init chaska-2 chaska-2 office")
+    _ = run_command("add office chaska-2")
+    for school in ["chaska", "chaska-2", "pisac"] {
+      write_file("{school}/office/essay", "by {school}")
+      write_file("office/{school}/lesson", "for {school}")
+    }
+
+    for station in ["chaska", "chaska-2"] { _ = visit(station) }
+    homework = copy_of("bag/to-office")
+    _ = visit("office")
+    restore("bag/to-office", homework)
+
+    // Even what its owner would throw away is left to that owner.
+    for folder in ["to-office/from-pisac", "to-pisac/from-office"] {
+      for name in ["torn.parcel", "receipt", ".trial"] { write_file("bag/{folder}/{name}", "?") }
+    }
+
+    before = mail_of_others()
+    _ = simulate(() => run_command("visit chaska bag --space 0"))
+    expect mail_of_others() == before
+    expect listing("chaska/office")
+      .all(line => line.starts_with("essay") or line == "lesson: for chaska")
   })
 }
 

@@ -47,6 +47,17 @@ pub fn queue_changes(edit link: Link, edit problems: List<Text>) {
 }
 
 fn snapshot_if_changed(link: Link, path: WorkPath) -> Snapshot? {
+  // A file is passed over only if it has just been read, and holds its last known version.
+  claim if succeeds and result is none {
+    any contents.fingerprint(_, _) returned found { link.ledger.files.get(path)?.contents == found }
+  }
+
+  // Otherwise its bytes are saved first.
+  claim if succeeds and result is some(taken) {
+    taken.path == path
+      and contents.save_checked(_, taken.contents, _, link.queued_file(taken.id)) returned _
+  }
+
   file = link.home.open(link.work_file(path))
   found = contents.fingerprint(file)
   if not link.ledger.is_changed(path, found) { return none }

@@ -20,6 +20,8 @@ import ./versions { Id }
 type Waiting { path: Text, parcel: Parcel }
 
 pub fn take_receipt(edit link: Link, carried: Bag, pocket: Pocket, edit problems: List<Text>) {
+  claim before Bag.remove(_, path) { pocket.holds(path) }
+
   state = carried.read_receipt(pocket) catch e {
     problems.push("Couldn't read the receipt from {pocket.from}: {e.unquoted()}.")
     return
@@ -49,6 +51,10 @@ pub fn take_parcels(
   pocket: Pocket,
   edit problems: List<Text>,
 ) -> Int {
+  // It takes nothing out of any other pocket.
+  claim before Bag.remove(_, path) { pocket.holds(path) }
+  claim before Bag.open_parcel(_, opened, _) { opened == pocket }
+
   var waiting = read_labels(carried, pocket, edit problems), repeats = 0
 
   // With the newest first, a file that was changed several times is only replaced once.
@@ -57,8 +63,13 @@ pub fn take_parcels(
 
   // Where a version goes depends on the one before it, so a round has one parcel for each path.
   while not waiting.is_empty() {
+    invariant every item in waiting { pocket.holds(item.path) }
+
     var round = Map<Text, Waiting>(), later = List<Waiting>()
     for item in take waiting {
+      invariant every each in later { pocket.holds(each.path) }
+      invariant every _, each in round { pocket.holds(each.path) }
+
       if link.ledger.saved.has(item.parcel.version.id) {
         repeats += 1
         discard(carried, item.path, edit problems)
@@ -77,6 +88,10 @@ pub fn take_parcels(
 }
 
 fn read_labels(carried: Bag, pocket: Pocket, edit problems: List<Text>) -> List<Waiting> {
+  claim if succeeds {
+    every item in result { pocket.holds(item.path) }
+  }
+
   var waiting = List<Waiting>()
   for path in carried.parcel_files(pocket) {
     opened = carried.open_parcel(pocket, path) catch e {

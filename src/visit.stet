@@ -71,6 +71,11 @@ pub fn visit(edit here: Station, carried: Bag, space: Size?) -> Bool {
 // Brings the ledger up to date with the user's files and the bag, and returns the number of
 // repeats.
 fn catch_up(edit trade: Link, here: StationName, carried: Bag, edit problems: List<Text>) -> Int {
+  // It only opens what this partner has addressed to this station.
+  claim before unpacking.take_parcels(_, _, pocket, _) {
+    pocket.from == old trade.partner and pocket.to == here
+  }
+
   // The only receipt that counts is a sound one from this partner to this station.
   claim before Ledger.accept(_, receipt) {
     any Bag.read_receipt(_, pocket) returned :sound(found, _) {

@@ -72,9 +72,10 @@ expect_report "office/art: only ordinary files travel"
 [ "$(cat school/office/drawing*)" = llama ]
 rm school/office/art school/office/pipe
 
+# Even a shared lock stops a visit, so two visits can't both have the folder.
 echo "A folder that's locked is left alone."
 exec 4< bag
-flock 4
+flock --shared 4
 visit school 2
 expect_report "in use"
 exec 4<&-
