@@ -1,6 +1,6 @@
 // Rules 8 and 9 in districts that have more schools than those in fairness.tests. There's room for
 // one lesson, so the folder shows who leads.
-import server/scenarios { read_file, run_command, write_file }
+import server/scenarios { read_file, remove_file, run_command, write_file }
 import ./main
 import ./scene { files_in, kilobytes, parcels_in, visit }
 
@@ -54,6 +54,16 @@ test "a trip shows whichever school it reached, even if that took nothing" {
     }
 
     expect leader() == school(1)
+  })
+}
+
+test "a trip shows whichever school took its lesson, even if that left no receipt" {
+  with_schools(9, () => {
+    for trip in 1..=9 {
+      expect leader() == school(trip % 9)
+      _ = visit(school(trip % 9))
+      remove_file("bag/to-office/from-{school(trip % 9)}/receipt")
+    }
   })
 }
 

@@ -129,6 +129,7 @@ pub fn Ledger.accept(edit self, receipt: Receipt) {
 pub fn Ledger.begin_unpacking(edit self, arrivals: [Arrival]) {
   require @unpacking.is_empty()
   require arrivals.all(arrival => not @saved.has(arrival.parcel.version.id))
+  claim @unpacking == arrivals
 
   @unpacking = copy arrivals
 }

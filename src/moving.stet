@@ -74,6 +74,12 @@ pub fn put_in_place(link: Link, arrival: Arrival) {
 
 // Whether the user can have seen the file, even though `put_in_place` failed.
 pub fn has_moved(link: Link, arrival: Arrival) -> Bool {
+  // A file that has both names has moved too.
+  claim if succeeds and not result {
+    io.Folder.exists(_, link.incoming_file(arrival.parcel.version.id)) returned true
+      and is_same_file(_, _, link.destination(arrival)) returned false
+  }
+
   incoming = link.incoming_file(arrival.parcel.version.id)
   not link.home.exists(incoming) or is_same_file(link.home, incoming, link.destination(arrival))
 }

@@ -38,6 +38,11 @@ pub fn whole_size(prefix: [u8]) -> Size? {
 
 // Returns the body, or none if any byte has been changed, lost or added.
 pub fn unwrap(sealed: [u8]) -> [u8]? {
+  // Nothing is believed unless its checksum covers all of it.
+  claim if result is some(body) {
+    sealed == sealed[..prefix_size] + body + sha256.sha256(sealed[..prefix_size + body.size])[..]
+  }
+
   if whole_size(sealed) != sealed.size { return none }
   end = sealed.size - checksum_size
   if sha256.sha256(sealed[..end])[..] != sealed[end..] { return none }

@@ -14,6 +14,11 @@ import ./unpacking
 // Prints the report, and returns whether there were no problems. Trouble with one partner or one
 // file doesn't hold up the rest.
 pub fn visit(edit here: Station, carried: Bag, space: Size?) -> Bool {
+  // No partner is left out, however many there are.
+  claim if succeeds {
+    every partner in (old here).profile.partners { link.open(_, partner) called }
+  }
+
   var problems = List<Text>()
   name = here.profile.name
   here.begin_visit(survey.of(carried, name, here.profile.partners)) catch e {
