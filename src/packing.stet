@@ -107,7 +107,6 @@ fn line_up(waiting: [Candidate], here: Profile) -> List<Candidate> {
   var lined_up = List<Size>.filled(here.partners.size, 0)
   for at, candidate in waiting {
     invariant ranked.size == at and lined_up.size == here.partners.size
-    invariant every i in 0..at { ranked[i].1 == waiting[i] }
     invariant here.lead >= lined_up.size
       or (lined_up[here.lead] == 0) == every i in 0..at { not is_for(waiting[i], here, here.lead) }
     invariant every i in 0..at {

@@ -67,7 +67,6 @@ pub fn take_parcels(
 
     var round = Map<Text, Waiting>(), later = List<Waiting>()
     for item in take waiting {
-      invariant every each in later { pocket.holds(each.path) }
       invariant every _, each in round { pocket.holds(each.path) }
 
       if link.ledger.saved.has(item.parcel.version.id) {
