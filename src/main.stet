@@ -50,6 +50,10 @@ claim never uses files except [
 claim never uses ledger.Ledger.end_unpacking except [unpacking.finish]
 claim never uses ledger.Ledger.accept except [unpacking.take_receipt]
 
+// Receipts and parcels are only taken in by the step that claims whose they are.
+claim never uses unpacking.take_receipt except [visit.catch_up]
+claim never uses unpacking.take_parcels except [visit.catch_up]
+
 // Only a new partner starts with an empty ledger.
 claim never uses ledger.Ledger.new except [link.create]
 

@@ -19,6 +19,10 @@ pub fn visit(edit here: Station, carried: Bag, space: Size?) -> Bool {
     every partner in (old here).profile.partners { link.open(_, partner) called }
   }
 
+  // A station only ever acts under its own name.
+  claim before catch_up(_, acting_as, _, _) { acting_as == (old here).profile.name }
+  claim before packing.pack(_, profile, _, _, _) { profile.name == (old here).profile.name }
+
   var problems = List<Text>()
   name = here.profile.name
   here.begin_visit(survey.of(carried, name, here.profile.partners)) catch e {
