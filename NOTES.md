@@ -49,4 +49,5 @@ None.
   and running `init` again starts afresh: all its files are sent again, and queued versions that are
   no longer in the shared folder are lost.
 - Rule 3 has one gap. On a disk whose renames aren't atomic, if the power fails during one and the
-  user deletes that file before the next visit, it arrives again.
+  user deletes that file before the next visit, it arrives again. On NFS, where a rename takes two
+  steps, a kill between them can do the same.

@@ -74,36 +74,74 @@ src/bag.stet the folder's layout, src/survey.stet the signs of a trip, and src/u
 reason why a kill is safe.
 
 ## What's proved, and what's tested
-Proved, for every input:
-- A parcel leaves the ledger's queue only through a receipt that names it. A receipt names just the
-  parcels that the ledger counts as saved, and the ledger never forgets one of those. Saving
-  and reading ledgers and receipts is only tested.
-- A parcel is counted as saved only after the step that puts it in place has succeeded. That step
-  renames nothing until the copy has passed its check, and never writes or renames over a file. That
-  the check finds damage is only tested.
-- The program only chooses to replace a file with a version that was made from it. If both sides
-  changed the file in different ways, it chooses to keep both. Finding the changes and carrying out
-  the choice are only tested.
-- The program never reads the date. That it ignores file times is only tested.
-- The parcels that are chosen fit in the room, and one is passed over only if it doesn't fit beside
-  those ahead of it. The lead's oldest parcel ranks ahead of all others. Measuring the room, leaving
-  out the parcels that can't travel and sorting the line are only tested.
-- A station that knows which stamps it left in the folder takes any new one for a trip, and it never
-  takes a folder that looks just the same for one. Reading the folder, saving what was seen and
-  passing the lead are only tested.
+The numbers are those of the rules in NOTES.md. Each item says what's proved for every input, and
+then where that proof stops.
 
-Checked on every run: the checksums of each parcel, receipt and ledger, and that a parcel is for
-this station and names a file inside the shared folder.
+**Work stays queued until it's confirmed (1).**
+- A parcel leaves the ledger's queue only through a receipt that names it, whose checksum holds, and
+  that this partner wrote for this station. The receipt that's made for a partner names just the
+  parcels that its ledger counts as saved, and the ledger never forgets one of those. Writing the
+  receipt to the folder is only tested.
+- A change to a ledger is only used once it has been saved. Clearing away old copies never removes
+  one that's queued or being unpacked. Adding a partner never writes a ledger where it finds one,
+  and a ledger that can't be read isn't taken for an empty one. That a saved ledger reads back the
+  same is only tested.
+
+**Only sound work arrives, and nothing is written over (2, 3, 4).**
+- A parcel is counted as saved only after the step that puts it in place has succeeded. That step
+  renames nothing until the copy has been read again and found to have the parcel's checksum. If it
+  drops the copy because you have the same bytes, it has first checked and synced your file.
+  Working out a file's checksum, and finishing the step after a kill, are only tested.
+- That step never writes a file, and only renames by a call that refuses to replace one. The proof
+  trusts that call. On a disk that has neither such renames nor hard links, it looks first, and
+  could replace a file that's made in that instant.
+- The program only chooses to replace a file with a version that was made from it. If both sides
+  changed the file in different ways, it chooses to keep both. A kept copy gets a name that was free
+  on the disk, and that no file in the ledger has, even a deleted one. Finding the changes and
+  carrying out the choice are only tested.
+
+**A file's past says which version is newer, and no time does (5).**
+- An edit is queued with all of that file's past. When an arrival has the same bytes as the file,
+  both pasts are kept. Any other arrival that goes in the shared folder brings its own past, in
+  place of the one at its path. The ledger changes a past in no other way. That a parcel carries its
+  past intact is only tested.
+- The program never reads the date, and reads a clock only to limit its wait for a lock. It sees a
+  file's details only in src/timeless.stet, whose answers are proved not to depend on the times. Its
+  other file calls are listed in src/main.stet, and the proof trusts that none of those reveals a
+  time.
+
+**A school takes only what's addressed to it (7).**
+- It takes in only parcels whose labels name it and that partner, and while it takes in a partner's
+  mail, it removes nothing outside that pocket. That packing leaves the others' mail alone is only
+  tested.
+
+**Each partner gets its turn (8, 9),** however many there are.
+- A station that knows which stamps it left in the folder takes any new one for a trip. It never
+  takes a folder that looks just the same for one, nor one where its own visit, whole or cut off,
+  changed only its own mail and the unstamped receipts. Reading the folder, and that a visit changes
+  no more than that, are only tested.
+- The lead moves on by one at a visit that follows a trip, and at no other time. So while the
+  partners stay the same, each of N partners leads one of any N trips in a row. That it's still
+  there at the next run is only tested.
+- The lead's oldest parcel is first in line, and the first in line is chosen if it fits by itself.
+  The parcels that are chosen fit in the room, and one is passed over only if it doesn't fit beside
+  those ahead of it. Measuring the room, leaving out the parcels that can't travel, and the loop
+  that joins these steps and writes the parcels are only tested.
+
+Checked on every run: the checksums of each parcel, receipt and ledger, and that a parcel names a
+file inside the shared folder.
 
 Only tested:
 - That nothing is lost or arrives twice through a kill, a power cut, a failing disk, a second visit
   or an edit at the same moment (src/faults.tests), and through real kills (test/kills.py).
-- That everything arrives in the end. src/year.tests rehearses twelve school years of lost trips,
-  old and damaged folders, wrong clocks, kills and conflicts.
-- That with N partners and the same room, each one's oldest parcel that fits arrives within N good
-  trips, and that visiting again costs no school its turn. src/fairness.tests draws histories for up
-  to three schools, src/turns.tests cuts visits off, and test/term.py runs the built program.
-- That schools leave each other's parcels alone, and the wording of the report.
+- That everything arrives in the end (6). src/year.tests rehearses twelve school years of lost
+  trips, old and damaged folders, wrong clocks, kills and conflicts.
+- That people who never disagree get no conflict (src/pasts.tests), and that wrong clocks and file
+  times change no report and no file (src/timeless.tests).
+- Rules 8 and 9 from end to end. src/fairness.tests draws mixed work for up to three schools, and
+  src/districts.tests draws trips for up to eight, and runs a term for seventeen. src/turns.tests
+  cuts visits off, and test/term.py runs the built program with up to six.
+- The wording of the report.
 
 By hand, on a fast disk: a visit with 10,000 new files took 7 s, and one with a 5 GB file 24 s, each
 in under 25 MB of memory. It hasn't been tried on a real FAT stick.
