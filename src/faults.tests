@@ -1,4 +1,5 @@
 // Visits that are killed, lose power, meet a failing disk, or run beside a user or another visit.
+import io
 import sim
 import tasks
 import server/scenarios { main_host, read_file, remove_file, run_command, write_file }
@@ -253,6 +254,30 @@ test "a parcel that matched my file isn't confirmed unsaved if I edit that after
     write_file("chaska/office/math/a", "own")
     _ = run_command("visit chaska bag")
     expect listing("chaska/office") == ["math/a: own", "math/a (from office, parcel 1): new"]
+  })
+}
+
+test "a parcel that matched a file I'd only just made isn't lost with that file in a power cut" {
+  set_time_limit(120s)
+  run_as_written()
+  with_district(() => {
+    prepare(:fresh)
+
+    // Few programs sync what they save, but `write_file` does.
+    io.make_folders("chaska/office/math", durable: false)
+    io.save("chaska/office/math/a", "new", durable: false)
+    operation = each(1..=last_operation)
+    (_, cut) = sim.pause_at_file_operation(
+      operation,
+      1m,
+      () => run_command("visit chaska bag"),
+      _ => main_host().power_loss(),
+    )
+
+    if cut is none { return }
+    expect operation < last_operation
+    _ = run_command("visit chaska bag")
+    expect_unpacked(:same)
   })
 }
 
