@@ -39,7 +39,7 @@ pub fn put_in_place(link: Link, arrival: Arrival) {
   claim before io.Folder.remove(_, _, _) {
     last is_same_file(_, _, _) returned true
       or (holds(_, own_copy, arrival.parcel.version.contents) returned true
-        and io.Folder.sync(_, own_copy) returned _)
+        and is_durable(own_copy))
   }
 
   home = link.home
@@ -70,6 +70,12 @@ pub fn put_in_place(link: Link, arrival: Arrival) {
   }
 
   home.sync(parent(incoming))
+}
+
+// Whether a file has been synced, and so has each folder on the way to it.
+spec fn is_durable(path: Str) -> Bool {
+  io.Folder.sync(_, path) returned _
+    and every at in 0..path.size { path[at] != '/' or io.Folder.sync(_, path[..at]) returned _ }
 }
 
 // Whether the user can have seen the file, even though `put_in_place` failed.
