@@ -56,7 +56,7 @@ pub fn put_in_place(link: Link, arrival: Arrival) {
         replace_file(home, incoming, target, old_contents, link.earlier_file(kept_as))
       :already_here => {
         if not holds(home, target, expected) { fail InUse {} }
-        home.sync(target)
+        make_durable(home, target)
         home.remove(incoming)
       }
     }
@@ -76,6 +76,16 @@ pub fn put_in_place(link: Link, arrival: Arrival) {
 spec fn is_durable(path: Str) -> Bool {
   io.Folder.sync(_, path) returned _
     and every at in 0..path.size { path[at] != '/' or io.Folder.sync(_, path[..at]) returned _ }
+}
+
+// The program that made a user's file may have synced neither its bytes nor its name.
+fn make_durable(home: io.Folder, path: Str) {
+  claim if succeeds { is_durable(path) }
+
+  home.sync(path)
+  for at, byte in path.bytes {
+    if byte == '/' { home.sync(path[..at]) }
+  }
 }
 
 // Whether the user can have seen the file, even though `put_in_place` failed.
