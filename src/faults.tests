@@ -1,4 +1,5 @@
 // Visits that are killed, lose power, meet a failing disk, or run beside a user or another visit.
+import file_details
 import io
 import sim
 import tasks
@@ -278,6 +279,23 @@ test "a parcel that matched a file I'd only just made isn't lost with that file 
     expect operation < last_operation
     _ = run_command("visit chaska bag")
     expect_unpacked(:same)
+  })
+}
+
+fn put_link_in_place_of_math() {
+  io.remove_tree("chaska/office/math")
+  file_details.make_symlink("../../elsewhere", "chaska/office/math")
+}
+
+test "a link that's made after a kill, where a lesson was going, doesn't stop my homework" {
+  set_time_limit(120s)
+  run_as_written()
+  with_district(() => {
+    prepare(:fresh)
+    if not kill_visit_at(each(1..=last_operation)) { return }
+    put_link_in_place_of_math()
+    write_file("chaska/office/essay", "once upon a time")
+    expect run_command("visit chaska bag").stdout.contains("#1 essay (in the folder)")
   })
 }
 
