@@ -299,6 +299,42 @@ test "a link that's made after a kill, where a lesson was going, doesn't stop my
   })
 }
 
+type Obstruction = link | file | denied
+type Operation = Int where 100 <= it <= last_operation
+
+// The harm, whatever is in the way.
+test "an arrival that can't be moved holds up no other work, and comes once it can" (
+  case: Case,
+  obstruction: Obstruction,
+  operation: Operation,
+) {
+  set_time_limit(120s)
+  with_district(() => {
+    prepare(case)
+    if not kill_visit_at(operation) { return }
+    if files_in("chaska/.courier/partners/office/incoming").is_empty() { return }
+    io.make_folders("chaska/office/math")
+    io.rename("chaska/office/math", "aside")
+    match obstruction {
+      :link => put_link_in_place_of_math()
+      :file => write_file("chaska/office/math", "")
+      :denied => main_host().edit_disk((edit disk) => disk.denied = ["chaska/office/math"])
+    }
+
+    write_file("chaska/office/essay", "once upon a time")
+    write_file("office/chaska/poem", "roses")
+    for station in ["office", "chaska", "office"] { _ = run_command("visit {station} bag") }
+    expect read_file("office/chaska/essay") == "once upon a time"
+    expect read_file("chaska/office/poem") == "roses"
+
+    main_host().edit_disk((edit disk) => disk.denied = [])
+    io.remove("chaska/office/math")
+    io.rename("aside", "chaska/office/math")
+    _ = visit("chaska")
+    expect listing("chaska/office").any(line => line.ends_with(": new"))
+  })
+}
+
 test "an edit that's saved at any moment of a visit stays in the teacher's folder" {
   set_time_limit(120s)
   with_district(() => {
