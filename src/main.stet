@@ -20,6 +20,7 @@ claim never uses Clock except [io.Folder.lock]
 claim never uses files except [
   timeless.kind_at,
   timeless.is_same_file,
+  timeless.has_one_name,
   timeless.room_taken_by,
   timeless.walk,
   io.is_within,

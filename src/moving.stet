@@ -93,11 +93,17 @@ pub fn has_moved(link: Link, arrival: Arrival) -> Bool {
   // A file that has both names has moved too.
   claim if succeeds and not result {
     io.Folder.exists(_, link.incoming_file(arrival.parcel.version.id)) returned true
-      and is_same_file(_, _, link.destination(arrival)) returned false
+      and (is_same_file(_, _, link.destination(arrival)) returned false
+        or timeless.has_one_name(_, link.incoming_file(arrival.parcel.version.id)) returned true)
   }
 
   incoming = link.incoming_file(arrival.parcel.version.id)
-  not link.home.exists(incoming) or is_same_file(link.home, incoming, link.destination(arrival))
+  if not link.home.exists(incoming) { return true }
+  is_same_file(link.home, incoming, link.destination(arrival)) catch e {
+    // Whatever stopped the move may stop this look too, and for good.
+    if not timeless.has_one_name(link.home, incoming) { fail e }
+    false
+  }
 }
 
 // If this fails, it tries to put the old file back.

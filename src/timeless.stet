@@ -31,6 +31,16 @@ pub fn is_same_file(folder: io.Folder, first: Str, second: Str) -> Bool {
   folder.stat(first) is some(one) and folder.stat(second) is some(other) and one.is_same_file(other)
 }
 
+// Whether there's a file at `path` that has no other name.
+pub fn has_one_name(folder: io.Folder, path: Str) -> Bool {
+  claim fails == (file_details.metadata_in failed _)
+  claim if succeeds {
+    last file_details.metadata_in(_, path) returned details and result == (details?.links == 1)
+  }
+
+  file_details.metadata_in(folder, path)?.links == 1
+}
+
 // The room that removing a file would free, in whole blocks. A file that isn't there takes none.
 pub fn room_taken_by(folder: io.Folder, path: Str) -> Size {
   claim fails == (file_details.metadata_in failed _)
