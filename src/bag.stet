@@ -80,6 +80,11 @@ pub fn Bag.flush(self, one: StationName, other: StationName) {
 // This isn't durable until `flush`. A parcel that comes back is just an old copy.
 pub fn Bag.remove(self, path: Str) { @folder.remove_tree(path, durable: false) }
 
+// Removes what isn't needed. If that fails, it only takes up room, so the visit can go on.
+pub fn Bag.discard(self, path: Str, edit problems: List<Text>) {
+  @remove(path) catch e { problems.push("Couldn't clear away {e.unquoted()}.") }
+}
+
 // Opens a file and reads the sealed bytes that it begins with, or returns none if it has none.
 fn Bag.open_sealed(self, path: Str) -> (io.File, List<u8>)? {
   file = @folder.open(path) catch io.Error { reason: :is_folder | :link | :not_file, .. } {
@@ -121,11 +126,11 @@ pub fn Bag.has_intact(self, pocket: Pocket, parcel: Parcel) -> Bool {
 }
 
 // Makes a pocket ready for its sender, and clears it of writes that were cut off.
-pub fn Bag.prepare(self, pocket: Pocket) {
+pub fn Bag.prepare(self, pocket: Pocket, edit problems: List<Text>) {
   @folder.make_folders(pocket.folder())
   for name in @folder.list_names(pocket.folder()) {
     if file_trees.is_unfinished(name) or name == trial_name {
-      @folder.remove("{pocket.folder()}/{name}")
+      @discard("{pocket.folder()}/{name}", edit problems)
     }
   }
 }
@@ -155,7 +160,7 @@ pub fn Bag.is_too_large(self, pocket: Pocket, size: Size) -> Bool {
     e.reason is :too_large
   }
 
-  @remove(path)
+  @remove(path) catch _ {}  // The next visit clears it away, or says that it can't.
   is_refused
 }
 
@@ -176,7 +181,10 @@ pub fn Bag.free_space(self) -> Size {
   }
 }
 
-pub fn Bag.room_taken_by(self, path: Str) -> Size { timeless.room_taken_by(@folder, path) }
+// The room that removing a file would free. One that can't even be looked at would free none.
+pub fn Bag.room_taken_by(self, path: Str) -> Size {
+  timeless.room_taken_by(@folder, path) catch _ { 0 }
+}
 
 pub type ReceiptState = absent | damaged | sound(Receipt, stamp: Id?)
 

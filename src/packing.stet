@@ -37,7 +37,7 @@ pub fn pack(
   var waiting = List<Candidate>(), receipts = List<(Pocket, List<u8>)>()
   for at, link in links {
     pocket = Pocket { from: here.name, to: link.partner }
-    clear_out(carried, pocket, link) catch e {
+    clear_out(carried, pocket, link, edit problems) catch e {
       problems.push("Couldn't pack for {link.partner}: {e.unquoted()}.")
       continue
     }
@@ -49,42 +49,46 @@ pub fn pack(
   }
 
   var outcomes = Map<Id, Outcome>()
-  {
-    // What this station packed at earlier visits has no more right to the room than the rest.
-    on_disk = carried.free_space()
-      + waiting.sum(candidate => carried.room_taken_by(candidate.path()))
-      + receipts.sum(receipt => carried.room_taken_by(receipt.0.receipt_file()))
-    headroom = loading.headroom(on_disk)
-    left = max(on_disk - headroom - receipts.sum(receipt => receipt.1.size), 0)
-    room = if space is some(limit) { min(limit, left) } else { left }
-
-    for candidate in waiting {
-      if candidate.size > room { leave_behind(carried, candidate, edit outcomes) }
-    }
-
-    waiting.retain(candidate => candidate.size <= room)
-    var line = line_up(waiting, here), chosen = make_room(carried, line, room, edit outcomes)
-    for (pocket, sealed) in receipts {
-      carried.put_receipt(pocket, sealed) catch e {
-        problems.push("Couldn't pack the receipt for {pocket.to}: {e.unquoted()}.")
-      }
-    }
-
-    // A parcel that can't travel gives its turn, and its share of the room, to those behind it.
-    var examined = Set<Id>()
-    loop {
-      var dropped = find_stuck(carried, links, line, room, edit examined)
-      if dropped.is_empty() {
-        dropped = pack_all(carried, links, chosen, headroom, edit outcomes, edit problems)
-      }
-
-      if dropped.is_empty() { break }
-      waiting.retain(candidate => not dropped.has(candidate.id()))
-      line = line_up(waiting, here)
-      chosen = make_room(carried, line, room, edit outcomes)
-    }
-  } catch e {
+  free = carried.free_space() catch e {
     problems.push("Couldn't finish packing: {e.unquoted()}.")
+    return outcomes
+  }
+
+  // What this station packed at earlier visits has no more right to the room than the rest.
+  on_disk = free
+    + waiting.sum(candidate => carried.room_taken_by(candidate.path()))
+    + receipts.sum(receipt => carried.room_taken_by(receipt.0.receipt_file()))
+  headroom = loading.headroom(on_disk)
+  left = max(on_disk - headroom - receipts.sum(receipt => receipt.1.size), 0)
+  room = if space is some(limit) { min(limit, left) } else { left }
+
+  for candidate in waiting {
+    if candidate.size > room {
+      leave_behind(carried, candidate, edit outcomes, edit problems)
+    }
+  }
+
+  waiting.retain(candidate => candidate.size <= room)
+  var line = line_up(waiting, here)
+  var chosen = make_room(carried, line, room, edit outcomes, edit problems)
+  for (pocket, sealed) in receipts {
+    carried.put_receipt(pocket, sealed) catch e {
+      problems.push("Couldn't pack the receipt for {pocket.to}: {e.unquoted()}.")
+    }
+  }
+
+  // A parcel that can't travel gives its turn, and its share of the room, to those behind it.
+  var examined = Set<Id>()
+  loop {
+    var dropped = find_stuck(carried, links, line, room, edit examined)
+    if dropped.is_empty() {
+      dropped = pack_all(carried, links, chosen, headroom, edit outcomes, edit problems)
+    }
+
+    if dropped.is_empty() { break }
+    waiting.retain(candidate => not dropped.has(candidate.id()))
+    line = line_up(waiting, here)
+    chosen = make_room(carried, line, room, edit outcomes, edit problems)
   }
 
   outcomes
@@ -131,8 +135,8 @@ fn line_up(waiting: [Candidate], here: Profile) -> List<Candidate> {
 
 // Removes this station's parcels that are damaged or have been confirmed. One that the ledger has
 // never heard of stays, since a station that was restored from a backup may have no other copy.
-fn clear_out(carried: Bag, pocket: Pocket, link: Link) {
-  carried.prepare(pocket)
+fn clear_out(carried: Bag, pocket: Pocket, link: Link, edit problems: List<Text>) {
+  carried.prepare(pocket, edit problems)
   for path in carried.parcel_files(pocket) {
     opened = carried.open_parcel(pocket, path) catch _ { continue }  // Packing it again mends it.
     is_useless = if opened is some(found) {
@@ -141,7 +145,7 @@ fn clear_out(carried: Bag, pocket: Pocket, link: Link) {
       true
     }
 
-    if is_useless { carried.remove(path) }
+    if is_useless { carried.discard(path, edit problems) }
   }
 }
 
@@ -151,24 +155,32 @@ fn make_room(
   line: [Candidate],
   room: Size,
   edit outcomes: Map<Id, Outcome>,
+  edit problems: List<Text>,
 ) -> List<Candidate> {
   // The first in line travels, if it fits by itself.
-  claim if succeeds and line.first() is some(first) and first.size <= room {
-    result.first() == first
-  }
+  claim if line.first() is some(first) and first.size <= room { result.first() == first }
 
   var chosen = List<Candidate>()
   for at, travels in loading.choose(line.map(candidate => candidate.size), room) {
-    if travels { chosen.push(line[at]) } else { leave_behind(carried, line[at], edit outcomes) }
+    if travels {
+      chosen.push(line[at])
+    } else {
+      leave_behind(carried, line[at], edit outcomes, edit problems)
+    }
   }
 
   chosen
 }
 
-fn leave_behind(carried: Bag, candidate: Candidate, edit outcomes: Map<Id, Outcome>) {
+fn leave_behind(
+  carried: Bag,
+  candidate: Candidate,
+  edit outcomes: Map<Id, Outcome>,
+  edit problems: List<Text>,
+) {
   if outcomes.get(candidate.id()) == :no_room { return }
   outcomes[candidate.id()] = :no_room
-  carried.remove(candidate.path())
+  carried.discard(candidate.path(), edit problems)
 }
 
 // A parcel that's passed over is never tried, so nothing would show that it can't travel anyway.
@@ -225,7 +237,7 @@ fn pack_all(
     // The disk may hold less than the sums said. Then no parcel gives way to one that's behind it.
     if outcome is :no_room and is_out_of_turn { break }
     if outcome is :no_room and not has_cleared {
-      for later in chosen[at + 1..] { leave_behind(carried, later, edit outcomes) }
+      for later in chosen[at + 1..] { leave_behind(carried, later, edit outcomes, edit problems) }
       has_cleared = true
       outcome = pack_or_report(carried, link, candidate, headroom, edit problems)
     }

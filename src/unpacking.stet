@@ -33,13 +33,13 @@ pub fn take_receipt(edit link: Link, carried: Bag, pocket: Pocket, edit problems
       link.change((edit ledger) => ledger.accept(receipt))
 
       // An older program may write the very same receipt again, so only a gap can show its visit.
-      if stamp is none { discard(carried, pocket.receipt_file(), edit problems) }
+      if stamp is none { carried.discard(pocket.receipt_file(), edit problems) }
     }
     :damaged => {
       problems.push(
         "Threw away a damaged receipt from {pocket.from}. The next will make up for it."
       )
-      discard(carried, pocket.receipt_file(), edit problems)
+      carried.discard(pocket.receipt_file(), edit problems)
     }
   }
 }
@@ -71,7 +71,7 @@ pub fn take_parcels(
 
       if link.ledger.saved.has(item.parcel.version.id) {
         repeats += 1
-        discard(carried, item.path, edit problems)
+        carried.discard(item.path, edit problems)
       } else if round.has(item.parcel.path) {
         later.push(item)
       } else {
@@ -104,7 +104,7 @@ fn read_labels(carried: Bag, pocket: Pocket, edit problems: List<Text>) -> List<
       problems.push(
         "Threw away a damaged parcel from {pocket.from}. If it's owed, it will come again."
       )
-      discard(carried, path, edit problems)
+      carried.discard(path, edit problems)
     }
   }
 
@@ -123,7 +123,7 @@ fn unpack_round(
     arrival = stage(link, carried, pocket, item) catch failure {
       problems.push(match failure {
         contents.Mismatch(_) => {
-          discard(carried, item.path, edit problems)
+          carried.discard(item.path, edit problems)
           "Threw away {describe(link, item.parcel)}, which was damaged. It will come again."
         }
         placing.InUse(_) => in_use(link, item.parcel)
@@ -142,7 +142,7 @@ fn unpack_round(
   link.change((edit ledger) => ledger.begin_unpacking(arrivals))
   finish(edit link, edit problems)
   for item in round {
-    if link.ledger.saved.has(item.parcel.version.id) { discard(carried, item.path, edit problems) }
+    if link.ledger.saved.has(item.parcel.version.id) { carried.discard(item.path, edit problems) }
   }
 }
 
@@ -191,10 +191,6 @@ pub fn finish(edit link: Link, edit problems: List<Text>) {
   }
 
   link.change((edit ledger) => ledger.end_unpacking(done))
-}
-
-fn discard(carried: Bag, path: Str, edit problems: List<Text>) {
-  carried.remove(path) catch e { problems.push("Couldn't clear away {e.unquoted()}.") }
 }
 
 fn describe(link: Link, parcel: Parcel) -> Text {
