@@ -10,6 +10,7 @@ import io
 import ./contents
 import ./ledger { Parcel, Receipt }
 import ./names { StationName }
+import ./room
 import ./seal
 import ./timeless
 import ./versions { Id }
@@ -170,16 +171,7 @@ pub fn Bag.put_receipt(self, pocket: Pocket, sealed: [u8]) {
   @folder.save(pocket.receipt_file(), sealed)
 }
 
-// Stands in for the free space of a disk that doesn't say, which is filled until a write fails.
-const unknown_space = 1 << 50
-
-pub fn Bag.free_space(self) -> Size {
-  match Disk.free_space(@folder.handle) {
-    :ok(free) => min(free, unknown_space)
-    :failed(:unsupported) => unknown_space
-    :failed(reason) => fail @folder.error("", reason)
-  }
-}
+pub fn Bag.free_space(self) -> Size { room.free_on(@folder) }
 
 // The room that removing a file would free. One that can't even be looked at would free none.
 pub fn Bag.room_taken_by(self, path: Str) -> Size {

@@ -108,7 +108,7 @@ test "a home whose records would take more room than the files keeps trading" {
     write_long_names("chaska")
     station = each("office", "chaska")
     if station == "chaska" { _ = visit("office") }
-    capacity = size_of(station) + 2_000_000
+    capacity = size_of(station) + 2_700_000
     for _ in 0..2 { _ = visit_within(station, capacity) }
     expect not parcels_in("bag").is_empty()
     expect station == "office" or not files_in("chaska/office").is_empty()

@@ -10,6 +10,7 @@ import io
 import ./ledger { Arrival, Ledger }
 import ./names { StationName }
 import ./seal
+import ./timeless
 import ./versions { Id }
 
 // `ledger` is always one that's durable on the disk, so it's safe to act on.
@@ -19,7 +20,9 @@ pub type Link {
   pub readonly ledger: Ledger,
 }
 
-fn records_folder(partner: Str) -> Text { ".courier/partners/{partner}" }
+const partners_folder = ".courier/partners"
+
+fn records_folder(partner: Str) -> Text { "{partners_folder}/{partner}" }
 fn ledger_file(partner: Str) -> Text { "{records_folder(partner)}/ledger" }
 fn queue_folder(partner: Str) -> Text { "{records_folder(partner)}/queue" }
 fn incoming_folder(partner: Str) -> Text { "{records_folder(partner)}/incoming" }
@@ -45,6 +48,13 @@ pub fn read_ledger(home: io.Folder, partner: StationName) -> Ledger {
   sealed = home.read(path)
   body = seal.unwrap(sealed) else fail seal.Damaged { file: home.name_of(path) }
   bytes.try_decode<Ledger>(body) else fail seal.Damaged { file: home.name_of(path) }
+}
+
+// The room that the largest of a home's ledgers takes. One that can't be looked at isn't in use.
+pub fn largest_ledger(home: io.Folder) -> Size {
+  sizes = home.list_names(partners_folder)
+    .map(partner => timeless.room_taken_by(home, ledger_file(partner)) catch _ { 0 })
+  sizes.max() else 0
 }
 
 fn save_ledger(home: io.Folder, partner: StationName, ledger: Ledger) {

@@ -3,9 +3,11 @@ import cli
 import io
 import settings
 import ./bag
+import ./contents
 import ./ledger
 import ./link
 import ./names { StationName }
+import ./queueing
 import ./station { Station }
 import ./timeless
 import ./unpacking
@@ -54,6 +56,13 @@ claim never uses ledger.Ledger.accept except [unpacking.take_receipt]
 // Receipts and parcels are only taken in by the step that claims whose they are.
 claim never uses unpacking.take_receipt except [visit.catch_up]
 claim never uses unpacking.take_parcels except [visit.catch_up]
+
+// No copy is made in a home without leaving room for its records.
+claim never uses contents.save_checked except [
+  queueing.snapshot_if_changed,
+  unpacking.stage,
+  bag.Bag.put,
+]
 
 // Only a new partner starts with an empty ledger.
 claim never uses ledger.Ledger.new except [link.create]

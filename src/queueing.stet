@@ -4,6 +4,7 @@ import io
 import ./contents
 import ./link { Link }
 import ./names { WorkPath }
+import ./room { Reserve }
 import ./timeless
 import ./versions { Fingerprint, Id }
 
@@ -18,12 +19,12 @@ pub fn queue_changes(edit link: Link, edit problems: List<Text>) {
     on_failure: e => problems.push("Couldn't look for new work in {e.unquoted()}."),
   )
 
-  var snapshots = List<Snapshot>()
+  var snapshots = List<Snapshot>(), reserve = Reserve.new(link.home)
   for entry in entries {
     if entry.kind is :folder or names.is_hidden(entry.name) { continue }
     shown = link.work_file(entry.name)
     if entry.kind is :file and WorkPath.of(entry.name) is some(path) {
-      snapshot = snapshot_if_changed(link, path) catch failure {
+      snapshot = snapshot_if_changed(link, path, edit reserve) catch failure {
         problems.push(match failure {
           contents.Mismatch(_) => "Couldn't queue {shown}: it's being changed."
           io.Error(e) => "Couldn't queue {shown}: {e.reason}."
@@ -46,7 +47,7 @@ pub fn queue_changes(edit link: Link, edit problems: List<Text>) {
   )
 }
 
-fn snapshot_if_changed(link: Link, path: WorkPath) -> Snapshot? {
+fn snapshot_if_changed(link: Link, path: WorkPath, edit reserve: Reserve) -> Snapshot? {
   // A file is passed over only if it has just been read, and holds its last known version.
   claim if succeeds and result is none {
     any contents.fingerprint(_, _) returned found { link.ledger.files.get(path)?.contents == found }
@@ -58,9 +59,15 @@ fn snapshot_if_changed(link: Link, path: WorkPath) -> Snapshot? {
       and contents.save_checked(_, taken.contents, _, link.queued_file(taken.id)) returned _
   }
 
+  claim before contents.save_checked(_, copied, _, _) {
+    Reserve.admit(size: copied.size) returned _
+  }
+
   file = link.home.open(link.work_file(path))
   found = contents.fingerprint(file)
   if not link.ledger.is_changed(path, found) { return none }
+  past = link.ledger.files.get(path)?.made_from.size else 0
+  reserve.admit(link, path, past, found.size)
   id = Id.random()
   contents.save_checked(file, found, link.home, link.queued_file(id))
   Snapshot { path, id, contents: found }

@@ -175,7 +175,9 @@ test "a partner whose records are damaged doesn't move the lead" {
 }
 
 // Visits the office with a disk that says it's this large, and that stores files in whole blocks.
-fn visit_with_disk_of(capacity: Size) -> Text {
+// Before that, the home's disk is asked about its room, once for each new file.
+fn visit_with_disk_of(capacity: Size, new_files: Size = 0) -> Text {
+  for _ in 0..new_files { Disk.free_space.answer_next(:ok(1 << 30)) }
   Disk.free_space.answer_next(:ok(capacity - room_taken(512)))
   visit("office")
 }
@@ -184,7 +186,7 @@ test "visiting again leaves the same parcels on a disk that's just large enough"
   with_district(() => {
     write_file("office/chaska/lesson", kilobytes(100))
     capacity = 109_400 + 50 * each(0..20)
-    first = visit_with_disk_of(capacity)
+    first = visit_with_disk_of(capacity, new_files: 1)
     expect visit_with_disk_of(capacity) == first
   })
 }
@@ -192,10 +194,10 @@ test "visiting again leaves the same parcels on a disk that's just large enough"
 test "the blocks that an unreached school's small files take still count as room" {
   with_district(() => {
     for number in 0..150 { write_file("office/pisac/{number}", "a note") }
-    _ = visit_with_disk_of(150_000)
+    _ = visit_with_disk_of(150_000, new_files: 150)
     write_file("office/chaska/lesson", kilobytes(100))
     _ = visit("chaska")
-    expect visit_with_disk_of(150_000).contains("#1 lesson (in the folder)")
+    expect visit_with_disk_of(150_000, new_files: 1).contains("#1 lesson (in the folder)")
   })
 }
 

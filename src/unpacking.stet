@@ -14,6 +14,7 @@ import ./ledger { Arrival, Ledger, Parcel }
 import ./link { Link }
 import ./moving
 import ./placing
+import ./room { Reserve }
 import ./versions { Id }
 
 // A parcel, and its path in the bag.
@@ -118,9 +119,9 @@ fn unpack_round(
   round: [Waiting],
   edit problems: List<Text>,
 ) {
-  var arrivals = List<Arrival>()
+  var arrivals = List<Arrival>(), reserve = Reserve.new(link.home)
   for item in round {
-    arrival = stage(link, carried, pocket, item) catch failure {
+    arrival = stage(link, carried, pocket, item, edit reserve) catch failure {
       problems.push(match failure {
         contents.Mismatch(_) => {
           carried.discard(item.path, edit problems)
@@ -147,9 +148,20 @@ fn unpack_round(
 }
 
 // Step 1, and the decision for step 2.
-fn stage(link: Link, carried: Bag, pocket: Pocket, item: Waiting) -> Arrival {
+fn stage(
+  link: Link,
+  carried: Bag,
+  pocket: Pocket,
+  item: Waiting,
+  edit reserve: Reserve,
+) -> Arrival {
+  claim before contents.save_checked(_, copied, _, _) {
+    Reserve.admit(size: copied.size) returned _
+  }
+
   opened = carried.open_parcel(pocket, item.path) else fail contents.Mismatch {}
   version = item.parcel.version
+  reserve.admit(link, item.parcel.path, version.made_from.size, version.contents.size)
   contents.save_checked(
     opened.file,
     version.contents,

@@ -93,11 +93,11 @@ fn catch_up(edit trade: Link, here: StationName, carried: Bag, edit problems: Li
   }
 
   // The order matters. A half-unpacked file would look like the user's own edit, and an edit has
-  // to be queued before an arrival can be compared with it.
-  unpacking.finish(edit trade, edit problems)
-  queueing.queue_changes(edit trade, edit problems)
+  // to be queued before an arrival can be compared with it. A receipt frees room for both.
   pocket = Pocket { from: trade.partner, to: here }
+  unpacking.finish(edit trade, edit problems)
   unpacking.take_receipt(edit trade, carried, pocket, edit problems)
+  queueing.queue_changes(edit trade, edit problems)
   unpacking.take_parcels(edit trade, carried, pocket, edit problems)
 }
 
