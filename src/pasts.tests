@@ -75,6 +75,24 @@ test "a version that took a file's place still knows the ones that it skipped" {
   })
 }
 
+// Both sides change the plan, and each gets the other's copy.
+fn disagree() {
+  for end in End.all { end.write("by {end.name}") }
+  make_good_trips()
+}
+
+test "once I've taken the other side's copy, my next edit is an update, even after a lost trip" {
+  with_district(() => {
+    disagree()
+    remove_file("office/chaska/plan (from chaska, parcel 1)")
+    End.office.write("by chaska")
+    remove_file("chaska/office/plan (from office, parcel 1)")
+    End.office.write("next")
+    make_good_trips()
+    expect_only("next")
+  })
+}
+
 type Wording = red | green | blue
 type Drafts = List<Wording> where it.size <= 2
 
