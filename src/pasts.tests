@@ -2,7 +2,7 @@
 // which those in year.tests never do.
 import server/scenarios { remove_file, write_file }
 import ./main
-import ./scene { listing, parcels_in, restore, set_up_district, visit }
+import ./scene { files_in, listing, parcels_in, restore, set_up_district, visit }
 
 with scenarios
 
@@ -130,5 +130,56 @@ test "people who never disagree get no conflict, and both end with the last word
       make_good_trips()
       expect_only(agreed.name)
     }
+  })
+}
+
+table End.other(self) -> End {
+  :office => :chaska
+  :chaska => :office
+}
+
+// Returns the conflicting copies that are at this end.
+fn End.copies(self) -> List<Text> { files_in(@folder).filter(path => path.contains(" (from ")) }
+
+// Which of the waiting parcels get through on one trip.
+type Trip = [Bool; 3]
+type Trips = List<Trip> where it.size <= 3
+type Rivals = Int where 1 <= it <= 3
+
+// The harm, in whatever order the versions arrive.
+test "after one side has settled a conflict, none of its edits is a conflict" (
+  settler: End,
+  rivals: Rivals,
+  edits: Drafts,
+  trips: Trips,
+) {
+  set_time_limit(120s)
+  with_district(() => {
+    other = settler.other()
+    settler.write("mine")
+    for number in 0..rivals { other.write("theirs {number}") }
+    make_good_trips()
+    for end in End.all {
+      for path in end.copies() { remove_file(path) }
+    }
+
+    var last = "theirs {rivals - 1}"
+    settler.write(last)
+    for wording in edits {
+      last = copy wording.name
+      settler.write(last)
+    }
+
+    for gets_through in trips {
+      _ = visit(settler.name)
+      for at, path in parcels_in("bag") {
+        if not gets_through[at] { remove_file(path) }
+      }
+
+      _ = visit(other.name)
+    }
+
+    make_good_trips()
+    expect_only(last)
   })
 }
