@@ -77,23 +77,31 @@ pub fn Ledger.is_changed(self, path: Str, contents: Fingerprint) -> Bool {
 }
 
 // Queues a file's new contents. Its earlier versions stay queued too, until each is confirmed.
-pub fn Ledger.enqueue(edit self, path: WorkPath, id: Id, contents: Fingerprint) {
+// `rivals` are the file's conflicting copies. If the user has taken one's bytes, that settles it.
+pub fn Ledger.enqueue(edit self, path: WorkPath, id: Id, contents: Fingerprint, rivals: [Version]) {
   claim @queue.last() is some(parcel)
     and parcel.path == path
     and parcel.version.id == id
     and parcel.version.contents == contents
     and @files.get(path) == parcel.version
 
-  // The new version has all of the file's past and no more, and no other file's changes.
+  // The new version has all of the file's past, and that of each rival with the same bytes, and no
+  // more. No other file's past changes.
   claim every past: Id {
-    @files[path].made_from.has(past) == ((old @files).get(path) is some(was) and was.includes(past))
+    @files[path].made_from.has(past)
+      == (((old @files).get(path) is some(was) and was.includes(past))
+        or any rival in rivals { rival.contents == contents and rival.includes(past) })
   }
 
   claim every other: Text {
     other == path or @files.get(other) == (old @files).get(other)
   }
 
-  version = @files.get(path)?.edited(id, contents) else Version { id, contents }
+  var version = @files.get(path)?.edited(id, contents) else Version { id, contents }
+  for rival in rivals {
+    if rival.contents == contents { version = rival.joined(version) }
+  }
+
   @last_number += 1
   @queue.push(Parcel { number: @last_number, path, version })
   @files[path] = version

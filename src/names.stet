@@ -46,6 +46,15 @@ pub fn with_note(path: WorkPath, note: Str) -> WorkPath {
   "{path[..path.size - name.size]}{stem.first_bytes(max_name_bytes - ending.size)}{ending}"
 }
 
+// Undoes `with_note`, for a note that begins with `start`. A name that was shortened stays so.
+pub fn without_note(path: Str, start: Str) -> Text? {
+  (before, rest) = path.cut_last_text(" ({start}")
+  (_, after) = (try rest).cut(')')
+  "{before}{try after}"
+}
+
+expect without_note("a (my 1)/b (my 2) (my 3, copy 2).c)", "my ") == "a (my 1)/b (my 2).c)"
+expect without_note(each("a", "a (your 1)", "a (my 1"), "my ") is none
 expect with_note("a.b/c.tar.gz", "mine") == "a.b/c.tar (mine).gz"
 expect with_note("a.b/c", "mine") == "a.b/c (mine)"
 expect with_note("{"ñ".repeat(125)}.txt", "mine") == "{"ñ".repeat(122)} (mine).txt"

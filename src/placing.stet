@@ -88,9 +88,26 @@ pub fn place(link: Link, parcel: Parcel) -> Placement {
     )
     :file_away => :outdated(free_path(link, link.earlier_folder(), parcel.path, "parcel {number}"))
     :keep_both =>
-      :beside(free_path(link, link.partner, parcel.path, "from {link.partner}, parcel {number}"))
+      :beside(free_path(link, link.partner, parcel.path, "{conflict_note(link)}{number}"))
     :wait => fail InUse {}
   }
+}
+
+// A conflicting copy has this in its name, and then its parcel's number.
+fn conflict_note(link: Link) -> Text { "from {link.partner}, parcel " }
+
+// Returns the last known version of each conflicting copy, under the path that it was put beside.
+// The ledger still has those that the user has moved since.
+pub fn conflicting_copies(link: Link) -> Map<Text, List<Version>> {
+  var copies = Map<Text, List<Version>>()
+  note = conflict_note(link)
+  for path, version in link.ledger.files {
+    if names.without_note(path, note) is some(original) {
+      copies.get_or_insert(original, []).push(version)
+    }
+  }
+
+  copies
 }
 
 pub fn look(home: io.Folder, path: Str) -> Found {

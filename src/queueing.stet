@@ -4,6 +4,7 @@ import io
 import ./contents
 import ./link { Link }
 import ./names { WorkPath }
+import ./placing
 import ./room { Reserve }
 import ./timeless
 import ./versions { Fingerprint, Id }
@@ -40,9 +41,15 @@ pub fn queue_changes(edit link: Link, edit problems: List<Text>) {
   }
 
   if snapshots.is_empty() { return }
+  copies = placing.conflicting_copies(link)
   link.change(
     (edit ledger) => for snapshot in snapshots {
-      ledger.enqueue(snapshot.path, snapshot.id, snapshot.contents)
+      ledger.enqueue(
+        snapshot.path,
+        snapshot.id,
+        snapshot.contents,
+        copies.get(snapshot.path) else [],
+      )
     }
   )
 }
