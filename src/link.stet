@@ -125,6 +125,12 @@ fn Link.sweep(self) {
       }
   }
 
+  // Nor anything but a copy.
+  claim before io.Folder.remove(_, removed, _) {
+    removed.starts_with("{queue_folder(@partner)}/")
+      or removed.starts_with("{incoming_folder(@partner)}/")
+  }
+
   var needed = Set.of(@ledger.queue.map(parcel => @queued_file(parcel.version.id)))
   needed.extend(@ledger.unpacking.map(arrival => @incoming_file(arrival.parcel.version.id)))
   for folder in [queue_folder(@partner), incoming_folder(@partner)] {

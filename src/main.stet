@@ -6,6 +6,7 @@ import ./bag
 import ./contents
 import ./ledger
 import ./link
+import ./moving
 import ./names { StationName }
 import ./queueing
 import ./station { Station }
@@ -56,6 +57,14 @@ claim never uses ledger.Ledger.accept except [unpacking.take_receipt]
 // Receipts and parcels are only taken in by the step that claims whose they are.
 claim never uses unpacking.take_receipt except [visit.catch_up]
 claim never uses unpacking.take_parcels except [visit.catch_up]
+
+// These are the only steps that rename, remove or write a file.
+claim never uses io.Folder.rename_new except [moving.put_in_place]
+claim never uses io.Folder.remove except [moving.put_in_place, link.Link.sweep]
+claim never uses io.Folder.remove_tree except [bag.Bag.remove]
+claim never uses io.Folder.open_to_write except [bag.Bag.is_too_large]
+claim never uses io.Folder.save except [link.save_ledger, Station.save, bag.Bag.put_receipt]
+claim never uses io.Folder.save_with except [contents.save_checked]
 
 // No copy is made in a home without leaving room for its records.
 claim never uses contents.save_checked except [

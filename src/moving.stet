@@ -42,6 +42,15 @@ pub fn put_in_place(link: Link, arrival: Arrival) {
         and is_durable(own_copy))
   }
 
+  // It only succeeds if it has renamed the incoming copy to its place, dropped it, or found it
+  // gone.
+  spec checked_copy = link.incoming_file(arrival.parcel.version.id)
+  claim if succeeds {
+    io.Folder.rename_new(_, checked_copy, link.destination(arrival)) returned _
+      or io.Folder.remove(_, checked_copy) returned _
+      or io.Folder.exists(_, checked_copy) returned false
+  }
+
   home = link.home
   expected = arrival.parcel.version.contents
   incoming = link.incoming_file(arrival.parcel.version.id)

@@ -155,8 +155,9 @@ fn stage(
   item: Waiting,
   edit reserve: Reserve,
 ) -> Arrival {
-  claim before contents.save_checked(_, copied, _, _) {
-    Reserve.admit(size: copied.size) returned _
+  claim before contents.save_checked(_, copied, _, saved_as) {
+    saved_as == link.incoming_file(item.parcel.version.id)
+      and Reserve.admit(size: copied.size) returned _
   }
 
   opened = carried.open_parcel(pocket, item.path) else fail contents.Mismatch {}

@@ -23,6 +23,9 @@ pub fn visit(edit here: Station, carried: Bag, space: Size?) -> Bool {
   claim before catch_up(_, acting_as, _, _) { acting_as == (old here).profile.name }
   claim before packing.pack(_, profile, _, _, _) { profile.name == (old here).profile.name }
 
+  // Who leads is settled before anything is packed.
+  claim before packing.pack(_, _, _, _, _) { Station.begin_visit called }
+
   var problems = List<Text>()
   name = here.profile.name
   here.begin_visit(survey.of(carried, name, here.profile.partners)) catch e {
