@@ -394,3 +394,25 @@ test "a disk that's nearly full takes what fits, and keeps some room for receipt
     expect parcels_in("bag").size == 2
   })
 }
+
+test "trips work on a disk that has no more than FAT has" {
+  scenarios.run(main.main, autostart: false, () => {
+    main_host().edit_disk((edit disk) => {
+      disk.ignores_case = true
+      disk.supports_links = false
+      disk.supports_swaps = false
+      disk.supports_new_renames = false
+      disk.can_sync_folders = false
+      disk.fixed_mode = 0x1ed
+    })
+
+    set_up_district()
+    for text in ["draft", "final"] {
+      office_sends("math/plan.txt", text)
+      _ = visit("chaska")
+    }
+
+    expect listing("chaska/office") == ["math/plan.txt: final"]
+    expect visit("office").contains("#2 math/plan.txt\nNothing is owed.")
+  })
+}
