@@ -1,7 +1,34 @@
 # Notes
 
 ## Open questions about the spec
-None.
+- **Should two folders that take turns share one lead?** The lead passes at every change of folder,
+  as asked. But an office with two schools and a stick for each then gives each stick the same lead
+  every week. If that's the wrong school and space is short, neither ever gets a lesson, against
+  rule 8. A station could keep a lead for each folder instead.
+- **Should the office leave room for homework unasked?** Without `--space` it fills the disk.
+  Lessons for a school that's never reached then keep another's homework out for good, against rule
+  6. It could pack no more than half, at the cost of the largest lessons.
+- **Must a home work on NFS, or on a disk that ignores case?** On NFS a rename takes two steps.
+  After a kill between them, a file that the user deletes, moves or replaces before the next visit
+  arrives again, against rule 3. So it may after a power cut, on any disk whose renames aren't
+  atomic. Where case is ignored, `Plan` never arrives beside `plan`, and is reported as being
+  changed, while a file that arrives for `Math/` lands in `math/` and is sent back. `init` could
+  refuse such disks.
+- **Which gives way if `.courier` loses a half-unpacked copy, rule 1 or rule 3?** After a kill, a
+  missing copy is taken for one that arrived and that the user took away, so it's confirmed. If
+  someone had removed it instead, that parcel is lost. The other choice would send again any file
+  that's taken away before the next visit.
+- **Should "Still to come" forget?** It lists all that any receipt has said was owed, so an old
+  folder hides nothing. But what a station owed when it started afresh or was restored stays listed
+  for good. Going by the receipt in hand would mend that, and let an old folder say "Nothing is
+  owed".
+- **Is a version that I've taken back still mine?** Say I write A and then B, you write B and then
+  A, and the first two parcels arrive before the last two. Each seems to agree with the other's
+  file, so we swap files and hear of no conflict, with our own in `earlier_versions/`. Calling that
+  a conflict would also make one of some edits that follow an agreement.
+- **Should a file that's open for writing wait to be queued?** It's queued as it stands, so half of
+  a slow download can arrive, and the rest comes as an update. If it waited, so would every document
+  that's left open in an editor.
 
 ## Rules that must always hold
 1. My work stays queued until its recipient confirms that it's safely saved, and nobody confirms
@@ -31,12 +58,24 @@ None.
   the folder, unconfirmed, and the report says to visit again.
 - Until a conflict is settled, each further edit arrives as another copy beside the other side's
   file. Such a copy travels back only if it's edited or renamed.
+- A conflict is settled when a visit finds the copy's bytes in the file, and later edits are then
+  updates in whatever order they arrive. If the copy's name had to be shortened or moved to the top,
+  they're updates only once the settling version has arrived.
 - If a file or a link is in the place of an arrival's subfolder, the arrival goes at the top of the
   shared folder, named as a conflicting copy.
 - A visit waits 5 seconds for another that has the home or the courier's folder, and then gives up.
 - The courier's folder has to exist, and can't be inside the home or hold it.
 - A sixteenth of the disk's room, up to 1 MiB, is left free for the next stops' receipts. Receipts
   don't count toward `--space`, and grow by about 23 bytes for each parcel ever saved.
+- A file isn't queued or unpacked unless the home's disk would still have room for the records:
+  1 MiB, the largest ledger's size, and about 5 KB for each file that's copied in that visit. It's
+  reported as a full disk, and waits. If something else takes that room, even a partner's very long
+  list of what it owes, visits fail until some is freed.
+- A file in the courier's folder that can't be read or removed holds up only itself. A bad folder
+  there, or a file in its place, holds up the mail that would go in it. Both are reported at each
+  visit, until the courier's folder is mended or replaced.
+- If a kill follows an arrival's move, and its folder then can't be read, that partner's other work
+  waits until it can.
 - Adding a partner doesn't move the lead. If the partner that leads has nothing to travel, or its
   records are damaged, the next goes first, and still leads the next trip.
 - A parcel that fits the room by itself, but not beside those ahead of it, does use up a turn. But
@@ -48,6 +87,3 @@ None.
 - A station whose records are damaged stops trading with the partners concerned. Removing `.courier`
   and running `init` again starts afresh: all its files are sent again, and queued versions that are
   no longer in the shared folder are lost.
-- Rule 3 has one gap. On a disk whose renames aren't atomic, if the power fails during one and the
-  user deletes that file before the next visit, it arrives again. On NFS, where a rename takes two
-  steps, a kill between them can do the same.

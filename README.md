@@ -62,7 +62,8 @@ parcels. That has limits:
   partner's visit that took nothing and couldn't write a receipt, or whose receipt can't be read.
 - Other files, other stations' mail to each other and damage inside a parcel aren't signs of a trip.
 - After a visit that was cut off, only a change in the others' receipts is a sign of one.
-- If you alternate between two folders, the lead passes at every change.
+- If you alternate between two folders, the lead passes at every change. So one stick for each
+  school can shut both out when space is short. Use the same folder for every trip.
 - The first visit after an upgrade from a program without stamps always passes the lead. Partners
   may go on using that program, but it can't open a home that this one has written to.
 
@@ -75,7 +76,8 @@ reason why a kill is safe.
 
 ## What's proved, and what's tested
 The numbers are those of the rules in NOTES.md. Each item says what's proved for every input, and
-then where that proof stops.
+then where that proof stops. The open questions there give the cases in which a rule is known to
+fall short.
 
 **Work stays queued until it's confirmed (1).**
 - A parcel leaves the ledger's queue only through a receipt that names it, whose checksum holds, and
@@ -88,23 +90,28 @@ then where that proof stops.
   same is only tested.
 
 **Only sound work arrives, and nothing is written over (2, 3, 4).**
-- A parcel is counted as saved only after the step that puts it in place has succeeded. That step
-  renames nothing until the copy has been read again and found to have the parcel's checksum. If it
-  drops the copy because you have the same bytes, it has first checked and synced your file.
-  Working out a file's checksum, and finishing the step after a kill, are only tested.
+- A parcel is counted as saved only after the step that puts it in place has renamed its copy to
+  there, dropped it, or found it gone. That step renames nothing until the copy has been read again
+  and found to have the parcel's checksum. If it drops the copy because you have the same bytes, it
+  has first checked your file, and synced it and the folders above it. Working out a file's
+  checksum, and that a copy is only gone because an earlier run moved it, are only tested.
 - That step never writes a file, and only renames by a call that refuses to replace one. The proof
   trusts that call. On a disk that has neither such renames nor hard links, it looks first, and
   could replace a file that's made in that instant.
+- No other step renames a file, and those that write or remove one are listed in src/main.stet. An
+  arrival is only written to its own copy, and clearing away copies removes nothing outside their
+  two folders. Where the other steps write is only tested.
 - The program only chooses to replace a file with a version that was made from it. If both sides
   changed the file in different ways, it chooses to keep both. A kept copy gets a name that was free
   on the disk, and that no file in the ledger has, even a deleted one. Finding the changes and
   carrying out the choice are only tested.
 
 **A file's past says which version is newer, and no time does (5).**
-- An edit is queued with all of that file's past. When an arrival has the same bytes as the file,
-  both pasts are kept. Any other arrival that goes in the shared folder brings its own past, in
-  place of the one at its path. The ledger changes a past in no other way. That a parcel carries its
-  past intact is only tested.
+- An edit is queued with all of that file's past, and that of any conflicting copy whose bytes it
+  has taken. When an arrival has the same bytes as the file, both pasts are kept. Any other arrival
+  that goes in the shared folder brings its own past, in place of the one at its path. The ledger
+  changes a past in no other way. Finding a file's conflicting copies, and that a parcel carries its
+  past intact, are only tested.
 - The program never reads the date, and reads a clock only to limit its wait for a lock. It sees a
   file's details only in src/timeless.stet, whose answers are proved not to depend on the times. Its
   other file calls are listed in src/main.stet, and the proof trusts that none of those reveals a
@@ -136,12 +143,15 @@ Only tested:
   or an edit at the same moment (src/faults.tests), and through real kills (test/kills.py).
 - That everything arrives in the end (6). src/year.tests rehearses twelve school years of lost
   trips, old and damaged folders, wrong clocks, kills and conflicts.
-- That people who never disagree get no conflict (src/pasts.tests), and that wrong clocks and file
-  times change no report and no file (src/timeless.tests).
+- That a bad spot in the courier's folder holds up no other mail (src/bad_spots.tests), and that a
+  nearly full home keeps trading (src/full_homes.tests).
+- That people who never disagree get no conflict, and that a settled one stays settled
+  (src/pasts.tests).
+- That wrong clocks and file times change no report and no file (src/timeless.tests).
 - Rules 8 and 9 from end to end. src/fairness.tests draws mixed work for up to three schools, and
   src/districts.tests draws trips for up to eight, and runs a term for seventeen. src/turns.tests
   cuts visits off, and test/term.py runs the built program with up to six.
 - The wording of the report.
 
 By hand, on a fast disk: a visit with 10,000 new files took 7 s, and one with a 5 GB file 24 s, each
-in under 25 MB of memory. It hasn't been tried on a real FAT stick.
+in under 25 MB of memory. It has been tried on a simulated FAT disk, but not on a real stick.
