@@ -12,8 +12,8 @@ pub fn set_up_district() {
 }
 
 // Makes a visit that has no problems, and returns its report.
-pub fn visit(station: Str, options: Str = "") -> Text {
-  result = run_command("visit {station} bag {options}")
+pub fn visit(station: Str, options: Str = "", folder: Str = "bag") -> Text {
+  result = run_command("visit {station} {folder} {options}")
   expect result == CommandResult { stdout: result.stdout }
   result.stdout
 }

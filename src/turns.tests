@@ -53,6 +53,20 @@ test "a film that's larger than the room doesn't shut its school out" {
   })
 }
 
+test "a stick for each school shuts neither out" {
+  with_district(() => {
+    schools: List<Text> = ["chaska", "pisac"]
+    for school in schools { write_file("{school}-stick/label", school) }
+    for week in 1..=12 {
+      for school in schools { write_file("office/{school}/week {week}", kilobytes(3)) }
+      for school in schools { _ = visit("office", space, "{school}-stick") }
+      for school in schools { _ = visit(school, folder: "{school}-stick") }
+    }
+
+    expect schools.map(school => files_in("{school}/office").size) == [6, 6]
+  })
+}
+
 test "the ticket's own visits" {
   with_district(() => {
     write_file("office/chaska/a-film.txt", "x".repeat(3000))
