@@ -2,7 +2,7 @@
 // one lesson, so the folder shows who leads.
 import server/scenarios { read_file, remove_file, run_command, write_file }
 import ./main
-import ./scene { files_in, kilobytes, parcels_in, visit }
+import ./scene { FolderCopy, copy_of, files_in, kilobytes, parcels_in, restore, visit }
 
 with scenarios
 
@@ -100,5 +100,43 @@ test "no school that's reached is shut out, whichever others never are" (schools
     for at, stop in schools {
       if stop.is_reached { expect read_file("{school(at)}/office/a") == kilobytes(3) }
     }
+  })
+}
+
+// What's done with another folder, just before the office visits it.
+type Handling = nothing | carried | emptied | made_an_older_copy
+type Spare = red | blue
+type Detours = List<(Spare, Handling)> where it.size <= 3
+type Weeks = List<(Detours, Detours)> where 2 <= it.size <= 5
+
+// These folders carry no lessons, so only the bag can bring a school its own.
+fn visit_spares(detours: Detours, older_bag: FolderCopy) {
+  for (spare, handling) in detours {
+    write_file("{spare.name}/README", "")
+    match handling {
+      :nothing => {}
+      :carried => _ = visit(school(0), folder: spare.name)
+      :emptied => restore(spare.name, [])
+      :made_an_older_copy => restore(spare.name, older_bag)
+    }
+
+    _ = visit("office", "--space 0", spare.name)
+  }
+}
+
+// The harm, whatever the rule is. There are as many schools as weeks.
+test "no visit to another folder costs a school its turn in this one" (weeks: Weeks) {
+  set_time_limit(120s)
+  with_schools(weeks.size, () => {
+    for (before_trip, during_trip) in weeks {
+      older_bag = copy_of("bag")
+      first = leader()
+      visit_spares(before_trip, older_bag)
+      expect leader() == first
+      for at in 0..weeks.size { _ = visit(school(at)) }
+      visit_spares(during_trip, older_bag)
+    }
+
+    for at in 0..weeks.size { expect read_file("{school(at)}/office/a") == kilobytes(3) }
   })
 }

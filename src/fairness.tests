@@ -70,14 +70,17 @@ fn limit_files_to(size: Int) {
   main_host().edit_disk((edit disk) => disk.max_file_size = size)
 }
 
-type Folder { files: FolderCopy = [], left_by: Int? = none }
+// The office's visit whose receipts a folder has, and whether a school has had it since.
+type Past { left_by: Int? = none, has_traveled: Bool = false }
+type Folder { files: FolderCopy = [], past: Past = Past {} }
 
 type District {
   partners: List<School> = [:chaska, :pisac],
   works: Map<Text, Work> = Map(),  // by file name
-  lead: Size = 0,
+  leads: Map<Int, Size> = Map(),   // by the office's latest visit to each folder
+  last_passed_to: Size = 0,
   visits: Int = 0,
-  left_by: Int? = none,  // the office's visit that left the bag as it is
+  past: Past = Past {},  // the bag's
   spare: Folder = Folder {},
 }
 
@@ -108,8 +111,8 @@ fn District.write(edit self, school: School, work: Work) {
 }
 
 // Returns the files that should travel.
-fn District.load(self, owed: [Text], units: Size) -> List<Text> {
-  schools = @partners[@lead..] + @partners[..@lead]
+fn District.load(self, owed: [Text], lead: Size, units: Size) -> List<Text> {
+  schools = @partners[lead..] + @partners[..lead]
   able = owed.filter(name => @works[name].can_travel)
   var queues = schools.map(school => able.filter(name => name.contains(school.name)))
   var packed = List<Text>(), left: Int = units
@@ -126,21 +129,29 @@ fn District.load(self, owed: [Text], units: Size) -> List<Text> {
   packed.sorted()
 }
 
+fn District.settle_lead(edit self) -> Size {
+  known = if @past.left_by is some(latest) { @leads.swap_remove(latest) } else { none }
+  if known is some(lead) and not @past.has_traveled { return lead }
+  @last_passed_to = ((known else @last_passed_to) + 1) % @partners.size
+  @last_passed_to
+}
+
 fn District.visit_office(edit self, units: Size = room) {
-  if @left_by != @visits { @lead = (@lead + 1) % @partners.size }
+  lead = @settle_lead()
   @visits += 1
-  @left_by = @visits
+  @leads[@visits] = lead
+  @past = Past { left_by: @visits }
 
   lines = run_office_visit(units).lines().map(line => copy line)
   owed = @works.keys().filter(name => lines.any(line => line.contains("{name} (")))
   packed = owed.filter(name => lines.any(line => line.ends_with("{name} (in the folder)")))
-  expect packed == @load(owed, units)
+  expect packed == @load(owed, lead, units)
   expect parcels_in("bag").size == packed.size
 }
 
 fn District.visit_school(edit self, school: School) {
   _ = visit(school.name)
-  @left_by = none
+  @past.has_traveled = true
 }
 
 type Step =
@@ -148,6 +159,7 @@ type Step =
   | visit_office
   | visit_school(School)
   | empty_the_folder
+  | copy_the_folder
   | swap_folders
   | add_lares
 
@@ -158,12 +170,13 @@ fn District.take_step(edit self, step: Step) {
     :visit_school(school) => @visit_school(school)
     :empty_the_folder => {
       restore("bag", [])
-      @left_by = none
+      @past = Past {}
     }
+    :copy_the_folder => @spare = Folder { files: copy_of("bag"), past: @past }
     :swap_folders => {
-      other = replace(edit @spare, Folder { files: copy_of("bag"), left_by: @left_by })
+      other = replace(edit @spare, Folder { files: copy_of("bag"), past: @past })
       restore("bag", other.files)
-      @left_by = other.left_by
+      @past = other.past
     }
     :add_lares => {
       @add_lares()
@@ -184,6 +197,30 @@ test "each visit packs what the rule says" (steps: Steps) {
     district.visit_office()
     for step in steps { district.take_step(step) }
     district.visit_office()
+  })
+}
+
+type Move = carry | empty | duplicate | swap
+type Moves = List<Move> where 6 <= it.size <= 12
+
+// Few of the histories above come back to a folder.
+test "each folder is led as the rule says" (moves: Moves) {
+  set_time_limit(120s)
+  scenarios.run(main.main, autostart: false, () => {
+    var district = District.new()
+    district.add_lares()
+    for school in School.all { district.write(school, :book) }
+    for move in moves {
+      district.take_step(match move {
+        :carry => :visit_school(:chaska)
+        :empty => :empty_the_folder
+        :duplicate => :copy_the_folder
+        :swap => :swap_folders
+      })
+
+      if move is :carry { district.write(:chaska, :book) }
+      district.visit_office()
+    }
   })
 }
 
