@@ -1,10 +1,6 @@
 # Notes
 
 ## Open questions about the spec
-- **Should two folders that take turns share one lead?** The lead passes at every change of folder,
-  as asked. But an office with two schools and a stick for each then gives each stick the same lead
-  every week. If that's the wrong school and space is short, neither ever gets a lesson, against
-  rule 8. A station could keep a lead for each folder instead.
 - **Should the office leave room for homework unasked?** Without `--space` it fills the disk.
   Lessons for a school that's never reached then keep another's homework out for good, against rule
   6. It could pack no more than half, at the cost of the largest lessons.
@@ -40,8 +36,9 @@
 6. However many trips go wrong, a few good ones deliver all that's owed and fits in the folder.
 7. A school takes only what's addressed to it, and leaves the other schools' parcels alone.
 8. With N partners and the same room each time, each partner's oldest parcel that fits the room by
-   itself arrives within N good trips in a row. That's so however often I visit between trips,
-   whatever is queued for the others, and even if some other school is never reached.
+   itself arrives within N good trips in a row of one folder. That's so however often I visit it or
+   other folders in between, whatever is queued for the others, and even if some other school is
+   never reached.
 9. Visiting again before the courier leaves never costs a school its turn.
 
 ## Other rules that a user would notice
@@ -76,7 +73,7 @@
   visit, until the courier's folder is mended or replaced.
 - If a kill follows an arrival's move, and its folder then can't be read, that partner's other work
   waits until it can.
-- Adding a partner doesn't move the lead. If the partner that leads has nothing to travel, or its
+- Adding a partner doesn't move a lead. If the partner that leads has nothing to travel, or its
   records are damaged, the next goes first, and still leads the next trip.
 - A parcel that fits the room by itself, but not beside those ahead of it, does use up a turn. But
   one that the disk turns down, though its size said that it would fit, doesn't.

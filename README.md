@@ -48,31 +48,40 @@ folder anyway uses up none of its partner's turns. That's one that is larger tha
 too large for the disk to hold as one file, or that can't be packed. It stays queued, and is
 reported.
 
-**The lead passes once for each trip.** The partner that has the first turn *leads*. A station's
-first visit is led by its second partner, if it has two or more.
-- The lead stays at a visit that finds the folder as this station's previous visit left it, with no
-  partner having visited since. So visit as often as you like before the courier leaves. New work
-  takes its place in line, and with the same work and room, the same parcels stay in the folder.
-- At any other visit it passes to the next partner, in the order that they were added. That includes
-  an empty or a different folder, and one that a partner has visited with nothing to take or to say.
+**Each folder has its own lead, which passes once for each trip.** The partner that has the first
+turn *leads*. A station's first visit is led by its second partner, if it has two or more. It knows
+a folder by any receipt from its latest visit to it, whatever the path, and it forgets none.
+- A known folder keeps its lead if it's as that visit left it, with no partner having visited since.
+  So visit as often as you like before the courier leaves. New work takes its place in line, and
+  with the same work and room, the same parcels stay in the folder.
+- Otherwise its lead passes to the next partner, in the order that they were added. That's so even
+  if a partner has visited with nothing to take or to say.
+- Any other folder (new, emptied, or an older copy) is led by the partner after the one that any
+  lead last passed to. That counts as passing a lead too.
 
 A station goes by a random stamp that each visit leaves on its receipts, and by the names of its own
 parcels. That has limits:
-- A trip that reached no partner, or an exact copy of the folder, looks like no trip. So does a
-  partner's visit that took nothing and couldn't write a receipt, or whose receipt can't be read.
+- An emptied folder loses its own lead. So with two schools, two sticks that are emptied weekly each
+  get the same lead every week, and can shut both out when space is short. Leave the receipts in.
+- A trip that reached no partner looks like no trip. So does a partner's visit that took nothing and
+  couldn't write a receipt, or whose receipt can't be read.
+- An exact copy is taken for the folder itself. Once you've visited one, the other is an older copy.
 - Other files, other stations' mail to each other and damage inside a parcel aren't signs of a trip.
-- After a visit that was cut off, only a change in the others' receipts is a sign of one.
-- If you alternate between two folders, the lead passes at every change. So one stick for each
-  school can shut both out when space is short. Use the same folder for every trip.
-- The first visit after an upgrade from a program without stamps always passes the lead. Partners
-  may go on using that program, but it can't open a home that this one has written to.
+- A visit that's cut off costs no turn. After it, only a change in the others' receipts is a sign of
+  a trip. It may have left no receipt, so the next folder that has none of yours, and looks as that
+  one could, gets the same lead.
+- If your own receipts can't be read, a folder gets the lead of the last one that had the same
+  receipts from others. If there's none, it counts as new.
+- After an upgrade from a program that had one lead, only the last folder is known, and only while
+  it's as it was left. If that program had no stamps, none is. Partners may go on using an older
+  program, but it can't open a home that this one has written to.
 
 ## How it works
 A parcel is one version of one file, with checksums and a list of the versions that it was made
 from. That list is what makes it newer. At every visit, a station packs again all that's not yet
 confirmed, and a receipt for all that it has ever saved. src/visit.stet has the steps of a visit,
-src/bag.stet the folder's layout, src/survey.stet the signs of a trip, and src/unpacking.stet the
-reason why a kill is safe.
+src/bag.stet the folder's layout, src/survey.stet the signs of a trip, src/leads.stet how folders
+are told apart, and src/unpacking.stet the reason why a kill is safe.
 
 ## What's proved, and what's tested
 The numbers are those of the rules in NOTES.md. Each item says what's proved for every input, and
@@ -127,9 +136,11 @@ fall short.
   takes a folder that looks just the same for one, nor one where its own visit, whole or cut off,
   changed only its own mail and the unstamped receipts. Reading the folder, and that a visit changes
   no more than that, are only tested.
-- The lead moves on by one at a visit that follows a trip, and at no other time. So while the
-  partners stay the same, each of N partners leads one of any N trips in a row. That it's still
-  there at the next run is only tested.
+- A known folder's lead moves on by one at a visit that follows a trip, and at no other time. A
+  visit to a folder that has none of its stamps changes neither its lead nor the stamps that it's
+  known by. So while the partners stay the same, each of N partners leads one of any N trips in a
+  row of that folder. That the stamps reach the folder, that a folder without any is guessed right,
+  and that the leads are still there at the next run are only tested.
 - The lead's oldest parcel is first in line, and the first in line is chosen if it fits by itself.
   The parcels that are chosen fit in the room, and one is passed over only if it doesn't fit beside
   those ahead of it. Measuring the room, leaving out the parcels that can't travel, and the loop
@@ -150,7 +161,7 @@ Only tested:
 - That wrong clocks and file times change no report and no file (src/timeless.tests).
 - Rules 8 and 9 from end to end. src/fairness.tests draws mixed work for up to three schools, and
   src/districts.tests draws trips for up to eight, and runs a term for seventeen. src/turns.tests
-  cuts visits off, and test/term.py runs the built program with up to six.
+  and src/sticks.tests cut visits off, and test/term.py runs the built program with up to six.
 - The wording of the report.
 
 By hand, on a fast disk: a visit with 10,000 new files took 7 s, and one with a 5 GB file 24 s, each

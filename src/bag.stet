@@ -42,10 +42,10 @@ pub fn packed_size(pocket: Pocket, parcel: Parcel) -> Size {
   sealed_label(pocket, parcel).size + parcel.version.contents.size
 }
 
-// The stamp is random, so no two visits leave the same receipt. It's outside the Letter so that a
+// Each visit draws a stamp, so no two leave the same receipt. It's outside the Letter so that a
 // program from before stamps can still read that.
-pub fn sealed_receipt(pocket: Pocket, receipt: Receipt) -> List<u8> {
-  seal.wrap(bytes.encode(Letter { pocket, receipt })) + seal.wrap(bytes.encode(Id.random()))
+pub fn sealed_receipt(pocket: Pocket, receipt: Receipt, stamp: Id) -> List<u8> {
+  seal.wrap(bytes.encode(Letter { pocket, receipt })) + seal.wrap(bytes.encode(stamp))
 }
 
 // A parcel whose label is sound. The bytes of `file` from `at` on haven't been checked yet.
@@ -59,6 +59,8 @@ pub fn open(path: Path, wait: Duration) -> Bag {
   lock = folder.lock(wait)
   Bag { folder, lock }
 }
+
+pub fn Bag.has_pocket(self, pocket: Pocket) -> Bool { @folder.exists(pocket.folder()) }
 
 // Returns the paths of the parcels in a pocket. Their names aren't believed beyond that.
 pub fn Bag.parcel_files(self, pocket: Pocket) -> List<Text> {

@@ -4,6 +4,7 @@ import io
 import settings
 import ./bag
 import ./contents
+import ./leads
 import ./ledger
 import ./link
 import ./moving
@@ -76,8 +77,9 @@ claim never uses contents.save_checked except [
 // Only a new partner starts with an empty ledger.
 claim never uses ledger.Ledger.new except [link.create]
 
-// The lead can pass only once in a run.
-claim before Station.begin_visit(_, _) { Station.begin_visit never called }
+// A lead can pass only once in a run.
+claim never uses leads.Leads.begin_visit except [Station.begin_visit]
+claim before Station.begin_visit(_, _, _) { Station.begin_visit never called }
 
 // Trades files with other stations through a folder that someone carries between them.
 data Options { command: Command }

@@ -23,12 +23,13 @@ fn Candidate.path(self) -> Text { @pocket.parcel_file(@parcel) }
 pub fn pack(
   carried: Bag,
   here: Profile,
+  stamp: Id,
   links: [Link],
   space: Size?,
   edit problems: List<Text>,
 ) -> Map<Id, Outcome> {
   // A partner is told just what this station has saved from it.
-  claim before bag.sealed_receipt(pocket, receipt) {
+  claim before bag.sealed_receipt(pocket, receipt, _) {
     pocket.from == here.name and any link in links {
       link.partner == pocket.to and receipt.saved == link.ledger.saved
     }
@@ -42,7 +43,7 @@ pub fn pack(
       continue
     }
 
-    receipts.push((pocket, bag.sealed_receipt(pocket, link.ledger.receipt())))
+    receipts.push((pocket, bag.sealed_receipt(pocket, link.ledger.receipt(), stamp)))
     for parcel in link.ledger.queue {
       waiting.push(Candidate { link: at, pocket, parcel, size: bag.packed_size(pocket, parcel) })
     }
@@ -69,7 +70,8 @@ pub fn pack(
   }
 
   waiting.retain(candidate => candidate.size <= room)
-  var line = line_up(waiting, here)
+  lead = here.leads.current()
+  var line = line_up(waiting, here, lead)
   var chosen = make_room(carried, line, room, edit outcomes, edit problems)
   for (pocket, sealed) in receipts {
     carried.put_receipt(pocket, sealed) catch e {
@@ -87,7 +89,7 @@ pub fn pack(
 
     if dropped.is_empty() { break }
     waiting.retain(candidate => not dropped.has(candidate.id()))
-    line = line_up(waiting, here)
+    line = line_up(waiting, here, lead)
     chosen = make_room(carried, line, room, edit outcomes, edit problems)
   }
 
@@ -99,11 +101,11 @@ spec fn is_for(candidate: Candidate, here: Profile, partner: Int) -> Bool {
 }
 
 // `waiting` has each partner's parcels oldest first.
-fn line_up(waiting: [Candidate], here: Profile) -> List<Candidate> {
+fn line_up(waiting: [Candidate], here: Profile, lead: Size) -> List<Candidate> {
   claim is_permutation(result, waiting)
 
   // The oldest parcel of the partner that leads is first in line.
-  claim if waiting.first_where(each => is_for(each, here, here.lead)) is some(oldest) {
+  claim if waiting.first_where(each => is_for(each, here, lead)) is some(oldest) {
     result.first() == oldest
   }
 
@@ -111,11 +113,11 @@ fn line_up(waiting: [Candidate], here: Profile) -> List<Candidate> {
   var lined_up = List<Size>.filled(here.partners.size, 0)
   for at, candidate in waiting {
     invariant ranked.size == at and lined_up.size == here.partners.size
-    invariant here.lead >= lined_up.size
-      or (lined_up[here.lead] == 0) == every i in 0..at { not is_for(waiting[i], here, here.lead) }
+    invariant lead >= lined_up.size
+      or (lined_up[lead] == 0) == every i in 0..at { not is_for(waiting[i], here, lead) }
     invariant every i in 0..at {
-      here.lead >= lined_up.size
-        or if waiting.find_where(each => is_for(each, here, here.lead)) == i {
+      lead >= lined_up.size
+        or if waiting.find_where(each => is_for(each, here, lead)) == i {
           ranked[i].0 == (0, 0)
         } else {
           ranked[i].0 > (0, 0)
@@ -123,7 +125,7 @@ fn line_up(waiting: [Candidate], here: Profile) -> List<Candidate> {
     }
 
     partner = here.partners.find(candidate.pocket.to) else panic("each link is with a partner")
-    place = loading.place_in_line(lined_up[partner], partner, here.partners.size, here.lead)
+    place = loading.place_in_line(lined_up[partner], partner, here.partners.size, lead)
     ranked.push((place, candidate))
     lined_up[partner] += 1
   }

@@ -4,11 +4,12 @@
 //     .courier/station   its Profile
 import bytes { Bytes }
 import io
+import ./leads { Leads }
 import ./link
-import ./loading
 import ./names { StationName }
 import ./seal
-import ./survey { Survey }
+import ./survey { Sighting, Survey }
+import ./versions { Id }
 
 const records_folder = ".courier"
 const profile_file = ".courier/station"
@@ -16,7 +17,19 @@ const profile_file = ".courier/station"
 // How long a run waits for another to finish with a folder.
 pub const lock_wait = 5s
 
-pub data Profile {
+pub data Profile { name: StationName, partners: List<StationName> = [], leads: Leads }
+
+Profile is Bytes {
+  is_saved = true
+  version = 2
+
+  fn upgrade(take old: ProfileV1) -> Profile {
+    Profile { name: old.name, partners: old.partners, leads: Leads.new(old.lead, old.left) }
+  }
+}
+
+// From when there was one lead for all folders.
+data ProfileV1 {
   name: StationName,
   partners: List<StationName> = [],
   // The position of the partner that leads. Older programs saved a count of visits here, which
@@ -25,10 +38,7 @@ pub data Profile {
   left: Survey? = none,  // The bag as the last visit left it.
 }
 
-Profile is Bytes {
-  is_saved = true
-  lead as "visits"
-}
+ProfileV1 is Bytes { lead as "visits" }
 
 // Why a station can't be used as asked.
 pub type Refusal = not_a_station(Text) | already_a_station(Text) | own_partner | overlap
@@ -46,8 +56,8 @@ Refusal is Shown {
 
 // An open station. No other run can change it until this is dropped.
 pub type Station { pub readonly home: io.Folder, pub readonly profile: Profile, lock: io.Lock }
-  // Nothing but the start of a visit moves the lead.
-  claim every method except [begin_visit] { @profile.lead == (old self).profile.lead }
+  // Nothing but the start of a visit moves a lead.
+  claim every method except [begin_visit] { identical(@profile.leads, (old self).profile.leads) }
 
   // Each partner keeps its place in the order.
   claim every method { @profile.partners.starts_with((old self).profile.partners) }
@@ -57,7 +67,12 @@ pub fn create(path: Path, name: StationName, partners: [StationName]) -> Station
   if partners.has(name) { fail Refusal.own_partner }
   home = io.Folder.open_or_create(path)
   lock = home.lock(lock_wait)
-  profile = if home.exists(profile_file) { read_profile(home) } else { Profile { name } }
+  profile = if home.exists(profile_file) {
+    read_profile(home)
+  } else {
+    Profile { name, leads: Leads.new() }
+  }
+
   if profile.name != name { fail Refusal.already_a_station(home.name) }
   home.make_folders(records_folder)
   var station = Station { home, profile, lock }
@@ -92,40 +107,36 @@ pub fn Station.add_partners(edit self, partners: [StationName]) {
   @save(@profile)
 }
 
-// Passes the lead on, unless the bag hasn't been anywhere. This comes before any change to the bag,
-// so that a visit that's cut off isn't taken for a trip.
-pub fn Station.begin_visit(edit self, found: Survey) {
-  spec was = old @profile
-  claim @profile.lead
-    == if was.left is some(left) and left.matches(found) {
-      was.lead
-    } else {
-      loading.next_lead(was.lead, was.partners.size)
-    }
+// Settles who leads this bag. This comes before any change to it, so that a visit that's cut off
+// isn't taken for a trip.
+pub fn Station.begin_visit(edit self, found: Sighting, stamp: Id) {
+  claim Leads.begin_visit.calls.size == 1
+  claim before Leads.begin_visit(leads, seen, given, partners) {
+    identical(leads, old @profile.leads)
+      and identical(seen, found)
+      and given == stamp
+      and partners == (old @profile).partners.size
+  }
 
   claim if succeeds {
-    last Station.save(_, saved) returned _ and saved.lead == @profile.lead
+    last Station.save(_, saved) returned _ and identical(saved, @profile)
   }
 
-  if @profile.left is some(left) and left.matches(found) {
-    // What was known before outlasts a read that failed just now, and may have hidden a trip.
-    @profile.left = left.during_visit()
-  } else {
-    @profile.lead = loading.next_lead(@profile.lead, @profile.partners.size)
-    @profile.left = found.during_visit()
-  }
-
+  @profile.leads.begin_visit(found, stamp, @profile.partners.size)
   @save(@profile)
 }
 
 // Saves the bag as it's left, for the next run.
-pub fn Station.end_visit(self, last: Survey) {
+pub fn Station.end_visit(self, last: Sighting, stamp: Id) {
   claim before Station.save(_, saved) {
-    saved.lead == @profile.lead and saved.partners == @profile.partners
+    saved.leads.current() == @profile.leads.current()
+      and saved.leads.last_passed_to == @profile.leads.last_passed_to
+      and saved.partners == @profile.partners
   }
 
-  begun = @profile.left else panic("the visit has begun")
-  @save(Profile { ..@profile, left: begun.completed_by(last) })
+  var profile = copy @profile
+  profile.leads.end_visit(last, stamp)
+  @save(profile)
 }
 
 fn Station.save(self, profile: Profile) {

@@ -17,36 +17,53 @@ pub type Survey {
 
 pub Survey is Bytes
 
+// One look at a bag.
+pub data Sighting {
+  survey: Survey,
+  stamps: List<Id>,  // Those of this station's own receipts.
+  is_blank: Bool,    // Whether it has no pocket for this station's mail, not even an empty one.
+}
+
 // Whatever can't be read is unknown here, and is reported by the step that needs it.
-pub fn of(carried: Bag, here: StationName, partners: [StationName]) -> Survey {
+pub fn of(carried: Bag, here: StationName, partners: [StationName]) -> Sighting {
   // A stranger may be a partner by the next visit.
   var senders = Set.of(partners), theirs = Map<StationName, Trace>()
   senders.extend(carried.senders_to(here) catch _ { [] })
   for sender in senders {
-    theirs[sender] = trace_in(carried, Pocket { from: sender, to: here }) catch _ { :unknown }
+    theirs[sender] = trace_in(carried, Pocket { from: sender, to: here })
   }
 
-  Survey { theirs, ours: some(hash_own_mail(carried, here, partners)) catch _ { none } }
+  pockets = partners.map(partner => Pocket { from: here, to: partner })
+  traces = pockets.map(pocket => trace_in(carried, pocket))
+  Sighting {
+    survey: Survey { theirs, ours: hash_own_mail(carried, pockets, traces) },
+    stamps: traces.filter_map(seen => if seen is :stamped(stamp) { some(stamp) } else { none }),
+    is_blank: not pockets.any(pocket => carried.has_pocket(pocket) catch _ { true }),
+  }
 }
 
 fn trace_in(carried: Bag, pocket: Pocket) -> Trace {
-  match carried.read_receipt(pocket) {
+  state = carried.read_receipt(pocket) catch _ { return :unknown }
+  match state {
     :absent => :absent
     :sound(_, some(stamp)) => :stamped(stamp)
     :sound(_, none) | :damaged => :unstamped
   }
 }
 
-fn hash_own_mail(carried: Bag, here: StationName, partners: [StationName]) -> [u8; 32] {
+// `traces` has one for each pocket.
+fn hash_own_mail(carried: Bag, pockets: [Pocket], traces: [Trace]) -> [u8; 32]? {
+  if traces.has(:unknown) { return none }
   var lines = List<Text>()
-  for partner in partners {
-    pocket = Pocket { from: here, to: partner }
-    if trace_in(carried, pocket) is :stamped(stamp) { lines.push(stamp.hex()) }
-    lines.append(carried.parcel_files(pocket))
+  for at, pocket in pockets {
+    if traces[at] is :stamped(stamp) { lines.push(stamp.hex()) }
+    lines.append(carried.parcel_files(pocket) catch _ { return none })
   }
 
   sha256.sha256(lines.join("\n"))
 }
+
+pub fn Survey.shows_own_mail(self) -> Bool { @ours is not none }
 
 fn Survey.trace(self, sender: StationName) -> Trace { @theirs.get(sender) else :absent }
 

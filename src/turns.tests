@@ -4,7 +4,9 @@ import server/scenarios {
   CommandResult, main_host, read_file_bytes, remove_file, run_command, write_file,
 }
 import ./main
-import ./scene { damage, files_in, kilobytes, parcels_in, room_taken, set_up_district, visit }
+import ./scene {
+  damage, files_in, kilobytes, parcels_in, room_taken, set_up_district, visit, write_hex,
+}
 
 with scenarios
 
@@ -232,8 +234,6 @@ const old_profile = "434f5552494552310000001dffffffe283ee00df30e4ab03466f6666696
 
 const old_receipt = "434f5552494552310000001effffffe182a828a55882610ab815466f6666696365457069736163"
   + "82777db3fc60608f35121510012c1e3450255338913dfaa52c6ca5ed9b026a6fc4788c54c7e1a3"
-
-fn write_hex(path: Str, hex: Str) { write_file(path, codec.from_hex(hex) else panic("it's hex")) }
 
 test "an older program's home goes on in its order, and its visits to the folder show" {
   with_district(() => {

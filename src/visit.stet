@@ -10,6 +10,7 @@ import ./report { Report }
 import ./station { Station }
 import ./survey
 import ./unpacking
+import ./versions { Id }
 
 // Prints the report, and returns whether there were no problems. Trouble with one partner or one
 // file doesn't hold up the rest.
@@ -21,14 +22,15 @@ pub fn visit(edit here: Station, carried: Bag, space: Size?) -> Bool {
 
   // A station only ever acts under its own name.
   claim before catch_up(_, acting_as, _, _) { acting_as == (old here).profile.name }
-  claim before packing.pack(_, profile, _, _, _) { profile.name == (old here).profile.name }
+  claim before packing.pack(_, profile, _, _, _, _) { profile.name == (old here).profile.name }
 
-  // Who leads is settled before anything is packed.
-  claim before packing.pack(_, _, _, _, _) { Station.begin_visit called }
+  // Who leads is settled before anything is packed, and so is the stamp that the bag is known by.
+  claim before packing.pack(_, _, packed, _, _, _) { Station.begin_visit(_, _, packed) called }
 
   var problems = List<Text>()
   name = here.profile.name
-  here.begin_visit(survey.of(carried, name, here.profile.partners)) catch e {
+  stamp = Id.random()
+  here.begin_visit(survey.of(carried, name, here.profile.partners), stamp) catch e {
     problems.push("Couldn't save {e.unquoted()}.")
   }
 
@@ -49,12 +51,12 @@ pub fn visit(edit here: Station, carried: Bag, space: Size?) -> Bool {
   }
 
   note_strangers(here, carried, edit problems)
-  outcomes = packing.pack(carried, here.profile, links, space, edit problems)
+  outcomes = packing.pack(carried, here.profile, stamp, links, space, edit problems)
   for trade in links {
     carried.flush(name, trade.partner) catch e { problems.push("Couldn't sync {e.unquoted()}.") }
   }
 
-  here.end_visit(survey.of(carried, name, here.profile.partners)) catch e {
+  here.end_visit(survey.of(carried, name, here.profile.partners), stamp) catch e {
     problems.push_unique("Couldn't save {e.unquoted()}.")
   }
 

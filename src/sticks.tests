@@ -1,0 +1,146 @@
+// How an office that has three schools tells its sticks apart.
+import io
+import server/scenarios { main_host, remove_file, run_command, write_file }
+import ./main
+import ./scene {
+  copy_of, damage, kilobytes, parcels_in, restore, set_up_district, visit, write_hex,
+}
+
+with scenarios
+
+const schools: List<Text> = ["chaska", "pisac", "lares"]
+
+fn with_sticks(story: fn()) {
+  scenarios.run(main.main, autostart: false, () => {
+    set_up_district()
+    expect run_command("add office lares").exit_code == 0
+    for school in schools { write_file("office/{school}/lesson", kilobytes(3)) }
+    for stick in ["red", "blue", "green"] { write_file("{stick}/label", "") }
+    story()
+  })
+}
+
+// Visits the office, and returns the school whose lesson is packed.
+fn leader(stick: Str) -> Text {
+  _ = visit("office", "--space 5K", stick)
+  [parcel] = parcels_in(stick) else panic("there's room for just one")
+  copy parcel.trim_prefix("{stick}/to-").cut('/').0
+}
+
+// No read fails here, since a visit that can't read a stick's receipts can't tell which it is.
+fn interrupted_visit(stick: Str) {
+  _ = simulate(except: [:error], () => run_command("visit office {stick} --space 5K"))
+}
+
+test "a stick is known by any one of its receipts, whatever its path" {
+  with_sticks(() => {
+    expect leader("red") == "pisac" and leader("blue") == "lares"
+    spared = schools[each(0..3)]
+    lost = schools.filter(school => school != spared)
+    remove_file("red/to-{lost[0]}/from-office/receipt")
+    damage("red/to-{lost[1]}/from-office/receipt", -1)
+    io.rename("red", "pink")
+    expect leader("pink") == "lares"
+  })
+}
+
+test "a stick is still known after more than a hundred others" {
+  set_time_limit(120s)
+  run_as_written()
+  with_sticks(() => {
+    expect leader("red") == "pisac"
+    for _ in 0..102 {
+      restore("blue", [])
+      _ = leader("blue")
+    }
+
+    expect leader("red") == "pisac" and leader("green") == "lares"
+  })
+}
+
+test "a new stick's first visit costs no turn if it's cut off, even with another in between" {
+  set_time_limit(120s)
+  with_sticks(() => {
+    expect leader("red") == "pisac"
+    interrupted_visit("blue")
+    expect leader("red") == "pisac" and leader("blue") == "lares" and leader("green") == "chaska"
+  })
+}
+
+test "a known stick's visit that's cut off doesn't give its lead to a new stick" {
+  set_time_limit(120s)
+  with_sticks(() => {
+    expect leader("red") == "pisac"
+    _ = simulate(() => run_command("visit office red --space 5K"))
+    expect leader("blue") == "lares" and leader("red") == "pisac"
+  })
+}
+
+test "a visit costs no turn if it's cut off while it replaces a stick's only receipt" {
+  set_time_limit(120s)
+  with_sticks(() => {
+    expect leader("red") == "pisac"
+    for school in schools[1..] { remove_file("red/to-{school}/from-office/receipt") }
+    interrupted_visit("red")
+    expect leader("red") == "lares"
+  })
+}
+
+test "a visit that can't read a stick's receipts costs no turn" {
+  with_sticks(() => {
+    _ = visit("chaska", folder: "red")
+    expect leader("red") == "pisac" and leader("blue") == "lares"
+    receipts = schools.map(school => "red/to-{school}/from-office/receipt")
+    main_host().edit_disk((edit disk) => disk.denied = receipts)
+    expect run_command("visit office red --space 5K").exit_code == 1
+    expect parcels_in("red/to-pisac").size == 1
+    main_host().edit_disk((edit disk) => disk.denied = [])
+    expect leader("red") == "pisac" and leader("green") == "chaska"
+  })
+}
+
+// The program that had one lead for all folders wrote these, at a visit that Pisac led.
+fn write_older_records() {
+  write_hex(
+    "office/.courier/station",
+    "434f55524945523100000069ffffff9684ee00df30e4ab3afe01466f66666963656346636861736b6145"
+      + "7069736163456c6172657382d9a040c36646636861736b61c02ee7457069736163c02ee7456c61726573"
+      + "c02ee75820cfe4bfea5933c10892a0795d09e616cce5e3bf2c0758f29164341975ceb08b03c14c68f5e2"
+      + "b77bdfc2032bc09829736261e47999f764da9486031da90f946162",
+  )
+  write_hex(
+    "red/to-chaska/from-office/receipt",
+    "434f5552494552310000001fffffffe082a828a55882610ab81546636861736b61466f66666963658277"
+      + "7db3fc6060e46ff30340dcfa083be7023c13872d69b3dd45381b9ca25fcb3fc4c639d5c7e7434f555249"
+      + "45523100000017ffffffe882d02520841fe084fa495d5ee3fc1fe88a8b44e43c45a9d8415408f865d4e0"
+      + "52dcfdd7724656cf663f580bf282968db2089c9d3fddfab0",
+  )
+  write_hex(
+    "red/to-pisac/from-office/receipt",
+    "434f5552494552310000001effffffe182a828a55882610ab815457069736163466f666669636582777d"
+      + "b3fc606042327a11819cc08019111c6d4392429b25e15c52a575fa11d15fa77bed5f2091434f55524945"
+      + "523100000017ffffffe882d02520841f20a16148791eea611f6fbe2ec3a1cec262520d022bfda0c8bdfb"
+      + "888c1a2a253c44260ee262d433aa3203e4b8b41fbbf407",
+  )
+  write_hex(
+    "red/to-lares/from-office/receipt",
+    "434f5552494552310000001effffffe182a828a55882610ab815456c61726573466f666669636582777d"
+      + "b3fc6060fb9bfd7b3282af293b600547fd127397e4d9231a2c02303ebea8ee3045db0639434f55524945"
+      + "523100000017ffffffe882d02520841f256a515db5246d1a1f289363ea8d154ce440830c7f7b58690c46"
+      + "224ba212bd94d0cec0259b9d07adad79c1dff4cf7bf136",
+  )
+}
+
+test "an upgrade costs no turn in the last stick that the older program visited" {
+  with_sticks(() => {
+    write_older_records()
+    match each(0..3) {
+      0 => expect leader("red") == "pisac" and leader("blue") == "lares"
+      1 => expect leader("blue") == "lares" and leader("red") == "pisac"
+      else => {
+        _ = visit("chaska", folder: "red")
+        expect leader("red") == "lares"
+      }
+    }
+  })
+}
