@@ -65,7 +65,7 @@
 - A sixteenth of the disk's room, up to 1 MiB, is left free for the next stops' receipts. Receipts
   don't count toward `--space`, and grow by about 23 bytes for each parcel ever saved.
 - A file isn't queued or unpacked unless the home's disk would still have room for the records:
-  1 MiB, the largest ledger's size, and about 5 KB for each file that's copied in that visit. It's
+  1 MiB, the largest record's size, and about 5 KB for each file that's copied in that visit. It's
   reported as a full disk, and waits. If something else takes that room, even a partner's very long
   list of what it owes, visits fail until some is freed.
 - A file in the courier's folder that can't be read or removed holds up only itself. A bad folder

@@ -1,7 +1,7 @@
 // A station whose own disk has too little room for all that it has to copy.
 import server/scenarios { main_host, remove_file, run_command, write_file }
 import ./main
-import ./scene { copy_of, files_in, kilobytes, parcels_in, set_up_district, visit }
+import ./scene { copy_of, files_in, kilobytes, parcels_in, restore, set_up_district, visit }
 
 with scenarios
 
@@ -120,6 +120,25 @@ test "one school's lessons leave room for another's records" {
   with_district(() => {
     write_long_names("pisac")
     _ = visit("office", "--space 0")
+    write_lessons()
+    expect visit_within("office", size_of("office") + 2_900_000).contains("#1 0 (in the folder)")
+  })
+}
+
+test "lessons leave room for all that's remembered of many folders" {
+  set_time_limit(120s)
+  run_as_written()
+  with_district(() => {
+    // Each folder's record names these senders, so fifty come to about 1,400 KB.
+    for number in 0..400 {
+      write_file("bag/to-office/from-{number.zero_pad(64)}/note", "")
+    }
+
+    for _ in 0..50 {
+      for school in ["chaska", "pisac"] { restore("bag/to-{school}", []) }
+      _ = run_command("visit office bag")
+    }
+
     write_lessons()
     expect visit_within("office", size_of("office") + 2_900_000).contains("#1 0 (in the folder)")
   })

@@ -2,6 +2,7 @@
 // that too, no ledger could be saved, and so no copy could ever be put to use or cleared away.
 import io
 import ./link { Link }
+import ./station
 
 // Stands in for the free space of a disk that doesn't say, which is filled until a write fails.
 const unknown_space = 1 << 50
@@ -20,9 +21,9 @@ const margin = 1 << 20
 // The room to leave free while one batch of copies is made.
 pub type Reserve { size: Int }
 
-// A ledger is saved beside its old self, so there has to be room for the largest.
+// A ledger or a profile is saved beside its old self, so there has to be room for the largest.
 pub fn Reserve.new(home: io.Folder) -> Reserve {
-  Reserve { size: margin + link.largest_ledger(home) }
+  Reserve { size: margin + max(link.largest_ledger(home), station.profile_size(home)) }
 }
 
 // Sets room aside for the records of a version that has `past` others before it. Fails with `full`

@@ -9,6 +9,7 @@ import ./link
 import ./names { StationName }
 import ./seal
 import ./survey { Sighting, Survey }
+import ./timeless
 import ./versions { Id }
 
 const records_folder = ".courier"
@@ -95,6 +96,8 @@ fn read_profile(home: io.Folder) -> Profile {
   body = seal.unwrap(sealed) else fail seal.Damaged { file: home.name_of(profile_file) }
   bytes.try_decode<Profile>(body) else fail seal.Damaged { file: home.name_of(profile_file) }
 }
+
+pub fn profile_size(home: io.Folder) -> Size { timeless.room_taken_by(home, profile_file) }
 
 // Adding a partner again changes nothing.
 pub fn Station.add_partners(edit self, partners: [StationName]) {
