@@ -18,6 +18,9 @@ const unit = 16_000
 const room = 5
 const largest_file = 4
 
+// A sixteenth is headroom, and there's some to spare for labels, receipts and ledgers.
+const disk_size = room * unit * 16 / 15 + 5000
+
 table Work     | units: Size | can_travel: Bool {
   note         | 1           | true
   lesson       | 2           | true
@@ -29,10 +32,15 @@ table Work     | units: Size | can_travel: Bool {
 }
 
 // Returns the report. The simulated machine has one disk, so its limit is lifted for a visit that
-// only queues.
-fn run_office_visit(units: Size) -> Text {
-  if units > 0 { limit_files_to(largest_file * unit + 1500) }
-  result = run_command("visit office bag --space {units * unit + 1500}")
+// only queues. With no `space`, the disk says that it has the usual room.
+fn run_office_visit(space: Size?) -> Text {
+  if space != 0 { limit_files_to(largest_file * unit + 1500) }
+  if space is none {
+    Disk.free_space.answer_next(:ok(disk_size - room_taken(512)))
+  }
+
+  option = if space is some(units) { "--space {units * unit + 1500}" } else { "" }
+  result = run_command("visit office bag {option}")
   limit_files_to(1 << 30)
   result.stdout
 }
@@ -41,8 +49,7 @@ fn run_office_visit(units: Size) -> Text {
 type Limit = option | disk | disk_that_overstates
 
 fn visit_office_within(limit: Limit) {
-  // A sixteenth is headroom, and there's some to spare for labels, receipts and ledgers.
-  free = room * unit * 16 / 15 + 5000 - room_taken(1)
+  free = disk_size - room_taken(1)
   match limit {
     :option => {
       _ = run_office_visit(room)
@@ -111,11 +118,15 @@ fn District.write(edit self, school: School, work: Work) {
 }
 
 // Returns the files that should travel.
-fn District.load(self, owed: [Text], lead: Size, units: Size) -> List<Text> {
+fn District.load(self, owed: [Text], lead: Size, units: Size, leaves_half: Bool) -> List<Text> {
   schools = @partners[lead..] + @partners[..lead]
   able = owed.filter(name => @works[name].can_travel)
   var queues = schools.map(school => able.filter(name => name.contains(school.name)))
-  var packed = List<Text>(), left: Int = units
+  if leaves_half and queues[0].first() is some(oldest) and 2 * @works[oldest].units > units {
+    return [oldest]
+  }
+
+  var packed = List<Text>(), left: Int = if leaves_half { units / 2 } else { units }
   while queues.any(queue => not queue.is_empty()) {
     for edit queue in queues {
       if queue.is_empty() { continue }
@@ -136,16 +147,17 @@ fn District.settle_lead(edit self) -> Size {
   @last_passed_to
 }
 
-fn District.visit_office(edit self, units: Size = room) {
+fn District.visit_office(edit self, space: Size? = room) {
   lead = @settle_lead()
   @visits += 1
   @leads[@visits] = lead
   @past = Past { left_by: @visits }
 
-  lines = run_office_visit(units).lines().map(line => copy line)
+  lines = run_office_visit(space).lines().map(line => copy line)
   owed = @works.keys().filter(name => lines.any(line => line.contains("{name} (")))
   packed = owed.filter(name => lines.any(line => line.ends_with("{name} (in the folder)")))
-  expect packed == @load(owed, lead, units)
+  leaves_half = space is none and lines.any(line => line.starts_with("Still to come"))
+  expect packed == @load(owed, lead, space else room, leaves_half)
   expect parcels_in("bag").size == packed.size
 }
 
@@ -239,6 +251,24 @@ test "a parcel that can't travel changes nothing for the others" (queued: Queues
     for _ in School.all {
       district.take_step(:empty_the_folder)
       for _ in 0..2 { district.visit_office() }
+    }
+  })
+}
+
+test "without --space, half the room is left for what's still to come" (queued: Queues) {
+  set_time_limit(120s)
+  scenarios.run(main.main, autostart: false, () => {
+    var district = District.new()
+    district.add_lares()
+    for (school, work) in queued { district.write(school, work) }
+    district.visit_office(0)
+    district.visit_office(none)
+    write_file("chaska/office/homework", "")
+    _ = visit("chaska", "--space 0")
+    district.past.has_traveled = true
+    for _ in School.all {
+      for _ in 0..2 { district.visit_office(none) }
+      district.take_step(:empty_the_folder)
     }
   })
 }

@@ -1,5 +1,5 @@
 // An office whose lessons could fill the stick, while a school waits for room to send homework.
-import server/scenarios { read_file, write_file }
+import server/scenarios { read_file, run_command, write_file }
 import ./main
 import ./scene { copy_of, kilobytes, parcels_in, set_up_district, visit }
 
@@ -39,5 +39,38 @@ test "a closed school's lessons don't keep another's homework out" {
     write_file("chaska/office/homework", kilobytes(30))
     shuttle_to_chaska(12, 200_000)
     expect read_file("office/chaska/homework")?.size == 30 * 1024
+  })
+}
+
+// For a stick of 100,000 bytes.
+table Batch | count: Size | size: Size {
+  notes     | 200         | 1  // Their blocks fill the stick, though their bytes don't.
+  lessons   | 12          | 9000
+  book      | 1           | 44_000
+  film      | 1           | 80_000
+  archive   | 1           | 120_000
+}
+
+type School = chaska | pisac | lares
+type Backlog = List<(School, Batch)> where 1 <= it.size <= 3
+type HomeworkSize = Int where 10_000 <= it <= 35_000
+
+// The harm, whatever the rule is. One trip tells the office of the homework.
+test "homework that fits easily in half the stick arrives, whatever waits for closed schools" (
+  backlog: Backlog,
+  size: HomeworkSize,
+) {
+  set_time_limit(120s)
+  with_district(() => {
+    expect run_command("add office lares").exit_code == 0
+    for at, (school, batch) in backlog {
+      for number in 0..batch.count {
+        write_file("office/{school.name}/{at}-{number}", "x".repeat(batch.size))
+      }
+    }
+
+    write_file("chaska/office/homework", "x".repeat(size))
+    shuttle_to_chaska(1 + School.all.size, 100_000)
+    expect read_file("office/chaska/homework")?.size == size
   })
 }
