@@ -1,9 +1,6 @@
 # Notes
 
 ## Open questions about the spec
-- **Should the office leave room for homework unasked?** Without `--space` it fills the disk.
-  Lessons for a school that's never reached then keep another's homework out for good, against rule
-  6. It could pack no more than half, at the cost of the largest lessons.
 - **Must a home work on NFS, or on a disk that ignores case?** On NFS a rename takes two steps.
   After a kill between them, a file that the user deletes, moves or replaces before the next visit
   arrives again, against rule 3. So it may after a power cut, on any disk whose renames aren't
@@ -40,6 +37,8 @@
    other folders in between, whatever is queued for the others, and even if some other school is
    never reached.
 9. Visiting again before the courier leaves never costs a school its turn.
+10. A school that's never reached can't keep out another's homework that fits easily in half the
+    folder.
 
 ## Other rules that a user would notice
 - The courier is trusted. Parcels have checksums, but are neither signed nor encrypted, so whoever
@@ -64,6 +63,9 @@
 - The courier's folder has to exist, and can't be inside the home or hold it.
 - A sixteenth of the disk's room, up to 1 MiB, is left free for the next stops' receipts. Receipts
   don't count toward `--space`, and grow by about 23 bytes for each parcel ever saved.
+- The half that's left free is counted in the disk's blocks, so fewer small files travel than their
+  sizes suggest. The room that's halved leaves out all that the station can't repack, such as other
+  files, and parcels for a partner whose records are damaged or were started afresh.
 - A file isn't queued or unpacked unless the home's disk would still have room for the records:
   1 MiB, the largest record's size, and about 5 KB for each file that's copied in that visit. It's
   reported as a full disk, and waits. If something else takes that room, even a partner's very long
@@ -74,7 +76,8 @@
 - If a kill follows an arrival's move, and its folder then can't be read, that partner's other work
   waits until it can.
 - Adding a partner doesn't move a lead. If the partner that leads has nothing to travel, or its
-  records are damaged, the next goes first, and still leads the next trip.
+  records are damaged, the next goes first, and still leads the next trip. Going first that way
+  doesn't let it take more than half.
 - A parcel that fits the room by itself, but not beside those ahead of it, does use up a turn. But
   one that the disk turns down, though its size said that it would fit, doesn't.
 - A receipt from a program without stamps is removed from the folder once it's taken in.

@@ -30,8 +30,8 @@ Owed to office, until it confirms (1):
   #1 ana.txt (in the folder)
 ```
 - `courier add district lares` adds a partner.
-- `courier visit district stick --space 500M` packs no more than that. Use it at the office to keep
-  room for homework from the first schools on the route.
+- `courier visit district stick --space 500M` packs no more than that. Homework that's larger than
+  about half the folder may need it at the office, to keep room.
 - A visit exits with 0, with 1 if it met problems, or with 2 if it couldn't start. After any
   trouble, just visit again. The courier's folder never has the only copy of queued work, so it may
   be emptied or replaced.
@@ -47,6 +47,11 @@ first, and a parcel that doesn't fit lets smaller ones pass. A parcel that can't
 folder anyway uses up none of its partner's turns. That's one that is larger than all the room, or
 too large for the disk to hold as one file, or that can't be packed. It stays queued, and is
 reported.
+
+**Half the room is left for work that's still to come.** Without `--space`, a station that has two
+or more partners does that whenever its report lists any. Only the lead's own oldest parcel that can
+travel may take more than half, and then it goes alone. Whether a parcel can travel still goes by
+all the room.
 
 **Each folder has its own lead, which passes once for each trip.** The partner that has the first
 turn *leads*. A station's first visit is led by its second partner, if it has two or more. It knows
@@ -141,10 +146,12 @@ fall short.
   known by. So while the partners stay the same, each of N partners leads one of any N trips in a
   row of that folder. That the stamps reach the folder, that a folder without any is guessed right,
   and that the leads are still there at the next run are only tested.
-- The lead's oldest parcel is first in line, and the first in line is chosen if it fits by itself.
-  The parcels that are chosen fit in the room, and one is passed over only if it doesn't fit beside
-  those ahead of it. Measuring the room, leaving out the parcels that can't travel, and the loop
-  that joins these steps and writes the parcels are only tested.
+- The lead's oldest parcel is first in line, and is chosen if it fits all the room by itself. The
+  parcels that are chosen fit in the share of the room that's used, and one is passed over only if
+  it doesn't fit there beside those ahead of it. While half is left, they come to no more than half,
+  or else to just the size of the lead's oldest (10). Deciding to leave half, measuring the room,
+  leaving out the parcels that can't travel, and the loop that joins these steps and writes the
+  parcels are only tested.
 
 Checked on every run: the checksums of each parcel, receipt and ledger, and that a parcel names a
 file inside the shared folder.
@@ -162,6 +169,7 @@ Only tested:
 - Rules 8 and 9 from end to end. src/fairness.tests draws mixed work for up to three schools, and
   src/districts.tests draws trips for up to eight, and runs a term for seventeen. src/turns.tests
   and src/sticks.tests cut visits off, and test/term.py runs the built program with up to six.
+- That homework gets past the lessons for closed schools (10, src/homework.tests).
 - The wording of the report.
 
 By hand, on a fast disk: a visit with 10,000 new files took 7 s, and one with a 5 GB file 24 s, each

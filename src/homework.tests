@@ -42,6 +42,36 @@ test "a closed school's lessons don't keep another's homework out" {
   })
 }
 
+// Returns how many of thirty lessons the sender packs in a stick that has room for seventeen.
+fn lessons_packed(sender: Str, recipient: Str, options: Str = "") -> Size {
+  for number in 0..30 { write_file("{sender}/{recipient}/{number}", kilobytes(10)) }
+  catch_up(sender)
+  visit_stick(sender, 200_000, options).count("(in the folder)")
+}
+
+fn announce(path: Str) {
+  write_file(path, "")
+  catch_up(path.cut('/').0)
+}
+
+test "half is left only while work is still to come, and only without --space" {
+  with_district(() => {
+    expect lessons_packed("office", "pisac") == 17
+    announce("chaska/office/homework")
+    expect lessons_packed("office", "pisac", "--space 1G") == 17
+    expect lessons_packed("office", "pisac") == 8
+    _ = visit("chaska")
+    expect lessons_packed("office", "pisac") == 17
+  })
+}
+
+test "a station that has one partner uses all the room" {
+  with_district(() => {
+    announce("office/chaska/lesson")
+    expect lessons_packed("chaska", "office") == 17
+  })
+}
+
 // For a stick of 100,000 bytes.
 table Batch | count: Size | size: Size {
   notes     | 200         | 1  // Their blocks fill the stick, though their bytes don't.

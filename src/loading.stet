@@ -69,7 +69,7 @@ pub fn choose(sizes: [Size], room: Size) -> List<Bool> {
 }
 
 // The total size of the parcels that are chosen.
-spec fn load(sizes: [Size], chosen: [Bool]) -> Int {
+pub spec fn load(sizes: [Size], chosen: [Bool]) -> Int {
   is_chosen = chosen.last() else return 0
   at = chosen.size - 1
   load(sizes, chosen[..at]) + if is_chosen and at < sizes.size { sizes[at] } else { 0 }

@@ -6,6 +6,7 @@ import ./contents
 import ./ledger { Parcel }
 import ./link { Link }
 import ./loading
+import ./names { StationName }
 import ./station { Profile }
 import ./versions { Id }
 
@@ -17,6 +18,27 @@ type Candidate { link: Size, pocket: Pocket, parcel: Parcel, size: Size }
 
 fn Candidate.id(self) -> Id { @parcel.version.id }
 fn Candidate.path(self) -> Text { @pocket.parcel_file(@parcel) }
+
+// A parcel can travel if it fits in `room`, even while half of that is left for the partners' work.
+type Allowance { room: Size, leaves_half: Bool, leader: StationName }
+
+// How much of the room the parcels in `line` may take. The lead's oldest is first, if it has any.
+fn Allowance.share(self, line: [Candidate]) -> Size {
+  if not @leaves_half { return @room }
+  if line.first() is some(first) and first.pocket.to == @leader {
+    max(first.size, @room / 2)
+  } else {
+    @room / 2
+  }
+}
+
+// A lone partner makes room for its own work by taking its parcels. But those for another partner
+// stay in the bag, for good if it's never reached.
+fn should_leave_half(here: Profile, links: [Link], space: Size?) -> Bool {
+  space is none
+    and here.partners.size >= 2
+    and links.any(link => not link.ledger.expected.is_empty())
+}
 
 // `space` limits the total size of this station's parcels. Receipts always travel. A parcel that's
 // missing from the result wasn't tried, and `problems` says why.
@@ -71,8 +93,10 @@ pub fn pack(
 
   waiting.retain(candidate => candidate.size <= room)
   lead = here.leads.current()
+  leaves_half = should_leave_half(here, links, space)
+  allowance = Allowance { room, leaves_half, leader: here.partners[lead] }
   var line = line_up(waiting, here, lead)
-  var chosen = make_room(carried, line, room, edit outcomes, edit problems)
+  var chosen = make_room(carried, line, allowance, edit outcomes, edit problems)
   for (pocket, sealed) in receipts {
     carried.put_receipt(pocket, sealed) catch e {
       problems.push("Couldn't pack the receipt for {pocket.to}: {e.unquoted()}.")
@@ -82,7 +106,7 @@ pub fn pack(
   // A parcel that can't travel gives its turn, and its share of the room, to those behind it.
   var examined = Set<Id>()
   loop {
-    var dropped = find_stuck(carried, links, line, room, edit examined)
+    var dropped = find_stuck(carried, links, line, allowance.share(line), edit examined)
     if dropped.is_empty() {
       dropped = pack_all(carried, links, chosen, headroom, edit outcomes, edit problems)
     }
@@ -90,7 +114,13 @@ pub fn pack(
     if dropped.is_empty() { break }
     waiting.retain(candidate => not dropped.has(candidate.id()))
     line = line_up(waiting, here, lead)
-    chosen = make_room(carried, line, room, edit outcomes, edit problems)
+    chosen = make_room(carried, line, allowance, edit outcomes, edit problems)
+  }
+
+  // Small files can fill a disk with their blocks, so what's really taken has to fit too.
+  if leaves_half {
+    measured = chosen.map(each => Candidate { ..each, size: carried.room_taken_by(each.path()) })
+    _ = make_room(carried, measured, allowance, edit outcomes, edit problems)
   }
 
   outcomes
@@ -151,19 +181,35 @@ fn clear_out(carried: Bag, pocket: Pocket, link: Link, edit problems: List<Text>
   }
 }
 
-// Returns the parcels that fit in `room`, and takes the others out of the bag.
+// Returns the parcels that fit, and takes the others out of the bag.
 fn make_room(
   carried: Bag,
   line: [Candidate],
-  room: Size,
+  allowance: Allowance,
   edit outcomes: Map<Id, Outcome>,
   edit problems: List<Text>,
 ) -> List<Candidate> {
-  // The first in line travels, if it fits by itself.
-  claim if line.first() is some(first) and first.size <= room { result.first() == first }
+  // The first in line travels, if it fits by itself. While half is left, that's only sure for the
+  // lead.
+  claim if line.first() is some(first)
+      and first.size <= allowance.room
+      and (not allowance.leaves_half or first.pocket.to == allowance.leader) {
+    result.first() == first
+  }
 
+  // Nothing but the lead's first parcel cuts into the half that's left free.
+  spec taken = result.sum(each => each.size)
+  claim if allowance.leaves_half and 2 * taken > allowance.room {
+    line.first() is some(first) and first.pocket.to == allowance.leader and taken == first.size
+  }
+
+  sizes = line.map(candidate => candidate.size)
+  choices = loading.choose(sizes, allowance.share(line))
   var chosen = List<Candidate>()
-  for at, travels in loading.choose(line.map(candidate => candidate.size), room) {
+  for at, travels in choices {
+    invariant chosen.sum(each => each.size) == loading.load(sizes, choices[..at])
+    invariant at == 0 or not choices[0] or loading.load(sizes, choices[..at]) >= line[0].size
+
     if travels {
       chosen.push(line[at])
     } else {
