@@ -70,6 +70,12 @@ fn snapshot_if_changed(link: Link, path: WorkPath, edit reserve: Reserve) -> Sna
     Reserve.admit(size: copied.size) returned _
   }
 
+  // No file is copied without asking whether it's still being written, or if it is.
+  claim before contents.save_checked(_, _, _, _) {
+    io.Folder.is_open_for_writing(_, link.work_file(path)) called
+      and not io.Folder.is_open_for_writing returned some(true)
+  }
+
   file = link.home.open(link.work_file(path))
   found = contents.fingerprint(file)
   if not link.ledger.is_changed(path, found) { return none }

@@ -1,8 +1,10 @@
 // Visits that are made while another program has a file open for writing.
 import io
-import server/scenarios { CommandResult, run_command, write_file }
+import sim
+import tasks
+import server/scenarios { CommandResult, read_file, run_command, write_file }
 import ./main
-import ./scene { listing, set_up_district, visit }
+import ./scene { copy_of, listing, set_up_district, visit }
 
 with scenarios
 
@@ -42,5 +44,82 @@ test "half a file doesn't travel, and holds up nothing else" {
     video.close()
     for station in ["office", "chaska"] { _ = visit(station) }
     expect listing("chaska/office") == ["video.mp4: first half, second half", "worksheet: sums"]
+  })
+}
+
+// Takes the bag to Chaska, and returns every version that has ever arrived there, sorted.
+fn delivered() -> List<Text> {
+  _ = visit("chaska")
+  files = copy_of("chaska/office") + copy_of("chaska/earlier_versions")
+  files.map(file => file.1.utf8_lossy()).sorted()
+}
+
+data Day { adds_to_it: Bool, is_left_open: Bool, has_trip: Bool }
+type Days = List<Day> where 3 <= it.size <= 8
+
+// The harm, whenever the file is open.
+test "just the versions that a visit found closed arrive, and each other is reported" (days: Days) {
+  set_time_limit(120s)
+  with_district(() => {
+    var text = "", finished = List<Text>()
+    for day in days {
+      var video = some(open_video())
+      if day.adds_to_it {
+        open_video().add("x")
+        text += "x"
+      }
+
+      if not day.is_left_open {
+        video = none
+        finished.push_unique(text)
+      }
+
+      is_held_back = not finished.has(text)
+      result = run_command("visit office bag")
+      expect result.exit_code == if is_held_back { 1 } else { 0 }
+      expect result.stdout.contains("open for writing") == is_held_back
+      if take video is some(file) { file.close() }
+      if day.has_trip { expect delivered() == finished }
+    }
+
+    expect delivered() == finished
+  })
+}
+
+fn write_video_until_told() {
+  video = open_video()
+  video.add("first half")
+  while read_file("finish") is none { _ = tasks.sleep(100ms) }
+  video.add(", second half")
+}
+
+fn finish_video() {
+  write_file("finish", "")
+  _ = tasks.sleep(1s)
+}
+
+test "half a file doesn't travel, whatever moment of the visit it's finished at" {
+  set_time_limit(120s)
+  run_as_written()
+  with_district(() => {
+    operation = each(1..=400)
+    _ = tasks.all(
+      () => write_video_until_told(),
+      () => {
+        _ = tasks.sleep(1s)
+        (_, finished) = sim.pause_at_file_operation(
+          operation,
+          1m,
+          () => run_command("visit office bag"),
+          _ => finish_video(),
+        )
+
+        if operation == 400 { expect finished is none }  // So no operation was left out.
+        finish_video()
+      },
+    )
+
+    _ = visit("office")
+    expect delivered() == ["first half, second half"]
   })
 }
