@@ -19,9 +19,6 @@
   A, and the first two parcels arrive before the last two. Each seems to agree with the other's
   file, so we swap files and hear of no conflict, with our own in `earlier_versions/`. Calling that
   a conflict would also make one of some edits that follow an agreement.
-- **Should a file that's open for writing wait to be queued?** It's queued as it stands, so half of
-  a slow download can arrive, and the rest comes as an update. If it waited, so would every document
-  that's left open in an editor.
 
 ## Rules that must always hold
 1. My work stays queued until its recipient confirms that it's safely saved, and nobody confirms
@@ -51,7 +48,8 @@
 - Every version that a visit finds is delivered. One that arrives after a newer one goes straight to
   `earlier_versions/`.
 - A file that's open for writing, or is edited during the visit, isn't replaced. Its parcel waits in
-  the folder, unconfirmed, and the report says to visit again.
+  the folder, unconfirmed, and the report says to visit again. So does a conflicting copy, while
+  your own edit can't be queued.
 - Until a conflict is settled, each further edit arrives as another copy beside the other side's
   file. Such a copy travels back only if it's edited or renamed.
 - A conflict is settled when a visit finds the copy's bytes in the file, and later edits are then

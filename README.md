@@ -42,6 +42,11 @@ Owed to office, until it confirms (1):
 **When a newer version arrives,** the old one moves to `earlier_versions/` in the home folder. The
 program never deletes your files, so empty that when you like.
 
+**When a new or changed file is open for writing,** it isn't queued, and the report says to close it
+and visit again. Its versions that are already queued still travel. Linux can only tell for a file
+on a local disk that you own, or for any there if you're root. Any other file is queued as it
+stands, and so is one that its writer has closed half done.
+
 **When space is short,** receipts go first. Then partners take turns, each with its oldest parcel
 first, and a parcel that doesn't fit lets smaller ones pass. A parcel that can't travel in this
 folder anyway uses up none of its partner's turns. That's one that is larger than all the room, or
@@ -152,6 +157,10 @@ fall short.
   or else to just the size of the lead's oldest (10). Deciding to leave half, measuring the room,
   leaving out the parcels that can't travel, and the loop that joins these steps and writes the
   parcels are only tested.
+
+**Half a file isn't queued.** The step that copies a new or changed file first asks the system
+whether it's open for writing, and makes no copy if it's told so. The report's line, and that a
+writer that finishes during the visit is noticed, are only tested.
 
 Checked on every run: the checksums of each parcel, receipt and ledger, and that a parcel names a
 file inside the shared folder.

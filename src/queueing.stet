@@ -11,6 +11,9 @@ import ./versions { Fingerprint, Id }
 
 type Snapshot { path: WorkPath, id: Id, contents: Fingerprint }
 
+// The file may not be whole yet.
+type OpenForWriting {}
+
 // A file that can't be queued adds a line to `problems`, and doesn't hold up the others.
 pub fn queue_changes(edit link: Link, edit problems: List<Text>) {
   entries = timeless.walk(
@@ -28,6 +31,8 @@ pub fn queue_changes(edit link: Link, edit problems: List<Text>) {
       snapshot = snapshot_if_changed(link, path, edit reserve) catch failure {
         problems.push(match failure {
           contents.Mismatch(_) => "Couldn't queue {shown}: it's being changed."
+          OpenForWriting(_) =>
+            "Couldn't queue {shown}: it's open for writing. Close it, and visit again."
           io.Error(e) => "Couldn't queue {shown}: {e.reason}."
         })
 
@@ -79,6 +84,10 @@ fn snapshot_if_changed(link: Link, path: WorkPath, edit reserve: Reserve) -> Sna
   file = link.home.open(link.work_file(path))
   found = contents.fingerprint(file)
   if not link.ledger.is_changed(path, found) { return none }
+
+  // This comes between the two reads, so a writer that it misses makes them differ.
+  is_open = link.home.is_open_for_writing(link.work_file(path)) catch _ { none }
+  if is_open == true { fail OpenForWriting {} }
   past = link.ledger.files.get(path)?.made_from.size else 0
   reserve.admit(link, path, past, found.size)
   id = Id.random()

@@ -47,6 +47,29 @@ test "half a file doesn't travel, and holds up nothing else" {
   })
 }
 
+test "a file is queued as it stands where the system can't tell whether it's open" {
+  with_district(() => {
+    video = open_video()
+    FileInfo.has_writer_in.answer_next(each(:unknown, :failed(:unsupported)))
+    expect visit("office").contains("#1 video.mp4 (in the folder)")
+    video.close()
+  })
+}
+
+test "an arrival waits for an edit that's held back, and then both copies survive" {
+  with_district(() => {
+    write_file("chaska/office/video.mp4", "theirs")
+    _ = visit("chaska")
+    video = open_video()
+    video.add("mine")
+    expect run_command("visit office bag").stdout.contains("Couldn't unpack #1 video.mp4")
+    video.close()
+    _ = visit("office")
+    expect listing("office/chaska")
+      == ["video (from chaska, parcel 1).mp4: theirs", "video.mp4: mine"]
+  })
+}
+
 // Takes the bag to Chaska, and returns every version that has ever arrived there, sorted.
 fn delivered() -> List<Text> {
   _ = visit("chaska")

@@ -58,6 +58,19 @@ exec 3>&-
 visit school
 [ "$(cat school/office/plan)" = third ]
 
+echo "Nor is it queued, though that's no problem if it's unchanged."
+exec 3> office/chaska/video.mp4
+echo half >&3
+visit office 1
+expect_report "Couldn't queue chaska/video.mp4: it's open for writing. Close it, and visit again."
+exec 3>&-
+visit office
+exec 3>> office/chaska/video.mp4
+visit office
+exec 3>&-
+visit school
+cmp office/chaska/video.mp4 school/office/video.mp4
+
 echo "Links and pipes are neither followed nor waited for."
 mkdir outside
 ln -s ../../outside school/office/art
