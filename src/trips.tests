@@ -1,6 +1,6 @@
 // Stories of trips that go wrong, and of files that both sides change.
 import server/scenarios {
-  main_host, read_file, read_file_bytes, remove_file, run_command, write_file,
+  CommandResult, main_host, read_file, read_file_bytes, remove_file, run_command, write_file,
 }
 import ./main
 import ./scene { copy_of, damage, kilobytes, listing, parcels_in, restore, set_up_district, visit }
@@ -298,6 +298,80 @@ test "a school is told what's still to come" {
     expect visit("chaska").ends_with("Nothing is owed.\n")
     restore("bag", old_bag)
     expect visit("chaska").ends_with("Nothing is owed.\n")
+  })
+}
+
+test "work that has come from a school that started afresh isn't still to come" {
+  scenarios.run(main.main, autostart: false, () => {
+    for stick in ["red", "blue"] { write_file("{stick}/label.txt", "{stick}\n") }
+    for home in ["school", "afresh"] { write_file("{home}/office/hw.txt", "3/4\n") }
+    write_file("district/chaska/sums.txt", "sums\n".repeat(200))
+    write_file("district/pisac/maps.txt", "maps\n".repeat(200))
+    expect run_command("init district office chaska pisac") == CommandResult {
+      stdout: "office shares district/chaska with chaska.\noffice shares district/pisac with pisac.\n",
+    }
+
+    expect run_command("init school chaska office")
+      == CommandResult { stdout: "chaska shares school/office with office.\n" }
+    expect visit("school", "--space 0", "red") == """
+      == chaska and office ==
+      Nothing arrived.
+      Owed to office, until it confirms (1):
+        #1 hw.txt (left behind: no room for its 4 bytes)
+
+      """
+    expect visit("district", "--space 1500", "red") == """
+      == office and chaska ==
+      Nothing arrived.
+      Owed to chaska, until it confirms (1):
+        #1 sums.txt (left behind: no room for its 1,000 bytes)
+      Still to come from chaska (1):
+        #1 hw.txt
+
+      == office and pisac ==
+      Nothing arrived.
+      Owed to pisac, until it confirms (1):
+        #1 maps.txt (in the folder)
+
+      """
+    expect visit("district", "--space 1500", "blue") == """
+      == office and chaska ==
+      Nothing arrived.
+      Owed to chaska, until it confirms (1):
+        #1 sums.txt (in the folder)
+      Still to come from chaska (1):
+        #1 hw.txt
+
+      == office and pisac ==
+      Nothing arrived.
+      Owed to pisac, until it confirms (1):
+        #1 maps.txt (left behind: no room for its 1,000 bytes)
+
+      """
+    expect run_command("init afresh chaska office")
+      == CommandResult { stdout: "chaska shares afresh/office with office.\n" }
+    expect visit("afresh", folder: "red") == """
+      == chaska and office ==
+      Nothing arrived.
+      Owed to office, until it confirms (1):
+        #1 hw.txt (in the folder)
+      Still to come from office (1):
+        #1 sums.txt
+
+      """
+    expect visit("district", "--space 1500", "red") == """
+      == office and chaska ==
+      Arrived (1):
+        #1 hw.txt
+      Owed to chaska, until it confirms (1):
+        #1 sums.txt (in the folder)
+
+      == office and pisac ==
+      Nothing arrived.
+      Owed to pisac, until it confirms (1):
+        #1 maps.txt (left behind: no room for its 1,000 bytes)
+
+      """
   })
 }
 
