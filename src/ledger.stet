@@ -64,6 +64,9 @@ pub type Ledger {
   }
   claim every method except [end_unpacking] { @saved == (old self).saved }
 
+  // Only a receipt or an arrival changes what's still to come.
+  claim every method except [accept, end_unpacking] { identical(@expected, (old self).expected) }
+
   // A file's version only changes when it's edited or something arrives.
   claim every method except [enqueue, end_unpacking] { identical(@files, (old self).files) }
 
@@ -120,6 +123,24 @@ pub fn Ledger.accept(edit self, receipt: Receipt) {
   claim every parcel in old @queue {
     @queue.has(parcel) == not receipt.saved.has(parcel.version.id)
   }
+
+  // A receipt that tells of new work says all that's still to come. Any other may be an old one,
+  // and changes nothing there.
+  spec tells_of_more = any notice in receipt.owed {
+    not (old @saved).has(notice.id) and not (old @expected).has(notice.id)
+  }
+
+  claim every id: Id {
+    @expected.has(id)
+      == if tells_of_more {
+        not @saved.has(id) and any notice in receipt.owed { notice.id == id }
+      } else {
+        (old @expected).has(id)
+      }
+  }
+
+  // Whatever the rule is, no work that this receipt owes goes unreported.
+  claim every notice in receipt.owed { @saved.has(notice.id) or @expected.has(notice.id) }
 
   for parcel in @queue {
     if receipt.saved.has(parcel.version.id) {
