@@ -11,10 +11,6 @@
   missing copy is taken for one that arrived and that the user took away, so it's confirmed. If
   someone had removed it instead, that parcel is lost. The other choice would send again any file
   that's taken away before the next visit.
-- **Should "Still to come" forget?** It lists all that any receipt has said was owed, so an old
-  folder hides nothing. But what a station owed when it started afresh or was restored stays listed
-  for good. Going by the receipt in hand would mend that, and let an old folder say "Nothing is
-  owed".
 - **Is a version that I've taken back still mine?** Say I write A and then B, you write B and then
   A, and the first two parcels arrive before the last two. Each seems to agree with the other's
   file, so we swap files and hear of no conflict, with our own in `earlier_versions/`. Calling that

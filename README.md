@@ -47,6 +47,12 @@ and visit again. Its versions that are already queued still travel. Linux can on
 on a local disk that you own, or for any there if you're root. Any other file is queued as it
 stands, and so is one that its writer has closed half done.
 
+**"Still to come"** lists what a partner has said it owes, until that arrives. A receipt that owes a
+parcel that's neither saved here nor on the list replaces the list with its unsaved parcels. Any
+other receipt removes nothing. So if a partner starts afresh, its old list goes once it owes new
+work. A folder from before the fresh start can bring the old list back, until that partner owes
+something again.
+
 **When space is short,** receipts go first. Then partners take turns, each with its oldest parcel
 first, and a parcel that doesn't fit lets smaller ones pass. A parcel that can't travel in this
 folder anyway uses up none of its partner's turns. That's one that is larger than all the room, or
@@ -161,6 +167,10 @@ fall short.
 **Half a file isn't queued.** The step that copies a new or changed file first asks the system
 whether it's open for writing, and makes no copy if it's told so. The report's line, and that a
 writer that finishes during the visit is noticed, are only tested.
+
+**"Still to come" follows its rule.** Taking in a receipt changes the list just as is said above,
+and leaves on it all that the receipt owes and that isn't saved. Only that and unpacking change the
+list. That an arrival leaves it is only tested.
 
 Checked on every run: the checksums of each parcel, receipt and ledger, and that a parcel names a
 file inside the shared folder.

@@ -117,7 +117,7 @@ pub fn Ledger.receipt(self) -> Receipt {
   Receipt { saved: @saved, owed: @queue.map(parcel => parcel.notice()) }
 }
 
-// Takes in the partner's receipt. An old one says less than a new one, but nothing that's wrong.
+// Takes in the partner's receipt. An old one confirms less than a new one, but nothing wrongly.
 pub fn Ledger.accept(edit self, receipt: Receipt) {
   // A parcel leaves the queue just if the receipt names it.
   claim every parcel in old @queue {
@@ -150,8 +150,9 @@ pub fn Ledger.accept(edit self, receipt: Receipt) {
   }
 
   @queue.retain(parcel => not receipt.saved.has(parcel.version.id))
-  for notice in receipt.owed {
-    if not @saved.has(notice.id) { @expected[notice.id] = notice }
+  unsaved = receipt.owed.filter(notice => not @saved.has(notice.id))
+  if unsaved.any(notice => not @expected.has(notice.id)) {
+    @expected = Map.of(unsaved, notice => (notice.id, notice))
   }
 }
 

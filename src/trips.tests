@@ -301,6 +301,40 @@ test "a school is told what's still to come" {
   })
 }
 
+// The office tells Chaska of a file, but has no room for it.
+fn office_announces(name: Str) {
+  write_file("office/chaska/{name}", "")
+  _ = visit("office", "--space 0")
+}
+
+test "an old folder hides nothing that's still to come" {
+  with_district(() => {
+    _ = visit("office")
+    owing_nothing = copy_of("bag")
+    office_announces("a")
+    owing_one = copy_of("bag")
+    office_announces("b")
+    for folder in [copy_of("bag"), owing_one, owing_nothing] {
+      restore("bag", folder)
+      expect visit("chaska").ends_with("Still to come from office (2):\n  #1 a\n  #2 b\n")
+    }
+  })
+}
+
+test "a folder from before a fresh start brings the old list back, until more is owed" {
+  with_district(() => {
+    office_announces("a")
+    old_bag = copy_of("bag")
+    restore("office/.courier", [])
+    expect run_command("init office office chaska").exit_code == 0
+    for station in ["office", "chaska"] { _ = visit(station) }
+    restore("bag", old_bag)
+    expect visit("chaska").ends_with("Still to come from office (1):\n  #1 a\n")
+    office_sends("b", "")
+    expect visit("chaska").ends_with("Nothing is owed.\n")
+  })
+}
+
 test "work that has come from a school that started afresh isn't still to come" {
   scenarios.run(main.main, autostart: false, () => {
     for stick in ["red", "blue"] { write_file("{stick}/label.txt", "{stick}\n") }
