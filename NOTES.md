@@ -1,20 +1,12 @@
 # Notes
 
 ## Open questions about the spec
-- **Must a home work on NFS, or on a disk that ignores case?** On NFS a rename takes two steps.
-  After a kill between them, a file that the user deletes, moves or replaces before the next visit
-  arrives again, against rule 3. So it may after a power cut, on any disk whose renames aren't
-  atomic. Where case is ignored, `Plan` never arrives beside `plan`, and is reported as being
-  changed, while a file that arrives for `Math/` lands in `math/` and is sent back. `init` could
-  refuse such disks.
-- **Which gives way if `.courier` loses a half-unpacked copy, rule 1 or rule 3?** After a kill, a
-  missing copy is taken for one that arrived and that the user took away, so it's confirmed. If
-  someone had removed it instead, that parcel is lost. The other choice would send again any file
-  that's taken away before the next visit.
-- **Is a version that I've taken back still mine?** Say I write A and then B, you write B and then
-  A, and the first two parcels arrive before the last two. Each seems to agree with the other's
-  file, so we swap files and hear of no conflict, with our own in `earlier_versions/`. Calling that
-  a conflict would also make one of some edits that follow an agreement.
+- **Should a school that has a second partner leave half too?** It does, as asked, so its homework
+  gets half of the office's half, except when the office leads there. If the office sends a closed
+  school's large film on just those trips, homework of a third of the folder never travels, against
+  rule 10. That takes work that stays "still to come" at the school as well. `--space` at either end
+  gets it through. The lead could instead go to the first partner that has something to travel, but
+  then a closed school's film could fill the office's folder every week.
 
 ## Rules that must always hold
 1. My work stays queued until its recipient confirms that it's safely saved, and nobody confirms
@@ -36,6 +28,14 @@
 ## Other rules that a user would notice
 - The courier is trusted. Parcels have checksums, but are neither signed nor encrypted, so whoever
   holds the folder can read work, and could forge a receipt.
+- Rule 3 needs a home whose disk renames a file in one step. On NFS, a file that's deleted, moved or
+  replaced after a kill can arrive again. Where case is ignored, `Plan` never arrives beside `plan`,
+  and a file for `Math/` lands in `math/` and is sent back. `init` doesn't check the disk.
+- A half-unpacked copy that's missing from `.courier` after a kill counts as arrived, and is
+  confirmed. If someone had removed it, that parcel isn't sent again.
+- Crossed edits may swap two files, and both survive. If I write A and then B, and you write B and
+  then A, we may each end with the other's, hear of no conflict, and find our own in
+  `earlier_versions/`.
 - Deleting a file doesn't travel. A renamed file travels as a new one.
 - Files aren't cut into pieces. One that's larger than the courier's folder stays queued, and each
   report says so, until a larger folder comes.

@@ -8,7 +8,8 @@ Build it for Linux with `stet release -o out/courier`, and put out/ on your PATH
 
 ## Using it
 Each school or office is a *station*, with a home folder, a name and some partners. Its home has a
-folder for each partner. Whatever is put or changed there travels to that partner.
+folder for each partner. Whatever is put or changed there travels to that partner. A home belongs on
+a local disk that tells upper case from lower. The courier's folder may be on FAT.
 
 ```sh
 courier init district office chaska pisac   # at the office: HOME NAME PARTNERS...
