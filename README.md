@@ -102,8 +102,7 @@ are told apart, and src/unpacking.stet the reason why a kill is safe.
 
 ## What's proved, and what's tested
 The numbers are those of the rules in NOTES.md. Each item says what's proved for every input, and
-then where that proof stops. The open questions there give the cases in which a rule is known to
-fall short.
+then where that proof stops. That page also gives the cases in which a rule is known to fall short.
 
 **Work stays queued until it's confirmed (1).**
 - A parcel leaves the ledger's queue only through a receipt that names it, whose checksum holds, and
@@ -155,9 +154,9 @@ fall short.
   no more than that, are only tested.
 - A known folder's lead moves on by one at a visit that follows a trip, and at no other time. A
   visit to a folder that has none of its stamps changes neither its lead nor the stamps that it's
-  known by. So while the partners stay the same, each of N partners leads one of any N trips in a
-  row of that folder. That the stamps reach the folder, that a folder without any is guessed right,
-  and that the leads are still there at the next run are only tested.
+  known by. So while the partners stay the same, and no exact copy is visited, each of N partners
+  leads one of any N trips in a row of that folder. That the stamps reach the folder, that a folder
+  without any is guessed right, and that the leads are still there at the next run are only tested.
 - The lead's oldest parcel is first in line, and is chosen if it fits all the room by itself. The
   parcels that are chosen fit in the share of the room that's used, and one is passed over only if
   it doesn't fit there beside those ahead of it. While half is left, they come to no more than half,

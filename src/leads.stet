@@ -18,6 +18,8 @@ pub data Folder {
 }
 
 fn Folder.is_known_in(self, found: Sighting) -> Bool {
+  claim result == any stamp in found.stamps { @stamps.has(stamp) }
+
   @stamps.any(stamp => found.stamps.has(stamp))
 }
 

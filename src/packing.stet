@@ -57,6 +57,9 @@ pub fn pack(
     }
   }
 
+  // It goes by this folder's own lead.
+  claim before line_up(_, _, first) { first == here.leads.current() }
+
   var waiting = List<Candidate>(), receipts = List<(Pocket, List<u8>)>()
   for at, link in links {
     pocket = Pocket { from: here.name, to: link.partner }
