@@ -1,12 +1,9 @@
 # Notes
 
 ## Open questions about the spec
-- **Should a school that has a second partner leave half too?** It does, as asked, so its homework
-  gets half of the office's half, except when the office leads there. If the office sends a closed
-  school's large film on just those trips, homework of a third of the folder never travels, against
-  rule 10. That takes work that stays "still to come" at the school as well. `--space` at either end
-  gets it through. The lead could instead go to the first partner that has something to travel, but
-  then a closed school's film could fill the office's folder every week.
+- **Should the turns after the lead's follow the folder's line?** The line only says who leads, so
+  the others on the route still follow it in the order that they were added. The two orders can
+  differ once a folder has had a route. Rule 8 holds either way.
 
 ## Rules that must always hold
 1. My work stays queued until its recipient confirms that it's safely saved, and nobody confirms
@@ -18,12 +15,16 @@
 6. However many trips go wrong, a few good ones deliver all that's owed and fits in the folder.
 7. A school takes only what's addressed to it, and leaves the other schools' parcels alone.
 8. With N partners and the same room each time, each partner's oldest parcel that fits the room by
-   itself arrives within N good trips in a row of one folder. That's so however often I visit it or
-   other folders in between, whatever is queued for the others, and even if some other school is
-   never reached.
-9. Visiting again before the courier leaves never costs a school its turn.
-10. A school that's never reached can't keep out another's homework that fits easily in half the
-    folder.
+   itself arrives within N good trips of one folder that have it on the route. That's so however the
+   route changes, however often I visit it or other folders in between, whatever is queued for the
+   others, and even if some other school is never reached. While the route stays the same, N is the
+   number on it.
+9. Visiting again before the courier leaves, even to correct the route, loses no work and never
+   costs a school its turn.
+10. A school that's never reached can't keep out the homework of another on the route, if that fits
+    easily in half the folder. The limit is a school that has two partners: it leaves half of the
+    office's half, so its homework may need `--to office`.
+11. Asking for the status changes none of my files, and nothing that a later visit does or reports.
 
 ## Other rules that a user would notice
 - The courier is trusted. Parcels have checksums, but are neither signed nor encrypted, so whoever
@@ -70,8 +71,15 @@
 - If a kill follows an arrival's move, and its folder then can't be read, that partner's other work
   waits until it can.
 - Adding a partner doesn't move a lead. If the partner that leads has nothing to travel, or its
-  records are damaged, the next goes first, and still leads the next trip. Going first that way
-  doesn't let it take more than half.
+  records are damaged, the next on the route goes first, and keeps its place in the line. Going
+  first that way doesn't let it take more than half.
+- A new folder's lead passes to the first in its line that's on the route. A visit that leaves a
+  known folder with the same lead passes none, even after a trip, as on a route of one school.
+- A route that names every partner is still a route, so a partner that's added later isn't on it.
+  Giving `--to` twice in one command is refused.
+- Parcels that the station can't repack stay in the folder, even if their partner is off the route.
+- After a visit that was cut off while it unpacked, the status counts as if that were finished. It
+  doesn't list the arrivals that would be given up, and can't foresee a write that would fail.
 - A parcel that fits the room by itself, but not beside those ahead of it, does use up a turn. But
   one that the disk turns down, though its size said that it would fit, doesn't.
 - A receipt from a program without stamps is removed from the folder once it's taken in.
