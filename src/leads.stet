@@ -1,13 +1,14 @@
 // Which partner has the first turn in each of the couriers' folders. A folder is known by the
 // stamps on this station's own receipts in it, since every stick may be mounted at the same path.
 import bytes { Bytes }
+import ./lines { Line }
 import ./loading { next_lead }
 import ./survey { Sighting, Survey }
 import ./versions { Id }
 
 // A folder, as this station's latest visit to it left it.
 pub data Folder {
-  lead: Size,  // The position of the partner that leads.
+  line: Line,  // Any partner that's missing joins it at the next visit.
   left: Survey,
   // That visit's stamp. Until it's seen to be in the folder, those that the visit found count too.
   stamps: List<Id>,
@@ -16,6 +17,27 @@ pub data Folder {
   // It never removes a pocket, though, so only a folder that it found blank can still be so.
   may_be_blank: Bool,
 }
+
+pub Folder is Bytes {
+  version = 2
+
+  // The partners after the lead join the line as new ones do, which puts them in their old order.
+  fn upgrade(take old: FolderV1) -> Folder {
+    FolderV1 { lead, left, stamps, may_be_unstamped, may_be_blank } = take old
+    Folder { line: Line.starting_with(lead), left, stamps, may_be_unstamped, may_be_blank }
+  }
+}
+
+// From when the lead always passed in the order added.
+data FolderV1 {
+  lead: Size,
+  left: Survey,
+  stamps: List<Id>,
+  may_be_unstamped: Bool = true,
+  may_be_blank: Bool,
+}
+
+pub FolderV1 is Bytes
 
 fn Folder.is_known_in(self, found: Sighting) -> Bool {
   claim result == any stamp in found.stamps { @stamps.has(stamp) }
@@ -44,12 +66,16 @@ pub fn Leads.new(lead: Size = 0, take left: Survey? = none) -> Leads {
   last = left else return Leads { last_passed_to: lead }
   Leads {
     last_passed_to: lead,
-    folders: [Folder { lead, left: last, stamps: [], may_be_blank: true }],
+    folders: [
+      Folder { line: Line.starting_with(lead), left: last, stamps: [], may_be_blank: true },
+    ],
   }
 }
 
 // The position of the partner that leads the folder in hand.
-pub fn Leads.current(self) -> Size { @folders.last()?.lead else panic("the visit has begun") }
+pub fn Leads.current(self) -> Size {
+  @folders.last()?.line.lead() else panic("the visit has begun")
+}
 
 // Settles who leads the folder that's `found`, whose receipts are about to get this `stamp`.
 pub fn Leads.begin_visit(edit self, found: Sighting, stamp: Id, partners: Size) {
@@ -58,9 +84,9 @@ pub fn Leads.begin_visit(edit self, found: Sighting, stamp: Id, partners: Size) 
   spec known = (old @folders).last_where(folder => folder.is_known_in(found))
     else (old @folders).last_where(folder => folder.could_be(found))
   claim if known is some(was) and was.left.matches(found.survey) {
-    @current() == was.lead and @last_passed_to == old @last_passed_to
+    @current() == was.line.lead() and @last_passed_to == old @last_passed_to
   } else {
-    @current() == next_lead(known?.lead else old @last_passed_to, partners)
+    @current() == next_lead(known?.line.lead() else old @last_passed_to, partners)
       and @last_passed_to == @current()
   }
 
@@ -70,20 +96,23 @@ pub fn Leads.begin_visit(edit self, found: Sighting, stamp: Id, partners: Size) 
   // No other folder loses its lead, or what it's known by.
   claim every other in old @folders {
     other.is_known_in(found) or any kept in @folders[..@folders.size - 1] {
-      kept.lead == other.lead and kept.stamps == other.stamps and identical(kept.left, other.left)
+      kept.line == other.line and kept.stamps == other.stamps and identical(kept.left, other.left)
     }
   }
 
   previous = @recall(found)
-  (lead, left) = if previous is some(was) and was.left.matches(found.survey) {
+  var line = previous?.line else Line.starting_with(next_lead(@last_passed_to, partners))
+  line.fill(partners)
+  left = if previous is some(was) and was.left.matches(found.survey) {
     // What was known before outlasts a read that failed just now, and may have hidden a trip.
-    (was.lead, was.left.during_visit())
+    was.left.during_visit()
   } else {
-    @last_passed_to = next_lead(previous?.lead else @last_passed_to, partners)
-    (@last_passed_to, found.survey.during_visit())
+    if previous is not none { line.end_trip() }
+    found.survey.during_visit()
   }
 
-  @folders.push(Folder { lead, left, stamps: found.stamps + [stamp], may_be_blank: found.is_blank })
+  if previous?.line.lead() != line.lead() { @last_passed_to = line.lead() }
+  @folders.push(Folder { line, left, stamps: found.stamps + [stamp], may_be_blank: found.is_blank })
 }
 
 // Returns the record that a visit to `found` carries on from, and that no other visit should.

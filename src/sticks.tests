@@ -144,3 +144,36 @@ test "an upgrade costs no turn in the last stick that the older program visited"
     }
   })
 }
+
+// The program from before routes wrote these. Pisac led the red stick, and then Lares the blue.
+fn write_records_without_lines() {
+  write_hex(
+    "office/.courier/station",
+    "434f555249455231000000f5ffffff0a840000df30e4ab42f402466f66666963656346636861736b6145"
+      + "7069736163456c6172657382eb33a2f702a205722636837c8c67ee3afea102d02520841f00da12e83b01"
+      + "2c711f89e33df478695fa600000182d9a040c36646636861736b61c02ee7457069736163c02ee7456c61"
+      + "726573c02ee75820c13d29470c1b61af025fafd53ae4018dc4f3ab7261b43827a1886b2455e9e79ba102"
+      + "d02520841fdc17a8d35970ff241f834c2389cb5cdda700000282d9a040c36646636861736b61c02ee745"
+      + "7069736163c02ee7456c61726573c02ee75820222fbb7015e6410d38cd08b8ab9cea9e2797d5fb0e20b2"
+      + "2e618001bbef4033ad87215b4ef2b7a39466a1308e1cd9d6f8caaefba4e0b78a5f8137f3d3b24e4a05",
+  )
+  write_hex(
+    "red/to-pisac/from-office/receipt",
+    "434f5552494552310000001effffffe182a828a55882610ab815457069736163466f666669636582777d"
+      + "b3fc606042327a11819cc08019111c6d4392429b25e15c52a575fa11d15fa77bed5f2091434f55524945"
+      + "523100000017ffffffe882d02520841f00da12e83b012c711f89e33df478695fa6825125901075ebae7f"
+      + "d9d1abb155b47dcaa13cf79d7413ce921b54e68efebdb9",
+  )
+}
+
+test "a stick that was known before there were lines goes on in the order added" {
+  with_sticks(() => {
+    // Two of its receipts are gone, which is a sign of a trip.
+    write_records_without_lines()
+    expect leader("green") == "chaska"
+    for school in ["lares", "chaska", "pisac", "lares"] {
+      expect leader("red") == school
+      _ = visit("chaska", folder: "red")
+    }
+  })
+}
