@@ -1,7 +1,8 @@
-// Which partner has the first turn in each of the couriers' folders. A folder is known by the
-// stamps on this station's own receipts in it, since every stick may be mounted at the same path.
+// Where each of the couriers' folders goes, and which partner has the first turn in it. A folder is
+// known by the stamps on this station's own receipts in it, since every stick may be mounted at the
+// same path.
 import bytes { Bytes }
-import ./lines { Line }
+import ./lines { Line, Route }
 import ./loading { next_lead }
 import ./survey { Sighting, Survey }
 import ./versions { Id }
@@ -9,6 +10,7 @@ import ./versions { Id }
 // A folder, as this station's latest visit to it left it.
 pub data Folder {
   line: Line,  // Any partner that's missing joins it at the next visit.
+  route: Route = :everyone,
   left: Survey,
   // That visit's stamp. Until it's seen to be in the folder, those that the visit found count too.
   stamps: List<Id>,
@@ -39,6 +41,8 @@ data FolderV1 {
 
 pub FolderV1 is Bytes
 
+fn Folder.lead(self) -> Size { @line.lead(@route) }
+
 fn Folder.is_known_in(self, found: Sighting) -> Bool {
   claim result == any stamp in found.stamps { @stamps.has(stamp) }
 
@@ -50,6 +54,13 @@ fn Folder.could_be(self, found: Sighting) -> Bool {
   if (found.is_blank and not @may_be_blank) or not @left.matches(found.survey) { return false }
   has_other_stamps = not @stamps.is_empty() and not found.stamps.is_empty()
   not found.survey.shows_own_mail() or (@may_be_unstamped and not has_other_stamps)
+}
+
+// The route of a folder that's taken for this one. A wrong route would shut schools out, so a guess
+// only keeps it where a visit that was cut off may have removed the last stamp.
+fn Folder.route_for(self, found: Sighting) -> Route {
+  has_lost_stamps = @may_be_unstamped and not @may_be_blank and found.stamps.is_empty()
+  if @is_known_in(found) or has_lost_stamps { @route } else { :everyone }
 }
 
 pub type Leads {
@@ -73,22 +84,27 @@ pub fn Leads.new(lead: Size = 0, take left: Survey? = none) -> Leads {
 }
 
 // The position of the partner that leads the folder in hand.
-pub fn Leads.current(self) -> Size {
-  @folders.last()?.line.lead() else panic("the visit has begun")
-}
+pub fn Leads.current(self) -> Size { @folders.last()?.lead() else panic("the visit has begun") }
 
-// Settles who leads the folder that's `found`, whose receipts are about to get this `stamp`.
-pub fn Leads.begin_visit(edit self, found: Sighting, stamp: Id, partners: Size) {
+// Where the folder in hand goes.
+pub fn Leads.route(self) -> Route { @folders.last()?.route else panic("the visit has begun") }
+
+// Settles the route and the lead of the folder that's `found`, whose receipts are about to get this
+// `stamp`. It keeps its route unless there's a `new_route`.
+pub fn Leads.begin_visit(edit self, found: Sighting, stamp: Id, partners: Size, new_route: Route?) {
   require partners > 0
 
   spec known = (old @folders).last_where(folder => folder.is_known_in(found))
     else (old @folders).last_where(folder => folder.could_be(found))
-  claim if known is some(was) and was.left.matches(found.survey) {
-    @current() == was.line.lead() and @last_passed_to == old @last_passed_to
-  } else {
-    @current() == next_lead(known?.line.lead() else old @last_passed_to, partners)
-      and @last_passed_to == @current()
-  }
+
+  // Only a trip moves anyone back in the line, and that goes by the route that the trip had.
+  spec has_traveled = known is some(was) and not was.left.matches(found.survey)
+  claim Line.end_trip.calls.size == if has_traveled { 1 } else { 0 }
+  claim before Line.end_trip(_, traveled) { known?.route == traveled }
+
+  // Any change of a folder's lead counts as passing one.
+  claim @last_passed_to
+    == if known?.lead() == @current() { old @last_passed_to } else { @current() }
 
   // Wherever the visit is cut off, any receipt in the folder will show which it is.
   claim @folders.last()?.stamps == found.stamps + [stamp]
@@ -96,7 +112,10 @@ pub fn Leads.begin_visit(edit self, found: Sighting, stamp: Id, partners: Size) 
   // No other folder loses its lead, or what it's known by.
   claim every other in old @folders {
     other.is_known_in(found) or any kept in @folders[..@folders.size - 1] {
-      kept.line == other.line and kept.stamps == other.stamps and identical(kept.left, other.left)
+      kept.line == other.line
+        and kept.route == other.route
+        and kept.stamps == other.stamps
+        and identical(kept.left, other.left)
     }
   }
 
@@ -107,12 +126,15 @@ pub fn Leads.begin_visit(edit self, found: Sighting, stamp: Id, partners: Size) 
     // What was known before outlasts a read that failed just now, and may have hidden a trip.
     was.left.during_visit()
   } else {
-    if previous is not none { line.end_trip() }
+    if previous is some(was) { line.end_trip(was.route) }
     found.survey.during_visit()
   }
 
-  if previous?.line.lead() != line.lead() { @last_passed_to = line.lead() }
-  @folders.push(Folder { line, left, stamps: found.stamps + [stamp], may_be_blank: found.is_blank })
+  route = new_route else previous?.route_for(found) else Route.everyone
+  lead = line.lead(route)
+  if previous?.lead() != lead { @last_passed_to = lead }
+  stamps = found.stamps + [stamp]
+  @folders.push(Folder { line, route, left, stamps, may_be_blank: found.is_blank })
 }
 
 // Returns the record that a visit to `found` carries on from, and that no other visit should.
@@ -123,8 +145,9 @@ fn Leads.recall(edit self, found: Sighting) -> Folder? {
 
   // This is a guess, so the record stays, in case its stamp turns up in another folder.
   guess = try @folders.find_last_where(folder => folder.could_be(found))
+  record = @folders[guess]
   @folders[guess].may_be_unstamped = false
-  @folders[guess]
+  record
 }
 
 // Notes how the visit that has this `stamp` leaves the folder in hand.

@@ -1,6 +1,16 @@
 // The line in which partners wait to lead a folder. A partner is its position in the order added.
 import bytes { Bytes }
 
+// The partners that a folder goes to. Those that are listed are in the order added.
+pub type Route = everyone | only(List<Size>)
+
+pub fn Route.has(self, partner: Size) -> Bool {
+  match self {
+    :everyone => true
+    :only(partners) => partners.has(partner)
+  }
+}
+
 pub type Line { pub readonly order: List<Size> }
 
 pub Line is Bytes
@@ -8,7 +18,11 @@ pub Line is Bytes
 // The others have yet to join it.
 pub fn Line.starting_with(first: Size) -> Line { Line { order: [first] } }
 
-pub fn Line.lead(self) -> Size { @order.first() else panic("a line starts with a partner") }
+pub fn Line.lead(self, route: Route) -> Size { @order[@lead_place(route)] }
+
+fn Line.lead_place(self, route: Route) -> Size {
+  @order.find_where(partner => route.has(partner)) else panic("someone in line is on the route")
+}
 
 // Each partner that isn't in line joins just behind the one added before it, or if there's none, at
 // the back. So a new line goes round in the order added.
@@ -21,7 +35,7 @@ pub fn Line.fill(edit self, partners: Size) {
 }
 
 // The partner that led a trip moves to the back.
-pub fn Line.end_trip(edit self) {
-  led = @order.remove(0)
+pub fn Line.end_trip(edit self, route: Route) {
+  led = @order.remove(@lead_place(route))
   @order.push(led)
 }

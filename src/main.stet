@@ -6,11 +6,12 @@ import ./bag
 import ./contents
 import ./leads
 import ./ledger
+import ./lines { Route }
 import ./link
 import ./moving
 import ./names { StationName }
 import ./queueing
-import ./station { Station }
+import ./station { Profile, Station }
 import ./timeless
 import ./unpacking
 import ./visit
@@ -79,7 +80,7 @@ claim never uses ledger.Ledger.new except [link.create]
 
 // A lead can pass only once in a run.
 claim never uses leads.Leads.begin_visit except [Station.begin_visit]
-claim before Station.begin_visit(_, _, _) { Station.begin_visit never called }
+claim before Station.begin_visit(_, _, _, _) { Station.begin_visit never called }
 
 // Trades files with other stations through a folder that someone carries between them.
 data Options { command: Command }
@@ -90,7 +91,17 @@ type Command =
   | visit(home: cli.File, folder: cli.File, Visit)               // trade with the courier's folder
 
 data Visit {
-  space: Space?,  // pack at most this much, such as 500K or 2G
+  space: Space?,     // pack at most this much, such as 500K or 2G
+  to: cli.AnyText?,  // from now on, pack this folder only for these partners, such as chaska,lares
+  to_all: Bool,      // pack this folder for every partner again
+}
+
+// Returns none if the folder is to keep the route that it has.
+fn Visit.new_route(self, here: Profile) -> Route? {
+  listed = @to else return if @to_all { some(Route.everyone) } else { none }
+  route = here.route_to(listed.text().split(',').map(name => copy name))
+  if @to_all { fail station.Refusal.two_routes }
+  route
 }
 
 data Space { bytes: Size }
@@ -109,7 +120,7 @@ Space is FromText {
 
 type Partners = List<StationName> where it.size > 0
 
-Visit is cli.Cli { space as "--space SIZE" }
+Visit is cli.Cli { space as "--space SIZE", to as "--to PARTNERS" }
 Options is cli.Cli { command as "COMMAND" }
 
 fn print_partners(here: Station) {
@@ -118,11 +129,15 @@ fn print_partners(here: Station) {
   }
 }
 
-fn run_visit(home: Path, folder: Path, space: Size?) -> u8 {
+fn run_visit(home: Path, folder: Path, options: Visit) -> u8 {
   if io.is_within(folder, home) or io.is_within(home, folder) { fail station.Refusal.overlap }
   var here = station.open(home)
+  new_route = options.new_route(here.profile)
   carried = bag.open(folder, station.lock_wait)
-  went_well = visit.visit(edit here, carried, space) catch e { return io.report(1, "courier: {e}") }
+  went_well = visit.visit(edit here, carried, options.space?.bytes, new_route) catch e {
+    return io.report(1, "courier: {e}")
+  }
+
   if went_well { 0 } else { 1 }
 }
 
@@ -134,8 +149,7 @@ fn run(command: Command) -> u8 {
       here.add_partners(partners)
       print_partners(here)
     }
-    :visit(home, folder, options) =>
-      return run_visit(home.path(), folder.path(), options.space?.bytes)
+    :visit(home, folder, options) => return run_visit(home.path(), folder.path(), options)
   }
 
   0

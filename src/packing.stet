@@ -41,7 +41,7 @@ fn should_leave_half(here: Profile, links: [Link], space: Size?) -> Bool {
 }
 
 // `space` limits the total size of this station's parcels. Receipts always travel. A parcel that's
-// missing from the result wasn't tried, and `problems` says why.
+// missing from the result wasn't tried: its partner is off the route, or else `problems` says why.
 pub fn pack(
   carried: Bag,
   here: Profile,
@@ -88,13 +88,16 @@ pub fn pack(
   left = max(on_disk - headroom - receipts.sum(receipt => receipt.1.size), 0)
   room = if space is some(limit) { min(limit, left) } else { left }
 
+  stops = Set.of(here.stops())
   for candidate in waiting {
-    if candidate.size > room {
+    if not stops.has(candidate.pocket.to) {
+      carried.discard(candidate.path(), edit problems)
+    } else if candidate.size > room {
       leave_behind(carried, candidate, edit outcomes, edit problems)
     }
   }
 
-  waiting.retain(candidate => candidate.size <= room)
+  waiting.retain(candidate => stops.has(candidate.pocket.to) and candidate.size <= room)
   lead = here.leads.current()
   leaves_half = should_leave_half(here, links, space)
   allowance = Allowance { room, leaves_half, leader: here.partners[lead] }

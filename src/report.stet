@@ -14,6 +14,10 @@ fn Report.add_list(edit self, heading: Str, lines: [Text]) {
   for line in lines { @text.add("  {printf.replace_control_chars(line)}\n") }
 }
 
+pub fn Report.add_route(edit self, stops: [StationName]) {
+  @text.add("This folder goes to {stops.join(", ")}.\n")
+}
+
 // `outcomes` says which parcels are in the courier's folder, and `repeats` counts the old copies
 // that were found there.
 pub fn Report.add_partner(
@@ -21,6 +25,7 @@ pub fn Report.add_partner(
   here: StationName,
   partner: StationName,
   ledger: Ledger,
+  is_on_route: Bool,
   outcomes: Map<Id, Outcome>,
   repeats: Int,
 ) {
@@ -40,6 +45,7 @@ pub fn Report.add_partner(
   @add_list("Confirmed as saved by {partner}", ledger.confirmed_news.map(notice_line))
   @add_list("Owed to {partner}, until it confirms", ledger.queue.map(parcel => {
     where_now = match outcomes.get(parcel.version.id) {
+      _ if not is_on_route => "left behind: not on this route"
       some(:packed) => "in the folder"
       some(:no_room) | some(:too_large) =>
         "left behind: no room for its {parcel.version.contents.size.with_commas()} bytes"

@@ -4,7 +4,9 @@
 //     .courier/station   its Profile
 import bytes { Bytes }
 import io
+import system
 import ./leads { Leads }
+import ./lines { Route }
 import ./link
 import ./names { StationName }
 import ./seal
@@ -29,6 +31,26 @@ Profile is Bytes {
   }
 }
 
+// Fails unless each name is a partner's.
+pub fn Profile.route_to(self, named: [Text]) -> Route {
+  strangers = named.filter(name => not @partners.any(partner => partner == name))
+  if not strangers.is_empty() { fail Refusal.not_partners(strangers) }
+  var route = List<Size>()
+  for at, partner in @partners {
+    if named.has(partner) { route.push(at) }
+  }
+
+  :only(route)
+}
+
+// The partners that the folder in hand goes to, in the order added.
+pub fn Profile.stops(self) -> List<StationName> {
+  match @leads.route() {
+    :everyone => @partners
+    :only(route) => route.map(at => @partners[at])
+  }
+}
+
 // From when there was one lead for all folders.
 data ProfileV1 {
   name: StationName,
@@ -42,7 +64,13 @@ data ProfileV1 {
 ProfileV1 is Bytes { lead as "visits" }
 
 // Why a station can't be used as asked.
-pub type Refusal = not_a_station(Text) | already_a_station(Text) | own_partner | overlap
+pub type Refusal =
+  | not_a_station(Text)
+  | already_a_station(Text)
+  | own_partner
+  | overlap
+  | not_partners(List<Text>)
+  | two_routes
 
 Refusal is Shown {
   fn text(self) -> LogLine {
@@ -51,13 +79,18 @@ Refusal is Shown {
       :already_a_station(home) => "{home} is already a station"
       :own_partner => "a station can't be its own partner"
       :overlap => "the station and the courier's folder can't be inside one another"
+      :not_partners(strangers) => {
+        listed = strangers.map(name => "\"{name}\"").join(" or ")
+        "this station has no partner named {system.unquoted_line(listed)}"
+      }
+      :two_routes => "--to and --to-all can't be used together"
     }
   }
 }
 
 // An open station. No other run can change it until this is dropped.
 pub type Station { pub readonly home: io.Folder, pub readonly profile: Profile, lock: io.Lock }
-  // Nothing but the start of a visit moves a lead.
+  // Nothing but the start of a visit moves a lead or changes a route.
   claim every method except [begin_visit] { identical(@profile.leads, (old self).profile.leads) }
 
   // Each partner keeps its place in the order.
@@ -110,14 +143,15 @@ pub fn Station.add_partners(edit self, partners: [StationName]) {
   @save(@profile)
 }
 
-// Settles who leads this bag. This comes before any change to it, so that a visit that's cut off
-// isn't taken for a trip.
-pub fn Station.begin_visit(edit self, found: Sighting, stamp: Id) {
+// Settles where this bag goes, and who leads it. This comes before any change to it, so that a
+// visit that's cut off isn't taken for a trip.
+pub fn Station.begin_visit(edit self, found: Sighting, stamp: Id, new_route: Route?) {
   claim Leads.begin_visit.calls.size == 1
-  claim before Leads.begin_visit(leads, seen, given, partners) {
+  claim before Leads.begin_visit(leads, seen, given, partners, route) {
     identical(leads, old @profile.leads)
       and identical(seen, found)
       and given == stamp
+      and route == new_route
       and partners == (old @profile).partners.size
   }
 
@@ -125,7 +159,7 @@ pub fn Station.begin_visit(edit self, found: Sighting, stamp: Id) {
     last Station.save(_, saved) returned _ and identical(saved, @profile)
   }
 
-  @profile.leads.begin_visit(found, stamp, @profile.partners.size)
+  @profile.leads.begin_visit(found, stamp, @profile.partners.size, new_route)
   @save(@profile)
 }
 

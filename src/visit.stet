@@ -2,6 +2,7 @@
 import io
 import ./bag { Bag, Pocket }
 import ./ledger { Ledger }
+import ./lines { Route }
 import ./link { Link }
 import ./names { StationName }
 import ./packing
@@ -14,7 +15,7 @@ import ./versions { Id }
 
 // Prints the report, and returns whether there were no problems. Trouble with one partner or one
 // file doesn't hold up the rest.
-pub fn visit(edit here: Station, carried: Bag, space: Size?) -> Bool {
+pub fn visit(edit here: Station, carried: Bag, space: Size?, new_route: Route?) -> Bool {
   // No partner is left out, however many there are.
   claim if succeeds {
     every partner in (old here).profile.partners { link.open(_, partner) called }
@@ -25,12 +26,12 @@ pub fn visit(edit here: Station, carried: Bag, space: Size?) -> Bool {
   claim before packing.pack(_, profile, _, _, _, _) { profile.name == (old here).profile.name }
 
   // Who leads is settled before anything is packed, and so is the stamp that the bag is known by.
-  claim before packing.pack(_, _, packed, _, _, _) { Station.begin_visit(_, _, packed) called }
+  claim before packing.pack(_, _, packed, _, _, _) { Station.begin_visit(_, _, packed, _) called }
 
   var problems = List<Text>()
   name = here.profile.name
   stamp = Id.random()
-  here.begin_visit(survey.of(carried, name, here.profile.partners), stamp) catch e {
+  here.begin_visit(survey.of(carried, name, here.profile.partners), stamp, new_route) catch e {
     problems.push("Couldn't save {e.unquoted()}.")
   }
 
@@ -61,11 +62,14 @@ pub fn visit(edit here: Station, carried: Bag, space: Size?) -> Bool {
   }
 
   var report = Report {}
+  stops = here.profile.stops()
+  if here.profile.leads.route() is :only(_) { report.add_route(stops) }
   for trade in links {
     report.add_partner(
       name,
       trade.partner,
       trade.ledger,
+      stops.has(trade.partner),
       outcomes,
       repeats.get(trade.partner) else 0,
     )

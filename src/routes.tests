@@ -1,0 +1,189 @@
+// An office that has three schools, and says which of them a folder goes to.
+import server/scenarios { CommandResult, read_file, run_command, write_file }
+import ./main
+import ./scene { copy_of, files_in, kilobytes, parcels_in, restore, set_up_district, visit }
+
+with scenarios
+
+const schools: List<Text> = ["chaska", "pisac", "lares"]
+
+fn with_district(story: fn()) {
+  scenarios.run(main.main, autostart: false, () => {
+    set_up_district()
+    expect run_command("init lares lares office").exit_code == 0
+    expect run_command("add office lares").exit_code == 0
+    write_file("spare/label", "")
+    story()
+  })
+}
+
+fn write_lessons(count: Size) {
+  for school in schools {
+    for number in 0..count { write_file("office/{school}/{number}", kilobytes(3)) }
+  }
+}
+
+// Visits the office, and returns the route that its report begins with.
+fn route(options: Str = "", folder: Str = "bag") -> Text? {
+  report = run_command("visit office {folder} {options}").stdout
+  expect report.contains("== office and chaska ==")
+  copy (try report.strip_prefix("This folder goes to ")).cut_text(".\n\n").0
+}
+
+// Visits the office with room for one lesson, and returns the school that gets it.
+fn leader(options: Str = "", folder: Str = "bag") -> Text {
+  _ = visit("office", "--space 5K {options}", folder)
+  [parcel] = parcels_in(folder) else panic("there's room for just one")
+  copy parcel.trim_prefix("{folder}/to-").cut('/').0
+}
+
+test "trips to two schools in alternate weeks bring each a lesson every time" {
+  with_district(() => {
+    write_lessons(12)
+    for week in 0..12 {
+      school = schools[week % 2]
+      expect leader("--to {school}") == school
+      _ = visit(school)
+    }
+
+    expect schools.map(school => files_in("{school}/office").size) == [6, 6, 0]
+  })
+}
+
+test "the ticket's own visits" {
+  with_district(() => {
+    for path in ["chaska/sums", "pisac/maps", "lares/poem", "lares/song"] {
+      write_file("office/{path}.txt", "x".repeat(1000))
+    }
+
+    write_file("lares/office/hw.txt", "3/4\n")
+    write_file("lares/office/play.txt", "x".repeat(2000))
+    packed = "(in the folder)\n"
+    left = "(left behind: no room for its 1,000 bytes)\n"
+    off_route = "(left behind: not on this route)\n"
+    heading = "This folder goes to chaska, lares.\n\n"
+    sums = "== office and chaska ==\nNothing arrived.\n"
+      + "Owed to chaska, until it confirms (1):\n  #1 sums.txt"
+    maps = "\n== office and pisac ==\nNothing arrived.\n"
+      + "Owed to pisac, until it confirms (1):\n  #1 maps.txt"
+    lares = "\n== office and lares ==\n"
+    song_and_play = "Owed to lares, until it confirms (1):\n  #2 song.txt {left}"
+      + "Still to come from lares (1):\n  #2 play.txt\n"
+
+    expect visit("office", "--to lares,chaska --space 1500")
+      == "{heading}{sums} {left}{maps} {off_route}{lares}Nothing arrived.\n"
+        + "Owed to lares, until it confirms (2):\n  #1 poem.txt {packed}  #2 song.txt {left}"
+    expect visit("lares", "--space 1500") == """
+      == lares and office ==
+      Arrived (1):
+        #1 poem.txt
+      Owed to office, until it confirms (2):
+        #1 hw.txt (in the folder)
+        #2 play.txt (left behind: no room for its 2,000 bytes)
+      Still to come from office (1):
+        #2 song.txt
+
+      """
+    expect run_command("visit office bag --to pisac,cusco").stderr.contains("cusco")
+    expect visit("office", "--space 1500")
+      == "{heading}{sums} {packed}{maps} {off_route}{lares}Arrived (1):\n  #1 hw.txt\n"
+        + "Confirmed as saved by lares (1):\n  #1 poem.txt\n{song_and_play}"
+    expect visit("office", "--to-all --space 1500")
+      == "{sums} {left}{maps} {packed}{lares}Nothing arrived.\n{song_and_play}"
+  })
+}
+
+test "a route that's refused changes nothing" {
+  with_district(() => {
+    _ = visit("office", "--to chaska")
+    _ = visit("chaska")
+    write_lessons(1)
+    before = copy_of("office") + copy_of("bag")
+    no_partner = "this station has no partner named"
+    refusals: List<(Text, Text)> = [
+      ("--to ''", "{no_partner} \"\""),
+      ("--to pisac,", "{no_partner} \"\""),
+      ("--to office", "{no_partner} \"office\""),
+      ("--to cusco,pisac,Lares", "{no_partner} \"cusco\" or \"Lares\""),
+      ("--to pisac --to-all", "--to and --to-all can't be used together"),
+    ]
+
+    for (options, message) in refusals {
+      expect run_command("visit office bag {options}")
+        == CommandResult { exit_code: 2, stderr: "courier: {message}\n" }
+      expect copy_of("office") + copy_of("bag") == before
+    }
+  })
+}
+
+test "a route lasts until it's replaced or removed, and gains no partner" {
+  with_district(() => {
+    expect route("--to lares,pisac,lares,chaska") == "chaska, pisac, lares"
+    _ = visit("chaska", "--to office")
+    expect run_command("add office calca").exit_code == 0
+    write_file("office/calca/lesson", "")
+    expect route() == "chaska, pisac, lares" and parcels_in("bag").is_empty()
+    expect route("--to calca") == "calca" and route() == "calca"
+    expect route("--to-all") is none and route() is none
+    expect visit("chaska").starts_with("This folder goes to office.\n\n")
+  })
+}
+
+test "a new, emptied or older folder has no route, even if it has a bad spot" {
+  with_district(() => {
+    _ = route("--to chaska")
+    older = copy_of("bag")
+    _ = route()
+    kind = each("new", "older", "emptied")
+    if kind != "new" {
+      restore("spare", older.filter(file => not file.0.starts_with("to-lares")))
+    }
+
+    if kind == "emptied" { restore("spare", []) }
+    if each(false, true) { write_file("spare/to-lares", "in a folder's place") }
+    expect route(folder: "spare") is none and route() == "chaska"
+  })
+}
+
+test "a partner that's off the route gets a receipt but no parcel, and loses no work" {
+  with_district(() => {
+    write_file("office/pisac/plan", "first")
+    write_file("pisac/office/essay", "once upon a time")
+    _ = visit("pisac", folder: "spare")
+    _ = visit("office")
+    restore("bag/to-office", copy_of("spare/to-office"))
+    write_file("bag/to-chaska/from-lares/theirs.parcel", "")
+    write_file("office/pisac/plan", "second")
+
+    expect visit("office", "--to lares").count("plan (left behind: not on this route)") == 2
+    expect parcels_in("bag") == ["bag/to-chaska/from-lares/theirs.parcel"]
+    expect read_file("office/pisac/essay") == "once upon a time"
+    expect visit("pisac")
+      .contains("saved by office (1):\n  #1 essay\nStill to come from office (2)")
+    _ = visit("office", "--to pisac")
+    expect visit("pisac").contains("Arrived (2)")
+  })
+}
+
+test "changing the route moves nobody, and a trip moves the school that led it" {
+  with_district(() => {
+    write_lessons(2)
+    expect leader() == "pisac" and leader("--to chaska") == "chaska"
+    expect leader("--to-all") == "pisac" and leader("--to chaska,lares") == "lares"
+    for school in ["pisac", "chaska", "lares"] {
+      _ = visit("lares")
+      expect leader("--to-all") == school
+    }
+  })
+}
+
+test "a change of route that changes the lead passes one" {
+  with_district(() => {
+    write_lessons(1)
+    expect leader() == "pisac" and leader("--to lares") == "lares"
+    expect leader(folder: "spare") == "chaska"
+    expect leader("--to chaska,lares") == "lares"
+    restore("spare", [])
+    expect leader(folder: "spare") == "pisac"
+  })
+}
