@@ -72,6 +72,36 @@ test "a station that has one partner uses all the room" {
   })
 }
 
+test "only the partners on the route count toward leaving half" {
+  with_district(() => {
+    expect run_command("add office lares").exit_code == 0
+    announce("chaska/office/homework")
+    expect lessons_packed("office", "pisac", "--to chaska,pisac") == 8
+    expect lessons_packed("office", "pisac", "--to lares,pisac") == 17
+    expect lessons_packed("office", "chaska", "--to chaska") == 17
+  })
+}
+
+test "a school that has two partners uses all the room with --to office" {
+  with_district(() => {
+    expect run_command("add chaska pisac").exit_code == 0
+    announce("office/chaska/lesson")
+    expect lessons_packed("chaska", "office") == 8
+    expect lessons_packed("chaska", "office", "--to office") == 17
+  })
+}
+
+test "the room that a corrected route frees is used at that same visit" {
+  with_district(() => {
+    for school in ["chaska", "pisac"] {
+      expect lessons_packed("office", school, "--to {school}") == 17
+    }
+
+    _ = visit_stick("office", 200_000, "--to chaska")
+    expect parcels_in("bag/to-chaska").size == 17 and parcels_in("bag/to-pisac").is_empty()
+  })
+}
+
 // For a stick of 100,000 bytes.
 table Batch | count: Size | size: Size {
   notes     | 200         | 1  // Their blocks fill the stick, though their bytes don't.

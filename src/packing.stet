@@ -32,12 +32,12 @@ fn Allowance.share(self, line: [Candidate]) -> Size {
   }
 }
 
-// A lone partner makes room for its own work by taking its parcels. But those for another partner
-// stay in the bag, for good if it's never reached.
-fn should_leave_half(here: Profile, links: [Link], space: Size?) -> Bool {
+// A partner that's alone on the route makes room for its own work by taking its parcels. But those
+// for another partner stay in the bag, for good if it's never reached.
+fn should_leave_half(stops: Set<StationName>, links: [Link], space: Size?) -> Bool {
   space is none
-    and here.partners.size >= 2
-    and links.any(link => not link.ledger.expected.is_empty())
+    and stops.size >= 2
+    and links.any(link => stops.has(link.partner) and not link.ledger.expected.is_empty())
 }
 
 // `space` limits the total size of this station's parcels. Receipts always travel. A parcel that's
@@ -99,7 +99,7 @@ pub fn pack(
 
   waiting.retain(candidate => stops.has(candidate.pocket.to) and candidate.size <= room)
   lead = here.leads.current()
-  leaves_half = should_leave_half(here, links, space)
+  leaves_half = should_leave_half(stops, links, space)
   allowance = Allowance { room, leaves_half, leader: here.partners[lead] }
   var line = line_up(waiting, here, lead)
   var chosen = make_room(carried, line, allowance, edit outcomes, edit problems)
