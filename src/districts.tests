@@ -25,10 +25,10 @@ fn with_schools(count: Size, story: fn()) {
 }
 
 // Visits the office, and returns the school whose lesson is packed.
-fn leader() -> Text {
-  _ = visit("office", "--space 5K")
-  [parcel] = parcels_in("bag") else panic("there's room for just one")
-  copy parcel.trim_prefix("bag/to-").cut('/').0
+fn leader(options: Str = "", folder: Str = "bag") -> Text {
+  _ = visit("office", "--space 5K {options}", folder)
+  [parcel] = parcels_in(folder) else panic("there's room for just one")
+  copy parcel.trim_prefix("{folder}/to-").cut('/').0
 }
 
 test "each of N schools gets its oldest lesson within N trips" {
@@ -138,5 +138,109 @@ test "no visit to another folder costs a school its turn in this one" (weeks: We
     }
 
     for at in 0..weeks.size { expect read_file("{school(at)}/office/a") == kilobytes(3) }
+  })
+}
+
+// Picks one or more of the schools.
+fn drawn_route(bits: u8, count: Size) -> List<Int> {
+  picked = Int(bits) % ((1 << count) - 1) + 1
+  List.filled_by(count, at => Int(at)).filter(at => ((picked >> at) & 1) == 1)
+}
+
+fn option_for(route: [Int]) -> Text { "--to {route.map(school).join(",")}" }
+
+type Count = Int where 2 <= it <= 5
+data Plan { mistake: u8, route: u8, trips: Count }
+type Plans = List<Plan> where 2 <= it.size <= 5
+
+// The harm, whatever the rule is.
+test "no school on the route waits too long, however the route is changed or corrected" (
+  count: Count,
+  plans: Plans,
+) {
+  set_time_limit(120s)
+  with_schools(count, () => {
+    var waited = List.filled(count, 0)
+    for plan in plans {
+      route = drawn_route(plan.route, count)
+      for trip in 1..plan.trips {
+        _ = leader(option_for(drawn_route(plan.mistake, count)))
+        _ = leader(option_for(route))
+        for at in route {
+          had = files_in("{school(at)}/office").size
+          waited[at] += 1
+          if visit(school(at)).contains("Arrived (1):\n  #{had + 1} ") {
+            waited[at] = 0
+            write_file("office/{school(at)}/more {had}", kilobytes(3))
+          }
+
+          expect waited[at] < count and min(waited[at], trip) < route.size
+        }
+      }
+    }
+  })
+}
+
+// A plain model of a folder, in the words of the rules for who leads.
+data Known { line: List<Int>, route: List<Int>? = none, has_traveled: Bool = false }
+
+fn Known.lead(self) -> Int {
+  @line.first_where(at => @route?.has(at) != false) else panic("no route is empty")
+}
+
+type Step = look | route(u8) | route_to_all | carry | empty | add_school
+type Steps = List<(Spare, Step)> where 8 <= it.size <= 20
+
+test "the leads are those of a plain model" (steps: Steps) {
+  set_time_limit(120s)
+  with_schools(3, () => {
+    var count = 3, last_passed_to = 0, known = Map<Text, Known>()
+    for (spare, step) in steps {
+      name = spare.name
+      write_file("{name}/README", "")
+      match step {
+        :carry => {
+          _ = visit(school(0), folder: name)
+          had = files_in("{school(0)}/office").size
+          write_file("office/{school(0)}/more {had}", kilobytes(3))
+          if edit known.get(name) is some(folder) { folder.has_traveled = true }
+          continue
+        }
+        :empty => {
+          restore(name, [])
+          _ = known.swap_remove(name)
+          continue
+        }
+        :add_school => {
+          add_school(count)
+          for _, edit folder in known {
+            folder.line.insert((folder.line.find(count - 1) else panic("it's in line")) + 1, count)
+          }
+
+          count += 1
+          continue
+        }
+        :look | :route(_) | :route_to_all => {}
+      }
+
+      led = known.get(name)?.lead()
+      round = List.filled_by(count, at => (last_passed_to + 1 + at) % count)
+      edit folder = known.get_or_insert(name, Known { line: round })
+      if replace(edit folder.has_traveled, false) and led is some(mover) {
+        folder.line = folder.line.filter(at => at != mover) + [mover]
+      }
+
+      var option = ""
+      if step is :route(bits) {
+        folder.route = drawn_route(bits, count)
+        option = option_for(drawn_route(bits, count))
+      } else if step is :route_to_all {
+        folder.route = none
+        option = "--to-all"
+      }
+
+      if led != folder.lead() { last_passed_to = folder.lead() }
+      expect leader(option, name) == school(folder.lead())
+    }
   })
 }
