@@ -75,6 +75,8 @@
   first that way doesn't let it take more than half.
 - A new folder's lead passes to the first in its line that's on the route. A visit that leaves a
   known folder with the same lead passes none, even after a trip, as on a route of one school.
+- If a receipt that can't be read hides a trip, and that visit's new route changes the lead, that
+  trip moves nobody back in the line.
 - A route that names every partner is still a route, so a partner that's added later isn't on it.
   Giving `--to` twice in one command is refused.
 - Parcels that the station can't repack stay in the folder, even if their partner is off the route.

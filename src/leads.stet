@@ -122,17 +122,20 @@ pub fn Leads.begin_visit(edit self, found: Sighting, stamp: Id, partners: Size, 
   previous = @recall(found)
   var line = previous?.line else Line.starting_with(next_lead(@last_passed_to, partners))
   line.fill(partners)
-  left = if previous is some(was) and was.left.matches(found.survey) {
-    // What was known before outlasts a read that failed just now, and may have hidden a trip.
+  is_back = previous is some(was) and not was.left.matches(found.survey)
+  if is_back and previous is some(was) { line.end_trip(was.route) }
+  route = new_route else previous?.route_for(found) else Route.everyone
+  keeps_lead = previous?.lead() == line.lead(route)
+  if not keeps_lead { @last_passed_to = line.lead(route) }
+
+  // What was known before outlasts a read that failed just now, and may have hidden a trip. But if
+  // that trip showed once the lead had changed, it would cost the new lead its turn.
+  left = if keeps_lead and not is_back and previous is some(was) {
     was.left.during_visit()
   } else {
-    if previous is some(was) { line.end_trip(was.route) }
     found.survey.during_visit()
   }
 
-  route = new_route else previous?.route_for(found) else Route.everyone
-  lead = line.lead(route)
-  if previous?.lead() != lead { @last_passed_to = lead }
   stamps = found.stamps + [stamp]
   @folders.push(Folder { line, route, left, stamps, may_be_blank: found.is_blank })
 }

@@ -1,5 +1,7 @@
 // An office that has three schools, and says which of them a folder goes to.
-import server/scenarios { CommandResult, read_file, run_command, write_file }
+import server/scenarios {
+  CommandResult, main_host, read_file, remove_file, run_command, write_file,
+}
 import ./main
 import ./scene { copy_of, files_in, kilobytes, parcels_in, restore, set_up_district, visit }
 
@@ -185,5 +187,63 @@ test "a change of route that changes the lead passes one" {
     expect leader("--to chaska,lares") == "lares"
     restore("spare", [])
     expect leader(folder: "spare") == "pisac"
+  })
+}
+
+test "a visit that's cut off leaves the old route or the new one, and costs no turn" {
+  set_time_limit(120s)
+  with_district(() => {
+    write_lessons(1)
+    expect leader("--to chaska,pisac") == "pisac"
+    _ = visit("lares")
+    _ = simulate(() => run_command("visit office bag --to lares"))
+    expect route() is some("chaska, pisac") | some("lares")
+    expect leader("--to chaska,lares") == "lares"
+  })
+}
+
+test "a trip moves just the school that led it, even if the next route's visit is cut off" {
+  set_time_limit(120s)
+  with_district(() => {
+    write_lessons(1)
+    expect leader("--to chaska,pisac") == "pisac"
+    _ = visit("lares")
+
+    // No read fails here, since a trip whose only sign can't be read looks like no trip.
+    _ = simulate(except: [:error], () => run_command("visit office bag --to lares"))
+    expect leader("--to-all") == "lares" and leader("--to chaska,pisac") == "chaska"
+  })
+}
+
+test "a trip that a failed read hides isn't counted against the next route's lead" {
+  with_district(() => {
+    write_lessons(1)
+    expect leader("--to chaska,pisac") == "pisac"
+    _ = visit("lares")
+    main_host().edit_disk((edit disk) => disk.denied = ["bag/to-office/from-lares/receipt"])
+    expect route("--to chaska,lares") == "chaska, lares"
+    main_host().edit_disk((edit disk) => disk.denied = [])
+    expect leader() == "lares"
+  })
+}
+
+test "a route outlasts a visit that's cut off while it replaces the folder's only receipt" {
+  set_time_limit(120s)
+  with_district(() => {
+    _ = route("--to pisac")
+    for school in schools[1..] { remove_file("bag/to-{school}/from-office/receipt") }
+
+    // No read fails here, since a visit that can't read that receipt can't tell which folder it
+    // has.
+    _ = simulate(except: [:error], () => run_command("visit office bag"))
+    expect route() == "pisac"
+  })
+}
+
+test "a new folder doesn't get the route of another whose first visit was cut off" {
+  set_time_limit(120s)
+  with_district(() => {
+    _ = simulate(() => run_command("visit office bag --to lares"))
+    expect route(folder: "spare") is none
   })
 }
