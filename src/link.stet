@@ -13,7 +13,7 @@ import ./seal
 import ./timeless
 import ./versions { Id }
 
-// `ledger` is always one that's durable on the disk, so it's safe to act on.
+// After `open`, `ledger` is always one that's durable on the disk, so it's safe to act on.
 pub type Link {
   pub readonly home: read io.Folder,
   pub readonly partner: StationName,
@@ -67,16 +67,32 @@ fn save_ledger(home: io.Folder, partner: StationName, ledger: Ledger) {
   home.save(ledger_file(partner), seal.wrap(bytes.encode(ledger)))
 }
 
+// The user may have removed the shared folder, and a backup may have left out an empty one.
+fn folders_to_make(partner: Str) -> List<Text> {
+  [copy partner, queue_folder(partner), incoming_folder(partner)]
+}
+
 pub fn open(home: io.Folder, partner: StationName) -> Link {
   var link = Link { home, partner, ledger: read_ledger(home, partner) }
-
-  // The user may have removed the shared folder, and a backup may have left out an empty one.
-  for folder in [copy partner, queue_folder(partner), incoming_folder(partner)] {
-    home.make_folders(folder)
-  }
+  for folder in folders_to_make(partner) { home.make_folders(folder) }
 
   // Save it again, since the last run may have been killed before its own save was durable.
   link.change(_ => {})
+  link
+}
+
+// Like `open`, but it writes nothing. So a folder may be missing, and the ledger isn't safe to act
+// on.
+pub fn open_to_read(home: io.Folder, partner: StationName) -> Link {
+  link = Link { home, partner, ledger: read_ledger(home, partner) }
+  for folder in folders_to_make(partner) {
+    match timeless.kind_at(home, folder) {
+      none | some(:folder) => {}
+      some(:link) => fail home.error(folder, :link)
+      some(_) => fail home.error(folder, :not_folder)
+    }
+  }
+
   link
 }
 

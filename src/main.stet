@@ -12,6 +12,7 @@ import ./moving
 import ./names { StationName }
 import ./queueing
 import ./station { Profile, Station }
+import ./status
 import ./timeless
 import ./unpacking
 import ./visit
@@ -78,6 +79,9 @@ claim never uses contents.save_checked except [
 // Only a new partner starts with an empty ledger.
 claim never uses ledger.Ledger.new except [link.create]
 
+// A ledger that may not be durable is only ever read.
+claim never uses link.open_to_read except [run_status]
+
 // A lead can pass only once in a run.
 claim never uses leads.Leads.begin_visit except [Station.begin_visit]
 claim before Station.begin_visit(_, _, _, _) { Station.begin_visit never called }
@@ -89,6 +93,7 @@ type Command =
   | init(home: cli.File, name: StationName, partners: Partners)  // set up a school or an office
   | add(home: cli.File, partners: Partners)                      // trade with more stations
   | visit(home: cli.File, folder: cli.File, Visit)               // trade with the courier's folder
+  | status(home: cli.File)                                       // see who is waiting
 
 data Visit {
   space: Space?,     // pack at most this much, such as 500K or 2G
@@ -141,6 +146,15 @@ fn run_visit(home: Path, folder: Path, options: Visit) -> u8 {
   if went_well { 0 } else { 1 }
 }
 
+fn run_status(home: Path) -> u8 {
+  // It changes nothing on the disk, so no later visit can tell that it ran.
+  claim never uses files except [files.read, io.Folder.open_to_edit, io.Folder.lock]
+
+  here = station.open(home)
+  went_well = status.status(here) catch e { return io.report(1, "courier: {e}") }
+  if went_well { 0 } else { 1 }
+}
+
 fn run(command: Command) -> u8 {
   match command {
     :init(home, name, partners) => print_partners(station.create(home.path(), name, partners))
@@ -150,6 +164,7 @@ fn run(command: Command) -> u8 {
       print_partners(here)
     }
     :visit(home, folder, options) => return run_visit(home.path(), folder.path(), options)
+    :status(home) => return run_status(home.path())
   }
 
   0

@@ -15,7 +15,11 @@ type Snapshot { path: WorkPath, id: Id, contents: Fingerprint }
 type OpenForWriting {}
 
 // A file that can't be queued adds a line to `problems`, and doesn't hold up the others.
-pub fn queue_changes(edit link: Link, edit problems: List<Text>) {
+fn for_each_file(
+  link: Link,
+  edit problems: List<Text>,
+  examine: fn(WorkPath) fails contents.Mismatch | OpenForWriting | io.Error,
+) {
   entries = timeless.walk(
     link.home,
     link.partner,
@@ -23,27 +27,49 @@ pub fn queue_changes(edit link: Link, edit problems: List<Text>) {
     on_failure: e => problems.push("Couldn't look for new work in {e.unquoted()}."),
   )
 
-  var snapshots = List<Snapshot>(), reserve = Reserve.new(link.home)
   for entry in entries {
     if entry.kind is :folder or names.is_hidden(entry.name) { continue }
     shown = link.work_file(entry.name)
     if entry.kind is :file and WorkPath.of(entry.name) is some(path) {
-      snapshot = snapshot_if_changed(link, path, edit reserve) catch failure {
+      examine(path) catch failure {
         problems.push(match failure {
           contents.Mismatch(_) => "Couldn't queue {shown}: it's being changed."
           OpenForWriting(_) =>
             "Couldn't queue {shown}: it's open for writing. Close it, and visit again."
           io.Error(e) => "Couldn't queue {shown}: {e.reason}."
         })
-
-        continue
       }
-
-      if snapshot is some(taken) { snapshots.push(taken) }
     } else {
       problems.push("Couldn't queue {shown}: only ordinary files travel.")
     }
   }
+}
+
+// The sizes of the files that `queue_changes` would queue, given room.
+pub fn sizes_of_changes(link: Link, edit problems: List<Text>) -> List<Size> {
+  var sizes = List<Size>()
+  if not link.home.exists(link.partner) { return sizes }
+  for_each_file(link, edit problems, path => {
+    found = contents.fingerprint(link.home.open(link.work_file(path)))
+    if link.ledger.is_changed(path, found) {
+      check_closed(link, path)
+      sizes.push(found.size)
+    }
+  })
+
+  sizes
+}
+
+fn check_closed(link: Link, path: WorkPath) {
+  is_open = link.home.is_open_for_writing(link.work_file(path)) catch _ { none }
+  if is_open == true { fail OpenForWriting {} }
+}
+
+pub fn queue_changes(edit link: Link, edit problems: List<Text>) {
+  var snapshots = List<Snapshot>(), reserve = Reserve.new(link.home)
+  for_each_file(link, edit problems, path => {
+    if snapshot_if_changed(link, path, edit reserve) is some(taken) { snapshots.push(taken) }
+  })
 
   if snapshots.is_empty() { return }
   copies = placing.conflicting_copies(link)
@@ -86,8 +112,7 @@ fn snapshot_if_changed(link: Link, path: WorkPath, edit reserve: Reserve) -> Sna
   if not link.ledger.is_changed(path, found) { return none }
 
   // This comes between the two reads, so a writer that it misses makes them differ.
-  is_open = link.home.is_open_for_writing(link.work_file(path)) catch _ { none }
-  if is_open == true { fail OpenForWriting {} }
+  check_closed(link, path)
   past = link.ledger.files.get(path)?.made_from.size else 0
   reserve.admit(link, path, past, found.size)
   id = Id.random()

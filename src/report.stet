@@ -1,4 +1,4 @@
-// The plain report that ends a visit.
+// The plain report that ends a visit, and the status.
 import printf
 import ./ledger { Arrival, Ledger, Notice }
 import ./names { StationName }
@@ -60,6 +60,14 @@ pub fn Report.add_partner(
     ledger.expected.values().sorted_by(notice => notice.number).map(notice_line),
   )
   if ledger.queue.is_empty() and ledger.expected.is_empty() { @text.add("Nothing is owed.\n") }
+}
+
+// What's waiting between a station and one partner.
+pub data Tally { owed_sizes: List<Size>, to_come: Size }
+
+pub fn Report.add_tally(edit self, partner: StationName, tally: Tally) {
+  owed = "{tally.owed_sizes.size} owed ({tally.owed_sizes.sum().with_commas()} bytes)"
+  @text.add("{partner}: {owed}, {tally.to_come} still to come\n")
 }
 
 pub fn Report.add_problems(edit self, problems: [Text]) {

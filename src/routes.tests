@@ -92,6 +92,16 @@ test "the ticket's own visits" {
         + "Confirmed as saved by lares (1):\n  #1 poem.txt\n{song_and_play}"
     expect visit("office", "--to-all --space 1500")
       == "{sums} {left}{maps} {packed}{lares}Nothing arrived.\n{song_and_play}"
+
+    write_file("office/chaska/extra.txt", "extra\n")
+    expect run_command("status office") == CommandResult {
+      stdout: """
+        chaska: 2 owed (1,006 bytes), 0 still to come
+        pisac: 1 owed (1,000 bytes), 0 still to come
+        lares: 1 owed (1,000 bytes), 1 still to come
+
+        """,
+    }
   })
 }
 

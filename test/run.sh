@@ -93,3 +93,15 @@ visit school 2
 expect_report "in use"
 exec 4<&-
 visit school
+
+echo "A status waits for a home that's locked, and then gives up."
+exec 4< school
+flock --shared 4
+code=0
+"$PROGRAM" status school > out 2>&1 || code=$?
+[ "$code" = 2 ]
+expect_report "in use"
+(sleep 1; flock --unlock 4) &
+"$PROGRAM" status school > out
+expect_report "still to come"
+wait
