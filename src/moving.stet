@@ -115,6 +115,37 @@ pub fn has_moved(link: Link, arrival: Arrival) -> Bool {
   }
 }
 
+// An arrival that's given up may bring back the file that it had moved aside, since that was
+// edited.
+pub type Prospect = arrives | given_up | brings_back(kept_as: Text)
+
+// What `put_in_place` would do with an arrival that hasn't moved yet. This only reads.
+pub fn foresee(link: Link, arrival: Arrival) -> Prospect {
+  home = link.home
+  version = arrival.parcel.version
+  target = link.destination(arrival)
+  if not holds(home, link.incoming_file(version.id), version.contents) { return :given_up }
+  found = placing.look(home, target)
+  arrives = match arrival.placement {
+    :fresh | :outdated(_) | :beside(_) => found is :nothing
+    :already_here => found == :file(version.contents)
+    :replacing(old_contents, path) => {
+      kept_as = link.earlier_file(path)
+      kept = placing.look(home, kept_as)
+      if found is :nothing and kept is :file(now) and now != old_contents {
+        return :brings_back(kept_as)
+      }
+
+      found is :nothing
+        or (found == :file(old_contents)
+          and (kept is :nothing or is_same_file(home, target, kept_as))
+          and home.is_open_for_writing(target) != true)
+    }
+  }
+
+  if arrives { :arrives } else { :given_up }
+}
+
 // If this fails, it tries to put the old file back.
 fn replace_file(
   home: io.Folder,

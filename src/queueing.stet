@@ -14,7 +14,7 @@ type Snapshot { path: WorkPath, id: Id, contents: Fingerprint }
 // The file may not be whole yet.
 type OpenForWriting {}
 
-// A file that can't be queued adds a line to `problems`, and doesn't hold up the others.
+// Passes each file that could travel to `examine`, and reports those that can't.
 fn for_each_file(
   link: Link,
   edit problems: List<Text>,
@@ -31,28 +31,62 @@ fn for_each_file(
     if entry.kind is :folder or names.is_hidden(entry.name) { continue }
     shown = link.work_file(entry.name)
     if entry.kind is :file and WorkPath.of(entry.name) is some(path) {
-      examine(path) catch failure {
-        problems.push(match failure {
-          contents.Mismatch(_) => "Couldn't queue {shown}: it's being changed."
-          OpenForWriting(_) =>
-            "Couldn't queue {shown}: it's open for writing. Close it, and visit again."
-          io.Error(e) => "Couldn't queue {shown}: {e.reason}."
-        })
-      }
+      run_or_report(shown, edit problems, () => examine(path))
     } else {
       problems.push("Couldn't queue {shown}: only ordinary files travel.")
     }
   }
 }
 
-// The sizes of the files that `queue_changes` would queue, given room.
-pub fn sizes_of_changes(link: Link, edit problems: List<Text>) -> List<Size> {
+// A file that can't be queued adds a line to `problems`, and doesn't hold up the others.
+fn run_or_report(
+  shown: Str,
+  edit problems: List<Text>,
+  step: fn() fails contents.Mismatch | OpenForWriting | io.Error,
+) {
+  step() catch failure {
+    problems.push(match failure {
+      contents.Mismatch(_) => "Couldn't queue {shown}: it's being changed."
+      OpenForWriting(_) =>
+        "Couldn't queue {shown}: it's open for writing. Close it, and visit again."
+      io.Error(e) => "Couldn't queue {shown}: {e.reason}."
+    })
+  }
+}
+
+// What a visit that was cut off did to the shared folder, and the ledger doesn't have yet. All
+// these paths are below the home.
+pub data Unrecorded {
+  arrived: Map<Text, Fingerprint> = Map(),
+  moved_aside: Map<Text, Text> = Map(),  // Where each edited file is, until it's brought back.
+}
+
+// The sizes of the files that the next visit would queue, given room.
+pub fn sizes_of_changes(
+  link: Link,
+  unrecorded: Unrecorded,
+  edit problems: List<Text>,
+) -> List<Size> {
   var sizes = List<Size>()
+  for shown, kept_as in unrecorded.moved_aside {
+    run_or_report(shown, edit problems, () => {
+      check_closed(link, kept_as)
+      sizes.push(link.home.open(kept_as).size())
+    })
+  }
+
   if not link.home.exists(link.partner) { return sizes }
   for_each_file(link, edit problems, path => {
-    found = contents.fingerprint(link.home.open(link.work_file(path)))
-    if link.ledger.is_changed(path, found) {
-      check_closed(link, path)
+    file = link.work_file(path)
+    found = contents.fingerprint(link.home.open(file))
+    is_changed = if unrecorded.arrived.get(file) is some(arrived) {
+      found != arrived
+    } else {
+      link.ledger.is_changed(path, found)
+    }
+
+    if is_changed {
+      check_closed(link, file)
       sizes.push(found.size)
     }
   })
@@ -60,8 +94,8 @@ pub fn sizes_of_changes(link: Link, edit problems: List<Text>) -> List<Size> {
   sizes
 }
 
-fn check_closed(link: Link, path: WorkPath) {
-  is_open = link.home.is_open_for_writing(link.work_file(path)) catch _ { none }
+fn check_closed(link: Link, file: Str) {
+  is_open = link.home.is_open_for_writing(file) catch _ { none }
   if is_open == true { fail OpenForWriting {} }
 }
 
@@ -112,7 +146,7 @@ fn snapshot_if_changed(link: Link, path: WorkPath, edit reserve: Reserve) -> Sna
   if not link.ledger.is_changed(path, found) { return none }
 
   // This comes between the two reads, so a writer that it misses makes them differ.
-  check_closed(link, path)
+  check_closed(link, link.work_file(path))
   past = link.ledger.files.get(path)?.made_from.size else 0
   reserve.admit(link, path, past, found.size)
   id = Id.random()

@@ -2,7 +2,8 @@
 // the file had changed again by the next visit.
 import io
 import ./link { Link }
-import ./queueing
+import ./moving
+import ./queueing { Unrecorded }
 import ./report { Report, Tally }
 import ./station { Station }
 
@@ -32,7 +33,42 @@ pub fn status(here: Station) -> Bool {
   problems.is_empty()
 }
 
-// Counts in what a visit to an empty folder would do.
+// Counts in what a visit to an empty folder would do. It would first finish any unpacking that was
+// cut off, so that an arrival isn't taken for the user's own work.
 fn look_ahead(trade: Link, edit tally: Tally, edit problems: List<Text>) {
-  tally.owed_sizes.append(queueing.sizes_of_changes(trade, edit problems))
+  var unrecorded = Unrecorded {}, taken = TakenPaths {}
+  for arrival in trade.ledger.unpacking {
+    target = trade.destination(arrival)
+    if moving.has_moved(trade, arrival) {
+      unrecorded.arrived[target] = arrival.parcel.version.contents
+    } else {
+      // A visit also gives up an arrival whose files can't be read.
+      prospect = moving.foresee(trade, arrival) catch io.Error(_) { :given_up }
+      if prospect is :brings_back(kept_as) { unrecorded.moved_aside[target] = kept_as }
+      if prospect is not :arrives or not taken.try_add(target) { continue }
+    }
+
+    if trade.ledger.expected.has(arrival.parcel.version.id) { tally.to_come -= 1 }
+  }
+
+  tally.owed_sizes.append(queueing.sizes_of_changes(trade, unrecorded, edit problems))
+}
+
+// What the arrivals so far would make. A partner may have sent both `math` and `math/sums`.
+type TakenPaths { files: Set<Text> = Set(), folders: Set<Text> = Set() }
+
+// Returns false if something would be in the file's way.
+fn TakenPaths.try_add(edit self, file: Str) -> Bool {
+  var above = Set<Text>()
+  for at, byte in file.bytes {
+    if byte == '/' { above.add(file[..at]) }
+  }
+
+  if @files.has(file) or @folders.has(file) or above.any(folder => @files.has(folder)) {
+    return false
+  }
+
+  @files.add(file)
+  @folders.add_all(above)
+  true
 }

@@ -1,7 +1,8 @@
 import io
+import sim
 import server/scenarios { CommandResult, main_host, remove_file, run_command, write_file }
 import ./main
-import ./scene { copy_of, damage, listing, set_up_district, visit }
+import ./scene { copy_of, damage, files_in, listing, set_up_district, visit }
 
 with scenarios
 
@@ -99,5 +100,84 @@ test "a status needs a station" {
       exit_code: 2,
       stderr: "courier: \"bag\" isn't a station. Set it up with `courier init`\n",
     }
+  })
+}
+
+// Leaves the office with an arrival of each kind still to come, and all of them in the bag.
+fn send_homework() {
+  write_file("chaska/office/update", "old")
+  for station in ["chaska", "office"] { _ = visit(station) }
+  for name in ["twice", "math"] { write_file("chaska/office/{name}", "first") }
+  _ = visit("chaska", "--space 0")
+  remove_file("chaska/office/math")
+  for name in ["update", "same", "conflict", "twice", "math/sums"] {
+    write_file("chaska/office/{name}", "by Chaska")
+  }
+
+  write_file("office/chaska/same", "by Chaska")
+  write_file("office/chaska/conflict", "mine")
+  _ = visit("chaska", "--space 0")
+  for station in ["office", "chaska"] { _ = visit(station) }
+}
+
+// The status's first line, going by a visit to an empty folder.
+fn line_from_a_visit() -> Text {
+  write_file("empty/label", "")
+  report = run_command("visit office empty").stdout
+  owed = count_after(report, "Owed to chaska, until it confirms (")
+  size = copy_of("office/.courier/partners/chaska/queue").sum(file => file.1.size)
+  "chaska: {owed} owed ({size} bytes), {count_after(report, "to come from chaska (")} still to come"
+}
+
+fn count_after(report: Str, heading: Str) -> Text {
+  rest = report.cut_text(heading).1 else return "0"
+  copy rest.cut(')').0
+}
+
+type Meddling = nothing | edits | reverts | opens | removes | decay
+
+// Returns the files that are left open for writing.
+fn meddle(meddling: Meddling) -> List<io.File> {
+  top: Path = "."
+  var opened = List<io.File>()
+  for path in files_in("office/chaska") + files_in("office/earlier_versions") {
+    match meddling {
+      :edits => write_file(path, "edited since then")
+      :reverts => write_file(path, "old")
+      :opens => opened.push(io.open_to_write(top.inside(path) else panic("it's below")))
+      :removes => remove_file(path)
+      :nothing | :decay => {}
+    }
+  }
+
+  if meddling is :decay {
+    for path in files_in("office/.courier/partners/chaska/incoming") { write_file(path, "?") }
+  }
+
+  opened
+}
+
+const last_operation = 900
+
+test "after a kill, the counts are those of a visit, whatever is done to the files since" {
+  meddling = each(Meddling.all)
+  set_time_limit(120s)
+  run_as_written()
+  with_district(() => {
+    send_homework()
+
+    // A move takes more operations than this, so a kill comes between any two.
+    operation = 6 * each(1..=last_operation / 6)
+    (_, killed) = sim.pause_at_file_operation(
+      operation,
+      1m,
+      () => run_command("visit office bag"),
+      _ => main_host().kill(),
+    )
+
+    expect killed is none or operation < last_operation
+    opened = meddle(meddling)
+    expect ask().stdout.lines()[0] == line_from_a_visit()
+    for file in take opened { file.close() }
   })
 }
