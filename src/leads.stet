@@ -98,9 +98,26 @@ pub fn Leads.begin_visit(edit self, found: Sighting, stamp: Id, partners: Size, 
     else (old @folders).last_where(folder => folder.could_be(found))
 
   // Only a trip moves anyone back in the line, and that goes by the route that the trip had.
-  spec has_traveled = known is some(was) and not was.left.matches(found.survey)
-  claim Line.end_trip.calls.size == if has_traveled { 1 } else { 0 }
-  claim before Line.end_trip(_, traveled) { known?.route == traveled }
+  claim @folders.last() is some(now)
+    and if known is some(was) {
+      now.line.order
+        == if was.left.matches(found.survey) {
+          lines.filled(was.line.order, partners)
+        } else {
+          lines.after_trip(lines.filled(was.line.order, partners), was.route)
+        }
+    } else {
+      now.line.order == lines.filled([next_lead(old @last_passed_to, partners)], partners)
+    }
+
+  // A route lasts while the folder is known. One that's blank or has other stamps gets none.
+  claim if new_route is some(given) {
+    @route() == given
+  } else if known is some(was) and was.is_known_in(found) {
+    @route() == was.route
+  } else if known is none or found.is_blank or not found.stamps.is_empty() {
+    @route() is :everyone
+  }
 
   // Any change of a folder's lead counts as passing one.
   claim @last_passed_to
@@ -155,7 +172,8 @@ fn Leads.recall(edit self, found: Sighting) -> Folder? {
 
 // Notes how the visit that has this `stamp` leaves the folder in hand.
 pub fn Leads.end_visit(edit self, last: Sighting, stamp: Id) {
-  // No lead moves, and no other folder's record changes.
+  // No lead, line or route changes, and no other folder's record does.
+  claim @folders.last()?.line == (old @folders).last()?.line and @route() == (old self).route()
   claim @current() == (old self).current() and @last_passed_to == old @last_passed_to
   claim identical(@folders[..@folders.size - 1], (old @folders)[..(old @folders).size - 1])
 

@@ -60,6 +60,11 @@ pub fn pack(
   // It goes by this folder's own lead.
   claim before line_up(_, _, first) { first == here.leads.current() }
 
+  // Only the partners on its route have parcels in line.
+  claim before line_up(lined_up, _, _) {
+    every candidate in lined_up { here.stops().has(candidate.pocket.to) }
+  }
+
   var waiting = List<Candidate>(), receipts = List<(Pocket, List<u8>)>()
   for at, link in links {
     pocket = Pocket { from: here.name, to: link.partner }

@@ -33,6 +33,16 @@ Profile is Bytes {
 
 // Fails unless each name is a partner's.
 pub fn Profile.route_to(self, named: [Text]) -> Route {
+  claim succeeds == every name in named {
+    any partner in @partners { partner == name }
+  }
+
+  claim if succeeds {
+    every at: Size {
+      result.has(at) == (at < @partners.size and named.has(@partners[at]))
+    }
+  }
+
   strangers = named.filter(name => not @partners.any(partner => partner == name))
   if not strangers.is_empty() { fail Refusal.not_partners(strangers) }
   var route = List<Size>()
@@ -167,6 +177,8 @@ pub fn Station.begin_visit(edit self, found: Sighting, stamp: Id, new_route: Rou
 pub fn Station.end_visit(self, last: Sighting, stamp: Id) {
   claim before Station.save(_, saved) {
     saved.leads.current() == @profile.leads.current()
+      and saved.leads.route() == @profile.leads.route()
+      and saved.leads.folders.last()?.line == @profile.leads.folders.last()?.line
       and saved.leads.last_passed_to == @profile.leads.last_passed_to
       and saved.partners == @profile.partners
   }
