@@ -34,8 +34,6 @@ pub fn Line.fill(edit self, partners: Size) {
   claim @order == filled(old @order, partners)
 
   for partner in 0..partners {
-    invariant @order == filled(old @order, partner)
-
     if @order.has(partner) { continue }
     place = if partner > 0 and @order.find(partner - 1) is some(at) { at + 1 } else { @order.size }
     @order.insert(place, partner)
@@ -91,8 +89,6 @@ pub proof fn no_partner_is_shut_out(partner: Size, order: [Size], trips: [Route]
   require trips.count(route => route.has(partner)) >= order.count(each => among.has(each))
   claim leads_one(partner, order, trips)
 
-  spec at = order.find(partner) else 0
-  prove order == order[..at] + [partner] + order[at + 1..]
   turn_comes(partner, order, trips, among)
 }
 
@@ -111,7 +107,6 @@ proof fn turn_comes(partner: Size, order: [Size], trips: [Route], among: Route) 
   claim leads_one(partner, order, trips)
 
   if trips.first() is some(route) and order.first_where(each => route.has(each)) != partner {
-    prove trips == [route] + trips[1..]
     moves_up(partner, order, route, among)
     turn_comes(partner, after_trip(order, route), trips[1..], among)
   }
@@ -129,18 +124,8 @@ proof fn moves_up(partner: Size, order: [Size], route: Route, among: Route) {
   at = order.find(partner) else 0
   if order.find_where(each => route.has(each)) is some(led) {
     if led < at {
-      prove next[at - 1] == partner
       prove next.find(partner) == at - 1
-      prove next[..at - 1] == order[..led] + order[led + 1..at]
-      prove order[..at] == order[..led] + [order[led]] + order[led + 1..at]
-      prove among.has(order[led])
       one_fewer(order[..led], order[led], order[led + 1..at], among)
-      prove ahead_of(partner, next, among) == next[..at - 1].count(each => among.has(each))
-      prove ahead_of(partner, order, among) == order[..at].count(each => among.has(each))
-    } else {
-      prove next[at] == partner
-      prove next.find(partner) == at
-      prove next[..at] == order[..at]
     }
   }
 }
