@@ -136,6 +136,7 @@ test "a route lasts until it's replaced or removed, and gains no partner" {
     write_file("office/calca/lesson", "")
     expect route() == "chaska, pisac, lares" and parcels_in("bag").is_empty()
     expect route("--to calca") == "calca" and route() == "calca"
+    expect route("--to pisac --to lares") == "lares"
     expect route("--to-all") is none and route() is none
     expect visit("chaska").starts_with("This folder goes to office.\n\n")
   })
@@ -197,6 +198,19 @@ test "a change of route that changes the lead passes one" {
     expect leader("--to chaska,lares") == "lares"
     restore("spare", [])
     expect leader(folder: "spare") == "pisac"
+  })
+}
+
+test "a folder that's emptied weekly loses its line, which can shut a school out" {
+  with_district(() => {
+    write_lessons(6)
+    is_emptied = each(false, true)
+    for week in 0..12 {
+      if is_emptied { restore("bag", []) }
+      _ = visit(leader(if week % 2 == 0 { "--to lares" } else { "--to chaska,pisac" }))
+    }
+
+    expect files_in("pisac/office").size == if is_emptied { 0 } else { 3 }
   })
 }
 

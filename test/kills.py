@@ -53,6 +53,7 @@ collected = {}
 
 
 def collect():
+    assert run("status", "office").startswith("chaska: 0 owed (0 bytes), ")
     for name, contents in files_in("office/chaska").items():
         assert name not in collected, f"{name} arrived twice"
         assert contents == homework[name], f"{name} arrived damaged"
