@@ -33,9 +33,26 @@ Owed to office, until it confirms (1):
 - `courier add district lares` adds a partner.
 - `courier visit district stick --space 500M` packs no more than that. Homework that's larger than
   about half the folder may need it at the office, to keep room.
+- `courier visit district stick --to chaska,lares` gives this folder a route, and `--to-all` removes
+  it.
+- `courier status district` says who is waiting, and needs no folder.
 - A visit exits with 0, with 1 if it met problems, or with 2 if it couldn't start. After any
   trouble, just visit again. The courier's folder never has the only copy of queued work, so it may
   be emptied or replaced.
+
+**A folder that has a route** only gets parcels for the partners on it. Those for the others are
+taken out, stay queued, and are listed as `left behind: not on this route`. For every partner,
+changes are still queued, mail is taken in and receipts travel. The report begins with the route, as
+in `This folder goes to chaska, lares.` The station remembers it for as long as it knows the folder,
+or until another `--to` replaces it. A new, emptied or older folder has none, and goes to all
+partners. A partner that's added later joins no route. You can correct a route before the courier
+leaves, at no cost to anyone's turn.
+
+**The status** has a line for each partner, such as `chaska: 2 owed (1,006 bytes), 0 still to come`.
+The counts are those that a visit to an empty folder would list now, given room in the home, so they
+include new and changed files. It queues nothing, and changes nothing. Damaged records and files
+that couldn't be queued are listed afterwards as problems. It exits, and waits for another visit, as
+a visit does.
 
 **When both sides change a file,** each keeps its own, and gets the other's beside it, as in
 `marks (from office, parcel 2).csv`. To settle it, one side moves the other's copy over its own.
@@ -60,45 +77,55 @@ folder anyway uses up none of its partner's turns. That's one that is larger tha
 too large for the disk to hold as one file, or that can't be packed. It stays queued, and is
 reported.
 
-**Half the room is left for work that's still to come.** Without `--space`, a station that has two
-or more partners does that whenever its report lists any. Only the lead's own oldest parcel that can
-travel may take more than half, and then it goes alone. Whether a parcel can travel still goes by
-all the room.
+**Half the room is left for work that's still to come.** Without `--space`, a station does that
+whenever the folder goes to two or more partners, and its report lists any from one of them. Only
+the lead's own oldest parcel that can travel may take more than half, and then it goes alone.
+Whether a parcel can travel still goes by all the room. The rule has a limit: a school that has two
+partners leaves half of the office's half, which can keep its own homework out. It can use
+`--to office` to pack in all the room.
 
-**Each folder has its own lead, which passes once for each trip.** The partner that has the first
-turn *leads*. A station's first visit is led by its second partner, if it has two or more. It knows
-a folder by any receipt from its latest visit to it, whatever the path, and it forgets none.
-- A known folder keeps its lead if it's as that visit left it, with no partner having visited since.
-  So visit as often as you like before the courier leaves. New work takes its place in line, and
-  with the same work and room, the same parcels stay in the folder.
-- Otherwise its lead passes to the next partner, in the order that they were added. That's so even
-  if a partner has visited with nothing to take or to say.
-- Any other folder (new, emptied, or an older copy) is led by the partner after the one that any
-  lead last passed to. That counts as passing a lead too.
+**Each folder has its own line of partners, which moves once for each trip.** The first in line
+that's on the route *leads*: it has the first turn, and the others follow in the order that they
+were added. A station knows a folder by any receipt from its latest visit to it, whatever the path,
+and it forgets none.
+- A known folder keeps its line if it's as that visit left it, with no partner having visited since,
+  even if you change the route. So visit as often as you like before the courier leaves. New work
+  takes its turn, and with the same work, route and room, the same parcels stay in the folder.
+- Otherwise the partner that led that trip moves to the back. That's so even if a partner has
+  visited with nothing to take or to say.
+- Any other folder (new, emptied, or an older copy) starts its line with the partner after the one
+  that any lead last passed to, and goes round in the order added. A station's first line starts
+  with its second partner, if it has two or more. A new folder's lead counts as passing one, and so
+  does any change of a folder's lead.
+- An added partner joins each line just behind the one that was added before it.
 
 A station goes by a random stamp that each visit leaves on its receipts, and by the names of its own
 parcels. That has limits:
 - An emptied folder loses its own lead. So with two schools, two sticks that are emptied weekly each
   get the same lead every week, and can shut both out when space is short. Leave the receipts in.
+- It loses its route and its line too, and giving the route again doesn't bring the line back. One
+  stick that's emptied weekly, and goes `--to lares` and `--to chaska,pisac` in turn, is never led
+  by pisac.
 - A trip that reached no partner looks like no trip. So does a partner's visit that took nothing and
   couldn't write a receipt, or whose receipt can't be read.
 - An exact copy is taken for the folder itself. Once you've visited one, the other is an older copy.
 - Other files, other stations' mail to each other and damage inside a parcel aren't signs of a trip.
 - A visit that's cut off costs no turn. After it, only a change in the others' receipts is a sign of
   a trip. It may have left no receipt, so the next folder that has none of yours, and looks as that
-  one could, gets the same lead.
+  one could, gets the same lead. If both have your subfolders in them, it gets the same route too.
 - If your own receipts can't be read, a folder gets the lead of the last one that had the same
-  receipts from others. If there's none, it counts as new.
+  receipts from others. If there's none, it counts as new. Either way it can lose its route, as it
+  does if the visit reports that it couldn't save the home's records. Check the report's first line.
 - After an upgrade from a program that had one lead, only the last folder is known, and only while
   it's as it was left. If that program had no stamps, none is. Partners may go on using an older
-  program, but it can't open a home that this one has written to.
+  program, but it can't open a home that this one has written to, and calls it damaged.
 
 ## How it works
 A parcel is one version of one file, with checksums and a list of the versions that it was made
 from. That list is what makes it newer. At every visit, a station packs again all that's not yet
 confirmed, and a receipt for all that it has ever saved. src/visit.stet has the steps of a visit,
 src/bag.stet the folder's layout, src/survey.stet the signs of a trip, src/leads.stet how folders
-are told apart, and src/unpacking.stet the reason why a kill is safe.
+are told apart, src/lines.stet who leads, and src/unpacking.stet the reason why a kill is safe.
 
 ## What's proved, and what's tested
 The numbers are those of the rules in NOTES.md. Each item says what's proved for every input, and
@@ -152,17 +179,28 @@ then where that proof stops. That page also gives the cases in which a rule is k
   takes a folder that looks just the same for one, nor one where its own visit, whole or cut off,
   changed only its own mail and the unstamped receipts. Reading the folder, and that a visit changes
   no more than that, are only tested.
-- A known folder's lead moves on by one at a visit that follows a trip, and at no other time. A
-  visit to a folder that has none of its stamps changes neither its lead nor the stamps that it's
-  known by. So while the partners stay the same, and no exact copy is visited, each of N partners
-  leads one of any N trips in a row of that folder. That the stamps reach the folder, that a folder
-  without any is guessed right, and that the leads are still there at the next run are only tested.
+- At a visit that follows a trip, the partner that led it moves to the back of that folder's line,
+  and nobody is moved there at any other time. A visit to a folder that has none of its stamps
+  changes neither its line, nor its route, nor the stamps that it's known by. So while the partners
+  stay the same, and no exact copy is visited, each of N partners leads one of any N trips of that
+  folder that have it on the route. While the route stays the same, N is the number on it. Without
+  routes, the lead passes in the order added. That the stamps reach the folder, that a folder
+  without any is guessed right, and that the lines and routes are still there at the next run are
+  only tested.
 - The lead's oldest parcel is first in line, and is chosen if it fits all the room by itself. The
   parcels that are chosen fit in the share of the room that's used, and one is passed over only if
   it doesn't fit there beside those ahead of it. While half is left, they come to no more than half,
   or else to just the size of the lead's oldest (10). Deciding to leave half, measuring the room,
   leaving out the parcels that can't travel, and the loop that joins these steps and writes the
   parcels are only tested.
+
+**A folder keeps its route.** A route is accepted just if every name is a partner's, and has just
+those partners. A folder that's known by a stamp keeps its route unless it's given another, and one
+that's blank or has only other stamps has none. Only the partners on the route have parcels lined
+up for packing. Finding those partners' names, and taking the others' parcels out, are only tested.
+
+**The status changes nothing (11).** It opens and locks the home, and makes no other file call but
+those that read. Its counts are only tested.
 
 **Half a file isn't queued.** The step that copies a new or changed file first asks the system
 whether it's open for writing, and makes no copy if it's told so. The report's line, and that a
@@ -188,6 +226,9 @@ Only tested:
 - Rules 8 and 9 from end to end. src/fairness.tests draws mixed work for up to three schools, and
   src/districts.tests draws trips for up to eight, and runs a term for seventeen. src/turns.tests
   and src/sticks.tests cut visits off, and test/term.py runs the built program with up to six.
+- Routes from end to end. src/districts.tests draws changing routes, and compares the leads with a
+  plain model's. src/routes.tests cuts off visits that change one.
+- That the status has the counts of a visit, even after a kill (src/status.tests).
 - That homework gets past the lessons for closed schools (10, src/homework.tests).
 - The wording of the report.
 
