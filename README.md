@@ -195,9 +195,10 @@ then where that proof stops. That page also gives the cases in which a rule is k
   parcels are only tested.
 
 **A folder keeps its route.** A route is accepted just if every name is a partner's, and has just
-those partners. A folder that's known by a stamp keeps its route unless it's given another, and one
+those partners. Unless it's given one, a folder that's known by a stamp keeps its route, and one
 that's blank or has only other stamps has none. Only the partners on the route have parcels lined
-up for packing. Finding those partners' names, and taking the others' parcels out, are only tested.
+up for packing. Reading the options, finding those partners' names, and taking the others' parcels
+out are only tested.
 
 **The status changes nothing (11).** It opens and locks the home, and makes no other file call but
 those that read. Its counts are only tested.
