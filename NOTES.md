@@ -1,9 +1,14 @@
 # Notes
 
 ## Open questions about the spec
-- **Should the turns after the lead's follow the folder's line?** The line only says who leads, so
-  the others on the route still follow it in the order that they were added. The two orders can
-  differ once a folder has had a route. Rule 8 holds either way.
+- **Should urgent work pass the lead's oldest parcel too?** It doesn't, since rule 8 rests on that
+  parcel. Otherwise urgent work that keeps coming, or that's for a school that's never reached,
+  would shut the other schools out for good. The cost is that an urgent parcel waits whenever it
+  doesn't fit beside that one. With room for one lesson, and a lead that always has an older one, it
+  still waits for the backlog. To change that, rule 8 would need an exception.
+- **Should urgent work cut into the half that's left free?** It doesn't, or a closed school's urgent
+  work could keep out another's homework (rule 10). So while half is left, an urgent parcel that's
+  larger than half waits until it's the lead's oldest, unless the visit has `--space`.
 
 ## Rules that must always hold
 1. My work stays queued until its recipient confirms that it's safely saved, and nobody confirms
@@ -25,6 +30,9 @@
     easily in half the folder. The limit is a school that has two partners: it leaves half of the
     office's half, so its homework may need `--to office`.
 11. Asking for the status changes none of my files, and nothing that a later visit does or reports.
+12. With no urgent work queued, or with room for everything, urgency changes nothing that a visit
+    packs or reports, even the order of its problems.
+13. An urgent parcel never travels off the folder's route, or beyond `--space`.
 
 ## Other rules that a user would notice
 - The courier is trusted. Parcels have checksums, but are neither signed nor encrypted, so whoever
@@ -72,7 +80,11 @@
   waits until it can.
 - Adding a partner doesn't move a lead. If the partner that leads has nothing to travel, or its
   records are damaged, the next on the route goes first, and keeps its place in the line. Going
-  first that way doesn't let it take more than half.
+  first that way doesn't let it take more than half, or pass urgent work.
+- The lead's oldest parcel is the oldest of either kind that can travel, and it uses the lead's
+  first turn among its own kind. So if it's urgent, no ordinary parcel goes ahead of urgent work.
+- Urgency only decides what's packed. Files are numbered, queued and unpacked in the usual order,
+  even in a home that's nearly full.
 - A new folder's lead passes to the first in its line that's on the route. A visit that leaves a
   known folder with the same lead passes none, even after a trip, as on a route of one school.
 - If a receipt that can't be read hides a trip, and that visit's new route changes the lead, that
