@@ -1,8 +1,8 @@
 // What travels first when space is short.
 
-// A parcel's place in line: its position among its partner's parcels that can travel, and then that
-// partner's turn. So partners take turns, each with its oldest parcel first. A different partner
-// leads on each trip, so that every partner's oldest parcel gets the first pick of the room.
+// A parcel's place among those of its kind, urgent or ordinary: its position among its partner's
+// that can travel, and then that partner's turn. So partners take turns, each with its oldest
+// first. A different partner leads on each trip, so that every partner gets the first pick.
 pub fn place_in_line(position: Size, partner: Size, partners: Size, lead: Size) -> (Int, Int) {
   require partner < partners
 

@@ -24,6 +24,9 @@ fn is_work_path(path: Str) -> Bool {
 // Hidden files belong to editors and other programs, and don't travel.
 pub fn is_hidden(path: Str) -> Bool { path.starts_with(".") or path.contains("/.") }
 
+// When space is short, urgent work skips the backlog.
+pub fn is_urgent(path: Str) -> Bool { path.starts_with("urgent/") }
+
 pub fn file_name(path: WorkPath) -> WorkPath {
   (first, last) = path.cut_last('/')
   last else first
@@ -64,6 +67,8 @@ expect not is_station_name(each("", "Chaska", "a/b", "..", "a_b"))
 expect is_work_path(each("a", "matemáticas/semana 1.odt", "a..b"))
 expect not is_work_path(each("", "/a", "a/", "a//b", "../a", "a/../b", "a/.ssh/b", "a\0"))
 expect not is_work_path("a".repeat(256))
+expect is_urgent(each("urgent/exam.txt", "urgent/june/roof.txt"))
+expect not is_urgent(each("Urgent/a.txt", "math/urgent/a.txt", "urgent.txt", "urgent", "urgente/a"))
 
 // These are one byte, two, four, and a byte that isn't UTF-8, which takes four in a Text.
 type Letter = plain | dot | accented | emoji | latin

@@ -18,6 +18,7 @@ type Candidate { link: Size, pocket: Pocket, parcel: Parcel, size: Size }
 
 fn Candidate.id(self) -> Id { @parcel.version.id }
 fn Candidate.path(self) -> Text { @pocket.parcel_file(@parcel) }
+fn Candidate.is_urgent(self) -> Bool { names.is_urgent(@parcel.path) }
 
 // A parcel can travel if it fits in `room`, even while half of that is left for the partners' work.
 type Allowance { room: Size, leaves_half: Bool, leader: StationName }
@@ -141,11 +142,31 @@ spec fn is_for(candidate: Candidate, here: Profile, partner: Int) -> Bool {
   here.partners.find(candidate.pocket.to) == partner
 }
 
-// `waiting` has each partner's parcels oldest first.
+// Urgent parcels take their turns, and then ordinary ones take theirs. `waiting` has each partner's
+// parcels oldest first.
 fn line_up(waiting: [Candidate], here: Profile, lead: Size) -> List<Candidate> {
   claim is_permutation(result, waiting)
 
   // The oldest parcel of the partner that leads is first in line.
+  claim if waiting.first_where(each => is_for(each, here, lead)) is some(oldest) {
+    result.first() == oldest
+  }
+
+  var line = take_turns(waiting.filter(each => each.is_urgent()), here, lead)
+  line.append(take_turns(waiting.filter(each => not each.is_urgent()), here, lead))
+
+  // If urgent work could pass this one too, it could shut a partner out for good.
+  if waiting.first_where(each => here.partners.find(each.pocket.to) == lead) is some(oldest) {
+    first = line.remove(line.find(oldest) else panic("each parcel is in line"))
+    line.insert(0, first)
+  }
+
+  line
+}
+
+// Partners take turns from the lead, each with its parcels in the order that they're `waiting`.
+fn take_turns(waiting: [Candidate], here: Profile, lead: Size) -> List<Candidate> {
+  claim is_permutation(result, waiting)
   claim if waiting.first_where(each => is_for(each, here, lead)) is some(oldest) {
     result.first() == oldest
   }
