@@ -120,7 +120,9 @@ pub fn pack(
   loop {
     var dropped = find_stuck(carried, links, line, allowance.share(line), edit examined)
     if dropped.is_empty() {
-      dropped = pack_all(carried, links, chosen, headroom, edit outcomes, edit problems)
+      var troubles = Troubles()
+      dropped = pack_all(carried, links, chosen, headroom, edit outcomes, edit troubles)
+      problems.append(in_report_order(troubles, waiting, here, lead))
     }
 
     if dropped.is_empty() { break }
@@ -296,6 +298,20 @@ fn has_sound_copy(link: Link, parcel: Parcel) -> Bool {
   })
 }
 
+// The problems that were met in packing each parcel, for those that had any.
+type Troubles = Map<Id, List<Text>>
+
+// Problems are reported by the partners' turns, as if nothing were urgent.
+fn in_report_order(
+  troubles: Troubles,
+  waiting: [Candidate],
+  here: Profile,
+  lead: Size,
+) -> List<Text> {
+  if troubles.is_empty() { return [] }
+  take_turns(waiting, here, lead).flat_map(candidate => troubles.get(candidate.id()) else [])
+}
+
 // Returns the parcels that couldn't be packed after all. If there are any, it may stop early.
 fn pack_all(
   carried: Bag,
@@ -303,11 +319,12 @@ fn pack_all(
   chosen: [Candidate],
   headroom: Size,
   edit outcomes: Map<Id, Outcome>,
-  edit problems: List<Text>,
+  edit troubles: Troubles,
 ) -> Set<Id> {
   var dropped = Set<Id>(), has_cleared = false, is_out_of_turn = false
   for at, candidate in chosen {
     link = links[candidate.link]
+    var problems = List<Text>()
     var outcome = if outcomes.get(candidate.id()) == :packed {
       Outcome.packed
     } else {
@@ -323,6 +340,7 @@ fn pack_all(
     }
 
     outcomes[candidate.id()] = outcome
+    if not problems.is_empty() { troubles[candidate.id()] = problems }
     if outcome is :packed {
       // A drop changes the line, so a parcel that's packed after one may have jumped ahead.
       is_out_of_turn = not dropped.is_empty()

@@ -1,7 +1,7 @@
 // Work below `urgent/`, which skips the backlog when space is short.
-import server/scenarios { CommandResult, read_file, run_command, write_file }
+import server/scenarios { CommandResult, read_file, remove_file, run_command, write_file }
 import ./main
-import ./scene { files_in, parcels_in, set_up_district, visit }
+import ./scene { damage, files_in, parcels_in, set_up_district, visit }
 
 with scenarios
 
@@ -75,6 +75,27 @@ test "urgent work for a school that's never reached doesn't shut another out" {
       _ = visit("chaska")
       expect files_in("chaska/office").size == trip / 2
     }
+  })
+}
+
+test "with room for everything, urgent work doesn't change the order of the problems" {
+  with_district(() => {
+    paths = ["pisac/a", "chaska/urgent/b", "pisac/urgent/c", "chaska/week", "pisac/year"]
+    for path in paths { write("office/{path}") }
+    _ = visit("office", "--space 0")
+    for path in paths { remove_file("office/{path}") }
+    for path in files_in("office/.courier") {
+      if path.contains("/queue/") { damage(path, 0) }
+    }
+
+    expect run_command("visit office bag").stdout.cut_text("Problems (5):\n").1 == """
+        Couldn't pack #1 a for pisac: its queued copy is damaged.
+        Couldn't pack #1 urgent/b for chaska: its queued copy is damaged.
+        Couldn't pack #2 urgent/c for pisac: its queued copy is damaged.
+        Couldn't pack #2 week for chaska: its queued copy is damaged.
+        Couldn't pack #3 year for pisac: its queued copy is damaged.
+
+      """
   })
 }
 
