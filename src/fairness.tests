@@ -31,6 +31,11 @@ table Work     | units: Size | can_travel: Bool {
   spoiled_book | 4           | false
 }
 
+table Kind | folder: Str {
+  ordinary | ""
+  urgent   | "urgent/"
+}
+
 // Returns the report. The simulated machine has one disk, so its limit is lifted for a visit that
 // only queues. With no `space`, the disk says that it has the usual room.
 fn run_office_visit(space: Size?) -> Text {
@@ -85,6 +90,7 @@ type District {
   partners: List<School> = [:chaska, :pisac],
   works: Map<Text, Work> = Map(),  // by file name
   leads: Map<Int, Size> = Map(),   // by the office's latest visit to each folder
+  owed: List<Text> = [],           // as the office's latest report lists it
   last_passed_to: Size = 0,
   visits: Int = 0,
   past: Past = Past {},  // the bag's
@@ -102,9 +108,9 @@ fn District.add_lares(edit self) {
   @partners.push_unique(:lares)
 }
 
-// Names sort in the order that they were made.
-fn District.write(edit self, school: School, work: Work) {
-  name = "{@works.size.zero_pad(3)}-{school.name}-{work.name}"
+// Names of one kind sort in the order that they were made.
+fn District.write(edit self, school: School, work: Work, kind: Kind = :ordinary) {
+  name = "{kind.folder}{@works.size.zero_pad(3)}-{school.name}-{work.name}"
   contents = name.pad_end(work.units * unit)
   write_file("office/{school.name}/{name}", contents)
   @works[name] = work
@@ -117,24 +123,34 @@ fn District.write(edit self, school: School, work: Work) {
   }
 }
 
+fn in_turns(files: [Text], schools: [School]) -> List<Text> {
+  var queues = schools.map(school => files.filter(name => name.contains(school.name)))
+  var line = List<Text>()
+  while queues.any(queue => not queue.is_empty()) {
+    for edit queue in queues {
+      if not queue.is_empty() { line.push(queue.remove(0)) }
+    }
+  }
+
+  line
+}
+
 // Returns the files that should travel.
 fn District.load(self, owed: [Text], lead: Size, units: Size, leaves_half: Bool) -> List<Text> {
   schools = @partners[lead..] + @partners[..lead]
   able = owed.filter(name => @works[name].can_travel)
-  var queues = schools.map(school => able.filter(name => name.contains(school.name)))
-  if leaves_half and queues[0].first() is some(oldest) and 2 * @works[oldest].units > units {
-    return [oldest]
+  var line = in_turns(able.filter(name => name.contains("/")), schools)
+    + in_turns(able.filter(name => not name.contains("/")), schools)
+  if able.first_where(name => name.contains(schools[0].name)) is some(oldest) {
+    if leaves_half and 2 * @works[oldest].units > units { return [oldest] }
+    line = [oldest] + line.filter(name => name != oldest)
   }
 
   var packed = List<Text>(), left: Int = if leaves_half { units / 2 } else { units }
-  while queues.any(queue => not queue.is_empty()) {
-    for edit queue in queues {
-      if queue.is_empty() { continue }
-      name = queue.remove(0)
-      if @works[name].units > left { continue }
-      left -= @works[name].units
-      packed.push(name)
-    }
+  for name in line {
+    if @works[name].units > left { continue }
+    left -= @works[name].units
+    packed.push(name)
   }
 
   packed.sorted()
@@ -154,10 +170,11 @@ fn District.visit_office(edit self, space: Size? = room) {
   @past = Past { left_by: @visits }
 
   lines = run_office_visit(space).lines().map(line => copy line)
-  owed = @works.keys().filter(name => lines.any(line => line.contains("{name} (")))
-  packed = owed.filter(name => lines.any(line => line.ends_with("{name} (in the folder)")))
+  written = @works.keys()
+  @owed = lines.flat_map(line => written.filter(name => line.contains(" {name} (")))
+  packed = @owed.filter(name => lines.any(line => line.ends_with("{name} (in the folder)")))
   leaves_half = space is none and lines.any(line => line.starts_with("Still to come"))
-  expect packed == @load(owed, lead, space else room, leaves_half)
+  expect packed.sorted() == @load(@owed, lead, space else room, leaves_half)
   expect parcels_in("bag").size == packed.size
 }
 
@@ -167,7 +184,7 @@ fn District.visit_school(edit self, school: School) {
 }
 
 type Step =
-  | write(School, Work)
+  | write(School, Work, Kind)
   | visit_office
   | visit_school(School)
   | empty_the_folder
@@ -177,7 +194,7 @@ type Step =
 
 fn District.take_step(edit self, step: Step) {
   match step {
-    :write(school, work) => if @partners.has(school) { @write(school, work) }
+    :write(school, work, kind) => if @partners.has(school) { @write(school, work, kind) }
     :visit_office => @visit_office()
     :visit_school(school) => @visit_school(school)
     :empty_the_folder => {
@@ -236,10 +253,10 @@ test "each folder is led as the rule says" (moves: Moves) {
   })
 }
 
-type Backlog = List<(School, Work)> where it.size <= 9
+type Backlog = List<(School, Work, Kind)> where it.size <= 9
 type Visits = Int where 1 <= it <= 4
 
-type Queues = List<(School, Work)> where 6 <= it.size <= 14
+type Queues = List<(School, Work, Kind)> where 6 <= it.size <= 14
 
 // Longer queues than most histories have, with each partner leading once.
 test "a parcel that can't travel changes nothing for the others" (queued: Queues) {
@@ -247,7 +264,7 @@ test "a parcel that can't travel changes nothing for the others" (queued: Queues
   scenarios.run(main.main, autostart: false, () => {
     var district = District.new()
     district.add_lares()
-    for (school, work) in queued { district.write(school, work) }
+    for (school, work, kind) in queued { district.write(school, work, kind) }
     for _ in School.all {
       district.take_step(:empty_the_folder)
       for _ in 0..2 { district.visit_office() }
@@ -260,7 +277,7 @@ test "without --space, half the room is left for what's still to come" (queued: 
   scenarios.run(main.main, autostart: false, () => {
     var district = District.new()
     district.add_lares()
-    for (school, work) in queued { district.write(school, work) }
+    for (school, work, kind) in queued { district.write(school, work, kind) }
     district.visit_office(0)
     district.visit_office(none)
     write_file("chaska/office/homework", "")
@@ -284,7 +301,7 @@ test "a school that's reached waits three trips at most for its oldest parcel" (
   scenarios.run(main.main, autostart: false, () => {
     var district = District.new()
     district.add_lares()
-    for (school, work) in backlog { district.write(school, work) }
+    for (school, work, kind) in backlog { district.write(school, work, kind) }
     for school in School.all {
       for _ in 0..2 { district.write(school, :book) }
     }
@@ -314,7 +331,7 @@ test "a school that's reached waits three trips at most for its oldest parcel" (
 
 fn District.oldest_to_come(self, school: School) -> Text? {
   arrived = files_in("{school.name}/office")
-  @works.keys()
+  @owed
     .filter(name => name.contains(school.name) and not arrived.any(path => path.ends_with(name)))
     .first_where(name => @works[name].can_travel)
 }

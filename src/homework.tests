@@ -102,6 +102,20 @@ test "the room that a corrected route frees is used at that same visit" {
   })
 }
 
+test "urgent work comes first in the station's half, but stays out of the other" {
+  with_district(() => {
+    announce("chaska/office/homework")
+    write_file("office/pisac/urgent/book", kilobytes(120))
+    write_file("office/pisac/urgent/exam", kilobytes(10))
+    write_file("office/chaska/lesson", kilobytes(10))
+    expect lessons_packed("office", "pisac") == 8
+    report = visit_stick("office", 200_000)
+    expect report.contains("urgent/book (left behind: no room")
+    expect report.contains("urgent/exam (in the folder)")
+    expect visit_stick("office", 200_000, "--space 1G").contains("urgent/book (in the folder)")
+  })
+}
+
 // For a stick of 100,000 bytes.
 table Batch | count: Size | size: Size {
   notes     | 200         | 1  // Their blocks fill the stick, though their bytes don't.
@@ -112,7 +126,8 @@ table Batch | count: Size | size: Size {
 }
 
 type School = chaska | pisac | lares
-type Backlog = List<(School, Batch)> where 1 <= it.size <= 3
+type IsUrgent = Bool
+type Backlog = List<(School, Batch, IsUrgent)> where 1 <= it.size <= 3
 type HomeworkSize = Int where 10_000 <= it <= 35_000
 
 // The harm, whatever the rule is. One trip tells the office of the homework.
@@ -123,9 +138,10 @@ test "homework that fits easily in half the stick arrives, whatever waits for cl
   set_time_limit(120s)
   with_district(() => {
     expect run_command("add office lares").exit_code == 0
-    for at, (school, batch) in backlog {
+    for at, (school, batch, is_urgent) in backlog {
+      folder = if is_urgent { "urgent/" } else { "" }
       for number in 0..batch.count {
-        write_file("office/{school.name}/{at}-{number}", "x".repeat(batch.size))
+        write_file("office/{school.name}/{folder}{at}-{number}", "x".repeat(batch.size))
       }
     }
 

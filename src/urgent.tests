@@ -1,5 +1,7 @@
 // Work below `urgent/`, which skips the backlog when space is short.
-import server/scenarios { CommandResult, read_file, remove_file, run_command, write_file }
+import server/scenarios {
+  CommandResult, main_host, read_file, read_file_bytes, remove_file, run_command, write_file,
+}
 import ./main
 import ./scene { damage, files_in, parcels_in, set_up_district, visit }
 
@@ -14,6 +16,15 @@ fn with_district(story: fn()) {
 }
 
 fn write(path: Str, size: Size = 1000) { write_file(path, path.pad_end(size)) }
+
+// Leaves a file that the office has queued with no sound copy.
+fn spoil(path: Str) {
+  for queued in files_in("office/.courier") {
+    if read_file_bytes(queued) == read_file_bytes(path) { damage(queued, 0) }
+  }
+
+  remove_file(path)
+}
 
 // The option for this many files of the usual size, up to five, with their labels.
 fn room_for(count: Size) -> Text { "--space {count * 1000 + 900}" }
@@ -78,16 +89,49 @@ test "urgent work for a school that's never reached doesn't shut another out" {
   })
 }
 
+test "urgent work that keeps coming doesn't hold up its own school's lessons for good" {
+  with_district(() => {
+    for number in 0..3 { write("office/chaska/{number}") }
+    for week in 0..3 {
+      for name in ["a", "b"] { write("office/chaska/urgent/{week}{name}") }
+      _ = visit("office", "{room_for(2)} --to chaska")
+      _ = visit("chaska")
+      expect read_file("chaska/office/{week}") is not none
+      expect files_in("chaska/office/urgent").size == week + 1
+    }
+  })
+}
+
+test "an urgent parcel that can't travel uses up no urgent turn" {
+  with_district(() => {
+    write("office/pisac/lesson")
+    write("office/pisac/urgent/a", each(1000, 2000, 9000))
+    write("office/pisac/urgent/b")
+    write("office/chaska/urgent/c")
+    _ = visit("office", "--space 0")
+    spoil("office/pisac/urgent/a")
+    report = run_command("visit office bag {room_for(2)}").stdout
+    expect report.contains("urgent/b (in the folder)") and parcels_in("bag").size == 2
+  })
+}
+
+test "on a disk that holds less than it says, a lesson that's there gives way to urgent work" {
+  with_district(() => {
+    write("office/chaska/lesson", 100_000)
+    write("office/chaska/urgent/exam", 110_000)
+    expect packed("--space 105000") == ["lesson"]
+    main_host().edit_disk((edit disk) => disk.free_bytes = 50_000)
+    Disk.free_space.answer_next(:ok(200_000))
+    expect packed("") == ["urgent/exam"]
+  })
+}
+
 test "with room for everything, urgent work doesn't change the order of the problems" {
   with_district(() => {
     paths = ["pisac/a", "chaska/urgent/b", "pisac/urgent/c", "chaska/week", "pisac/year"]
     for path in paths { write("office/{path}") }
     _ = visit("office", "--space 0")
-    for path in paths { remove_file("office/{path}") }
-    for path in files_in("office/.courier") {
-      if path.contains("/queue/") { damage(path, 0) }
-    }
-
+    for path in paths { spoil("office/{path}") }
     expect run_command("visit office bag").stdout.cut_text("Problems (5):\n").1 == """
         Couldn't pack #1 a for pisac: its queued copy is damaged.
         Couldn't pack #1 urgent/b for chaska: its queued copy is damaged.
