@@ -66,6 +66,15 @@ pub fn pack(
     every candidate in lined_up { here.stops().has(candidate.pocket.to) }
   }
 
+  // However urgent it is, nothing is written for a partner that's off the route, or beyond `space`.
+  claim before pack_all(_, _, written, _, _, _) {
+    every candidate in written { here.stops().has(candidate.pocket.to) }
+  }
+
+  claim before pack_all(_, _, written, _, _, _) {
+    if space is some(limit) { written.sum(each => each.size) <= limit }
+  }
+
   var waiting = List<Candidate>(), receipts = List<(Pocket, List<u8>)>()
   for at, link in links {
     pocket = Pocket { from: here.name, to: link.partner }
@@ -118,6 +127,9 @@ pub fn pack(
   // A parcel that can't travel gives its turn, and its share of the room, to those behind it.
   var examined = Set<Id>()
   loop {
+    invariant every candidate in waiting { stops.has(candidate.pocket.to) }
+    invariant every candidate in chosen { waiting.has(candidate) }
+
     var dropped = find_stuck(carried, links, line, allowance.share(line), edit examined)
     if dropped.is_empty() {
       var troubles = Troubles()
@@ -152,6 +164,20 @@ fn line_up(waiting: [Candidate], here: Profile, lead: Size) -> List<Candidate> {
   // The oldest parcel of the partner that leads is first in line.
   claim if waiting.first_where(each => is_for(each, here, lead)) is some(oldest) {
     result.first() == oldest
+  }
+
+  // That's the only ordinary parcel that's ever ahead of an urgent one.
+  claim every later in 0..result.size {
+    every at in 0..later {
+      if result[later].is_urgent() and not result[at].is_urgent() {
+        at == 0 and waiting.first_where(each => is_for(each, here, lead)) == result[at]
+      }
+    }
+  }
+
+  // Without urgent work, partners just take turns.
+  claim if every each in waiting { not each.is_urgent() } {
+    result == take_turns(waiting, here, lead)
   }
 
   var line = take_turns(waiting.filter(each => each.is_urgent()), here, lead)
@@ -236,6 +262,10 @@ fn make_room(
   claim if allowance.leaves_half and 2 * taken > allowance.room {
     line.first() is some(first) and first.pocket.to == allowance.leader and taken == first.size
   }
+
+  // Only parcels from the line are chosen, and they fit the room.
+  claim every each in result { line.has(each) }
+  claim if not allowance.leaves_half { taken <= allowance.room }
 
   sizes = line.map(candidate => candidate.size)
   choices = loading.choose(sizes, allowance.share(line))
