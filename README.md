@@ -33,6 +33,7 @@ Owed to office, until it confirms (1):
 - `courier add district lares` adds a partner.
 - `courier visit district stick --space 500M` packs no more than that. Homework that's larger than
   about half the folder may need it at the office, to keep room.
+- A file in `district/chaska/urgent/` skips the backlog when space is short.
 - `courier visit district stick --to chaska,lares` gives this folder a route, and `--to-all` removes
   it.
 - `courier status district` says who is waiting, and needs no folder.
@@ -76,6 +77,22 @@ first, and a parcel that doesn't fit lets smaller ones pass. A parcel that can't
 folder anyway uses up none of its partner's turns. That's one that is larger than all the room, or
 too large for the disk to hold as one file, or that can't be packed. It stays queued, and is
 reported.
+
+**Urgent work skips the backlog.** A file is urgent if it's anywhere below a folder named exactly
+`urgent` at the top of a shared folder, such as `district/chaska/urgent/exam.txt` or
+`school/office/urgent/june/roof.txt`. So `Urgent/a.txt`, `math/urgent/a.txt` and `urgent.txt` are
+ordinary. That's so at any station, and for parcels that are already queued. The file arrives under
+the same path, and a school needn't upgrade to receive it. When space is short, the room goes to:
+1. The lead's oldest parcel that can travel, urgent or not. Otherwise urgent work could shut a
+   school out for good.
+2. Urgent parcels. Partners take turns from the lead, each with its oldest first.
+3. Ordinary parcels, which take their own turns in the same way. Urgent ones use up none of those.
+
+So ordinary parcels stay behind to make room, even those for other partners, or those that are
+already in the folder. An urgent parcel that doesn't fit lets smaller ones pass, and stays queued.
+It never travels off the route or beyond `--space`, and the rule about half the room holds for it
+too. It waits whenever it doesn't fit beside the lead's oldest, so with room for just one lesson it
+may still wait for the backlog.
 
 **Half the room is left for work that's still to come.** Without `--space`, a station does that
 whenever the folder goes to two or more partners, and its report lists any from one of them. Only
@@ -200,6 +217,15 @@ that's blank or has only other stamps has none. Only the partners on the route h
 up for packing. Reading the options, finding those partners' names, and taking the others' parcels
 out are only tested.
 
+**Urgent work goes first, within the route and the space (12, 13).**
+- Lining parcels up loses none, and the only ordinary one that's ever ahead of an urgent one is the
+  lead's oldest. If none is urgent, the line is just the partners' turns. Telling which paths are
+  urgent, the order of the turns within each kind, and that urgency changes nothing when there's
+  room for everything are only tested.
+- The parcels that are handed over to be written, urgent or not, are all for partners on the route,
+  and their sizes come to no more than `--space`. Working out those sizes, and taking out the
+  parcels that an earlier visit packed, are only tested.
+
 **The status changes nothing (11).** It opens and locks the home, and makes no other file call but
 those that read. Its counts are only tested.
 
@@ -229,6 +255,8 @@ Only tested:
   and src/sticks.tests cut visits off, and test/term.py runs the built program with up to six.
 - Routes from end to end. src/districts.tests draws changing routes, and compares the leads with a
   plain model's. src/routes.tests cuts off visits that change one.
+- Urgent work from end to end (src/urgent.tests). src/fairness.tests and src/homework.tests draw it
+  too, to check that it shuts no school out, and keeps out no homework.
 - That the status has the counts of a visit, even after a kill (src/status.tests).
 - That homework gets past the lessons for closed schools (10, src/homework.tests).
 - The wording of the report.
