@@ -146,7 +146,8 @@ are told apart, src/lines.stet who leads, and src/unpacking.stet the reason why 
 
 ## What's proved, and what's tested
 The numbers are those of the rules in NOTES.md. Each item says what's proved for every input, and
-then where that proof stops. That page also gives the cases in which a rule is known to fall short.
+then where that proof stops. A heading names a rule, and only the parts under it are proved.
+NOTES.md and REVIEWS.md give the cases in which a rule is known to fall short.
 
 **Work stays queued until it's confirmed (1).**
 - A parcel leaves the ledger's queue only through a receipt that names it, whose checksum holds, and
@@ -158,7 +159,7 @@ then where that proof stops. That page also gives the cases in which a rule is k
   and a ledger that can't be read isn't taken for an empty one. That a saved ledger reads back the
   same is only tested.
 
-**Only sound work arrives, and nothing is written over (2, 3, 4).**
+**Only sound work arrives, and nothing is written over (2, 4).**
 - A parcel is counted as saved only after the step that puts it in place has renamed its copy to
   there, dropped it, or found it gone. That step renames nothing until the copy has been read again
   and found to have the parcel's checksum. If it drops the copy because you have the same bytes, it
@@ -191,47 +192,51 @@ then where that proof stops. That page also gives the cases in which a rule is k
   mail, it removes nothing outside that pocket. That packing leaves the others' mail alone is only
   tested.
 
-**Each partner gets its turn (8, 9),** however many there are.
-- A station that knows which stamps it left in the folder takes any new one for a trip. It never
-  takes a folder that looks just the same for one, nor one where its own visit, whole or cut off,
-  changed only its own mail and the unstamped receipts. Reading the folder, and that a visit changes
-  no more than that, are only tested.
-- At a visit that follows a trip, the partner that led it moves to the back of that folder's line,
-  and nobody is moved there at any other time. A visit to a folder that has none of its stamps
-  changes neither its line, nor its route, nor the stamps that it's known by. So while the partners
-  stay the same, and no exact copy is visited, each of N partners leads one of any N trips of that
-  folder that have it on the route. While the route stays the same, N is the number on it. Without
-  routes, the lead passes in the order added. That the stamps reach the folder, that a folder
-  without any is guessed right, and that the lines and routes are still there at the next run are
-  only tested.
-- The lead's oldest parcel is first in line, and is chosen if it fits all the room by itself. The
-  parcels that are chosen fit in the share of the room that's used, and one is passed over only if
-  it doesn't fit there beside those ahead of it. While half is left, they come to no more than half,
-  or else to just the size of the lead's oldest (10). Deciding to leave half, measuring the room,
-  leaving out the parcels that can't travel, and the loop that joins these steps and writes the
-  parcels are only tested.
+**Each partner gets its turn to lead (8, 9),** however many there are.
+- A partner's receipt with a new stamp always counts as a trip, unless that partner's receipt
+  couldn't be read at the last visit. A folder that looks just as it was left never does. Nor does
+  one in which the station's own visit, whole or cut off, changed only its own mail and the
+  unstamped receipts. Reading the folder, and that a visit changes no more than that, are only
+  tested.
+- After a trip, the partner that led it moves to the back of that folder's line. Nobody is moved
+  there at any other time. Visiting one folder doesn't change another's line, its route or the
+  stamps that it's known by, unless it holds one of those stamps, as a copy does.
+- So while the partners stay the same, and no exact copy is visited, each of N partners leads one of
+  any N trips of that folder that have it on the route. While the route stays the same, N is the
+  number on it. Without routes, the lead passes in the order added. That the stamps reach the
+  folder, that a folder without any is guessed right, and that the lines and routes are still there
+  at the next run are only tested.
 
 **A folder keeps its route.** A route is accepted just if every name is a partner's, and has just
 those partners. Unless it's given one, a folder that's known by a stamp keeps its route, and one
-that's blank or has only other stamps has none. Only the partners on the route have parcels lined
-up for packing. Reading the options, finding those partners' names, and taking the others' parcels
-out are only tested.
+that's blank or has only other stamps has none.
 
-**Urgent work goes first, within the route and the space (12, 13).**
-- Lining parcels up loses none, and the only ordinary one that's ever ahead of an urgent one is the
-  lead's oldest. If none is urgent, the line is just the partners' turns. Telling which paths are
-  urgent, the order of the turns within each kind, and that urgency changes nothing when there's
-  room for everything are only tested.
-- The parcels that are handed over to be written, urgent or not, are all for partners on the route,
-  and their sizes come to no more than `--space`. Working out those sizes, and taking out the
-  parcels that an earlier visit packed, are only tested.
+**What travels when space is short (8, 10, 13).** Packing lines the parcels up, chooses from that
+line, and writes what it chose. Each of these is proved about one step:
+- The lead's oldest parcel is first in line, and no other ordinary parcel is ahead of an urgent one.
+  Lining up loses no parcel. If none is urgent, the line is just the partners' turns.
+- The lead's oldest is chosen if it fits all the room by itself. While half is left, the chosen
+  parcels come to no more than half, or else to just the size of the lead's oldest.
+- Each batch that's handed over to be written, urgent or not, is only for partners on the route, and
+  comes to no more than `--space`.
+
+What ends up in the folder is only tested. That includes:
+- That the rest of the room is filled in the line's order, and that a parcel only stays behind if it
+  doesn't fit. While half is left, one that fits can stay behind, even if it's urgent.
+- That `--to` and `--space` reach these steps as you gave them, and that the route is turned into
+  the right partners' names.
+- Which parcels can travel, which are urgent, which is oldest, and the order of the turns.
+- Measuring the parcels and the room, and deciding to leave half.
+- Taking out the parcels that were packed earlier, and are now off the route or beyond the space.
+- That urgency changes nothing when there's room for everything (12).
 
 **The status changes nothing (11).** It opens and locks the home, and makes no other file call but
 those that read. Its counts are only tested.
 
-**Half a file isn't queued.** The step that copies a new or changed file first asks the system
-whether it's open for writing, and makes no copy if it's told so. The report's line, and that a
-writer that finishes during the visit is noticed, are only tested.
+**A file that Linux says is open for writing isn't queued.** The step that copies a new or changed
+file always asks first, and makes no copy if the answer is yes. If Linux can't tell, the file is
+queued as it stands. The report's line, and that a writer that finishes during the visit is noticed,
+are only tested.
 
 **"Still to come" follows its rule.** Taking in a receipt changes the list just as is said above,
 and leaves on it all that the receipt owes and that isn't saved. Only that and unpacking change the
@@ -241,8 +246,8 @@ Checked on every run: the checksums of each parcel, receipt and ledger, and that
 file inside the shared folder.
 
 Only tested:
-- That nothing is lost or arrives twice through a kill, a power cut, a failing disk, a second visit
-  or an edit at the same moment (src/faults.tests), and through real kills (test/kills.py).
+- That nothing arrives twice (3) or is lost through a kill, a power cut, a failing disk, a second
+  visit or an edit at the same moment (src/faults.tests), and through real kills (test/kills.py).
 - That everything arrives in the end (6). src/year.tests rehearses twelve school years of lost
   trips, old and damaged folders, wrong clocks, kills and conflicts.
 - That a bad spot in the courier's folder holds up no other mail (src/bad_spots.tests), and that a
