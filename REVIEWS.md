@@ -87,3 +87,101 @@ README.md or NOTES.md names or implies each of these. I saw each happen.
 
 Not counted, since no real user has it: one file that's 1,500 folders deep took 8 minutes to unpack.
 At 300 deep, it took under a second.
+
+## 2027-01-07, second review, of 1f410ad
+
+The code is the same as above, so those four bugs still stand. These are new.
+
+**What I tried,** all with the built program: conflicts and routes that go on for a term, and sticks
+and homes that stay full. These found no other bug:
+- 5,724 runs of one busy visit, with a kill, a disk error or lasting errors at each file call.
+- 400 histories that mixed five older programs with this one, and upgraded them on the way.
+- 300 histories beside the program from before urgent work. Rule 12 held for every report.
+- 8,000 histories of editing, undoing, deleting and settling one file. The two ends only differed
+  without warning where both had edited it and then deleted it, and each got the other's back.
+- Read-only and unreadable files, sticks and homes, and 30,000 updates or conflicts at once (11 s).
+
+There was no real stick. As above, a tracer gave a "stick of" or a "disk of" some size its limit.
+
+### Bugs, worst first
+
+**5. A conflict can't be settled while the other side goes on editing the file.**
+```sh
+courier init d office chaska; courier init s chaska office; mkdir stick
+echo mine > s/office/plan.txt                     # the teacher's only edit
+for week in $(seq 12); do
+  echo "week $week" > d/chaska/plan.txt
+  courier visit d stick; courier visit s stick
+  mv s/office/plan\ \(from* s/office/plan.txt     # she settles it, as README.md says to
+done
+```
+- Right: one conflict, and then updates. NOTES.md says that once a visit finds the copy's bytes in
+  the file, "later edits are then updates in whatever order they arrive". Her file holds just the
+  version that the office's next one was made from.
+- Seen: `YOU BOTH CHANGED IT` at both ends in every week from the second to the twelfth. No lesson
+  ever updates her file, and the office gets ten of its own old lessons back as chaska's changes.
+- It's the same if she visits again right after the `mv`. It ended once the office left the file
+  alone for a whole round trip.
+
+**6. A write that was cut off at one school fills the stick for the others, unseen.**
+- Input: an office with chaska and pisac, and a stick of 64 MiB. Pisac's visit is killed 58 MB into
+  packing a 62 MB video, as if the stick were snatched, and pisac isn't reached again. Chaska has
+  10 MB of homework, and a 10 MB lesson is queued for it. Visit the office and chaska in turn.
+- Right: both arrive, since they fit easily in half (rules 6 and 10). SPEC.md asks for recovery from
+  just this. The piece is mail for the office, and is of no use to anyone.
+- Seen: neither arrived in twelve trips, nor in six with `--to chaska`. Every visit said "no room"
+  and exited with 0. The 58 MB stayed in a hidden file in `to-office/from-pisac/`, which no report
+  names. Once I removed it by hand, both arrived in one round trip.
+
+**7. A school that the courier passes on the way up and on the way down can send nothing, for good.**
+```sh
+courier init d office chaska pisac; courier init p pisac office chaska; mkdir stick
+courier init c chaska pisac office
+head -c 300000 /dev/zero | tee c/office/homework > c/pisac/play
+for trip in $(seq 12); do
+  courier visit d stick; courier visit c stick --space 500K
+  courier visit p stick; courier visit c stick --space 500K
+done
+```
+- Right: both arrive within two trips (rules 6 and 8). Each fits by itself, and every trip reaches
+  every station with the same folder.
+- Seen: neither arrived in twelve. Chaska packs the homework on the way to pisac, and swaps it for
+  the play on the way to the office. Each leaves the stick before it gets there, and all exit with 0.
+- It's the same without `--space`, for two files of 600 KB on a stick of 1 MiB. Both arrive if
+  chaska's `init` names `office` first, or if it gives `--to` at each pass. README.md's limits on
+  leads don't name this.
+
+**8. One parcel that the school can't unpack holds up the rest, even an exam.**
+- Input: one school, whose home is on a disk of 40 MB, and a stick of 64 MiB. The office queues a
+  film of 60 MB, and then `lesson` and `urgent/exam`, of 8 MB each. Visit both in turn.
+- Right: the film waits, and the other two arrive in a few trips. They fit in the folder and in the
+  home (rule 6).
+- Seen: nothing arrived in six trips. The school reports its full disk for the film. The office
+  exits with 0, and sends the film alone each time. In a like run, `--space 20M` got the exam there.
+
+**9. A line that's added to a file while it's being updated becomes the whole file.**
+- Input: the school has `marks.csv` with 30 lines, and an update to it is in the stick. Kill its
+  visit at the second rename, by `strace -f -e inject=renameat2:signal=KILL:when=2`. Then
+  `echo "new pupil" >> s/office/marks.csv`, and visit again.
+- Right: her file has its old lines and the new one. NOTES.md says that a file that's edited during
+  the visit isn't replaced.
+- Seen: `marks.csv` has one line, and is queued for the office, while the report says "yours is
+  untouched". Her 30 lines are in `earlier_versions/`, which no report says, so no bytes are lost.
+- It needs no kill. With a 3 MB file, it happened to 24 of 311 appends that were made at a random
+  moment in a visit's first 40 ms. None of 589 saves of the whole file came to harm.
+
+### More known gaps that could hurt, for the owner to decide
+README.md or NOTES.md names or implies each of these. I saw each happen.
+- **A school's urgent work waits for the backlog of a school that's earlier on the route.** On a
+  stick of 16 MiB, pisac's `urgent/roof.jpg` of 3 MB came on trip 12, behind chaska's 80 photos of
+  2 MB. No station leaves room for another's mail.
+- **A file that's put back with the same name and bytes doesn't travel.** Both sides had cleared
+  away `attendance.txt`, and a visit had seen that. The next week's also said "all present". It
+  never arrived, and both sides said "Nothing is owed".
+- **Taking the other's copy and editing it before the next visit settles nothing.** Each later edit
+  is another conflict. README.md doesn't say to visit in between.
+- **A folder that takes the name of a deleted file never arrives as a folder.** `tareas/ana/1.txt`
+  and `tareas/luis/1.txt` came as `1 (from chaska, parcel 2).txt` and `… parcel 3).txt` at the top,
+  each with "YOU BOTH CHANGED IT".
+- **An office between two schools needs `--to`.** With trips to each in turn, and room for one
+  lesson, neither had any after twelve rounds.
