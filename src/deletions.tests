@@ -1,5 +1,6 @@
 // Files that are deleted, and put back.
-import server/scenarios { read_file, remove_file, run_command, write_file }
+import io
+import server/scenarios { main_host, read_file, remove_file, run_command, write_file }
 import ./main
 import ./scene { set_up_district, visit }
 
@@ -29,5 +30,67 @@ test "a file that's put back with the same bytes is counted, and travels once" {
     expect visit("office").contains("Arrived (1):\n  #2 attendance.txt\nNothing is owed.")
     expect read_file("office/chaska/attendance.txt") == "all present"
     for station in ["chaska", "office"] { expect not visit(station).contains("Owed") }
+  })
+}
+
+const marks = "chaska/office/math/marks"
+
+type Wording = red | green
+
+// What the teacher does to her marks before a visit.
+type Chore =
+  | nothing
+  | writes(Wording)
+  | removes_file
+  | removes_folder
+  | removes_shared_folder
+  | removes_and_restores
+
+// What that visit can't read.
+type Unreadable = nothing | file | folder
+
+type Days = List<(Chore, Unreadable)> where 10 <= it.size <= 16
+
+fn do_chore(chore: Chore) {
+  match chore {
+    :nothing => {}
+    :writes(wording) => write_file(marks, wording.name)
+    :removes_file => remove_file(marks)
+    :removes_folder => io.remove_tree("chaska/office/math")
+    :removes_shared_folder => io.remove_tree("chaska/office")
+    :removes_and_restores => if read_file(marks) is some(text) {
+      remove_file(marks)
+      write_file(marks, text)
+    }
+  }
+}
+
+fn deny(paths: [Text]) {
+  main_host().edit_disk((edit disk) => disk.denied = copy paths)
+}
+
+// The harm, whatever is done to a file. The model knows only what each visit could see.
+test "a file is queued just when it differs from what the last visit to see its place found" (
+  days: Days,
+) {
+  set_time_limit(120s)
+  with_district(() => {
+    write_file(marks, "red")
+    _ = visit("chaska")
+    var last_seen = read_file(marks), owed = 1
+    for (chore, unreadable) in days {
+      do_chore(chore)
+      now = read_file(marks)
+      if now is not none and unreadable is not :nothing {
+        deny([if unreadable is :file { copy marks } else { "chaska/office/math" }])
+      } else {
+        if now is not none and now != last_seen { owed += 1 }
+        last_seen = now
+      }
+
+      expect run_command("status chaska").stdout.starts_with("office: {owed} owed")
+      expect run_command("visit chaska bag").stdout.contains("confirms ({owed})")
+      deny([])
+    }
   })
 }
