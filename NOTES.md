@@ -1,14 +1,7 @@
 # Notes
 
 ## Open questions about the spec
-- **Should urgent work pass the lead's oldest parcel too?** It doesn't, since rule 8 rests on that
-  parcel. Otherwise urgent work that keeps coming, or that's for a school that's never reached,
-  would shut the other schools out for good. The cost is that an urgent parcel waits whenever it
-  doesn't fit beside that one. With room for one lesson, and a lead that always has an older one, it
-  still waits for the backlog. To change that, rule 8 would need an exception.
-- **Should urgent work cut into the half that's left free?** It doesn't, or a closed school's urgent
-  work could keep out another's homework (rule 10). So while half is left, an urgent parcel that's
-  larger than half waits until it's the lead's oldest, unless the visit has `--space`.
+None.
 
 ## Rules that must always hold
 1. My work stays queued until its recipient confirms that it's safely saved, and nobody confirms
@@ -33,6 +26,7 @@
 12. With no urgent work queued, or with room for everything, urgency changes nothing that a visit
     packs or reports, even the order of its problems.
 13. An urgent parcel never travels off the folder's route, or beyond `--space`.
+14. A file that nobody has changed or put back is never queued again.
 
 ## Other rules that a user would notice
 - The courier is trusted. Parcels have checksums, but are neither signed nor encrypted, so whoever
@@ -45,7 +39,9 @@
 - Crossed edits may swap two files, and both survive. If I write A and then B, and you write B and
   then A, we may each end with the other's, hear of no conflict, and find our own in
   `earlier_versions/`.
-- Deleting a file doesn't travel. A renamed file travels as a new one.
+- A renamed file travels as a new one.
+- A file is gone if a folder or a link has taken its place, or a file or a link that of a folder
+  above it. A deletion that only an older program's visits saw isn't known.
 - Files aren't cut into pieces. One that's larger than the courier's folder stays queued, and each
   report says so, until a larger folder comes.
 - Only ordinary files travel, with their names and bytes. Hidden files and empty folders are passed
@@ -56,7 +52,7 @@
   the folder, unconfirmed, and the report says to visit again. So does a conflicting copy, while
   your own edit can't be queued.
 - Until a conflict is settled, each further edit arrives as another copy beside the other side's
-  file. Such a copy travels back only if it's edited or renamed.
+  file. Such a copy travels back only if it's edited, renamed or put back.
 - A conflict is settled when a visit finds the copy's bytes in the file, and later edits are then
   updates in whatever order they arrive. If the copy's name had to be shortened or moved to the top,
   they're updates only once the settling version has arrived.
@@ -83,6 +79,8 @@
   first that way doesn't let it take more than half, or pass urgent work.
 - The lead's oldest parcel is the oldest of either kind that can travel, and it uses the lead's
   first turn among its own kind. So if it's urgent, no ordinary parcel goes ahead of urgent work.
+- While half is left, an urgent parcel that's larger than half waits until it's the lead's oldest,
+  unless the visit has `--space`.
 - Urgency only decides what's packed. Files are numbered, queued and unpacked in the usual order,
   even in a home that's nearly full.
 - A new folder's lead passes to the first in its line that's on the route. A visit that leaves a
@@ -101,7 +99,7 @@
 - A receipt from a program without stamps is removed from the folder once it's taken in.
 - A visit that's cut off leaves its news to the next report, which may repeat some.
 - Confirmed work isn't sent again, even to a station that has lost its disk. To resend a file,
-  rename it.
+  rename it, or take it away for one visit.
 - A station whose records are damaged stops trading with the partners concerned. Removing `.courier`
   and running `init` again starts afresh: all its files are sent again, and queued versions that are
   no longer in the shared folder are lost.

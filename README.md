@@ -51,15 +51,19 @@ leaves, at no cost to anyone's turn.
 
 **The status** has a line for each partner, such as `chaska: 2 owed (1,006 bytes), 0 still to come`.
 The counts are those that a visit to an empty folder would list now, given room in the home, so they
-include new and changed files. It queues nothing, and changes nothing. Damaged records and files
-that couldn't be queued are listed afterwards as problems. It exits, and waits for another visit, as
-a visit does.
+include files that are new, changed or put back. It queues nothing, and changes nothing. Damaged
+records and files that couldn't be queued are listed afterwards as problems. It exits, and waits for
+another visit, as a visit does.
 
 **When both sides change a file,** each keeps its own, and gets the other's beside it, as in
 `marks (from office, parcel 2).csv`. To settle it, one side moves the other's copy over its own.
 
 **When a newer version arrives,** the old one moves to `earlier_versions/` in the home folder. The
 program never deletes your files, so empty that when you like.
+
+**When a file is deleted,** the partner keeps its own. Once a visit has found the file gone, putting
+it back counts as an edit, whatever its bytes. A file that merely couldn't be read isn't gone. One
+that's removed and restored between two visits stays unchanged, and doesn't travel again.
 
 **When a new or changed file is open for writing,** it isn't queued, and the report says to close it
 and visit again. Its versions that are already queued still travel. Linux can only tell for a file

@@ -2,7 +2,7 @@
 import io
 import server/scenarios { main_host, read_file, remove_file, run_command, write_file }
 import ./main
-import ./scene { set_up_district, visit }
+import ./scene { listing, set_up_district, visit }
 
 with scenarios
 
@@ -30,6 +30,51 @@ test "a file that's put back with the same bytes is counted, and travels once" {
     expect visit("office").contains("Arrived (1):\n  #2 attendance.txt\nNothing is owed.")
     expect read_file("office/chaska/attendance.txt") == "all present"
     for station in ["chaska", "office"] { expect not visit(station).contains("Owed") }
+  })
+}
+
+// Both sides have the plan, and then Chaska deletes its own, and a visit finds it gone.
+fn delete_the_plan() {
+  write_file("chaska/office/plan", "draft")
+  make_round_trip()
+  remove_file("chaska/office/plan")
+  make_round_trip()
+}
+
+test "deleting doesn't travel, and a file that's put back is the same as one that was kept" {
+  with_district(() => {
+    delete_the_plan()
+    expect listing("office/chaska") == ["plan: draft"]
+    write_file("chaska/office/plan", "draft")
+    _ = visit("chaska")
+    expect visit("office").contains("#2 plan (the same as yours)")
+  })
+}
+
+test "an arrival in a deleted file's place isn't taken for a file that was put back" {
+  with_district(() => {
+    delete_the_plan()
+    write_file("office/chaska/plan", "final")
+    for station in ["office", "chaska"] { _ = visit(station) }
+    expect visit("chaska").ends_with("Nothing arrived.\nNothing is owed.\n")
+  })
+}
+
+test "a file that's put back conflicts with the other side's edit, even if it's queued late" {
+  with_district(() => {
+    delete_the_plan()
+    write_file("office/chaska/plan", "final")
+    _ = visit("office")
+    write_file("chaska/office/plan", "draft")
+    if each(true, false) {
+      file = io.open_to_write("chaska/office/plan")
+      expect run_command("visit chaska bag").stdout.contains("Couldn't unpack #1 plan")
+      file.close()
+    }
+
+    for station in ["chaska", "office"] { _ = visit(station) }
+    expect listing("chaska/office") == ["plan: draft", "plan (from office, parcel 1): final"]
+    expect listing("office/chaska") == ["plan: final", "plan (from chaska, parcel 2): draft"]
   })
 }
 

@@ -52,6 +52,8 @@ pub type Ledger {
   // What no report has told of yet.
   pub readonly arrived_news: List<Arrival> = [],
   pub readonly confirmed_news: List<Notice> = [],
+  // The versions that were in a file when it was deleted.
+  pub readonly deleted: Set<Id> = Set(),
 }
   // Only a receipt takes work off the queue.
   claim every method except [accept] {
@@ -74,9 +76,16 @@ pub Ledger is Bytes { is_saved = true }
 
 pub fn Ledger.new() -> Ledger { Ledger {} }
 
-// Whether the file at `path` holds something other than its last known version.
+// Whether a visit has found the file gone, since it was last queued or arrived.
+pub fn Ledger.was_deleted(self, path: Str) -> Bool {
+  @files.get(path) is some(version) and @deleted.has(version.id)
+}
+
+pub fn Ledger.note_deleted(edit self, versions: [Id]) { @deleted.extend(versions) }
+
+// Whether the file at `path` holds something other than its last known version, or was put back.
 pub fn Ledger.is_changed(self, path: Str, contents: Fingerprint) -> Bool {
-  @files.get(path)?.contents != contents
+  @files.get(path)?.contents != contents or @was_deleted(path)
 }
 
 // Queues a file's new contents. Its earlier versions stay queued too, until each is confirmed.

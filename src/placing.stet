@@ -17,13 +17,14 @@ pub type Found = nothing | obstacle | file(Fingerprint)
 type Choice = fill_gap | replace(Fingerprint) | keep_same | file_away | keep_both | wait
 
 // `known` is the ledger's version of the file, and `found` is what's really there.
-fn choose(arrived: Version, known: Version?, found: Found) -> Choice {
+fn choose(arrived: Version, known: Version?, found: Found, was_deleted: Bool = false) -> Choice {
   // A file is only replaced by a version that was made from the very bytes that it holds.
   claim if result is :replace(old_contents) {
     known is some(mine)
       and arrived.made_from.has(mine.id)
       and found == :file(mine.contents)
       and old_contents == mine.contents
+      and not was_deleted
   }
 
   // An arrival is only left out if its bytes are there, and only filed away if it's out of date.
@@ -34,14 +35,17 @@ fn choose(arrived: Version, known: Version?, found: Found) -> Choice {
   // When both sides changed a file, both copies are kept.
   claim if known is some(mine)
       and found == :file(mine.contents)
+      and not was_deleted
       and mine.contents != arrived.contents
       and not arrived.made_from.has(mine.id)
       and not mine.made_from.has(arrived.id) {
     result is :keep_both
   }
 
-  // An arrival only waits for an edit that hasn't been queued yet.
-  claim if result is :wait { found is :file(now) and known?.contents != now }
+  // An arrival only waits for an edit that hasn't been queued yet. Putting a file back is one.
+  claim if result is :wait {
+    found is :file(now) and (known?.contents != now or was_deleted)
+  }
 
   if known is some(mine) and versions.compare(arrived, mine) is :older { return :file_away }
   match found {
@@ -49,7 +53,7 @@ fn choose(arrived: Version, known: Version?, found: Found) -> Choice {
     :obstacle => :keep_both
     :file(now) => {
       mine = known else return :wait
-      if now != mine.contents { return :wait }
+      if now != mine.contents or was_deleted { return :wait }
       match versions.compare(arrived, mine) {
         :older => :file_away
         :same_contents => :keep_same
@@ -79,7 +83,8 @@ pub fn place(link: Link, parcel: Parcel) -> Placement {
 
   found = look(link.home, link.work_file(parcel.path))
   number = parcel.number
-  match choose(parcel.version, link.ledger.files.get(parcel.path), found) {
+  known = link.ledger.files.get(parcel.path)
+  match choose(parcel.version, known, found, link.ledger.was_deleted(parcel.path)) {
     :fill_gap => :fresh
     :keep_same => :already_here
     :replace(old_contents) => :replacing(

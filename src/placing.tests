@@ -20,4 +20,5 @@ test "what becomes of an arrival" {
   // The user has written to it since it was queued.
   expect choose(final, draft, :file(bytes_of('z'))) == :wait
   expect choose(final, none, :file(bytes_of('z'))) == :wait
+  expect choose(final, draft, :file(bytes_of('a')), was_deleted: true) == :wait
 }

@@ -100,15 +100,18 @@ fn check_closed(link: Link, file: Str) {
 }
 
 pub fn queue_changes(edit link: Link, edit problems: List<Text>) {
-  var snapshots = List<Snapshot>(), reserve = Reserve.new(link.home)
+  var snapshots = List<Snapshot>(), seen = Set<Text>(), reserve = Reserve.new(link.home)
   for_each_file(link, edit problems, path => {
+    seen.add(path)
     if snapshot_if_changed(link, path, edit reserve) is some(taken) { snapshots.push(taken) }
   })
 
-  if snapshots.is_empty() { return }
+  deleted = find_deleted(link, seen)
+  if snapshots.is_empty() and deleted.is_empty() { return }
   copies = placing.conflicting_copies(link)
-  link.change(
-    (edit ledger) => for snapshot in snapshots {
+  link.change((edit ledger) => {
+    ledger.note_deleted(deleted)
+    for snapshot in snapshots {
       ledger.enqueue(
         snapshot.path,
         snapshot.id,
@@ -116,16 +119,36 @@ pub fn queue_changes(edit link: Link, edit problems: List<Text>) {
         copies.get(snapshot.path) else [],
       )
     }
-  )
+  })
+}
+
+// Returns the last known version of each file that has newly gone. One that wasn't `seen` may just
+// be in a folder that couldn't be read, so the disk has to say that no file is there.
+fn find_deleted(link: Link, seen: Set<Text>) -> List<Id> {
+  var deleted = List<Id>()
+  for path, version in link.ledger.files {
+    if seen.has(path) or link.ledger.was_deleted(path) { continue }
+    found = placing.look(link.home, link.work_file(path)) catch _ { continue }
+    if found is not :file(_) { deleted.push(version.id) }
+  }
+
+  deleted
 }
 
 fn snapshot_if_changed(link: Link, path: WorkPath, edit reserve: Reserve) -> Snapshot? {
-  // A file is passed over only if it has just been read, and holds its last known version.
+  // A file is passed over only if it has just been read, and holds its last known version, and no
+  // visit has found it gone since.
+  claim if succeeds and result is none { not link.ledger.was_deleted(path) }
   claim if succeeds and result is none {
     any contents.fingerprint(_, _) returned found { link.ledger.files.get(path)?.contents == found }
   }
 
-  // Otherwise its bytes are saved first.
+  // One that nobody has changed or put back is never queued again.
+  claim if succeeds and result is some(taken) {
+    link.ledger.files.get(path)?.contents != taken.contents or link.ledger.was_deleted(path)
+  }
+
+  // A file's bytes are saved before it's queued.
   claim if succeeds and result is some(taken) {
     taken.path == path
       and contents.save_checked(_, taken.contents, _, link.queued_file(taken.id)) returned _
