@@ -2,7 +2,7 @@
 import sim
 import server/scenarios { main_host, read_file, run_command, write_file }
 import ./main
-import ./scene { files_in, kilobytes, set_up_district, visit }
+import ./scene { FolderCopy, copy_of, files_in, kilobytes, set_up_district, visit }
 
 with scenarios
 
@@ -24,5 +24,47 @@ test "a piece of a closed school's video doesn't keep another's homework out" {
     main_host().edit_disk((edit disk) => disk.free_bytes = 60 * 1024)
     expect visit("chaska").ends_with("#1 homework (in the folder)\n")
     expect read_file(piece_of_video) is none
+  })
+}
+
+fn is_mail(path: Str) -> Bool { path.ends_with(".parcel") or path.ends_with("/receipt") }
+
+// The whole parcels and receipts that are neither from nor to this station.
+fn mail_of_others(station: Str) -> FolderCopy {
+  copy_of("bag").filter(((path, _)) => is_mail(path) and not path.contains("-{station}/"))
+}
+
+const last_operation = 700
+
+// The harm, whatever was being written, and whoever comes next. Lares trades with neither end.
+test "after a kill, any station's visit leaves nothing but whole mail, and keeps the others'" {
+  set_time_limit(120s)
+  run_as_written()
+  with_district(() => {
+    expect run_command("init lares lares calca").exit_code == 0
+
+    // With these sizes, the office tries the disk's limit on a file too.
+    for (path, size) in [("pisac/a", 3), ("pisac/b", 2), ("chaska/a", 4), ("chaska/b", 2)] {
+      write_file("office/{path}", kilobytes(size))
+    }
+
+    _ = visit("pisac")
+    operation = each(1..=last_operation)
+    (_, killed) = sim.pause_at_file_operation(
+      operation,
+      1m,
+      () => run_command("visit office bag --space 6K"),
+      _ => main_host().kill(),
+    )
+
+    if killed is none { return }
+    expect operation < last_operation
+    if files_in("bag").all(path => is_mail(path) or path == "bag/README") { return }
+    next = each("office", "chaska", "lares")
+    before = mail_of_others(next)
+    _ = visit(next)
+    main_host().power_loss()
+    expect files_in("bag").filter(path => not is_mail(path)) == ["bag/README"]
+    expect mail_of_others(next) == before
   })
 }
