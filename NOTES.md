@@ -27,6 +27,7 @@ None.
     packs or reports, even the order of its problems.
 13. An urgent parcel never travels off the folder's route, or beyond `--space`.
 14. A file that nobody has changed or put back is never queued again.
+15. Clearing up never removes another station's whole parcel or receipt.
 
 ## Other rules that a user would notice
 - The courier is trusted. Parcels have checksums, but are neither signed nor encrypted, so whoever
@@ -72,6 +73,8 @@ None.
 - A file in the courier's folder that can't be read or removed holds up only itself. A bad folder
   there, or a file in its place, holds up the mail that would go in it. Both are reported at each
   visit, until the courier's folder is mended or replaced.
+- Every station reports a piece of a cut-off write that it can't remove. It says nothing of other
+  stations' subfolders that it can't list, though a piece may be in one.
 - If a kill follows an arrival's move, and its folder then can't be read, that partner's other work
   waits until it can.
 - Adding a partner doesn't move a lead. If the partner that leads has nothing to travel, or its

@@ -76,6 +76,11 @@ other receipt removes nothing. So if a partner starts afresh, its old list goes 
 work. A folder from before the fresh start can bring the old list back, until that partner owes
 something again.
 
+**When a visit is cut off,** it may leave a hidden piece of a parcel or a receipt in the folder. The
+next visit at any station frees that room before it packs, whoever the piece was from or for. That
+has no line in the report, and isn't a sign of a trip. Other stations' whole parcels and receipts
+stay, as do files that the program didn't write.
+
 **When space is short,** receipts go first. Then partners take turns, each with its oldest parcel
 first, and a parcel that doesn't fit lets smaller ones pass. A parcel that can't travel in this
 folder anyway uses up none of its partner's turns. That's one that is larger than all the room, or

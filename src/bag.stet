@@ -128,12 +128,35 @@ pub fn Bag.has_intact(self, pocket: Pocket, parcel: Parcel) -> Bool {
   }
 }
 
-// Makes a pocket ready for its sender, and clears it of writes that were cut off.
-pub fn Bag.prepare(self, pocket: Pocket, edit problems: List<Text>) {
-  @folder.make_folders(pocket.folder())
-  for name in @folder.list_names(pocket.folder()) {
-    if file_trees.is_unfinished(name) or name == trial_name {
-      @discard("{pocket.folder()}/{name}", edit problems)
+pub fn Bag.make_pocket(self, pocket: Pocket) { @folder.make_folders(pocket.folder()) }
+
+// Whether this name in a pocket is one that a visit leaves there if it's cut off. A save goes by
+// way of a hidden file, whose name begins with that of the file to be.
+fn is_piece(name: Str) -> Bool {
+  is_of_parcel = name.get(1) is some('0'..='9') and name.contains(".parcel.")
+  name == trial_name
+    or (file_trees.is_unfinished(name) and (is_of_parcel or name.starts_with(".receipt.")))
+}
+
+// Frees the room that cut-off visits have taken, whoever's they were, since the station that left a
+// piece may never be reached again. No piece is still being written while the bag is locked.
+pub fn Bag.clear_pieces(self, edit problems: List<Text>) {
+  // A folder that can't be listed is reported by the stations whose mail goes there.
+  for name in @folder.list_names() catch _ { [] } {
+    to = StationName.of(name.strip_prefix("to-") else continue) else continue
+    for from in @senders_to(to) catch _ { [] } { @clear_pocket(Pocket { from, to }, edit problems) }
+  }
+}
+
+fn Bag.clear_pocket(self, pocket: Pocket, edit problems: List<Text>) {
+  listed = @folder.list_names(pocket.folder()) catch _ { [] }
+  for name in listed {
+    if not is_piece(name) { continue }
+    path = "{pocket.folder()}/{name}"
+    {
+      if timeless.kind_at(@folder, path) == :file { @folder.remove(path) }
+    } catch e {
+      problems.push("Couldn't clear away {e.unquoted()}.")
     }
   }
 }

@@ -163,9 +163,9 @@ test "whatever goes wrong at one school, the others' mail stays just as it was" 
     _ = visit("office")
     restore("bag/to-office", homework)
 
-    // Even what its owner would throw away is left to that owner.
+    // Even mail that its owner would throw away is left to that owner.
     for folder in ["to-office/from-pisac", "to-pisac/from-office"] {
-      for name in ["torn.parcel", "receipt", ".trial"] { write_file("bag/{folder}/{name}", "?") }
+      for name in ["torn.parcel", "receipt"] { write_file("bag/{folder}/{name}", "?") }
     }
 
     before = mail_of_others()

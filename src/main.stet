@@ -63,7 +63,13 @@ claim never uses unpacking.take_parcels except [visit.catch_up]
 
 // These are the only steps that rename, remove or write a file.
 claim never uses io.Folder.rename_new except [moving.put_in_place]
-claim never uses io.Folder.remove except [moving.put_in_place, link.Link.sweep]
+
+claim never uses io.Folder.remove except [
+  moving.put_in_place,
+  link.Link.sweep,
+  bag.Bag.clear_pieces,
+]
+
 claim never uses io.Folder.remove_tree except [bag.Bag.remove]
 claim never uses io.Folder.open_to_write except [bag.Bag.is_too_large]
 claim never uses io.Folder.save except [link.save_ledger, Station.save, bag.Bag.put_receipt]

@@ -228,7 +228,7 @@ fn take_turns(waiting: [Candidate], here: Profile, lead: Size) -> List<Candidate
 // Removes this station's parcels that are damaged or have been confirmed. One that the ledger has
 // never heard of stays, since a station that was restored from a backup may have no other copy.
 fn clear_out(carried: Bag, pocket: Pocket, link: Link, edit problems: List<Text>) {
-  carried.prepare(pocket, edit problems)
+  carried.make_pocket(pocket)
   for path in carried.parcel_files(pocket) {
     opened = carried.open_parcel(pocket, path) catch _ { continue }  // Packing it again mends it.
     is_useless = if opened is some(found) {

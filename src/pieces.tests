@@ -2,7 +2,7 @@
 import sim
 import server/scenarios { main_host, read_file, run_command, write_file }
 import ./main
-import ./scene { FolderCopy, copy_of, files_in, kilobytes, set_up_district, visit }
+import ./scene { FolderCopy, copy_of, files_in, kilobytes, parcels_in, set_up_district, visit }
 
 with scenarios
 
@@ -24,6 +24,51 @@ test "a piece of a closed school's video doesn't keep another's homework out" {
     main_host().edit_disk((edit disk) => disk.free_bytes = 60 * 1024)
     expect visit("chaska").ends_with("#1 homework (in the folder)\n")
     expect read_file(piece_of_video) is none
+  })
+}
+
+test "files that the program didn't write stay, however much they look like pieces" {
+  with_district(() => {
+    ending = "c90c8338bc05f892.saving~"
+    paths: List<Text> = [
+      ".trial",
+      ".receipt.{ending}",
+      "photos/from-pisac/.trial",
+      "to-office/.trial",
+      "to-Office/from-pisac/.trial",
+      "to-office/from-pisac/old/.trial",
+      "to-office/from-pisac/.trial/notes",
+      "to-office/from-pisac/.receipt.txt",
+      "to-office/from-pisac/.notes.{ending}",
+      "to-office/from-pisac/._.000001-00.parcel.{ending}",
+      "to-office/from-chaska/.partial-tree-of-site/notes",
+    ]
+
+    for path in paths { write_file("bag/{path}", "mine") }
+    _ = visit("chaska")
+    for path in paths { expect read_file("bag/{path}") == "mine" }
+  })
+}
+
+test "a piece is no sign of a trip, and nor is clearing it away" {
+  with_district(() => {
+    for school in ["chaska", "pisac"] { write_file("office/{school}/lesson", kilobytes(3)) }
+    report = visit("office", "--space 5K")
+    packed = parcels_in("bag")
+    write_file(piece_of_video, "half")
+    for _ in 0..2 {
+      expect visit("office", "--space 5K") == report and parcels_in("bag") == packed
+    }
+  })
+}
+
+test "a piece that can't be removed is reported, and holds up no other" {
+  with_district(() => {
+    for path in [piece_of_video, "bag/to-pisac/from-office/.trial"] { write_file(path, "half") }
+    main_host().edit_disk((edit disk) => disk.denied = [piece_of_video])
+    expect run_command("visit chaska bag").stdout
+      .ends_with("Problems (1):\n  Couldn't clear away {piece_of_video}: access is denied.\n")
+    expect files_in("bag/to-pisac").is_empty()
   })
 }
 

@@ -35,6 +35,7 @@ pub fn visit(edit here: Station, carried: Bag, space: Size?, new_route: Route?) 
     problems.push("Couldn't save {e.unquoted()}.")
   }
 
+  carried.clear_pieces(edit problems)
   var links = List<Link>(), repeats = Map<Text, Int>()
   for partner in here.profile.partners {
     var trade = link.open(here.home, partner) catch e {
