@@ -66,6 +66,20 @@ test "a version that turns up after a newer one doesn't replace it" {
   })
 }
 
+test "a version that turns up after its correction became a conflicting copy is still outdated" {
+  with_district(() => {
+    write_file("chaska/office/plan.txt", "mine")
+    for text in ["wrong", "corrected"] { office_sends("plan.txt", text) }
+    remove_file(parcels_in("bag")[0])
+    expect visit("chaska").contains("#2 plan.txt (YOU BOTH CHANGED IT")
+    remove_file("chaska/office/plan.txt")
+    _ = visit("office")
+    expect visit("chaska").contains("#1 plan.txt (older than yours")
+    expect listing("chaska/office") == ["plan (from office, parcel 2).txt: corrected"]
+    expect listing("chaska/earlier_versions") == ["office/plan (parcel 1).txt: wrong"]
+  })
+}
+
 test "a damaged parcel is thrown away, and comes again" {
   with_district(() => {
     office_sends("plan.txt", "draft")
