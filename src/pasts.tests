@@ -1,8 +1,9 @@
 // Which version is newer rests on each file's past. These files often hold the same bytes twice,
 // which those in year.tests never do.
+import io
 import server/scenarios { remove_file, write_file }
 import ./main
-import ./scene { files_in, listing, parcels_in, restore, set_up_district, visit }
+import ./scene { copy_of, files_in, listing, parcels_in, restore, set_up_district, visit }
 
 with scenarios
 
@@ -181,5 +182,48 @@ test "after one side has settled a conflict, none of its edits is a conflict" (
 
     make_good_trips()
     expect_only(last)
+  })
+}
+
+// What the teacher does before a trip. A file named math is in the way of math/plan.
+type Tidying = nothing | writes_own | deletes_own | blocks_folder | deletes_all
+
+fn tidy(tidying: Tidying, text: Str) {
+  if tidying is :deletes_all { io.remove_tree("chaska/office") }
+  if tidying is :nothing | :deletes_all { return }
+  io.remove_tree("chaska/office/math")
+  if tidying is :writes_own { write_file("chaska/office/math/plan", text) }
+  if tidying is :blocks_folder { write_file("chaska/office/math", text) }
+}
+
+// Which of four versions are in the folder.
+type Deliveries = List<(Tidying, [Bool; 4])> where 2 <= it.size <= 5
+
+// The harm, wherever the newer version went, and whatever has become of it.
+test "just the versions that come after or with a later one go straight to earlier_versions" (
+  deliveries: Deliveries,
+) {
+  set_time_limit(120s)
+  with_district(() => {
+    for number in 1..=4 {
+      write_file("office/chaska/math/plan", "version {number}")
+      _ = visit("office")
+    }
+
+    parcels = copy_of("bag").filter(file => file.0.ends_with(".parcel"))
+    var arrived = Set<Int>()
+    for week, (tidying, is_there) in deliveries + [(Tidying.nothing, [true; 4])] {
+      tidy(tidying, "mine {week}")
+      numbers = [1, 2, 3, 4].filter(number => is_there[number - 1] and not arrived.has(number))
+      restore("bag", numbers.map(number => parcels[number - 1]))
+      report = visit("chaska")
+      arrived.extend(numbers)
+      for number in numbers {
+        is_outdated = arrived.any(other => other > number)
+        expect report.contains("#{number} math/plan (older than yours") == is_outdated
+        expect listing("chaska/office").any(line => line.ends_with("version {number}"))
+          != is_outdated
+      }
+    }
   })
 }
