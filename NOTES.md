@@ -47,8 +47,8 @@ None.
   report says so, until a larger folder comes.
 - Only ordinary files travel, with their names and bytes. Hidden files and empty folders are passed
   over, links and pipes are reported, and permissions and times stay behind.
-- Every version that a visit finds is delivered. One that arrives after a newer one goes straight to
-  `earlier_versions/`.
+- Every version that a visit finds is delivered. One that's outdated goes to `earlier_versions/`
+  even if your file has the same bytes. It isn't outdated by a newer one that couldn't be unpacked.
 - A file that's open for writing, or is edited during the visit, isn't replaced. Its parcel waits in
   the folder, unconfirmed, and the report says to visit again. So does a conflicting copy, while
   your own edit can't be queued.

@@ -59,7 +59,9 @@ another visit, as a visit does.
 `marks (from office, parcel 2).csv`. To settle it, one side moves the other's copy over its own.
 
 **When a newer version arrives,** the old one moves to `earlier_versions/` in the home folder. The
-program never deletes your files, so empty that when you like.
+program never deletes your files, so empty that when you like. A version that arrives after or with
+one that was made from it goes straight there, as "older than yours". That's so wherever the newer
+one went, even if you've deleted it since, and whether or not your own file is there.
 
 **When a file is deleted,** the partner keeps its own. Once a visit has found the file gone, putting
 it back counts as an edit, whatever its bytes. A file that merely couldn't be read isn't gone. One

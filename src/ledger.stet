@@ -1,7 +1,7 @@
 // What a station knows about its trade with one partner. Nothing here touches a disk.
 import bytes { Bytes }
 import ./names { WorkPath }
-import ./versions { Fingerprint, Id, Version }
+import ./versions { Fingerprint, History, Id, Version }
 
 // One version of one file. Each station numbers the parcels for each partner from 1.
 pub data Parcel { number: Int, path: WorkPath, version: Version }
@@ -54,6 +54,9 @@ pub type Ledger {
   pub readonly confirmed_news: List<Notice> = [],
   // The versions that were in a file when it was deleted.
   pub readonly deleted: Set<Id> = Set(),
+  // The versions that any arrival was made from. A file's own past isn't enough, since an arrival
+  // may go elsewhere, and its place may be taken.
+  pub readonly superseded: Set<Id> = Set(),
 }
   // Only a receipt takes work off the queue.
   claim every method except [accept] {
@@ -68,6 +71,11 @@ pub type Ledger {
 
   // Only a receipt or an arrival changes what's still to come.
   claim every method except [accept, end_unpacking] { identical(@expected, (old self).expected) }
+
+  // A version that's out of date stays so.
+  claim every method {
+    every id in (old self).superseded { @superseded.has(id) }
+  }
 
   // A file's version only changes when it's edited or something arrives.
   claim every method except [enqueue, end_unpacking] { identical(@files, (old self).files) }
@@ -86,6 +94,18 @@ pub fn Ledger.note_deleted(edit self, versions: [Id]) { @deleted.extend(versions
 // Whether the file at `path` holds something other than its last known version, or was put back.
 pub fn Ledger.is_changed(self, path: Str, contents: Fingerprint) -> Bool {
   @files.get(path)?.contents != contents or @was_deleted(path)
+}
+
+pub fn Ledger.history(self) -> History {
+  claim every id: Id {
+    result.superseded.has(id)
+      == (@superseded.has(id) or any _, version in @files { version.made_from.has(id) })
+  }
+
+  // The files' pasts are all that an older program kept.
+  var history = History { superseded: @superseded }
+  for _, version in @files { history.superseded.extend(version.made_from) }
+  history
 }
 
 // Queues a file's new contents. Its earlier versions stay queued too, until each is confirmed.
@@ -180,6 +200,14 @@ pub fn Ledger.end_unpacking(edit self, done: Set<Id>) {
     if done.has(arrival.parcel.version.id) { @saved.has(arrival.parcel.version.id) }
   }
 
+  // Wherever an arrival went, all that it was made from is out of date, and nothing else is.
+  claim every past: Id {
+    @superseded.has(past)
+      == ((old @superseded).has(past) or any arrival in old @unpacking {
+        done.has(arrival.parcel.version.id) and arrival.parcel.version.made_from.has(past)
+      })
+  }
+
   // A file takes the version that arrived there, joined with its own if their bytes are the same.
   claim every path: Text {
     @files.get(path) == version_after((old @files).get(path), path, old @unpacking, done)
@@ -193,6 +221,7 @@ pub fn Ledger.end_unpacking(edit self, done: Set<Id>) {
     if not done.has(arrival.parcel.version.id) { continue }
     track(edit @files, arrival)
     @saved.add(arrival.parcel.version.id)
+    @superseded.extend(arrival.parcel.version.made_from)
     _ = @expected.swap_remove(arrival.parcel.version.id)
     @arrived_news.push(arrival)
   }

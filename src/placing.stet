@@ -5,7 +5,7 @@ import ./ledger { Parcel, Placement }
 import ./link { Link }
 import ./names { WorkPath }
 import ./timeless
-import ./versions { Fingerprint, Version }
+import ./versions { Fingerprint, History, Version }
 
 // The user is working on the file that an arrival concerns, so that has to wait for another visit.
 pub data InUse {}
@@ -17,7 +17,13 @@ pub type Found = nothing | obstacle | file(Fingerprint)
 type Choice = fill_gap | replace(Fingerprint) | keep_same | file_away | keep_both | wait
 
 // `known` is the ledger's version of the file, and `found` is what's really there.
-fn choose(arrived: Version, known: Version?, found: Found, was_deleted: Bool = false) -> Choice {
+fn choose(
+  arrived: Version,
+  known: Version?,
+  found: Found,
+  was_deleted: Bool = false,
+  history: History = History {},
+) -> Choice {
   // A file is only replaced by a version that was made from the very bytes that it holds.
   claim if result is :replace(old_contents) {
     known is some(mine)
@@ -29,7 +35,9 @@ fn choose(arrived: Version, known: Version?, found: Found, was_deleted: Bool = f
 
   // An arrival is only left out if its bytes are there, and only filed away if it's out of date.
   claim if result is :keep_same { found == :file(arrived.contents) }
-  claim (result is :file_away) == (known is some(mine) and mine.made_from.has(arrived.id))
+  claim (result is :file_away)
+    == (history.superseded.has(arrived.id)
+      or (known is some(mine) and mine.made_from.has(arrived.id)))
   claim if result is :fill_gap { found is :nothing }
 
   // When both sides changed a file, both copies are kept.
@@ -38,7 +46,8 @@ fn choose(arrived: Version, known: Version?, found: Found, was_deleted: Bool = f
       and not was_deleted
       and mine.contents != arrived.contents
       and not arrived.made_from.has(mine.id)
-      and not mine.made_from.has(arrived.id) {
+      and not mine.made_from.has(arrived.id)
+      and not history.superseded.has(arrived.id) {
     result is :keep_both
   }
 
@@ -47,6 +56,7 @@ fn choose(arrived: Version, known: Version?, found: Found, was_deleted: Bool = f
     found is :file(now) and (known?.contents != now or was_deleted)
   }
 
+  if history.superseded.has(arrived.id) { return :file_away }
   if known is some(mine) and versions.compare(arrived, mine) is :older { return :file_away }
   match found {
     :nothing => :fill_gap
@@ -64,7 +74,7 @@ fn choose(arrived: Version, known: Version?, found: Found, was_deleted: Bool = f
   }
 }
 
-pub fn place(link: Link, parcel: Parcel) -> Placement {
+pub fn place(link: Link, history: History, parcel: Parcel) -> Placement {
   // A conflicting copy never takes over another file's past, even if that file is gone.
   claim if succeeds and result is :beside(path) { not link.ledger.files.has(path) }
 
@@ -76,15 +86,18 @@ pub fn place(link: Link, parcel: Parcel) -> Placement {
       and look(_, link.work_file(parcel.path)) returned :file(old_contents)
   }
 
-  // An arrival is only put among the earlier versions if the file here was made from it.
-  claim if succeeds and result is :outdated(_) {
-    link.ledger.files.get(parcel.path) is some(mine) and mine.made_from.has(parcel.version.id)
+  // An arrival is put among the earlier versions just if one that's been here was made from it.
+  claim if succeeds {
+    (result is :outdated(_))
+      == (history.superseded.has(parcel.version.id)
+        or (link.ledger.files.get(parcel.path) is some(mine)
+          and mine.made_from.has(parcel.version.id)))
   }
 
   found = look(link.home, link.work_file(parcel.path))
   number = parcel.number
   known = link.ledger.files.get(parcel.path)
-  match choose(parcel.version, known, found, link.ledger.was_deleted(parcel.path)) {
+  match choose(parcel.version, known, found, link.ledger.was_deleted(parcel.path), history) {
     :fill_gap => :fresh
     :keep_same => :already_here
     :replace(old_contents) => :replacing(

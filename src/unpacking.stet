@@ -15,7 +15,7 @@ import ./link { Link }
 import ./moving
 import ./placing
 import ./room { Reserve }
-import ./versions { Id }
+import ./versions { History, Id }
 
 // A parcel, and its path in the bag.
 type Waiting { path: Text, parcel: Parcel }
@@ -119,9 +119,10 @@ fn unpack_round(
   round: [Waiting],
   edit problems: List<Text>,
 ) {
+  history = link.ledger.history()
   var arrivals = List<Arrival>(), reserve = Reserve.new(link.home)
   for item in round {
-    arrival = stage(link, carried, pocket, item, edit reserve) catch failure {
+    arrival = stage(link, history, carried, pocket, item, edit reserve) catch failure {
       problems.push(match failure {
         contents.Mismatch(_) => {
           carried.discard(item.path, edit problems)
@@ -150,6 +151,7 @@ fn unpack_round(
 // Step 1, and the decision for step 2.
 fn stage(
   link: Link,
+  history: History,
   carried: Bag,
   pocket: Pocket,
   item: Waiting,
@@ -170,7 +172,7 @@ fn stage(
     link.incoming_file(version.id),
     at: opened.at,
   )
-  Arrival { parcel: item.parcel, placement: placing.place(link, item.parcel) }
+  Arrival { parcel: item.parcel, placement: placing.place(link, history, item.parcel) }
 }
 
 // Steps 3 and 4, whether this run took the first two or an earlier one did. A file that can't be

@@ -58,6 +58,11 @@ pub fn Version.joined(self, twin: Version) -> Version {
 // Whether this is the version `id`, or was made from it.
 pub spec fn Version.includes(self, id: Id) -> Bool { id == @id or @made_from.has(id) }
 
+// What a station knows of all the versions that it has met, wherever they went.
+pub data History {
+  superseded: Set<Id> = Set(),  // Those that another was made from.
+}
+
 // How a version that has arrived stands to the one that's here.
 pub type Standing = older | same_contents | newer | conflicting
 
