@@ -34,3 +34,138 @@ test "a teacher who takes the office's copy gets its weekly edits as updates" {
       == ["plan (from chaska, parcel 1).txt: mine", "plan.txt: week 12"]
   })
 }
+
+table End | folder: Str {
+  office  | "office/chaska"
+  chaska  | "chaska/office"
+}
+
+table End.other(self) -> End {
+  :office => :chaska
+  :chaska => :office
+}
+
+fn End.write(self, text: Str, name: Str = "plan") { write_file("{@folder}/{name}", text) }
+fn End.text(self, name: Str = "plan") -> Text? { read_file("{@folder}/{name}") }
+
+// Makes a visit, and returns how many conflicts it warns of.
+fn End.warnings(self) -> Int { visit(@name).count("YOU BOTH CHANGED IT") }
+
+// Moves the conflicting copy that holds `text` over the file.
+fn End.take_copy(self, text: Str, name: Str = "plan") {
+  [path] = files_in(@folder).filter(path => path.contains(" (from ") and read_file(path) == text)
+    else panic("one has it")
+  remove_file(path)
+  @write(text, name)
+}
+
+// The copy's name is the file's with a note, or it's shortened, or the copy goes to the top.
+type Naming = plain | long | blocked
+
+type Step = other_edits | other_visits | settler_visits | trip_is_lost
+type Steps = List<Step> where 4 <= it.size <= 12
+
+// The harm, whoever settles, and whatever the order of the edits and the trips.
+test "once a side has taken the other's copy, all the other's edits are updates" (
+  settler: End,
+  naming: Naming,
+  steps: Steps,
+) {
+  set_time_limit(120s)
+  with_district(() => {
+    other = settler.other()
+    name = if naming is :long { "math/{"p".repeat(250)}" } else { "math/plan" }
+    settler.write("mine", if naming is :blocked { "math" } else { name[..] })
+    other.write("edit 0", name)
+    expect other.warnings() == 0 and settler.warnings() == 1
+    if naming is :blocked { remove_file("{settler.folder}/math") }
+    settler.take_copy("edit 0", name)
+
+    var edits = 0, warned = 0
+    for step in steps + [Step.settler_visits, :other_visits, :settler_visits, :other_visits] {
+      match step {
+        :other_edits => {
+          edits += 1
+          other.write("edit {edits}", name)
+        }
+        :other_visits => warned += other.warnings()
+        :settler_visits => expect settler.warnings() == 0
+        :trip_is_lost => restore("bag", [])
+      }
+    }
+
+    expect warned <= 1
+    for end in End.all { expect end.text(name) == "edit {edits}" }
+  })
+}
+
+fn make_good_trips() {
+  for station in ["office", "chaska", "office", "chaska"] { _ = visit(station) }
+}
+
+// Queues what's changed at this end, on a trip that's lost.
+fn End.queue(self) {
+  restore("bag", [])
+  _ = visit(@name)
+  restore("bag", [])
+}
+
+fn disagree() {
+  for end in End.all { end.write("by {end.name}") }
+  make_good_trips()
+}
+
+// Checks that good trips leave each end's file alone, and warn both.
+fn expect_conflict() {
+  before = End.all.map(end => end.text())
+  first = each(End.all)
+  expect first.warnings() + first.other().warnings() + first.warnings() == 2
+  expect End.all.map(end => end.text()) == before
+}
+
+test "if each side takes the other's copy, that's still a conflict, even if one then edits it" {
+  with_district(() => {
+    disagree()
+    for end in End.all {
+      end.take_copy("by {end.other().name}")
+      end.queue()
+    }
+
+    if each(true, false) { End.office.write("by chaska, and more") }
+    expect_conflict()
+
+    // Taking a copy once more settles it.
+    last = End.office.text() else panic("it's there")
+    remove_file("office/chaska/plan (from chaska, parcel 2)")
+    End.chaska.take_copy(last)
+    End.office.write("next")
+    expect End.office.warnings() + End.chaska.warnings() + End.office.warnings() == 0
+    expect End.chaska.text() == "next"
+  })
+}
+
+// What the teacher does to a file that holds the office's version.
+type Work = edits | edits_and_undoes | puts_back
+
+// How it came to hold that.
+type Origin = arrived | taken | written_too
+
+// The opposite harm: that real work is taken for a mere copy, and gives way with no warning.
+test "work on a file is a conflict, even if it ends with the bytes that the office had" {
+  with_district(() => {
+    origin = each(Origin.all)
+    End.office.write("by office")
+    if origin is :taken { End.chaska.write("by chaska") }
+    if origin is :written_too { End.chaska.write("by office") }
+    for station in ["office", "chaska"] { _ = visit(station) }
+    if origin is :taken { End.chaska.take_copy("by office") }
+    End.chaska.queue()
+
+    work = each(Work.all)
+    if work is :puts_back { remove_file("chaska/office/plan") } else { End.chaska.write("hers") }
+    End.chaska.queue()
+    if work is not :edits { End.chaska.write("by office") }
+    End.office.write("next")
+    expect_conflict()
+  })
+}
