@@ -55,8 +55,15 @@ None.
 - Until a conflict is settled, each further edit arrives as another copy beside the other side's
   file. Such a copy travels back only if it's edited, renamed or put back.
 - A conflict is settled when a visit finds the copy's bytes in the file, and later edits are then
-  updates in whatever order they arrive. If the copy's name had to be shortened or moved to the top,
-  they're updates only once the settling version has arrived.
+  updates in whatever order they arrive. An edit of the copy, or of the file before that visit,
+  settles nothing.
+- Only the first taking of a copy gives way to the other side's edits. Going back to its bytes later
+  is an edit, and so is putting the file back.
+- If each side takes the other's copy, it's a conflict even if one of them then edits its file.
+- If you take an older one of several copies, it arrives as "older than yours", and the other side's
+  next edit updates your file.
+- A station with an older program still warns of a settling that its own edit has crossed. So may
+  an upgraded one, once, if it made that edit before the upgrade.
 - If a file or a link is in the place of an arrival's subfolder, the arrival goes at the top of the
   shared folder, named as a conflicting copy.
 - A visit waits 5 seconds for another that has the home or the courier's folder, and then gives up.

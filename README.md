@@ -57,6 +57,9 @@ another visit, as a visit does.
 
 **When both sides change a file,** each keeps its own, and gets the other's beside it, as in
 `marks (from office, parcel 2).csv`. To settle it, one side moves the other's copy over its own.
+While your file holds just the copy that you took, any version that was made from that copy updates
+it. Your settling still travels, and if the other side has edited since, it arrives there as "older
+than yours". If each side takes the other's copy, that's still a conflict.
 
 **When a newer version arrives,** the old one moves to `earlier_versions/` in the home folder. The
 program never deletes your files, so empty that when you like. A version that arrives after or with

@@ -57,6 +57,10 @@ pub type Ledger {
   // The versions that any arrival was made from. A file's own past isn't enough, since an arrival
   // may go elsewhere, and its place may be taken.
   pub readonly superseded: Set<Id> = Set(),
+  // The bytes of each version that was edited here. The partner may yet take its copy of one.
+  pub readonly edited: Map<Id, Fingerprint> = Map(),
+  // The path that each conflicting copy was sent for, which its own name may not show.
+  pub readonly sent_for: Map<Id, WorkPath> = Map(),
 }
   // Only a receipt takes work off the queue.
   claim every method except [accept] {
@@ -102,9 +106,12 @@ pub fn Ledger.history(self) -> History {
       == (@superseded.has(id) or any _, version in @files { version.made_from.has(id) })
   }
 
-  // The files' pasts are all that an older program kept.
-  var history = History { superseded: @superseded }
-  for _, version in @files { history.superseded.extend(version.made_from) }
+  var history = History { superseded: @superseded, contents: @edited }
+  for _, version in @files {
+    history.superseded.extend(version.made_from)  // This is all that an older program kept.
+    history.contents[version.id] = version.contents
+  }
+
   history
 }
 
@@ -117,11 +124,12 @@ pub fn Ledger.enqueue(edit self, path: WorkPath, id: Id, contents: Fingerprint, 
     and parcel.version.contents == contents
     and @files.get(path) == parcel.version
 
-  // The new version has all of the file's past, and that of each rival with the same bytes, and no
-  // more. No other file's past changes.
+  // The new version has all of the file's past, with its deletion if it's put back, and that of
+  // each rival with the same bytes, and no more. No other file's past changes.
   claim every past: Id {
     @files[path].made_from.has(past)
-      == (((old @files).get(path) is some(was) and was.includes(past))
+      == (((old @files).get(path) is some(was)
+          and (was.includes(past) or (@deleted.has(was.id) and past == was.id.of_deletion())))
         or any rival in rivals { rival.contents == contents and rival.includes(past) })
   }
 
@@ -129,7 +137,13 @@ pub fn Ledger.enqueue(edit self, path: WorkPath, id: Id, contents: Fingerprint, 
     other == path or @files.get(other) == (old @files).get(other)
   }
 
-  var version = @files.get(path)?.edited(id, contents) else Version { id, contents }
+  var version = Version { id, contents }
+  if @files.get(path) is some(was) {
+    version = was.edited(id, contents)
+    if @deleted.has(was.id) { version.made_from.push(was.id.of_deletion()) }
+    @edited[was.id] = was.contents
+  }
+
   for rival in rivals {
     if rival.contents == contents { version = rival.joined(version) }
   }
@@ -222,6 +236,10 @@ pub fn Ledger.end_unpacking(edit self, done: Set<Id>) {
     track(edit @files, arrival)
     @saved.add(arrival.parcel.version.id)
     @superseded.extend(arrival.parcel.version.made_from)
+    if arrival.placement is :beside(_) {
+      @sent_for[arrival.parcel.version.id] = arrival.parcel.path
+    }
+
     _ = @expected.swap_remove(arrival.parcel.version.id)
     @arrived_news.push(arrival)
   }

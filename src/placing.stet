@@ -16,6 +16,18 @@ pub type Found = nothing | obstacle | file(Fingerprint)
 
 type Choice = fill_gap | replace(Fingerprint) | keep_same | file_away | keep_both | wait
 
+// Whether `later` was made from `early`, or from the version that `early` is just a copy of.
+spec fn is_made_from(later: Version, early: Version, history: History) -> Bool {
+  later.made_from.has(early.id) or history.is_overtaken(early, later)
+}
+
+spec fn is_outdated(arrived: Version, known: Version?, history: History) -> Bool {
+  history.superseded.has(arrived.id)
+    or (known is some(mine)
+      and (mine.made_from.has(arrived.id)
+        or (history.is_overtaken(arrived, mine) and not arrived.made_from.has(mine.id))))
+}
+
 // `known` is the ledger's version of the file, and `found` is what's really there.
 fn choose(
   arrived: Version,
@@ -27,7 +39,7 @@ fn choose(
   // A file is only replaced by a version that was made from the very bytes that it holds.
   claim if result is :replace(old_contents) {
     known is some(mine)
-      and arrived.made_from.has(mine.id)
+      and is_made_from(arrived, mine, history)
       and found == :file(mine.contents)
       and old_contents == mine.contents
       and not was_deleted
@@ -35,9 +47,7 @@ fn choose(
 
   // An arrival is only left out if its bytes are there, and only filed away if it's out of date.
   claim if result is :keep_same { found == :file(arrived.contents) }
-  claim (result is :file_away)
-    == (history.superseded.has(arrived.id)
-      or (known is some(mine) and mine.made_from.has(arrived.id)))
+  claim (result is :file_away) == is_outdated(arrived, known, history)
   claim if result is :fill_gap { found is :nothing }
 
   // When both sides changed a file, both copies are kept.
@@ -45,9 +55,8 @@ fn choose(
       and found == :file(mine.contents)
       and not was_deleted
       and mine.contents != arrived.contents
-      and not arrived.made_from.has(mine.id)
-      and not mine.made_from.has(arrived.id)
-      and not history.superseded.has(arrived.id) {
+      and not is_made_from(arrived, mine, history)
+      and not is_outdated(arrived, known, history) {
     result is :keep_both
   }
 
@@ -57,14 +66,17 @@ fn choose(
   }
 
   if history.superseded.has(arrived.id) { return :file_away }
-  if known is some(mine) and versions.compare(arrived, mine) is :older { return :file_away }
+  if known is some(mine) and versions.compare(arrived, mine, history) is :older {
+    return :file_away
+  }
+
   match found {
     :nothing => :fill_gap
     :obstacle => :keep_both
     :file(now) => {
       mine = known else return :wait
       if now != mine.contents or was_deleted { return :wait }
-      match versions.compare(arrived, mine) {
+      match versions.compare(arrived, mine, history) {
         :older => :file_away
         :same_contents => :keep_same
         :newer => :replace(now)
@@ -81,7 +93,7 @@ pub fn place(link: Link, history: History, parcel: Parcel) -> Placement {
   // A file only gives way to a version that was made from the bytes that were found in it.
   claim if succeeds and result is :replacing(old_contents, _) {
     link.ledger.files.get(parcel.path) is some(mine)
-      and parcel.version.made_from.has(mine.id)
+      and is_made_from(parcel.version, mine, history)
       and old_contents == mine.contents
       and look(_, link.work_file(parcel.path)) returned :file(old_contents)
   }
@@ -89,9 +101,7 @@ pub fn place(link: Link, history: History, parcel: Parcel) -> Placement {
   // An arrival is put among the earlier versions just if one that's been here was made from it.
   claim if succeeds {
     (result is :outdated(_))
-      == (history.superseded.has(parcel.version.id)
-        or (link.ledger.files.get(parcel.path) is some(mine)
-          and mine.made_from.has(parcel.version.id)))
+      == is_outdated(parcel.version, link.ledger.files.get(parcel.path), history)
   }
 
   found = look(link.home, link.work_file(parcel.path))
@@ -120,9 +130,9 @@ pub fn conflicting_copies(link: Link) -> Map<Text, List<Version>> {
   var copies = Map<Text, List<Version>>()
   note = conflict_note(link)
   for path, version in link.ledger.files {
-    if names.without_note(path, note) is some(original) {
-      copies.get_or_insert(original, []).push(version)
-    }
+    // A copy that has been edited, or that an older program made, is only known by its name.
+    original = link.ledger.sent_for.get(version.id) else names.without_note(path, note)
+    if original is some(beside) { copies.get_or_insert(beside, []).push(version) }
   }
 
   copies

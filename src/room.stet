@@ -34,6 +34,6 @@ pub fn Reserve.admit(edit self, trade: Link, path: Str, past: Size, size: Size) 
   @size = needed
 }
 
-// A ledger names a parcel up to three times, and is on the disk twice while it's saved. An arrival
+// A ledger names a parcel up to four times, and is on the disk twice while it's saved. An arrival
 // may need a new folder too.
-fn room_for_records(path: Str, past: Size) -> Int { 6 * (path.size + 20 * past + 100) + 4096 }
+fn room_for_records(path: Str, past: Size) -> Int { 8 * (path.size + 20 * past + 100) + 4096 }

@@ -15,6 +15,9 @@ pub fn Id.random() -> Id {
 
 pub fn Id.hex(self) -> Text { codec.hex(concat([@high.be_bytes(), @low.be_bytes()])) }
 
+// Stands in a file's past for the deletion of this version, which no parcel carries.
+pub fn Id.of_deletion(self) -> Id { Id { high: ~@high, low: ~@low } }
+
 // Copies are named by this, so two that shared it would overwrite each other.
 test "an id's text has all of it" (id: Id) {
   raw = codec.from_hex(id.hex()) else panic("it's hex")
@@ -24,6 +27,8 @@ test "an id's text has all of it" (id: Id) {
 // Stands for a file's bytes.
 pub data Fingerprint { size: Size, sha256: [u8; 32] }
 
+// A version in `made_from` comes after those that it was made from. The last is the one that was
+// edited, or else the conflicting copy that was taken, or the deletion that was undone.
 pub data Version { id: Id, contents: Fingerprint, made_from: List<Id> = [] }
 
 // Returns the version that someone makes by changing this one.
@@ -61,15 +66,39 @@ pub spec fn Version.includes(self, id: Id) -> Bool { id == @id or @made_from.has
 // What a station knows of all the versions that it has met, wherever they went.
 pub data History {
   superseded: Set<Id> = Set(),  // Those that another was made from.
+  contents: Map<Id, Fingerprint> = Map(),
+}
+
+// Whether `settling` is just a copy that one side took, while the other made `later` from the same
+// version. Then it has no work of its own. A parcel can't say so, since older programs couldn't
+// read it, but no other version has the bytes of the last in its past.
+pub fn History.is_overtaken(self, settling: Version, later: Version) -> Bool {
+  claim if result {
+    any taken in settling.made_from {
+      later.made_from.has(taken) and @contents.get(taken) == settling.contents
+    }
+  }
+
+  taken = settling.made_from.last() else return false
+  if @contents.get(taken) != settling.contents { return false }
+
+  // If they share anything since, the other side has taken what this one gave up.
+  later.made_from.last_where(past => settling.made_from.has(past)) == taken
 }
 
 // How a version that has arrived stands to the one that's here.
 pub type Standing = older | same_contents | newer | conflicting
 
-pub fn compare(arrived: Version, here: Version) -> Standing {
+pub fn compare(arrived: Version, here: Version, history: History = History {}) -> Standing {
   // Nobody's work gives way to a version that wasn't made from it.
-  claim if result is :newer { arrived.made_from.has(here.id) }
-  claim if result is :older { here.made_from.has(arrived.id) }
+  claim if result is :newer {
+    arrived.made_from.has(here.id) or history.is_overtaken(here, arrived)
+  }
+
+  claim if result is :older {
+    here.made_from.has(arrived.id) or history.is_overtaken(arrived, here)
+  }
+
   claim if result is :same_contents { arrived.contents == here.contents }
 
   // An old version never takes the place of one that was made from it.
@@ -80,11 +109,15 @@ pub fn compare(arrived: Version, here: Version) -> Standing {
     arrived.contents != here.contents
       and not arrived.made_from.has(here.id)
       and not here.made_from.has(arrived.id)
+      and not history.is_overtaken(here, arrived)
+      and not history.is_overtaken(arrived, here)
   }
 
   if here.made_from.has(arrived.id) { return :older }
+  is_made_from_here = arrived.made_from.has(here.id)
+  if not is_made_from_here and history.is_overtaken(arrived, here) { return :older }
   if arrived.contents == here.contents { return :same_contents }
-  if arrived.made_from.has(here.id) { :newer } else { :conflicting }
+  if is_made_from_here or history.is_overtaken(here, arrived) { :newer } else { :conflicting }
 }
 
 // Agreeing never turns an old version into a rival: whatever either side had before is older than
