@@ -355,3 +355,20 @@ test "an edit that's saved at any moment of a visit stays in the teacher's folde
     expect listing("office/chaska").any(line => line.ends_with("my edit"))
   })
 }
+
+fn append_line(path: Str) { write_file(path, "{read_file(path) else ""}, and a line") }
+
+test "a line that's appended after a kill joins the file's other lines" {
+  set_time_limit(120s)
+  run_as_written()
+  with_district(() => {
+    prepare(:update)
+    operation = each(1..=last_operation)
+    if not kill_visit_at(operation) { return }
+    expect operation < last_operation
+    append_line("chaska/office/math/a")
+    _ = run_command("visit chaska bag")
+    expect listing("chaska/office").join("; ") is "math/a: new, and a line"
+      | "math/a: old, and a line; math/a (from office, parcel 2): new"
+  })
+}
