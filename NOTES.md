@@ -28,6 +28,8 @@ None.
 13. An urgent parcel never travels off the folder's route, or beyond `--space`.
 14. A file that nobody has changed or put back is never queued again.
 15. Clearing up never removes another station's whole parcel or receipt.
+16. On a disk that can swap two files, a file that's being updated is never missing, even after a
+    kill. It holds the old version or the new one, whole.
 
 ## Other rules that a user would notice
 - The courier is trusted. Parcels have checksums, but are neither signed nor encrypted, so whoever
@@ -36,7 +38,12 @@ None.
   replaced after a kill can arrive again. Where case is ignored, `Plan` never arrives beside `plan`,
   and a file for `Math/` lands in `math/` and is sent back. `init` doesn't check the disk.
 - A half-unpacked copy that's missing from `.courier` after a kill counts as arrived, and is
-  confirmed. If someone had removed it, that parcel isn't sent again.
+  confirmed. If someone had removed it, that parcel isn't sent again. After a kill in an update, the
+  old version may wait in `.courier` until the next visit.
+- An edit that's made in the instant before an update is put back in its place. If the new version
+  has been edited or removed by then, as after a kill, that edit goes to `earlier_versions/`, the
+  report says where, and the parcel comes again. A copy that decays after a kill can't be told from
+  such an edit if its file has changed too, and goes the same way.
 - Crossed edits may swap two files, and both survive. If I write A and then B, and you write B and
   then A, we may each end with the other's, hear of no conflict, and find our own in
   `earlier_versions/`.
@@ -83,7 +90,8 @@ None.
 - Every station reports a piece of a cut-off write that it can't remove. It says nothing of other
   stations' subfolders that it can't list, though a piece may be in one.
 - If a kill follows an arrival's move, and its folder then can't be read, that partner's other work
-  waits until it can.
+  waits until it can. It also waits if an update that has since been edited can't move its old
+  version to `earlier_versions/`.
 - Adding a partner doesn't move a lead. If the partner that leads has nothing to travel, or its
   records are damaged, the next on the route goes first, and keeps its place in the line. Going
   first that way doesn't let it take more than half, or pass urgent work.

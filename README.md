@@ -66,6 +66,12 @@ program never deletes your files, so empty that when you like. A version that ar
 one that was made from it goes straight there, as "older than yours". That's so wherever the newer
 one went, even if you've deleted it since, and whether or not your own file is there.
 
+**A file that's being updated is never missing,** even after a kill. It holds the old version or the
+new one, whole, so a line that's appended to it joins the others. That needs a home whose disk can
+swap two files in one step, as ext4, XFS and Btrfs can. On one that can't, such as NFS, the file is
+missing for a moment, or after a kill until the next visit. A line that's appended then becomes the
+whole file, and the old lines are in `earlier_versions/`.
+
 **When a file is deleted,** the partner keeps its own. Once a visit has found the file gone, putting
 it back counts as an edit, whatever its bytes. A file that merely couldn't be read isn't gone. One
 that's removed and restored between two visits stays unchanged, and doesn't travel again.

@@ -52,8 +52,9 @@ fn expect_unpacked(case: Case) {
 fn interrupted_visit(station: Str) { _ = simulate(() => run_command("visit {station} bag")) }
 
 // Whatever fails, the next visit finishes the work, even if the power fails in between.
-fn expect_to_arrive_once(case: Case) {
+fn expect_to_arrive_once(case: Case, can_swap: Bool = true) {
   with_district(() => {
+    main_host().edit_disk((edit disk) => disk.supports_swaps = can_swap)
     prepare(case)
     old_bag = copy_of("bag")
     interrupted_visit("chaska")
@@ -78,6 +79,11 @@ test "a new file arrives once" {
 test "an update arrives once" {
   set_time_limit(120s)
   expect_to_arrive_once(:update)
+}
+
+test "an update arrives once on a disk that can't swap two files" {
+  set_time_limit(120s)
+  expect_to_arrive_once(:update, can_swap: false)
 }
 
 test "two versions arrive once each" { expect_to_arrive_once(:two) }
@@ -313,6 +319,10 @@ test "an arrival that can't be moved holds up no other work, and comes once it c
     prepare(case)
     if not kill_visit_at(operation) { return }
     if files_in("chaska/.courier/partners/office/incoming").is_empty() { return }
+
+    // An update that has been swapped in has moved too. Then its folder has to be synced.
+    is_swapped_in = case is :update and read_file("chaska/office/math/a") == "new"
+    if is_swapped_in and obstruction is :denied { return }
     io.make_folders("chaska/office/math")
     io.rename("chaska/office/math", "aside")
     match obstruction {
@@ -337,7 +347,9 @@ test "an arrival that can't be moved holds up no other work, and comes once it c
 
 test "an edit that's saved at any moment of a visit stays in the teacher's folder" {
   set_time_limit(120s)
+  can_swap = each(true, false)
   with_district(() => {
+    main_host().edit_disk((edit disk) => disk.supports_swaps = can_swap)
     prepare(:update)
     operation = each(1..=400)
     (_, edit_made) = sim.pause_at_file_operation(

@@ -43,6 +43,7 @@ claim never uses files except [
   io.Folder.save_with,
   io.Folder.make_folders,
   io.Folder.rename_new,
+  io.Folder.swap,
   io.Folder.remove,
   io.Folder.remove_tree,
   io.Folder.sync,
@@ -63,6 +64,7 @@ claim never uses unpacking.take_parcels except [visit.catch_up]
 
 // These are the only steps that rename, remove or write a file.
 claim never uses io.Folder.rename_new except [moving.put_in_place]
+claim never uses io.Folder.swap except [moving.put_in_place]
 
 claim never uses io.Folder.remove except [
   moving.put_in_place,

@@ -44,8 +44,16 @@ fn look_ahead(trade: Link, edit tally: Tally, edit problems: List<Text>) {
     } else {
       // A visit also gives up an arrival whose files can't be read.
       prospect = moving.foresee(trade, arrival) catch io.Error(_) { :given_up }
-      if prospect is :brings_back(kept_as) { unrecorded.moved_aside[target] = kept_as }
-      if prospect is not :arrives or not taken.try_add(target) { continue }
+      match prospect {
+        :arrives => if not taken.try_add(target) { continue }
+        :stays_swapped => unrecorded.arrived[target] = arrival.parcel.version.contents
+        :given_up => continue
+        :brings_back(aside_at) => {
+          unrecorded.arrived[target] = arrival.parcel.version.contents
+          unrecorded.moved_aside[target] = aside_at
+          continue
+        }
+      }
     }
 
     if trade.ledger.expected.has(arrival.parcel.version.id) { tally.to_come -= 1 }

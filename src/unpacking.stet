@@ -6,7 +6,8 @@
 // 4. Save in the ledger that it has arrived.
 //
 // Between 2 and 4, the copy is missing just if the rename has happened. So a later run can tell
-// whether the file arrived, even if the user has edited, moved or deleted it since.
+// whether the file arrived, even if the user has edited, moved or deleted it since. An update has
+// one more state, in which the file that it replaces has the copy's name (see moving.stet).
 import io
 import ./bag { Bag, Pocket }
 import ./contents
@@ -191,11 +192,16 @@ pub fn finish(edit link: Link, edit problems: List<Text>) {
     id = arrival.parcel.version.id
     moving.put_in_place(link, arrival) catch failure {
       // If the rename happened after all, the plan has to stay for the next run to finish.
-      if failure is io.Error(e) and moving.has_moved(link, arrival) { fail e }
+      if failure is io.Error(e)
+          and (moving.is_swapped(link, arrival) or moving.has_moved(link, arrival)) {
+        fail e
+      }
+
       problems.push(match failure {
         contents.Mismatch(_) =>
           "Threw away {describe(link, arrival.parcel)}, which was damaged. It will come again."
         placing.InUse(_) => in_use(link, arrival.parcel)
+        moving.SetAside(aside) => set_aside(link, arrival.parcel, aside.kept_as)
         io.Error(e) => not_unpacked(link, arrival.parcel, e)
       })
 
@@ -214,6 +220,10 @@ fn describe(link: Link, parcel: Parcel) -> Text {
 
 fn in_use(link: Link, parcel: Parcel) -> Text {
   "Couldn't unpack {describe(link, parcel)}: your copy is being changed. Close it and visit again."
+}
+
+fn set_aside(link: Link, parcel: Parcel, kept_as: Str) -> Text {
+  "Couldn't unpack {describe(link, parcel)}: your copy was changed. Look for lost edits in {kept_as}."
 }
 
 fn not_unpacked(link: Link, parcel: Parcel, cause: io.Error) -> Text {
