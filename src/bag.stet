@@ -133,7 +133,11 @@ pub fn Bag.make_pocket(self, pocket: Pocket) { @folder.make_folders(pocket.folde
 // Whether this name in a pocket is one that a visit leaves there if it's cut off. A save goes by
 // way of a hidden file, whose name begins with that of the file to be.
 fn is_piece(name: Str) -> Bool {
-  is_of_parcel = name.get(1) is some('0'..='9') and name.contains(".parcel.")
+  // The names of parcels and receipts aren't hidden.
+  claim if result { name.starts_with(".") }
+
+  is_of_parcel =
+    name.starts_with(".") and name.get(1) is some('0'..='9') and name.contains(".parcel.")
   name == trial_name
     or (file_trees.is_unfinished(name) and (is_of_parcel or name.starts_with(".receipt.")))
 }
@@ -141,6 +145,8 @@ fn is_piece(name: Str) -> Bool {
 // Frees the room that cut-off visits have taken, whoever's they were, since the station that left a
 // piece may never be reached again. No piece is still being written while the bag is locked.
 pub fn Bag.clear_pieces(self, edit problems: List<Text>) {
+  claim never uses files except [files.read, Bag.clear_pocket]
+
   // A folder that can't be listed is reported by the stations whose mail goes there.
   for name in @folder.list_names() catch _ { [] } {
     to = StationName.of(name.strip_prefix("to-") else continue) else continue
@@ -149,6 +155,12 @@ pub fn Bag.clear_pieces(self, edit problems: List<Text>) {
 }
 
 fn Bag.clear_pocket(self, pocket: Pocket, edit problems: List<Text>) {
+  claim never uses files except [files.read, io.Folder.remove]
+  claim before io.Folder.remove(_, removed, _) {
+    removed.starts_with("{pocket.folder()}/.")
+      and last timeless.kind_at(_, removed) returned some(:file)
+  }
+
   listed = @folder.list_names(pocket.folder()) catch _ { [] }
   for name in listed {
     if not is_piece(name) { continue }
