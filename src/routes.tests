@@ -136,7 +136,7 @@ test "a route lasts until it's replaced or removed, and gains no partner" {
     write_file("office/calca/lesson", "")
     expect route() == "chaska, pisac, lares" and parcels_in("bag").is_empty()
     expect route("--to calca") == "calca" and route() == "calca"
-    expect route("--to pisac --to lares") == "lares"
+    expect route("--to chaska --to lares") == "chaska, lares"
     expect route("--to-all") is none and route() is none
     expect visit("chaska").starts_with("This folder goes to office.\n\n")
   })
