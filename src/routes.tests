@@ -117,6 +117,7 @@ test "a route that's refused changes nothing" {
       ("--to pisac,", "{no_partner} \"\""),
       ("--to office", "{no_partner} \"office\""),
       ("--to cusco,pisac,Lares", "{no_partner} \"cusco\" or \"Lares\""),
+      ("--to cusco --to pisac", "{no_partner} \"cusco\""),
       ("--to pisac --to-all", "--to and --to-all can't be used together"),
     ]
 
@@ -125,6 +126,19 @@ test "a route that's refused changes nothing" {
         == CommandResult { exit_code: 2, stderr: "courier: {message}\n" }
       expect copy_of("office") + copy_of("bag") == before
     }
+  })
+}
+
+// Each use of --to names one or more schools, by their positions.
+type School = Size where it < 3
+type Named = List<School> where 1 <= it.size <= 3
+type Lists = List<Named> where 1 <= it.size <= 3
+
+test "a route has every school that any --to names, and no other" (lists: Lists) {
+  with_district(() => {
+    options = lists.map(named => "--to {named.map(at => schools[at]).join(",")}")
+    wanted = [0, 1, 2].filter(at => lists.any(named => named.has(at))).map(at => schools[at])
+    expect route(options.join(" ")) == wanted.join(", ")
   })
 }
 
