@@ -108,7 +108,6 @@ None.
 - A folder that's only guessed at has no route, unless a visit that was cut off may have removed its
   last receipt.
 - A route that names every partner is still a route, so a partner that's added later isn't on it.
-  If one command has `--to` twice, only the last counts.
 - Parcels that the station can't repack stay in the folder, even if their partner is off the route.
 - After a visit that was cut off while it unpacked, the status counts as if that were finished. It
   doesn't list the arrivals that would be given up, and can't foresee a write that would fail.

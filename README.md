@@ -35,7 +35,7 @@ Owed to office, until it confirms (1):
   about half the folder may need it at the office, to keep room.
 - A file in `district/chaska/urgent/` skips the backlog when space is short.
 - `courier visit district stick --to chaska,lares` gives this folder a route, and `--to-all` removes
-  it.
+  it. `--to chaska --to lares` means the same.
 - `courier status district` says who is waiting, and needs no folder.
 - A visit exits with 0, with 1 if it met problems, or with 2 if it couldn't start. After any
   trouble, just visit again. The courier's folder never has the only copy of queued work, so it may

@@ -104,15 +104,18 @@ type Command =
   | status(home: cli.File)                                       // see who is waiting
 
 data Visit {
-  space: Space?,     // pack at most this much, such as 500K or 2G
-  to: cli.AnyText?,  // from now on, pack this folder only for these partners, such as chaska,lares
-  to_all: Bool,      // pack this folder for every partner again
+  // pack at most this much, such as 500K or 2G
+  space: Space?,
+  // from now on, pack this folder only for these partners, such as chaska,lares
+  to: List<cli.AnyText>,
+  // pack this folder for every partner again
+  to_all: Bool,
 }
 
 // Returns none if the folder is to keep the route that it has.
 fn Visit.new_route(self, here: Profile) -> Route? {
-  listed = @to else return if @to_all { some(Route.everyone) } else { none }
-  route = here.route_to(listed.text().split(',').map(name => copy name))
+  if @to.is_empty() { return if @to_all { some(Route.everyone) } else { none } }
+  route = here.route_to(@to.flat_map(listed => listed.text().split(',').map(name => copy name)))
   if @to_all { fail station.Refusal.two_routes }
   route
 }
