@@ -114,7 +114,10 @@ data Visit {
 
 // Returns none if the folder is to keep the route that it has.
 fn Visit.new_route(self, here: Profile) -> Route? {
-  if @to.is_empty() { return if @to_all { some(Route.everyone) } else { none } }
+  if @to.is_empty() {
+    return if @to_all { some(Route.everyone) } else { none }
+  }
+
   route = here.route_to(@to.flat_map(listed => listed.text().split(',').map(name => copy name)))
   if @to_all { fail station.Refusal.two_routes }
   route

@@ -74,7 +74,6 @@ pub fn put_in_place(link: Link, arrival: Arrival) {
   target = link.destination(arrival)
   is_sound = holds(home, incoming, expected)
   if not is_sound and Update.of(link, arrival) is some(update) and update.is_swapped() {
-    sync_folders_above(home, target)
     update.finish_swap()
   } else if is_same_file(home, incoming, target) {
     drop_old_name(home, incoming, target)
@@ -236,7 +235,12 @@ fn Update.replace_file(self) {
   if is_in_place {
     make_folders_above(home, kept_as)
     if not is_untouched(home, target, old_contents) { fail InUse {} }
-    has_swapped = home.swap(incoming, target) catch io.Error { reason: :busy, .. } { fail InUse {} }
+
+    // A durable swap would sync first, which gives an edit far longer to slip in.
+    has_swapped = home.swap(incoming, target, durable: false) catch io.Error { reason: :busy, .. } {
+      fail InUse {}
+    }
+
     if has_swapped { return @finish_swap() }
   }
 
@@ -275,6 +279,7 @@ fn Update.finish_swap(self) {
   {
     // The old file is checked again after the swap, so that no edit can slip in between the two.
     if not is_untouched(@home, @incoming, @old_contents) { fail InUse {} }
+    sync_folders_above(@home, @target)
     move(@home, @incoming, @kept_as)
   } catch failure {
     if not @home.exists(@incoming) or @swap_back() or failure is not InUse(_) { fail failure }
@@ -325,8 +330,11 @@ fn holds(home: io.Folder, path: Str, expected: Fingerprint) -> Bool {
 }
 
 // It asks first, so that a writer that it misses has changed the bytes by the time they're read.
+// The size comes last, since a read doesn't see what's appended after it began.
 fn is_untouched(home: io.Folder, path: Str, expected: Fingerprint) -> Bool {
-  home.is_open_for_writing(path) != true and holds(home, path, expected)
+  home.is_open_for_writing(path) != true
+    and holds(home, path, expected)
+    and home.open(path).size() == expected.size
 }
 
 fn parent(path: Str) -> Str { path.cut_last('/').0 }
