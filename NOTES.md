@@ -1,7 +1,11 @@
 # Notes
 
 ## Open questions about the spec
-None.
+- **Which rule gives way if both versions of a file are edited during its update?** That takes an
+  edit in the instant before the swap, and then a change to the new version before that's undone, as
+  after a kill. The program can't tell this from a copy that decayed before it was swapped, so it
+  keeps rules 1 and 4, and the parcel comes again in spite of rule 3. What may be the first edit
+  goes to `earlier_versions/`, and the report says where.
 
 ## Rules that must always hold
 1. My work stays queued until its recipient confirms that it's safely saved, and nobody confirms
@@ -40,10 +44,8 @@ None.
 - A half-unpacked copy that's missing from `.courier` after a kill counts as arrived, and is
   confirmed. If someone had removed it, that parcel isn't sent again. After a kill in an update, the
   old version may wait in `.courier` until the next visit.
-- An edit that's made in the instant before an update is put back in its place. If the new version
-  has been edited or removed by then, as after a kill, that edit goes to `earlier_versions/`, the
-  report says where, and the parcel comes again. A copy that decays after a kill can't be told from
-  such an edit if its file has changed too, and goes the same way.
+- If an edit slips in just before an update, the new version shows for a moment, or until the next
+  visit after a kill. Then your edited file is brought back.
 - Crossed edits may swap two files, and both survive. If I write A and then B, and you write B and
   then A, we may each end with the other's, hear of no conflict, and find our own in
   `earlier_versions/`.

@@ -162,7 +162,8 @@ A parcel is one version of one file, with checksums and a list of the versions t
 from. That list is what makes it newer. At every visit, a station packs again all that's not yet
 confirmed, and a receipt for all that it has ever saved. src/visit.stet has the steps of a visit,
 src/bag.stet the folder's layout, src/survey.stet the signs of a trip, src/leads.stet how folders
-are told apart, src/lines.stet who leads, and src/unpacking.stet the reason why a kill is safe.
+are told apart, src/lines.stet who leads, and src/unpacking.stet and src/moving.stet the reason why
+a kill is safe.
 
 ## What's proved, and what's tested
 The numbers are those of the rules in NOTES.md. Each item says what's proved for every input, and
@@ -181,27 +182,36 @@ NOTES.md and REVIEWS.md give the cases in which a rule is known to fall short.
 
 **Only sound work arrives, and nothing is written over (2, 4).**
 - A parcel is counted as saved only after the step that puts it in place has renamed its copy to
-  there, dropped it, or found it gone. That step renames nothing until the copy has been read again
-  and found to have the parcel's checksum. If it drops the copy because you have the same bytes, it
-  has first checked your file, and synced it and the folders above it. Working out a file's
-  checksum, and that a copy is only gone because an earlier run moved it, are only tested.
-- That step never writes a file, and only renames by a call that refuses to replace one. The proof
-  trusts that call. On a disk that has neither such renames nor hard links, it looks first, and
-  could replace a file that's made in that instant.
-- No other step renames a file, and those that write or remove one are listed in src/main.stet. An
-  arrival is only written to its own copy, and clearing away copies removes nothing outside their
-  two folders. Where the other steps write is only tested.
-- The program only chooses to replace a file with a version that was made from it. If both sides
-  changed the file in different ways, it chooses to keep both. A kept copy gets a name that was free
-  on the disk, and that no file in the ledger has, even a deleted one. Finding the changes and
-  carrying out the choice are only tested.
+  there, dropped it, found it gone, or found the old version under its name, as a swap leaves it.
+  That step moves nothing until the copy has been read again and found to have the parcel's
+  checksum, except to finish or undo an earlier run's swap. If it drops the copy because you have
+  the same bytes, it has first checked your file, and synced it and the folders above it. Working
+  out a file's checksum, and telling what an earlier run moved or swapped, are only tested.
+- That step never writes a file, and only moves one by a swap, or by a call that refuses to replace
+  one. The proof trusts those calls. On a disk that has neither such renames nor hard links, it
+  looks first, and could replace a file that's made in that instant.
+- No other step renames or swaps a file, and those that write or remove one are listed in
+  src/main.stet. An arrival is only written to its own copy, and clearing away copies removes
+  nothing outside their two folders. Where the other steps write, and that a file of yours that was
+  swapped out isn't cleared away as a copy, are only tested.
+- The program only chooses to replace a file with a version that was made from it, or from a version
+  in its past that's on record with the same bytes. If both sides changed the file in different
+  ways, it chooses to keep both, unless the arrival is outdated. A kept copy gets a name that was
+  free on the disk, and that no file in the ledger has, even a deleted one. Finding the changes,
+  telling a copy that was just taken from an edit, and carrying out the choice are only tested.
+
+**A file that's being updated isn't missing (16).** The update only moves the old file away by
+itself if the disk has refused to swap the two. What the file holds at each moment is only tested.
 
 **A file's past says which version is newer, and no time does (5).**
-- An edit is queued with all of that file's past, and that of any conflicting copy whose bytes it
-  has taken. When an arrival has the same bytes as the file, both pasts are kept. Any other arrival
-  that goes in the shared folder brings its own past, in place of the one at its path. The ledger
-  changes a past in no other way. Finding a file's conflicting copies, and that a parcel carries its
-  past intact, are only tested.
+- An edit is queued with all of that file's past, its deletion if it was put back, and the past of
+  any conflicting copy whose bytes it has taken. When an arrival is "the same as yours", both pasts
+  are kept. Any other arrival that goes in the shared folder brings its own past, in place of the
+  one at its path. The ledger changes a past in no other way. Finding a file's conflicting copies,
+  and that a parcel carries its past intact, are only tested.
+- The ledger never forgets which versions an arrival was made from, wherever that went. The step
+  that places an arrival files it as "older than yours" if it's told that it's one of those. That
+  it's told, and that the newest in a folder is unpacked first, are only tested.
 - The program never reads the date, and reads a clock only to limit its wait for a lock. It sees a
   file's details only in src/timeless.stet, whose answers are proved not to depend on the times. Its
   other file calls are listed in src/main.stet, and the proof trusts that none of those reveals a
@@ -211,6 +221,10 @@ NOTES.md and REVIEWS.md give the cases in which a rule is known to fall short.
 - It takes in only parcels whose labels name it and that partner, and while it takes in a partner's
   mail, it removes nothing outside that pocket. That packing leaves the others' mail alone is only
   tested.
+
+**Clearing up leaves the others' mail (15).** The step that clears away cut-off writes only removes
+ordinary files with hidden names, in the subfolders for mail. That it finds every piece, and spares
+other hidden files, is only tested.
 
 **Each partner gets its turn to lead (8, 9),** however many there are.
 - A partner's receipt with a new stamp always counts as a trip, unless that partner's receipt
@@ -253,6 +267,10 @@ What ends up in the folder is only tested. That includes:
 **The status changes nothing (11).** It opens and locks the home, and makes no other file call but
 those that read. Its counts are only tested.
 
+**Only a file that's changed or put back is queued (14).** The step that copies a file passes it
+over just if it has its last known bytes, and the ledger doesn't have it as deleted. Finding that a
+file has gone, and not merely that it can't be read, is only tested.
+
 **A file that Linux says is open for writing isn't queued.** The step that copies a new or changed
 file always asks first, and makes no copy if the answer is yes. If Linux can't tell, the file is
 queued as it stands. The report's line, and that a writer that finishes during the visit is noticed,
@@ -267,13 +285,16 @@ file inside the shared folder.
 
 Only tested:
 - That nothing arrives twice (3) or is lost through a kill, a power cut, a failing disk, a second
-  visit or an edit at the same moment (src/faults.tests), and through real kills (test/kills.py).
+  visit or an edit at the same moment (src/faults.tests, src/updates.tests), and through real kills
+  (test/kills.py).
 - That everything arrives in the end (6). src/year.tests rehearses twelve school years of lost
   trips, old and damaged folders, wrong clocks, kills and conflicts.
 - That a bad spot in the courier's folder holds up no other mail (src/bad_spots.tests), and that a
   nearly full home keeps trading (src/full_homes.tests).
 - That people who never disagree get no conflict, and that a settled one stays settled
-  (src/pasts.tests).
+  (src/pasts.tests), even while the other side goes on editing (src/settling.tests).
+- That a file that's put back travels (src/deletions.tests), and that any station frees the room of
+  a cut-off write (src/pieces.tests).
 - That wrong clocks and file times change no report and no file (src/timeless.tests).
 - Rules 8 and 9 from end to end. src/fairness.tests draws mixed work for up to three schools, and
   src/districts.tests draws trips for up to eight, and runs a term for seventeen. src/turns.tests

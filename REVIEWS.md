@@ -1,4 +1,6 @@
 # Reviews
+Mended since: bugs 1, 5, 6 and 9, and the gap about a file that's put back. Bugs 2, 3, 4, 7 and 8
+are open.
 
 ## 2027-01-07, of 5d79042
 
