@@ -1,17 +1,13 @@
 # Notes
 
-## Open questions about the spec
-- **Which rule gives way if both versions of a file are edited during its update?** That takes an
-  edit in the instant before the swap, and then a change to the new version before that's undone, as
-  after a kill. The program can't tell this from a copy that decayed before it was swapped, so it
-  keeps rules 1 and 4, and the parcel comes again in spite of rule 3. What may be the first edit
-  goes to `earlier_versions/`, and the report says where.
-
 ## Rules that must always hold
 1. My work stays queued until its recipient confirms that it's safely saved, and nobody confirms
    what they haven't saved.
 2. A damaged parcel never shows up as homework.
-3. Nothing arrives twice, even if the program is killed while it unpacks.
+3. Nothing arrives twice, even if the program is killed while it unpacks. The limit is that losing
+   nothing comes first. If I edit a file in the instant before its update, and change the new
+   version too before the update is undone, as after a kill, the parcel comes again. What may be my
+   first edit goes to `earlier_versions/`, and the report says where.
 4. When both of us changed a file, both copies survive. No arrival ever destroys a file of mine.
 5. Which version is newer never depends on a clock or on a file's times.
 6. However many trips go wrong, a few good ones deliver all that's owed and fits in the folder.
