@@ -7,6 +7,7 @@ import io
 import ./contents
 import ./ledger { Arrival }
 import ./link { Link }
+import ./names { folders_above }
 import ./placing { InUse }
 import ./timeless { is_same_file }
 import ./versions { Fingerprint }
@@ -100,10 +101,9 @@ pub fn put_in_place(link: Link, arrival: Arrival) {
 
 // The run that moved a file there may have been killed before it synced.
 fn sync_folders_above(home: io.Folder, path: Str) {
-  for at, byte in path.bytes {
-    if byte != '/' { continue }
-    if timeless.kind_at(home, path[..at]) != :folder { break }  // The user has removed it since.
-    home.sync(path[..at])
+  for folder in folders_above(path) {
+    if timeless.kind_at(home, folder) != :folder { break }  // The user has removed it since.
+    home.sync(folder)
   }
 }
 
@@ -118,9 +118,7 @@ fn make_durable(home: io.Folder, path: Str) {
   claim if succeeds { is_durable(path) }
 
   home.sync(path)
-  for at, byte in path.bytes {
-    if byte == '/' { home.sync(path[..at]) }
-  }
+  for folder in folders_above(path) { home.sync(folder) }
 }
 
 // Whether the user can have seen the file, even though `put_in_place` failed.
@@ -307,9 +305,7 @@ fn move(home: io.Folder, from: Str, to: Str) {
 
 // One at a time, since a killed run may have left any of them unsynced.
 fn make_folders_above(home: io.Folder, path: Str) {
-  for at, byte in path.bytes {
-    if byte == '/' { home.make_folders(path[..at]) }
-  }
+  for folder in folders_above(path) { home.make_folders(folder) }
 }
 
 // On some disks, a move that's cut off leaves the file with both names.

@@ -32,6 +32,18 @@ pub fn file_name(path: WorkPath) -> WorkPath {
   last else first
 }
 
+// Returns the paths of the folders on the way to `path`, from the top down.
+pub fn folders_above(path: Str) -> List<Str> {
+  claim every at in 0..path.size { path[at] != '/' or result.has(path[..at]) }
+
+  var folders = List<Str>()
+  for at, byte in path.bytes {
+    if byte == '/' { folders.push(path[..at]) }
+  }
+
+  folders
+}
+
 // Anything longer is taken for part of the name.
 const max_extension_bytes = 16
 
@@ -56,6 +68,8 @@ pub fn without_note(path: Str, start: Str) -> Text? {
   "{before}{try after}"
 }
 
+expect folders_above("año/b/c.txt") == ["año", "año/b"]
+expect folders_above("c.txt").is_empty()
 expect without_note("a (my 1)/b (my 2) (my 3, copy 2).c)", "my ") == "a (my 1)/b (my 2).c)"
 expect without_note(each("a", "a (your 1)", "a (my 1"), "my ") is none
 expect with_note("a.b/c.tar.gz", "mine") == "a.b/c.tar (mine).gz"

@@ -155,10 +155,8 @@ pub fn look(home: io.Folder, path: Str) -> Found {
 
 // Whether something other than a folder is in the place of one above `path`.
 fn is_blocked(home: io.Folder, path: Str) -> Bool {
-  for at, byte in path.bytes {
-    if byte == '/' and timeless.kind_at(home, path[..at]) is some(kind) and kind is not :folder {
-      return true
-    }
+  for folder in names.folders_above(path) {
+    if timeless.kind_at(home, folder) is some(kind) and kind is not :folder { return true }
   }
 
   false

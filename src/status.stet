@@ -3,6 +3,7 @@
 import io
 import ./link { Link }
 import ./moving
+import ./names
 import ./queueing { Unrecorded }
 import ./report { Report, Tally }
 import ./station { Station }
@@ -67,16 +68,12 @@ type TakenPaths { files: Set<Text> = Set(), folders: Set<Text> = Set() }
 
 // Returns false if something would be in the file's way.
 fn TakenPaths.try_add(edit self, file: Str) -> Bool {
-  var above = Set<Text>()
-  for at, byte in file.bytes {
-    if byte == '/' { above.add(file[..at]) }
-  }
-
+  above = names.folders_above(file)
   if @files.has(file) or @folders.has(file) or above.any(folder => @files.has(folder)) {
     return false
   }
 
   @files.add(file)
-  @folders.add_all(above)
+  for folder in above { @folders.add(folder) }
   true
 }
