@@ -18,7 +18,7 @@ pub data Receipt { saved: Set<Id>, owed: List<Notice> }
 // Where an arriving parcel's file goes.
 pub type Placement =
   | fresh  // At its own path, where there's nothing.
-  // There, once the old file is among the earlier versions.
+  // There, in exchange for the old file, which goes among the earlier versions.
   | replacing(old_contents: Fingerprint, kept_as: WorkPath)
   | already_here                 // Nowhere, since its path has those bytes.
   | outdated(kept_as: WorkPath)  // Among the earlier versions.

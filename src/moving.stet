@@ -1,20 +1,76 @@
 // Moves an arrival's checked copy to where the ledger says. This is the only code that changes the
 // user's files, and it never renames one over another.
 //
-// An update swaps the copy with the user's file in one step, so that the file is never missing.
-// Until it moves on to the earlier versions, the user's old file then has the copy's name.
+// An update swaps the copy with the user's file in one step, so that the file is never missing, and
+// then moves the old file on to the earlier versions. A disk that can't swap takes two moves.
 import io
 import ./contents
 import ./ledger { Arrival }
 import ./link { Link }
 import ./names { folders_above }
-import ./placing { InUse }
+import ./placing { Found, InUse }
 import ./timeless { is_same_file }
 import ./versions { Fingerprint }
 
 // An update was given up, and what may be an edit of the file couldn't be brought back to its
 // place.
 pub data SetAside { kept_as: Text }
+
+// All that a run can find, wherever an earlier one was cut off. An arrival takes one of these ways:
+//
+//     one that replaces no file:           waiting -> moved
+//     an update:                           ready -> swapped -> moved
+//     an update, if the disk can't swap:   ready -> half_moved -> moved
+type State =
+  | waiting             // The copy is sound, and hasn't moved.
+  | ready(Update)       // The same, and the file that it replaces is in its place.
+  | half_moved(Update)  // The same, but that file has been moved aside, or else deleted.
+  | swapped(Update)     // The copy has taken its place, and the user's file has the copy's name.
+  | has_both_names      // On some disks, a move that's cut off leaves the copy's name too.
+  | moved               // The copy's name is gone.
+  | decayed             // The copy hasn't moved, and has lost the parcel's bytes.
+  | blocked(io.Error)   // The copy hasn't moved, and its place can't be looked at.
+
+fn state_of(link: Link, arrival: Arrival) -> State {
+  is_sound = has_sound_copy(link, arrival)
+  if not is_sound and Update.of(link, arrival) is some(update) and update.is_swapped() {
+    return :swapped(update)
+  }
+
+  by_names = state_by_names(link, arrival)
+  if by_names is not :waiting { return by_names }
+  if not is_sound { return :decayed }
+  update = Update.of(link, arrival) else return :waiting
+  if update.is_old_file_in_place() { :ready(update) } else { :half_moved(update) }
+}
+
+// The part of the state that shows even if no file can be read. It takes whatever has the copy's
+// name for a sound copy.
+fn state_by_names(link: Link, arrival: Arrival) -> State {
+  claim if succeeds and result is not :moved | :has_both_names { was_seen_unmoved(link, arrival) }
+
+  incoming = link.incoming_file(arrival.parcel.version.id)
+  if not link.home.exists(incoming) { return :moved }
+  has_both_names = is_same_file(link.home, incoming, link.destination(arrival)) catch e {
+    // Whatever stopped the move may stop this look too, and for good.
+    if not timeless.has_one_name(link.home, incoming) { fail e }
+    return :blocked(e)
+  }
+
+  if has_both_names { :has_both_names } else { :waiting }
+}
+
+// Whether the copy was found under its own name, and not in its place as well.
+spec fn was_seen_unmoved(link: Link, arrival: Arrival) -> Bool {
+  io.Folder.exists(_, link.incoming_file(arrival.parcel.version.id)) returned true
+    and (is_same_file(_, _, link.destination(arrival)) returned false
+      or timeless.has_one_name(_, link.incoming_file(arrival.parcel.version.id)) returned true)
+}
+
+fn has_sound_copy(link: Link, arrival: Arrival) -> Bool {
+  version = arrival.parcel.version
+  holds(link.home, link.incoming_file(version.id), version.contents)
+}
 
 // When this returns, the arrival is durable and its incoming copy is gone. It may be called again
 // after any interruption.
@@ -70,25 +126,22 @@ pub fn put_in_place(link: Link, arrival: Arrival) {
   }
 
   home = link.home
-  expected = arrival.parcel.version.contents
   incoming = link.incoming_file(arrival.parcel.version.id)
   target = link.destination(arrival)
-  is_sound = holds(home, incoming, expected)
-  if not is_sound and Update.of(link, arrival) is some(update) and update.is_swapped() {
-    update.finish_swap()
-  } else if is_same_file(home, incoming, target) {
-    drop_old_name(home, incoming, target)
-  } else if home.exists(incoming) {
-    if not is_sound { fail contents.Mismatch {} }
-    match arrival.placement {
-      :fresh | :outdated(_) | :beside(_) => move(home, incoming, target)
-      :replacing(_, _) => (Update.of(link, arrival) else panic("it replaces a file")).replace_file()
-      :already_here => {
-        if not holds(home, target, expected) { fail InUse {} }
-        make_durable(home, target)
-        home.remove(incoming)
-      }
+  match state_of(link, arrival) {
+    :waiting if arrival.placement is :already_here => {
+      if not holds(home, target, arrival.parcel.version.contents) { fail InUse {} }
+      make_durable(home, target)
+      home.remove(incoming)
     }
+    :waiting => move(home, incoming, target)
+    :ready(update) => update.replace_file()
+    :half_moved(update) => update.finish_moves()
+    :swapped(update) => update.finish_swap()
+    :has_both_names => drop_old_name(home, incoming, target)
+    :moved => {}
+    :decayed => fail contents.Mismatch {}
+    :blocked(e) => fail e
   }
 
   sync_folders_above(home, target)
@@ -99,95 +152,52 @@ pub fn put_in_place(link: Link, arrival: Arrival) {
   home.sync(parent(incoming))
 }
 
-// The run that moved a file there may have been killed before it synced.
-fn sync_folders_above(home: io.Folder, path: Str) {
-  for folder in folders_above(path) {
-    if timeless.kind_at(home, folder) != :folder { break }  // The user has removed it since.
-    home.sync(folder)
-  }
-}
-
-// Whether a file has been synced, and so has each folder on the way to it.
-spec fn is_durable(path: Str) -> Bool {
-  io.Folder.sync(_, path) returned _
-    and every at in 0..path.size { path[at] != '/' or io.Folder.sync(_, path[..at]) returned _ }
-}
-
-// The program that made a user's file may have synced neither its bytes nor its name.
-fn make_durable(home: io.Folder, path: Str) {
-  claim if succeeds { is_durable(path) }
-
-  home.sync(path)
-  for folder in folders_above(path) { home.sync(folder) }
-}
-
-// Whether the user can have seen the file, even though `put_in_place` failed.
+// Whether the user can have seen the file, even though `put_in_place` failed. That may have been
+// for want of reading the copy, so this can't ask for the whole state.
 pub fn has_moved(link: Link, arrival: Arrival) -> Bool {
-  // A file that has both names has moved too.
-  claim if succeeds and not result {
-    io.Folder.exists(_, link.incoming_file(arrival.parcel.version.id)) returned true
-      and (is_same_file(_, _, link.destination(arrival)) returned false
-        or timeless.has_one_name(_, link.incoming_file(arrival.parcel.version.id)) returned true)
+  claim if succeeds and not result { was_seen_unmoved(link, arrival) }
+
+  if Update.of(link, arrival) is some(update) {
+    is_sound = has_sound_copy(link, arrival) catch _ { false }
+    if not is_sound and update.is_swapped() { return true }
   }
 
-  incoming = link.incoming_file(arrival.parcel.version.id)
-  if not link.home.exists(incoming) { return true }
-  is_same_file(link.home, incoming, link.destination(arrival)) catch e {
-    // Whatever stopped the move may stop this look too, and for good.
-    if not timeless.has_one_name(link.home, incoming) { fail e }
-    false
-  }
-}
-
-// Whether the user's file may be under the name of this arrival's copy.
-pub fn is_swapped(link: Link, arrival: Arrival) -> Bool {
-  update = Update.of(link, arrival) else return false
-  is_sound = holds(link.home, update.incoming, update.new_contents) catch _ { false }
-  not is_sound and update.is_swapped()
+  state_by_names(link, arrival) is :moved | :has_both_names
 }
 
 pub type Prospect =
+  | has_arrived
   | arrives
-  | stays_swapped  // It's in its place already.
   | given_up
   | brings_back(aside_at: Text)  // It's given up, since the file that it moved aside was edited.
 
-// What `put_in_place` would do with an arrival whose copy's name is still there. This only reads.
+// What the next visit would make of an arrival. This only reads.
 pub fn foresee(link: Link, arrival: Arrival) -> Prospect {
-  home = link.home
-  version = arrival.parcel.version
-  incoming = link.incoming_file(version.id)
-  target = link.destination(arrival)
-  if not holds(home, incoming, version.contents) {
-    update = Update.of(link, arrival) else return :given_up
-    if not update.is_swapped() { return :given_up }
-    if is_untouched(home, incoming, update.old_contents) { return :stays_swapped }
-    return if is_untouched(home, target, version.contents) {
-      :brings_back(incoming)
-    } else {
-      :given_up
-    }
-  }
+  if state_by_names(link, arrival) is :moved | :has_both_names { return :has_arrived }
 
-  found = placing.look(home, target)
-  arrives = match arrival.placement {
-    :fresh | :outdated(_) | :beside(_) => found is :nothing
-    :already_here => found == :file(version.contents)
-    :replacing(old_contents, path) => {
-      kept_as = link.earlier_file(path)
-      kept = placing.look(home, kept_as)
-      if found is :nothing and kept is :file(now) and now != old_contents {
-        return :brings_back(kept_as)
+  // A visit gives up an arrival whose files can't be read.
+  prospect_in(state_of(link, arrival), link, arrival) catch io.Error(_) { :given_up }
+}
+
+// Each arm says how the same one in `put_in_place` would end.
+fn prospect_in(state: State, link: Link, arrival: Arrival) -> Prospect {
+  match state {
+    :waiting => {
+      needed: Found = if arrival.placement is :already_here {
+        :file(arrival.parcel.version.contents)
+      } else {
+        :nothing
       }
 
-      found is :nothing
-        or (found == :file(old_contents)
-          and (kept is :nothing or is_same_file(home, target, kept_as))
-          and home.is_open_for_writing(target) != true)
+      found = placing.look(link.home, link.destination(arrival))
+      if found == needed { :arrives } else { :given_up }
     }
+    :ready(update) => update.foresee_replacing()
+    :half_moved(update) => update.foresee_moves()
+    :swapped(update) => update.foresee_swap()
+    :has_both_names | :moved => :has_arrived
+    :decayed | :blocked(_) => :given_up
   }
-
-  if arrives { :arrives } else { :given_up }
 }
 
 // An arrival that replaces a file. Its paths are below the home.
@@ -212,7 +222,23 @@ fn Update.of(link: Link, arrival: Arrival) -> Update? {
   }
 }
 
-// If this fails, it tries to put the old file back.
+// A file in its place is a new one if the old one is among the earlier versions already.
+fn Update.is_old_file_in_place(self) -> Bool {
+  @home.exists(@target) and (not @home.exists(@kept_as) or is_same_file(@home, @target, @kept_as))
+}
+
+// Given that `incoming` doesn't hold the new version, whether it may be the user's file. Other
+// bytes there are either a decayed copy, or an edit that was made just before the swap. So they're
+// taken for the user's unless the old file is still in its place.
+fn Update.is_swapped(self) -> Bool {
+  if not @home.exists(@incoming) { return false }
+  is_old_file = holds(@home, @incoming, @old_contents) catch _ { false }
+  if is_old_file { return true }
+  :file(found) = placing.look(@home, @target) else return true
+  found != @old_contents and not is_same_file(@home, @incoming, @target)
+}
+
+// Carries out an update that's ready. If this fails, it tries to put the old file back.
 fn Update.replace_file(self) {
   // The old file only leaves its place by itself if the disk has refused to swap it.
   claim before io.Folder.rename_new(_, from, _, _, _) {
@@ -227,46 +253,29 @@ fn Update.replace_file(self) {
       or io.Folder.remove(_, @incoming) returned _
   }
 
-  Update { home, incoming, target, kept_as, old_contents, .. } = self
-  is_in_place =
-    home.exists(target) and (not home.exists(kept_as) or is_same_file(home, target, kept_as))
-  if is_in_place {
-    make_folders_above(home, kept_as)
-    if not is_untouched(home, target, old_contents) { fail InUse {} }
+  make_folders_above(@home, @kept_as)
+  if not is_untouched(@home, @target, @old_contents) { fail InUse {} }
 
-    // A durable swap would sync first, which gives an edit far longer to slip in.
-    has_swapped = home.swap(incoming, target, durable: false) catch io.Error { reason: :busy, .. } {
-      fail InUse {}
-    }
-
-    if has_swapped { return @finish_swap() }
+  // A durable swap would sync first, which gives an edit far longer to slip in.
+  has_swapped = @home.swap(@incoming, @target, durable: false) catch e {
+    if e.reason is :busy { fail InUse {} }
+    fail e
   }
 
-  // A disk that can't swap takes two moves, and the file is missing between them.
-  {
-    if is_in_place {
-      if home.is_open_for_writing(target) == true { fail InUse {} }
-      move(home, target, kept_as)
-    }
-
-    // The old file is checked after its move, so that no edit can slip in between the two.
-    if home.exists(kept_as) and not holds(home, kept_as, old_contents) { fail InUse {} }
-    move(home, incoming, target)
-  } catch failure {
-    if home.exists(kept_as) and not home.exists(target) { move(home, kept_as, target) }
-    fail failure
+  if has_swapped {
+    @finish_swap()
+  } else {
+    @move_aside()
+    @finish_moves()
   }
 }
 
-// Given that `incoming` doesn't hold the new version, whether it may be the user's file. Other
-// bytes there are either a decayed copy, or an edit that was made just before the swap. So they're
-// taken for the user's unless the old file is still in its place.
-fn Update.is_swapped(self) -> Bool {
-  if not @home.exists(@incoming) { return false }
-  is_old_file = holds(@home, @incoming, @old_contents) catch _ { false }
-  if is_old_file { return true }
-  :file(found) = placing.look(@home, @target) else return true
-  found != @old_contents and not is_same_file(@home, @incoming, @target)
+fn Update.foresee_replacing(self) -> Prospect {
+  found = placing.look(@home, @target)
+  can_replace = found == :file(@old_contents)
+    and (placing.look(@home, @kept_as) is :nothing or is_same_file(@home, @target, @kept_as))
+    and @home.is_open_for_writing(@target) != true
+  if can_replace { :arrives } else { :given_up }
 }
 
 // Moves the old file on to the earlier versions. If that fails, it tries to put the old file back.
@@ -280,7 +289,11 @@ fn Update.finish_swap(self) {
     sync_folders_above(@home, @target)
     move(@home, @incoming, @kept_as)
   } catch failure {
-    if not @home.exists(@incoming) or @swap_back() or failure is not InUse(_) { fail failure }
+    if not @home.exists(@incoming) { fail failure }  // The move happened after all.
+    is_undone = @swap_back()
+    if is_undone or failure is not InUse(_) { fail failure }
+
+    // The edit can't have its place back, and under the copy's name it would be cleared away.
     move(@home, @incoming, @kept_as)
     fail SetAside { kept_as: @kept_as }
   }
@@ -289,8 +302,59 @@ fn Update.finish_swap(self) {
 // Returns false, and leaves the two swapped, if someone has begun to work on the new version.
 fn Update.swap_back(self) -> Bool {
   if not is_untouched(@home, @target, @new_contents) { return false }
-  if not @home.swap(@incoming, @target) { return false }
-  is_untouched(@home, @incoming, @new_contents) or not @home.swap(@incoming, @target)
+  has_swapped_back = @home.swap(@incoming, @target)
+  if not has_swapped_back { return false }
+  if is_untouched(@home, @incoming, @new_contents) { return true }
+
+  // An edit of the new version slipped in just before that swap, so it gets its place again.
+  has_swapped_again = @home.swap(@incoming, @target)
+  not has_swapped_again
+}
+
+fn Update.foresee_swap(self) -> Prospect {
+  if is_untouched(@home, @incoming, @old_contents) { return :has_arrived }
+  if is_untouched(@home, @target, @new_contents) { :brings_back(@incoming) } else { :given_up }
+}
+
+// The first of two moves, on a disk that can't swap. The file is missing until the second.
+fn Update.move_aside(self) {
+  {
+    if @home.is_open_for_writing(@target) == true { fail InUse {} }
+    move(@home, @target, @kept_as)
+  } catch failure {
+    @move_back()
+    fail failure
+  }
+}
+
+// The second of two moves. If this fails, it tries to put the old file back.
+fn Update.finish_moves(self) {
+  // It never moves a file out of its place.
+  claim before io.Folder.rename_new(_, from, _, _, _) { from == @incoming or from == @kept_as }
+
+  claim if succeeds {
+    io.Folder.rename_new(_, @incoming, @target) returned _
+      or io.Folder.remove(_, @incoming) returned _
+  }
+
+  {
+    // The old file is checked after its move, so that no edit can slip in between the two.
+    if @home.exists(@kept_as) and not holds(@home, @kept_as, @old_contents) { fail InUse {} }
+    move(@home, @incoming, @target)
+  } catch failure {
+    @move_back()
+    fail failure
+  }
+}
+
+fn Update.move_back(self) {
+  if @home.exists(@kept_as) and not @home.exists(@target) { move(@home, @kept_as, @target) }
+}
+
+fn Update.foresee_moves(self) -> Prospect {
+  if placing.look(@home, @target) is not :nothing { return :given_up }
+  is_edited = placing.look(@home, @kept_as) is :file(now) and now != @old_contents
+  if is_edited { :brings_back(@kept_as) } else { :arrives }
 }
 
 // Fails with `exists` if `to` is taken.
@@ -308,13 +372,40 @@ fn make_folders_above(home: io.Folder, path: Str) {
   for folder in folders_above(path) { home.make_folders(folder) }
 }
 
-// On some disks, a move that's cut off leaves the file with both names.
+// Finishes a move that left the file with both names.
 fn drop_old_name(home: io.Folder, from: Str, to: Str) {
   // The new name has to be durable first, or a power cut could leave the file with neither.
   claim before io.Folder.remove(_, _, _) { io.Folder.sync(_, parent(to)) returned _ }
 
   home.sync(parent(to))
   home.remove(from)
+}
+
+// The run that moved a file there may have been killed before it synced.
+fn sync_folders_above(home: io.Folder, path: Str) {
+  for folder in folders_above(path) {
+    if timeless.kind_at(home, folder) != :folder { break }  // The user has removed it since.
+    home.sync(folder)
+  }
+}
+
+// Whether a file has been synced, and so has each folder on the way to it.
+spec fn is_durable(path: Str) -> Bool {
+  io.Folder.sync(_, path) returned _
+    and every at in 0..path.size { path[at] != '/' or io.Folder.sync(_, path[..at]) returned _ }
+}
+
+// The program that made a user's file may have synced neither its bytes nor its name.
+fn make_durable(home: io.Folder, path: Str) {
+  claim if succeeds { is_durable(path) }
+
+  home.sync(path)
+  folders = folders_above(path)
+  for done, folder in folders {
+    invariant every synced in folders[..done] { io.Folder.sync(_, synced) returned _ }
+
+    home.sync(folder)
+  }
 }
 
 fn holds(home: io.Folder, path: Str, expected: Fingerprint) -> Bool {

@@ -40,20 +40,14 @@ fn look_ahead(trade: Link, edit tally: Tally, edit problems: List<Text>) {
   var unrecorded = Unrecorded {}, taken = TakenPaths {}
   for arrival in trade.ledger.unpacking {
     target = trade.destination(arrival)
-    if moving.has_moved(trade, arrival) {
-      unrecorded.arrived[target] = arrival.parcel.version.contents
-    } else {
-      // A visit also gives up an arrival whose files can't be read.
-      prospect = moving.foresee(trade, arrival) catch io.Error(_) { :given_up }
-      match prospect {
-        :arrives => if not taken.try_add(target) { continue }
-        :stays_swapped => unrecorded.arrived[target] = arrival.parcel.version.contents
-        :given_up => continue
-        :brings_back(aside_at) => {
-          unrecorded.arrived[target] = arrival.parcel.version.contents
-          unrecorded.moved_aside[target] = aside_at
-          continue
-        }
+    match moving.foresee(trade, arrival) {
+      :has_arrived => unrecorded.arrived[target] = arrival.parcel.version.contents
+      :arrives => if not taken.try_add(target) { continue }
+      :given_up => continue
+      :brings_back(aside_at) => {
+        unrecorded.arrived[target] = arrival.parcel.version.contents
+        unrecorded.moved_aside[target] = aside_at
+        continue
       }
     }
 

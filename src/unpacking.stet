@@ -7,7 +7,7 @@
 //
 // Between 2 and 4, the copy is missing just if the rename has happened. So a later run can tell
 // whether the file arrived, even if the user has edited, moved or deleted it since. An update has
-// one more state, in which the file that it replaces has the copy's name (see moving.stet).
+// more states, which moving.stet lists.
 import io
 import ./bag { Bag, Pocket }
 import ./contents
@@ -192,10 +192,7 @@ pub fn finish(edit link: Link, edit problems: List<Text>) {
     id = arrival.parcel.version.id
     moving.put_in_place(link, arrival) catch failure {
       // If the rename happened after all, the plan has to stay for the next run to finish.
-      if failure is io.Error(e)
-          and (moving.is_swapped(link, arrival) or moving.has_moved(link, arrival)) {
-        fail e
-      }
+      if failure is io.Error(e) and moving.has_moved(link, arrival) { fail e }
 
       problems.push(match failure {
         contents.Mismatch(_) =>
