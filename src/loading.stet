@@ -78,7 +78,7 @@ pub spec fn load(sizes: [Size], chosen: [Bool]) -> Int {
 // Given the partner and the size of each parcel in line, returns the positions of the parcels that
 // are passed over and whose turns may cost their partners something. That's where another partner's
 // parcel travels from further back, while one of their own stays behind that would have fitted.
-pub fn costly_turns(line: [(Size, Size)], room: Size) -> List<Size> {
+pub fn costly_turns(line: [(Str, Size)], room: Size) -> List<Size> {
   travels = choose(line.map(parcel => parcel.1), room)
   var left = room
   for at, (_, size) in line {
@@ -86,7 +86,7 @@ pub fn costly_turns(line: [(Size, Size)], room: Size) -> List<Size> {
   }
 
   // Going backward, these describe the parcels that are behind the one at `at`.
-  var served = Set<Size>(), smallest_staying = Map<Size, Size>(), costly = List<Size>()
+  var served = Set<Str>(), smallest_staying = Map<Str, Size>(), costly = List<Size>()
   for at, (partner, size) in reverse line {
     if travels[at] {
       left += size
@@ -108,9 +108,9 @@ expect choose([5, 9, 3, 2, 1], 10) == [true, false, true, true, false]
 expect choose([11], 10) == [false]
 expect choose([], 0) == []
 
-expect costly_turns([(0, 3), (1, 4), (0, 2), (1, 2)], 5) == [1]
-expect costly_turns([(0, 3), (1, 4), (0, 2), (1, 3)], 5).is_empty()
-expect costly_turns([(0, 3), (0, 4), (0, 2), (0, 2)], 5).is_empty()
+expect costly_turns([("a", 3), ("b", 4), ("a", 2), ("b", 2)], 5) == [1]
+expect costly_turns([("a", 3), ("b", 4), ("a", 2), ("b", 3)], 5).is_empty()
+expect costly_turns([("a", 3), ("a", 4), ("a", 2), ("a", 2)], 5).is_empty()
 
 test "every partner leads in turn" {
   for lead in 0..7 {

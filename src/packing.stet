@@ -13,10 +13,11 @@ import ./versions { Id }
 // What became of a queued parcel at this visit.
 pub type Outcome = packed | no_room | too_large | failed
 
-// A queued parcel. `link` is a position in the list of links, and `size` includes the label.
-type Candidate { link: Size, pocket: Pocket, parcel: Parcel, size: Size }
+// A queued parcel. `size` includes the label.
+type Candidate { pocket: Pocket, parcel: Parcel, size: Size }
 
 fn Candidate.id(self) -> Id { @parcel.version.id }
+fn Candidate.partner(self) -> Str { @pocket.to }
 fn Candidate.path(self) -> Text { @pocket.parcel_file(@parcel) }
 fn Candidate.is_urgent(self) -> Bool { names.is_urgent(@parcel.path) }
 
@@ -59,7 +60,7 @@ pub fn pack(
   }
 
   // It goes by this folder's own lead.
-  claim before line_up(_, _, first) { first == here.leads.current() }
+  claim before line_up(_, _, first) { first == here.partners[here.leads.current()] }
 
   // Only the partners on its route have parcels in line.
   claim before line_up(lined_up, _, _) {
@@ -76,7 +77,7 @@ pub fn pack(
   }
 
   var waiting = List<Candidate>(), receipts = List<(Pocket, List<u8>)>()
-  for at, link in links {
+  for link in links {
     pocket = Pocket { from: here.name, to: link.partner }
     clear_out(carried, pocket, link, edit problems) catch e {
       problems.push("Couldn't pack for {link.partner}: {e.unquoted()}.")
@@ -85,7 +86,7 @@ pub fn pack(
 
     receipts.push((pocket, bag.sealed_receipt(pocket, link.ledger.receipt(), stamp)))
     for parcel in link.ledger.queue {
-      waiting.push(Candidate { link: at, pocket, parcel, size: bag.packed_size(pocket, parcel) })
+      waiting.push(Candidate { pocket, parcel, size: bag.packed_size(pocket, parcel) })
     }
   }
 
@@ -113,10 +114,10 @@ pub fn pack(
   }
 
   waiting.retain(candidate => stops.has(candidate.pocket.to) and candidate.size <= room)
-  lead = here.leads.current()
+  leader = here.leader()
   leaves_half = should_leave_half(stops, links, space)
-  allowance = Allowance { room, leaves_half, leader: here.partners[lead] }
-  var line = line_up(waiting, here, lead)
+  allowance = Allowance { room, leaves_half, leader }
+  var line = line_up(waiting, here, leader)
   var chosen = make_room(carried, line, allowance, edit outcomes, edit problems)
   for (pocket, sealed) in receipts {
     carried.put_receipt(pocket, sealed) catch e {
@@ -134,12 +135,12 @@ pub fn pack(
     if dropped.is_empty() {
       var troubles = Troubles()
       dropped = pack_all(carried, links, chosen, headroom, edit outcomes, edit troubles)
-      problems.append(in_report_order(troubles, waiting, here, lead))
+      problems.append(in_report_order(troubles, waiting, here, leader))
     }
 
     if dropped.is_empty() { break }
     waiting.retain(candidate => not dropped.has(candidate.id()))
-    line = line_up(waiting, here, lead)
+    line = line_up(waiting, here, leader)
     chosen = make_room(carried, line, allowance, edit outcomes, edit problems)
   }
 
@@ -152,17 +153,21 @@ pub fn pack(
   outcomes
 }
 
-spec fn is_for(candidate: Candidate, here: Profile, partner: Int) -> Bool {
-  here.partners.find(candidate.pocket.to) == partner
+spec fn is_for(candidate: Candidate, partner: StationName) -> Bool {
+  candidate.pocket.to == partner
+}
+
+fn link_for(candidate: Candidate, links: [Link]) -> read Link {
+  links.first_where(link => link.partner == candidate.partner()) else panic("a link queued it")
 }
 
 // Urgent parcels take their turns, and then ordinary ones take theirs. `waiting` has each partner's
 // parcels oldest first.
-fn line_up(waiting: [Candidate], here: Profile, lead: Size) -> List<Candidate> {
+fn line_up(waiting: [Candidate], here: Profile, leader: StationName) -> List<Candidate> {
   claim is_permutation(result, waiting)
 
   // The oldest parcel of the partner that leads is first in line.
-  claim if waiting.first_where(each => is_for(each, here, lead)) is some(oldest) {
+  claim if waiting.first_where(each => is_for(each, leader)) is some(oldest) {
     result.first() == oldest
   }
 
@@ -170,21 +175,21 @@ fn line_up(waiting: [Candidate], here: Profile, lead: Size) -> List<Candidate> {
   claim every later in 0..result.size {
     every at in 0..later {
       if result[later].is_urgent() and not result[at].is_urgent() {
-        at == 0 and waiting.first_where(each => is_for(each, here, lead)) == result[at]
+        at == 0 and waiting.first_where(each => is_for(each, leader)) == result[at]
       }
     }
   }
 
   // Without urgent work, partners just take turns.
   claim if every each in waiting { not each.is_urgent() } {
-    result == take_turns(waiting, here, lead)
+    result == take_turns(waiting, here, leader)
   }
 
-  var line = take_turns(waiting.filter(each => each.is_urgent()), here, lead)
-  line.append(take_turns(waiting.filter(each => not each.is_urgent()), here, lead))
+  var line = take_turns(waiting.filter(each => each.is_urgent()), here, leader)
+  line.append(take_turns(waiting.filter(each => not each.is_urgent()), here, leader))
 
   // If urgent work could pass this one too, it could shut a partner out for good.
-  if waiting.first_where(each => here.partners.find(each.pocket.to) == lead) is some(oldest) {
+  if waiting.first_where(each => each.partner() == leader) is some(oldest) {
     first = line.remove(line.find(oldest) else panic("each parcel is in line"))
     line.insert(0, first)
   }
@@ -193,25 +198,24 @@ fn line_up(waiting: [Candidate], here: Profile, lead: Size) -> List<Candidate> {
 }
 
 // Partners take turns from the lead, each with its parcels in the order that they're `waiting`.
-fn take_turns(waiting: [Candidate], here: Profile, lead: Size) -> List<Candidate> {
+fn take_turns(waiting: [Candidate], here: Profile, leader: StationName) -> List<Candidate> {
   claim is_permutation(result, waiting)
-  claim if waiting.first_where(each => is_for(each, here, lead)) is some(oldest) {
+  claim if waiting.first_where(each => is_for(each, leader)) is some(oldest) {
     result.first() == oldest
   }
 
+  lead = here.partners.find(leader) else panic("the leader is a partner")
   var ranked = List<((Int, Int), read Candidate)>()
   var lined_up = List<Size>.filled(here.partners.size, 0)
   for at, candidate in waiting {
     invariant ranked.size == at and lined_up.size == here.partners.size
-    invariant lead >= lined_up.size
-      or (lined_up[lead] == 0) == every i in 0..at { not is_for(waiting[i], here, lead) }
+    invariant (lined_up[lead] == 0) == every i in 0..at { not is_for(waiting[i], leader) }
     invariant every i in 0..at {
-      lead >= lined_up.size
-        or if waiting.find_where(each => is_for(each, here, lead)) == i {
-          ranked[i].0 == (0, 0)
-        } else {
-          ranked[i].0 > (0, 0)
-        }
+      if waiting.find_where(each => is_for(each, leader)) == i {
+        ranked[i].0 == (0, 0)
+      } else {
+        ranked[i].0 > (0, 0)
+      }
     }
 
     partner = here.partners.find(candidate.pocket.to) else panic("each link is with a partner")
@@ -305,7 +309,10 @@ fn find_stuck(
   edit examined: Set<Id>,
 ) -> Set<Id> {
   var stuck = Set<Id>(), largest_held = 0
-  for at in loading.costly_turns(line.map(candidate => (candidate.link, candidate.size)), room) {
+  for at in loading.costly_turns(
+    line.map(candidate => (candidate.partner(), candidate.size)),
+    room,
+  ) {
     candidate = line[at]
     if examined.has(candidate.id()) { continue }
     examined.add(candidate.id())
@@ -315,7 +322,9 @@ fn find_stuck(
     }
 
     largest_held = max(largest_held, candidate.size)
-    if not has_sound_copy(links[candidate.link], candidate.parcel) { stuck.add(candidate.id()) }
+    if not has_sound_copy(link_for(candidate, links), candidate.parcel) {
+      stuck.add(candidate.id())
+    }
   }
 
   stuck
@@ -336,10 +345,10 @@ fn in_report_order(
   troubles: Troubles,
   waiting: [Candidate],
   here: Profile,
-  lead: Size,
+  leader: StationName,
 ) -> List<Text> {
   if troubles.is_empty() { return [] }
-  take_turns(waiting, here, lead).flat_map(candidate => troubles.get(candidate.id()) else [])
+  take_turns(waiting, here, leader).flat_map(candidate => troubles.get(candidate.id()) else [])
 }
 
 // Returns the parcels that couldn't be packed after all. If there are any, it may stop early.
@@ -353,7 +362,7 @@ fn pack_all(
 ) -> Set<Id> {
   var dropped = Set<Id>(), has_cleared = false, is_out_of_turn = false
   for at, candidate in chosen {
-    link = links[candidate.link]
+    link = link_for(candidate, links)
     var problems = List<Text>()
     var outcome = if outcomes.get(candidate.id()) == :packed {
       Outcome.packed

@@ -61,6 +61,9 @@ pub fn Profile.stops(self) -> List<StationName> {
   }
 }
 
+// The partner that has the first turn in the folder in hand.
+pub fn Profile.leader(self) -> StationName { @partners[@leads.current()] }
+
 // From when there was one lead for all folders.
 data ProfileV1 {
   name: StationName,
