@@ -21,27 +21,6 @@ fn Candidate.partner(self) -> Str { @pocket.to }
 fn Candidate.path(self) -> Text { @pocket.parcel_file(@parcel) }
 fn Candidate.is_urgent(self) -> Bool { names.is_urgent(@parcel.path) }
 
-// A parcel can travel if it fits in `room`, even while half of that is left for the partners' work.
-type Allowance { room: Size, leaves_half: Bool, leader: StationName }
-
-// How much of the room the parcels in `line` may take. The lead's oldest is first, if it has any.
-fn Allowance.share(self, line: [Candidate]) -> Size {
-  if not @leaves_half { return @room }
-  if line.first() is some(first) and first.pocket.to == @leader {
-    max(first.size, @room / 2)
-  } else {
-    @room / 2
-  }
-}
-
-// A partner that's alone on the route makes room for its own work by taking its parcels. But those
-// for another partner stay in the bag, for good if it's never reached.
-fn should_leave_half(stops: Set<StationName>, links: [Link], space: Size?) -> Bool {
-  space is none
-    and stops.size >= 2
-    and links.any(link => stops.has(link.partner) and not link.ledger.expected.is_empty())
-}
-
 // `space` limits the total size of this station's parcels. Receipts always travel. A parcel that's
 // missing from the result wasn't tried: its partner is off the route, or else `problems` says why.
 pub fn pack(
@@ -68,97 +47,197 @@ pub fn pack(
   }
 
   // However urgent it is, nothing is written for a partner that's off the route, or beyond `space`.
-  claim before pack_all(_, _, written, _, _, _) {
+  claim before Packer.pack_all(_, written) {
     every candidate in written { here.stops().has(candidate.pocket.to) }
   }
 
-  claim before pack_all(_, _, written, _, _, _) {
+  claim before Packer.pack_all(_, written) {
     if space is some(limit) { written.sum(each => each.size) <= limit }
   }
 
-  var waiting = List<Candidate>(), receipts = List<(Pocket, List<u8>)>()
+  mail = gather_mail(carried, here.name, stamp, links, edit problems)
+  allowance = measure_room(carried, here, links, mail, space) catch e {
+    problems.push("Couldn't finish packing: {e.unquoted()}.")
+    return Map()
+  }
+
+  var packer = Packer { carried, here, links, allowance }
+  waiting = packer.rule_out(take mail.parcels, edit problems)
+  var load = packer.choose(waiting, edit problems)
+  put_receipts(carried, mail.receipts, edit problems)
+  load = packer.write_until_settled(load, edit problems)
+  if allowance.leaves_half { packer.trim_to_blocks(load.chosen, edit problems) }
+  packer.outcomes
+}
+
+// All that a station would like to send. Each partner's parcels are oldest first.
+type Mail { receipts: List<(Pocket, List<u8>)> = [], parcels: List<Candidate> = [] }
+
+// Clears out each partner's pocket, and returns the mail for those that can be used.
+fn gather_mail(
+  carried: Bag,
+  sender: StationName,
+  stamp: Id,
+  links: [Link],
+  edit problems: List<Text>,
+) -> Mail {
+  var mail = Mail {}
   for link in links {
-    pocket = Pocket { from: here.name, to: link.partner }
+    pocket = Pocket { from: sender, to: link.partner }
     clear_out(carried, pocket, link, edit problems) catch e {
       problems.push("Couldn't pack for {link.partner}: {e.unquoted()}.")
       continue
     }
 
-    receipts.push((pocket, bag.sealed_receipt(pocket, link.ledger.receipt(), stamp)))
+    mail.receipts.push((pocket, bag.sealed_receipt(pocket, link.ledger.receipt(), stamp)))
     for parcel in link.ledger.queue {
-      waiting.push(Candidate { pocket, parcel, size: bag.packed_size(pocket, parcel) })
+      mail.parcels.push(Candidate { pocket, parcel, size: bag.packed_size(pocket, parcel) })
     }
   }
 
-  var outcomes = Map<Id, Outcome>()
-  free = carried.free_space() catch e {
-    problems.push("Couldn't finish packing: {e.unquoted()}.")
-    return outcomes
-  }
+  mail
+}
 
-  // What this station packed at earlier visits has no more right to the room than the rest.
-  on_disk = free
-    + waiting.sum(candidate => carried.room_taken_by(candidate.path()))
-    + receipts.sum(receipt => carried.room_taken_by(receipt.0.receipt_file()))
-  headroom = loading.headroom(on_disk)
-  left = max(on_disk - headroom - receipts.sum(receipt => receipt.1.size), 0)
-  room = if space is some(limit) { min(limit, left) } else { left }
-
-  stops = Set.of(here.stops())
-  for candidate in waiting {
-    if not stops.has(candidate.pocket.to) {
-      carried.discard(candidate.path(), edit problems)
-    } else if candidate.size > room {
-      leave_behind(carried, candidate, edit outcomes, edit problems)
+// Removes this station's parcels that are damaged or have been confirmed. One that the ledger has
+// never heard of stays, since a station that was restored from a backup may have no other copy.
+fn clear_out(carried: Bag, pocket: Pocket, link: Link, edit problems: List<Text>) {
+  carried.make_pocket(pocket)
+  for path in carried.parcel_files(pocket) {
+    opened = carried.open_parcel(pocket, path) catch _ { continue }  // Packing it again mends it.
+    is_useless = if opened is some(found) {
+      link.ledger.confirmed.has(found.parcel.version.id)
+    } else {
+      true
     }
-  }
 
-  waiting.retain(candidate => stops.has(candidate.pocket.to) and candidate.size <= room)
-  leader = here.leader()
-  leaves_half = should_leave_half(stops, links, space)
-  allowance = Allowance { room, leaves_half, leader }
-  var line = line_up(waiting, here, leader)
-  var chosen = make_room(carried, line, allowance, edit outcomes, edit problems)
+    if is_useless { carried.discard(path, edit problems) }
+  }
+}
+
+fn put_receipts(carried: Bag, receipts: [(Pocket, List<u8>)], edit problems: List<Text>) {
   for (pocket, sealed) in receipts {
     carried.put_receipt(pocket, sealed) catch e {
       problems.push("Couldn't pack the receipt for {pocket.to}: {e.unquoted()}.")
     }
   }
+}
 
-  // A parcel that can't travel gives its turn, and its share of the room, to those behind it.
+// A parcel can travel if it fits in `room`, even while half of that is left for the partners' work.
+// `headroom` stays free on the disk besides.
+type Allowance { room: Size, headroom: Size, leaves_half: Bool, leader: StationName }
+
+// How much of the room the parcels in `line` may take. The lead's oldest is first, if it has any.
+fn Allowance.share(self, line: [Candidate]) -> Size {
+  if not @leaves_half { return @room }
+  if line.first() is some(first) and first.pocket.to == @leader {
+    max(first.size, @room / 2)
+  } else {
+    @room / 2
+  }
+}
+
+fn measure_room(carried: Bag, here: Profile, links: [Link], mail: Mail, space: Size?) -> Allowance {
+  // What this station packed at earlier visits has no more right to the room than the rest.
+  on_disk = carried.free_space()
+    + mail.parcels.sum(candidate => carried.room_taken_by(candidate.path()))
+    + mail.receipts.sum(receipt => carried.room_taken_by(receipt.0.receipt_file()))
+  headroom = loading.headroom(on_disk)
+  left = max(on_disk - headroom - mail.receipts.sum(receipt => receipt.1.size), 0)
+  Allowance {
+    room: if space is some(limit) { min(limit, left) } else { left },
+    headroom,
+    leaves_half: should_leave_half(Set.of(here.stops()), links, space),
+    leader: here.leader(),
+  }
+}
+
+// A partner that's alone on the route makes room for its own work by taking its parcels. But those
+// for another partner stay in the bag, for good if it's never reached.
+fn should_leave_half(stops: Set<StationName>, links: [Link], space: Size?) -> Bool {
+  space is none
+    and stops.size >= 2
+    and links.any(link => stops.has(link.partner) and not link.ledger.expected.is_empty())
+}
+
+// Chooses and writes one visit's parcels, and keeps track of what becomes of each.
+type Packer {
+  carried: read Bag,
+  here: read Profile,
+  links: [Link],
+  allowance: Allowance,
+  outcomes: Map<Id, Outcome> = Map(),
+}
+
+fn Packer.link_for(self, candidate: Candidate) -> read Link {
+  @links.first_where(link => link.partner == candidate.partner()) else panic("a link queued it")
+}
+
+// Takes out the parcels that are off the route or larger than the room, and returns the others.
+fn Packer.rule_out(
+  edit self,
+  take parcels: List<Candidate>,
+  edit problems: List<Text>,
+) -> List<Candidate> {
+  stops = Set.of(@here.stops())
+  room = @allowance.room
+  for candidate in parcels {
+    if not stops.has(candidate.pocket.to) {
+      @carried.discard(candidate.path(), edit problems)
+    } else if candidate.size > room {
+      @leave_behind(candidate, edit problems)
+    }
+  }
+
+  parcels.retain(candidate => stops.has(candidate.pocket.to) and candidate.size <= room)
+  parcels
+}
+
+// One choice of what travels.
+type Load {
+  waiting: List<Candidate>,  // All that may travel, with each partner's oldest first.
+  line: List<Candidate>,     // The same, in the order that they get the room.
+  chosen: List<Candidate>,   // Those that get it.
+}
+
+// Whether a load keeps to the route and to the room.
+spec fn Packer.allows(self, load: Load) -> Bool {
+  (every candidate in load.waiting { @here.stops().has(candidate.pocket.to) })
+    and (every candidate in load.chosen { load.waiting.has(candidate) })
+    and (@allowance.leaves_half or load.chosen.sum(each => each.size) <= @allowance.room)
+}
+
+fn Packer.choose(edit self, take waiting: List<Candidate>, edit problems: List<Text>) -> Load {
+  line = line_up(waiting, @here, @allowance.leader)
+  chosen = @make_room(line, edit problems)
+  Load { waiting, line, chosen }
+}
+
+// A parcel that can't travel gives its turn, and its share of the room, to those behind it. So this
+// chooses again until a load has no such parcel, and returns that load.
+fn Packer.write_until_settled(edit self, take load: Load, edit problems: List<Text>) -> Load {
+  proved require @allows(load)
+
   var examined = Set<Id>()
   loop {
-    invariant every candidate in waiting { stops.has(candidate.pocket.to) }
-    invariant every candidate in chosen { waiting.has(candidate) }
+    invariant @allows(load)
 
-    var dropped = find_stuck(carried, links, line, allowance.share(line), edit examined)
-    if dropped.is_empty() {
-      var troubles = Troubles()
-      dropped = pack_all(carried, links, chosen, headroom, edit outcomes, edit troubles)
-      problems.append(in_report_order(troubles, waiting, here, leader))
-    }
-
-    if dropped.is_empty() { break }
+    var dropped = @find_stuck(load.line, edit examined)
+    if dropped.is_empty() { dropped = @write(load, edit problems) }
+    if dropped.is_empty() { return load }
+    var waiting = take load.waiting
     waiting.retain(candidate => not dropped.has(candidate.id()))
-    line = line_up(waiting, here, leader)
-    chosen = make_room(carried, line, allowance, edit outcomes, edit problems)
+    load = @choose(waiting, edit problems)
   }
+}
 
-  // Small files can fill a disk with their blocks, so what's really taken has to fit too.
-  if leaves_half {
-    measured = chosen.map(each => Candidate { ..each, size: carried.room_taken_by(each.path()) })
-    _ = make_room(carried, measured, allowance, edit outcomes, edit problems)
-  }
-
-  outcomes
+// Small files can fill a disk with their blocks, so what's really taken has to fit the half too.
+fn Packer.trim_to_blocks(edit self, packed: [Candidate], edit problems: List<Text>) {
+  measured = packed.map(each => Candidate { ..each, size: @carried.room_taken_by(each.path()) })
+  _ = @make_room(measured, edit problems)
 }
 
 spec fn is_for(candidate: Candidate, partner: StationName) -> Bool {
   candidate.pocket.to == partner
-}
-
-fn link_for(candidate: Candidate, links: [Link]) -> read Link {
-  links.first_where(link => link.partner == candidate.partner()) else panic("a link queued it")
 }
 
 // Urgent parcels take their turns, and then ordinary ones take theirs. `waiting` has each partner's
@@ -229,102 +308,61 @@ fn take_turns(waiting: [Candidate], here: Profile, leader: StationName) -> List<
   ranked.map(item => item.1)
 }
 
-// Removes this station's parcels that are damaged or have been confirmed. One that the ledger has
-// never heard of stays, since a station that was restored from a backup may have no other copy.
-fn clear_out(carried: Bag, pocket: Pocket, link: Link, edit problems: List<Text>) {
-  carried.make_pocket(pocket)
-  for path in carried.parcel_files(pocket) {
-    opened = carried.open_parcel(pocket, path) catch _ { continue }  // Packing it again mends it.
-    is_useless = if opened is some(found) {
-      link.ledger.confirmed.has(found.parcel.version.id)
-    } else {
-      true
-    }
-
-    if is_useless { carried.discard(path, edit problems) }
-  }
-}
-
 // Returns the parcels that fit, and takes the others out of the bag.
-fn make_room(
-  carried: Bag,
-  line: [Candidate],
-  allowance: Allowance,
-  edit outcomes: Map<Id, Outcome>,
-  edit problems: List<Text>,
-) -> List<Candidate> {
+fn Packer.make_room(edit self, line: [Candidate], edit problems: List<Text>) -> List<Candidate> {
   // The first in line travels, if it fits by itself. While half is left, that's only sure for the
   // lead.
   claim if line.first() is some(first)
-      and first.size <= allowance.room
-      and (not allowance.leaves_half or first.pocket.to == allowance.leader) {
+      and first.size <= @allowance.room
+      and (not @allowance.leaves_half or first.pocket.to == @allowance.leader) {
     result.first() == first
   }
 
   // Nothing but the lead's first parcel cuts into the half that's left free.
   spec taken = result.sum(each => each.size)
-  claim if allowance.leaves_half and 2 * taken > allowance.room {
-    line.first() is some(first) and first.pocket.to == allowance.leader and taken == first.size
+  claim if @allowance.leaves_half and 2 * taken > @allowance.room {
+    line.first() is some(first) and first.pocket.to == @allowance.leader and taken == first.size
   }
 
   // Only parcels from the line are chosen, and they fit the room.
   claim every each in result { line.has(each) }
-  claim if not allowance.leaves_half { taken <= allowance.room }
+  claim if not @allowance.leaves_half { taken <= @allowance.room }
 
   sizes = line.map(candidate => candidate.size)
-  choices = loading.choose(sizes, allowance.share(line))
+  choices = loading.choose(sizes, @allowance.share(line))
   var chosen = List<Candidate>()
   for at, travels in choices {
     invariant chosen.sum(each => each.size) == loading.load(sizes, choices[..at])
     invariant at == 0 or not choices[0] or loading.load(sizes, choices[..at]) >= line[0].size
 
-    if travels {
-      chosen.push(line[at])
-    } else {
-      leave_behind(carried, line[at], edit outcomes, edit problems)
-    }
+    if travels { chosen.push(line[at]) } else { @leave_behind(line[at], edit problems) }
   }
 
   chosen
 }
 
-fn leave_behind(
-  carried: Bag,
-  candidate: Candidate,
-  edit outcomes: Map<Id, Outcome>,
-  edit problems: List<Text>,
-) {
-  if outcomes.get(candidate.id()) == :no_room { return }
-  outcomes[candidate.id()] = :no_room
-  carried.discard(candidate.path(), edit problems)
+fn Packer.leave_behind(edit self, candidate: Candidate, edit problems: List<Text>) {
+  if @outcomes.get(candidate.id()) == :no_room { return }
+  @outcomes[candidate.id()] = :no_room
+  @carried.discard(candidate.path(), edit problems)
 }
 
 // A parcel that's passed over is never tried, so nothing would show that it can't travel anyway.
 // This returns such parcels. To save reading them all, it looks only at those whose turns matter.
-fn find_stuck(
-  carried: Bag,
-  links: [Link],
-  line: [Candidate],
-  room: Size,
-  edit examined: Set<Id>,
-) -> Set<Id> {
+fn Packer.find_stuck(self, line: [Candidate], edit examined: Set<Id>) -> Set<Id> {
   var stuck = Set<Id>(), largest_held = 0
-  for at in loading.costly_turns(
-    line.map(candidate => (candidate.partner(), candidate.size)),
-    room,
-  ) {
+  sizes = line.map(candidate => (candidate.partner(), candidate.size))
+  for at in loading.costly_turns(sizes, @allowance.share(line)) {
     candidate = line[at]
     if examined.has(candidate.id()) { continue }
     examined.add(candidate.id())
-    if candidate.size > largest_held and carried.is_too_large(candidate.pocket, candidate.size) {
+    if candidate.size > largest_held and @carried.is_too_large(candidate.pocket, candidate.size) {
       stuck.add(candidate.id())
       continue
     }
 
     largest_held = max(largest_held, candidate.size)
-    if not has_sound_copy(link_for(candidate, links), candidate.parcel) {
-      stuck.add(candidate.id())
-    }
+    if not has_sound_copy(@link_for(candidate), candidate.parcel) { stuck.add(candidate.id()) }
   }
 
   stuck
@@ -337,86 +375,82 @@ fn has_sound_copy(link: Link, parcel: Parcel) -> Bool {
   })
 }
 
-// The problems that were met in packing each parcel, for those that had any.
-type Troubles = Map<Id, List<Text>>
+// How the packing of one parcel went.
+type Attempt { outcome: Outcome, problems: List<Text> }
 
-// Problems are reported by the partners' turns, as if nothing were urgent.
-fn in_report_order(
-  troubles: Troubles,
-  waiting: [Candidate],
-  here: Profile,
-  leader: StationName,
-) -> List<Text> {
-  if troubles.is_empty() { return [] }
-  take_turns(waiting, here, leader).flat_map(candidate => troubles.get(candidate.id()) else [])
-}
+// Returns the chosen parcels that couldn't be packed after all.
+fn Packer.write(edit self, load: Load, edit problems: List<Text>) -> Set<Id> {
+  attempts = @pack_all(load.chosen)
 
-// Returns the parcels that couldn't be packed after all. If there are any, it may stop early.
-fn pack_all(
-  carried: Bag,
-  links: [Link],
-  chosen: [Candidate],
-  headroom: Size,
-  edit outcomes: Map<Id, Outcome>,
-  edit troubles: Troubles,
-) -> Set<Id> {
-  var dropped = Set<Id>(), has_cleared = false, is_out_of_turn = false
-  for at, candidate in chosen {
-    link = link_for(candidate, links)
-    var problems = List<Text>()
-    var outcome = if outcomes.get(candidate.id()) == :packed {
-      Outcome.packed
-    } else {
-      pack_or_report(carried, link, candidate, headroom, edit problems)
-    }
-
-    // The disk may hold less than the sums said. Then no parcel gives way to one that's behind it.
-    if outcome is :no_room and is_out_of_turn { break }
-    if outcome is :no_room and not has_cleared {
-      for later in chosen[at + 1..] { leave_behind(carried, later, edit outcomes, edit problems) }
-      has_cleared = true
-      outcome = pack_or_report(carried, link, candidate, headroom, edit problems)
-    }
-
-    outcomes[candidate.id()] = outcome
-    if not problems.is_empty() { troubles[candidate.id()] = problems }
-    if outcome is :packed {
-      // A drop changes the line, so a parcel that's packed after one may have jumped ahead.
-      is_out_of_turn = not dropped.is_empty()
-    } else {
-      dropped.add(candidate.id())
+  // Urgency decides what's packed first, but a report goes by the partners' plain turns.
+  if attempts.any((_, attempt) => not attempt.problems.is_empty()) {
+    for candidate in take_turns(load.waiting, @here, @allowance.leader) {
+      if attempts.get(candidate.id()) is some(attempt) { problems.extend(attempt.problems) }
     }
   }
 
-  dropped
+  Set.of(attempts.keys().filter(id => attempts[id].outcome is not :packed))
 }
 
-fn pack_or_report(
-  carried: Bag,
-  link: Link,
-  candidate: Candidate,
-  headroom: Size,
-  edit problems: List<Text>,
-) -> Outcome {
-  pack_one(carried, link, candidate, headroom) catch failure {
+// What to do if a parcel finds that the disk holds less than the sums said. No parcel may give way
+// to one that's behind it.
+type WhenFull =
+  | clear_behind  // Take the parcels behind it out of the bag, and try again.
+  | drop          // Those are out already, so it can't travel.
+  | stop          // One that's packed may have jumped ahead of it, so the load is chosen again.
+
+// Tries the parcels in order. It only stops early if one couldn't be packed.
+fn Packer.pack_all(edit self, chosen: [Candidate]) -> Map<Id, Attempt> {
+  var attempts = Map<Id, Attempt>(), when_full = WhenFull.clear_behind
+  for at, candidate in chosen {
+    var problems = List<Text>()
+    var outcome = @pack_or_report(candidate, edit problems)
+    if outcome is :no_room {
+      match when_full {
+        :clear_behind => {
+          for later in chosen[at + 1..] { @leave_behind(later, edit problems) }
+          outcome = @pack_or_report(candidate, edit problems)
+          when_full = :drop
+        }
+        :drop => {}
+        :stop => break
+      }
+    }
+
+    // A drop changes the line, so a parcel that's packed after one may be out of turn.
+    follows_a_drop = at > 0 and attempts[chosen[at - 1].id()].outcome is not :packed
+    if outcome is :packed and follows_a_drop { when_full = :stop }
+    @outcomes[candidate.id()] = outcome
+    attempts[candidate.id()] = Attempt { outcome, problems }
+  }
+
+  attempts
+}
+
+fn Packer.pack_or_report(self, candidate: Candidate, edit problems: List<Text>) -> Outcome {
+  @pack_one(candidate) catch failure {
     reason = match failure {
       contents.Mismatch(_) => "its queued copy is damaged"
       io.Error(e) => e.unquoted()
     }
 
-    parcel = candidate.parcel
-    problems.push("Couldn't pack #{parcel.number} {parcel.path} for {link.partner}: {reason}.")
+    Candidate { parcel, pocket, .. } = candidate
+    problems.push("Couldn't pack #{parcel.number} {parcel.path} for {pocket.to}: {reason}.")
     :failed
   }
 }
 
-fn pack_one(carried: Bag, link: Link, candidate: Candidate, headroom: Size) -> Outcome {
-  if carried.has_intact(candidate.pocket, candidate.parcel) { return :packed }
-  carried.remove(candidate.path())
+fn Packer.pack_one(self, candidate: Candidate) -> Outcome {
+  Candidate { parcel, pocket, size } = candidate
+  if @outcomes.get(candidate.id()) == :packed or @carried.has_intact(pocket, parcel) {
+    return :packed
+  }
+
+  @carried.remove(candidate.path())
 
   // Files take more room than their sizes, and FAT has a limit on each.
-  if carried.free_space() - headroom < candidate.size { return :no_room }
-  write_parcel(carried, link, candidate.pocket, candidate.parcel) catch failure {
+  if @carried.free_space() - @allowance.headroom < size { return :no_room }
+  write_parcel(@carried, @link_for(candidate), pocket, parcel) catch failure {
     if failure is io.Error(e) and e.reason is :full { return :no_room }
     if failure is io.Error(e) and e.reason is :too_large { return :too_large }
     fail failure
