@@ -1,7 +1,9 @@
 // What a station knows about its trade with one partner. Nothing here touches a disk.
+part history
+
 import bytes { Bytes }
 import ./names { WorkPath }
-import ./versions { Fingerprint, History, Id, Version }
+import ./versions { Fingerprint, Id, Version }
 
 // One version of one file. Each station numbers the parcels for each partner from 1.
 pub data Parcel { number: Int, path: WorkPath, version: Version }
@@ -52,15 +54,19 @@ pub type Ledger {
   // What no report has told of yet.
   pub readonly arrived_news: List<Arrival> = [],
   pub readonly confirmed_news: List<Notice> = [],
+
+  // The rest is for history.stet. It isn't a record of its own, since ledgers have to keep their
+  // form.
+
   // The versions that were in a file when it was deleted.
-  pub readonly deleted: Set<Id> = Set(),
+  deleted: Set<Id> = Set(),
   // The versions that any arrival was made from. A file's own past isn't enough, since an arrival
   // may go elsewhere, and its place may be taken.
-  pub readonly superseded: Set<Id> = Set(),
+  superseded: Set<Id> = Set(),
   // The bytes of each version that was edited here. The partner may yet take its copy of one.
-  pub readonly edited: Map<Id, Fingerprint> = Map(),
+  edited: Map<Id, Fingerprint> = Map(),
   // The path that each conflicting copy was sent for, which its own name may not show.
-  pub readonly sent_for: Map<Id, WorkPath> = Map(),
+  sent_for: Map<Id, WorkPath> = Map(),
 }
   // Only a receipt takes work off the queue.
   claim every method except [accept] {
@@ -88,33 +94,6 @@ pub Ledger is Bytes { is_saved = true }
 
 pub fn Ledger.new() -> Ledger { Ledger {} }
 
-// Whether a visit has found the file gone, since it was last queued or arrived.
-pub fn Ledger.was_deleted(self, path: Str) -> Bool {
-  @files.get(path) is some(version) and @deleted.has(version.id)
-}
-
-pub fn Ledger.note_deleted(edit self, versions: [Id]) { @deleted.extend(versions) }
-
-// Whether the file at `path` holds something other than its last known version, or was put back.
-pub fn Ledger.is_changed(self, path: Str, contents: Fingerprint) -> Bool {
-  @files.get(path)?.contents != contents or @was_deleted(path)
-}
-
-pub fn Ledger.history(self) -> History {
-  claim every id: Id {
-    result.superseded.has(id)
-      == (@superseded.has(id) or any _, version in @files { version.made_from.has(id) })
-  }
-
-  var history = History { superseded: @superseded, contents: @edited }
-  for _, version in @files {
-    history.superseded.extend(version.made_from)  // This is all that an older program kept.
-    history.contents[version.id] = version.contents
-  }
-
-  history
-}
-
 // Queues a file's new contents. Its earlier versions stay queued too, until each is confirmed.
 // `rivals` are the file's conflicting copies. If the user has taken one's bytes, that settles it.
 pub fn Ledger.enqueue(edit self, path: WorkPath, id: Id, contents: Fingerprint, rivals: [Version]) {
@@ -129,7 +108,7 @@ pub fn Ledger.enqueue(edit self, path: WorkPath, id: Id, contents: Fingerprint, 
   claim every past: Id {
     @files[path].made_from.has(past)
       == (((old @files).get(path) is some(was)
-          and (was.includes(past) or (@deleted.has(was.id) and past == was.id.of_deletion())))
+          and (was.includes(past) or (@deleted.has(was.id) and past == was.id.deletion_mark())))
         or any rival in rivals { rival.contents == contents and rival.includes(past) })
   }
 
@@ -137,13 +116,7 @@ pub fn Ledger.enqueue(edit self, path: WorkPath, id: Id, contents: Fingerprint, 
     other == path or @files.get(other) == (old @files).get(other)
   }
 
-  var version = Version { id, contents }
-  if @files.get(path) is some(was) {
-    version = was.edited(id, contents)
-    if @deleted.has(was.id) { version.made_from.push(was.id.of_deletion()) }
-    @edited[was.id] = was.contents
-  }
-
+  var version = @note_edit(path, id, contents)
   for rival in rivals {
     if rival.contents == contents { version = rival.joined(version) }
   }
@@ -235,11 +208,7 @@ pub fn Ledger.end_unpacking(edit self, done: Set<Id>) {
     if not done.has(arrival.parcel.version.id) { continue }
     track(edit @files, arrival)
     @saved.add(arrival.parcel.version.id)
-    @superseded.extend(arrival.parcel.version.made_from)
-    if arrival.placement is :beside(_) {
-      @sent_for[arrival.parcel.version.id] = arrival.parcel.path
-    }
-
+    @note_arrival(arrival)
     _ = @expected.swap_remove(arrival.parcel.version.id)
     @arrived_news.push(arrival)
   }

@@ -1,11 +1,11 @@
 // Decides where an arriving file goes. Nothing here changes the disk.
 import io
 import ./contents
-import ./ledger { Parcel, Placement }
+import ./ledger { History, Parcel, Placement }
 import ./link { Link }
 import ./names { WorkPath }
 import ./timeless
-import ./versions { Fingerprint, History, Version }
+import ./versions { Fingerprint, Version }
 
 // The user is working on the file that an arrival concerns, so that has to wait for another visit.
 pub data InUse {}
@@ -22,7 +22,7 @@ spec fn is_made_from(later: Version, early: Version, history: History) -> Bool {
 }
 
 spec fn is_outdated(arrived: Version, known: Version?, history: History) -> Bool {
-  history.superseded.has(arrived.id)
+  history.ancestors.has(arrived.id)
     or (known is some(mine)
       and (mine.made_from.has(arrived.id)
         or (history.is_overtaken(arrived, mine) and not arrived.made_from.has(mine.id))))
@@ -33,8 +33,8 @@ fn choose(
   arrived: Version,
   known: Version?,
   found: Found,
-  was_deleted: Bool = false,
-  history: History = History {},
+  was_deleted: Bool,
+  history: History,
 ) -> Choice {
   // A file is only replaced by a version that was made from the very bytes that it holds.
   claim if result is :replace(old_contents) {
@@ -65,25 +65,24 @@ fn choose(
     found is :file(now) and (known?.contents != now or was_deleted)
   }
 
-  if history.superseded.has(arrived.id) { return :file_away }
-  if known is some(mine) and versions.compare(arrived, mine, history) is :older {
-    return :file_away
+  if history.ancestors.has(arrived.id) { return :file_away }
+  mine = known else return choose_without_version(found)
+  holds_mine = found == :file(mine.contents) and not was_deleted
+  match history.compare(arrived, mine) {
+    :older => :file_away
+    _ if not holds_mine => choose_without_version(found)
+    :same_contents => :keep_same
+    :newer => :replace(mine.contents)
+    :conflicting => :keep_both
   }
+}
 
-  match found {
-    :nothing => :fill_gap
-    :obstacle => :keep_both
-    :file(now) => {
-      mine = known else return :wait
-      if now != mine.contents or was_deleted { return :wait }
-      match versions.compare(arrived, mine, history) {
-        :older => :file_away
-        :same_contents => :keep_same
-        :newer => :replace(now)
-        :conflicting => :keep_both
-      }
-    }
-  }
+// For a path that holds no version that the ledger knows. A file there is an edit that has yet to
+// be queued.
+table choose_without_version(found: Found) -> Choice {
+  :nothing  => :fill_gap
+  :obstacle => :keep_both
+  :file(_)  => :wait
 }
 
 pub fn place(link: Link, history: History, parcel: Parcel) -> Placement {
@@ -130,8 +129,7 @@ pub fn conflicting_copies(link: Link) -> Map<Text, List<Version>> {
   var copies = Map<Text, List<Version>>()
   note = conflict_note(link)
   for path, version in link.ledger.files {
-    // A copy that has been edited, or that an older program made, is only known by its name.
-    original = link.ledger.sent_for.get(version.id) else names.without_note(path, note)
+    original = link.ledger.original_path(version.id) else names.without_note(path, note)
     if original is some(beside) { copies.get_or_insert(beside, []).push(version) }
   }
 

@@ -11,12 +11,12 @@
 import io
 import ./bag { Bag, Pocket }
 import ./contents
-import ./ledger { Arrival, Ledger, Parcel }
+import ./ledger { Arrival, History, Ledger, Parcel }
 import ./link { Link }
 import ./moving
 import ./placing
 import ./room { Reserve }
-import ./versions { History, Id }
+import ./versions { Id }
 
 // A parcel, and its path in the bag.
 type Waiting { path: Text, parcel: Parcel }

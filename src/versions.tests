@@ -1,6 +1,13 @@
+import ./ledger { Ledger, Standing }
+
 fn id(number: u8) -> Id { Id { high: 0, low: number } }
 fn contents(byte: u8) -> Fingerprint { Fingerprint { size: 1, sha256: [byte; 32] } }
 fn first(number: u8, byte: u8) -> Version { Version { id: id(number), contents: contents(byte) } }
+
+// At a station that knows of no other version.
+fn compare(arrived: Version, here: Version) -> Standing {
+  Ledger.new().history().compare(arrived, here)
+}
 
 test "an edit is newer than all of its past, even if it goes back to old contents" {
   draft = first(9, 'a')
