@@ -1,23 +1,15 @@
 // A courier's folder with one file or folder that can't be read, changed or removed, as on a stick
 // that was pulled out while it was written.
-import server/scenarios { main_host, read_file, run_command, write_file }
-import ./main
-import ./scene { copy_of, files_in, kilobytes, parcels_in, restore, set_up_district, visit }
+import server/scenarios { read_file, run_command, write_file }
+import ./scene { copy_of, deny, files_in, kilobytes, parcels_in, restore, visit, with_district }
 
 with scenarios
 
-fn with_district(story: fn()) {
-  scenarios.run(main.main, autostart: false, () => {
-    set_up_district()
-    story()
-  })
-}
-
 // Visits the office while nothing can be done with `path`, and returns the report.
 fn visit_with_bad_spot(path: Str, options: Str = "") -> Text {
-  main_host().edit_disk((edit disk) => disk.denied = [copy path])
+  deny([copy path])
   report = run_command("visit office bag {options}").stdout
-  main_host().edit_disk((edit disk) => disk.denied = [])
+  deny([])
   report
 }
 

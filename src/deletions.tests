@@ -1,17 +1,9 @@
 // Files that are deleted, and put back.
 import io
-import server/scenarios { main_host, read_file, remove_file, run_command, write_file }
-import ./main
-import ./scene { listing, set_up_district, visit }
+import server/scenarios { read_file, remove_file, run_command, write_file }
+import ./scene { deny, listing, visit, with_district }
 
 with scenarios
-
-fn with_district(story: fn()) {
-  scenarios.run(main.main, autostart: false, () => {
-    set_up_district()
-    story()
-  })
-}
 
 fn make_round_trip() {
   for station in ["chaska", "office", "chaska"] { _ = visit(station) }
@@ -108,10 +100,6 @@ fn do_chore(chore: Chore) {
       write_file(marks, text)
     }
   }
-}
-
-fn deny(paths: [Text]) {
-  main_host().edit_disk((edit disk) => disk.denied = copy paths)
 }
 
 // The harm, whatever is done to a file. The model knows only what each visit could see.

@@ -1,8 +1,7 @@
 // Rules 8 and 9 in districts that have more schools than those in fairness.tests. There's room for
 // one lesson, so the folder shows who leads.
 import server/scenarios { read_file, remove_file, run_command, write_file }
-import ./main
-import ./scene { FolderCopy, copy_of, files_in, kilobytes, parcels_in, restore, visit }
+import ./scene { FolderCopy, copy_of, files_in, kilobytes, leader, restore, visit, with_machine }
 
 with scenarios
 
@@ -17,18 +16,11 @@ fn add_school(at: Int) {
 }
 
 fn with_schools(count: Size, story: fn()) {
-  scenarios.run(main.main, autostart: false, () => {
+  with_machine(() => {
     write_file("bag/README", "")
     for at in 0..count { add_school(at) }
     story()
   })
-}
-
-// Visits the office, and returns the school whose lesson is packed.
-fn leader(options: Str = "", folder: Str = "bag") -> Text {
-  _ = visit("office", "--space 5K {options}", folder)
-  [parcel] = parcels_in(folder) else panic("there's room for just one")
-  copy parcel.trim_prefix("{folder}/to-").cut('/').0
 }
 
 test "each of N schools gets its oldest lesson within N trips" {

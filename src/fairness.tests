@@ -3,9 +3,9 @@
 import server/scenarios {
   main_host, read_file, read_file_bytes, remove_file, run_command, write_file,
 }
-import ./main
 import ./scene {
-  FolderCopy, copy_of, damage, files_in, parcels_in, restore, room_taken, set_up_district, visit,
+  FolderCopy, copy_of, damage, files_in, parcels_in, restore, room_taken, set_free_space, visit,
+  with_district,
 }
 
 with scenarios
@@ -73,9 +73,9 @@ fn visit_office_within(limit: Limit) {
     }
   }
 
-  main_host().edit_disk((edit disk) => disk.free_bytes = free)
+  set_free_space(free)
   _ = run_office_visit(100 * room)
-  main_host().edit_disk((edit disk) => disk.free_bytes = 1 << 30)
+  set_free_space(1 << 30)
 }
 
 fn limit_files_to(size: Int) {
@@ -98,7 +98,6 @@ type District {
 }
 
 fn District.new() -> District {
-  set_up_district()
   expect run_command("init lares lares office").exit_code == 0
   District {}
 }
@@ -218,7 +217,7 @@ type Steps = List<Step> where it.size <= 20
 
 test "each visit packs what the rule says" (steps: Steps) {
   set_time_limit(120s)
-  scenarios.run(main.main, autostart: false, () => {
+  with_district(() => {
     var district = District.new()
 
     // No two books fit together, so the folder shows who leads.
@@ -235,7 +234,7 @@ type Moves = List<Move> where 6 <= it.size <= 12
 // Few of the histories above come back to a folder.
 test "each folder is led as the rule says" (moves: Moves) {
   set_time_limit(120s)
-  scenarios.run(main.main, autostart: false, () => {
+  with_district(() => {
     var district = District.new()
     district.add_lares()
     for school in School.all { district.write(school, :book) }
@@ -261,7 +260,7 @@ type Queues = List<(School, Work, Kind)> where 6 <= it.size <= 14
 // Longer queues than most histories have, with each partner leading once.
 test "a parcel that can't travel changes nothing for the others" (queued: Queues) {
   set_time_limit(120s)
-  scenarios.run(main.main, autostart: false, () => {
+  with_district(() => {
     var district = District.new()
     district.add_lares()
     for (school, work, kind) in queued { district.write(school, work, kind) }
@@ -274,7 +273,7 @@ test "a parcel that can't travel changes nothing for the others" (queued: Queues
 
 test "without --space, half the room is left for what's still to come" (queued: Queues) {
   set_time_limit(120s)
-  scenarios.run(main.main, autostart: false, () => {
+  with_district(() => {
     var district = District.new()
     district.add_lares()
     for (school, work, kind) in queued { district.write(school, work, kind) }
@@ -298,7 +297,7 @@ test "a school that's reached waits three trips at most for its oldest parcel" (
   limit: Limit,
 ) {
   set_time_limit(120s)
-  scenarios.run(main.main, autostart: false, () => {
+  with_district(() => {
     var district = District.new()
     district.add_lares()
     for (school, work, kind) in backlog { district.write(school, work, kind) }

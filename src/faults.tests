@@ -4,19 +4,9 @@ import io
 import sim
 import tasks
 import server/scenarios { main_host, read_file, remove_file, run_command, write_file }
-import ./main
-import ./scene {
-  FolderCopy, copy_of, files_in, listing, parcels_in, restore, set_up_district, visit,
-}
+import ./scene { FolderCopy, copy_of, deny, files_in, listing, restore, visit, with_district }
 
 with scenarios
-
-fn with_district(story: fn()) {
-  scenarios.run(main.main, autostart: false, () => {
-    set_up_district()
-    story()
-  })
-}
 
 // What the next visit at Chaska will find in the bag, and what it has to leave in the two folders.
 table Case | work: Str     | earlier: Str {
@@ -328,7 +318,7 @@ test "an arrival that can't be moved holds up no other work, and comes once it c
     match obstruction {
       :link => put_link_in_place_of_math()
       :file => write_file("chaska/office/math", "")
-      :denied => main_host().edit_disk((edit disk) => disk.denied = ["chaska/office/math"])
+      :denied => deny(["chaska/office/math"])
     }
 
     write_file("chaska/office/essay", "once upon a time")
@@ -337,7 +327,7 @@ test "an arrival that can't be moved holds up no other work, and comes once it c
     expect read_file("office/chaska/essay") == "once upon a time"
     expect read_file("chaska/office/poem") == "roses"
 
-    main_host().edit_disk((edit disk) => disk.denied = [])
+    deny([])
     io.remove("chaska/office/math")
     io.rename("aside", "chaska/office/math")
     _ = visit("chaska")

@@ -1,20 +1,10 @@
 // A station whose own disk has too little room for all that it has to copy.
-import server/scenarios { main_host, remove_file, run_command, write_file }
-import ./main
-import ./scene { copy_of, files_in, kilobytes, parcels_in, restore, set_up_district, visit }
+import server/scenarios { remove_file, run_command, write_file }
+import ./scene {
+  copy_of, files_in, kilobytes, parcels_in, restore, set_free_space, visit, with_district,
+}
 
 with scenarios
-
-fn with_district(story: fn()) {
-  scenarios.run(main.main, autostart: false, () => {
-    set_up_district()
-    story()
-  })
-}
-
-fn set_free_space(bytes: Int) {
-  main_host().edit_disk((edit disk) => disk.free_bytes = bytes)
-}
 
 // They come to 1,600 KB.
 fn write_lessons() {

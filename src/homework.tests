@@ -1,16 +1,8 @@
 // An office whose lessons could fill the stick, while a school waits for room to send homework.
 import server/scenarios { read_file, run_command, write_file }
-import ./main
-import ./scene { copy_of, kilobytes, parcels_in, set_up_district, visit }
+import ./scene { copy_of, kilobytes, parcels_in, visit, with_district }
 
 with scenarios
-
-fn with_district(story: fn()) {
-  scenarios.run(main.main, autostart: false, () => {
-    set_up_district()
-    story()
-  })
-}
 
 // Queues new work and takes in arrivals. Either asks the home's disk about its room.
 fn catch_up(station: Str) { _ = visit(station, "--space 0") }

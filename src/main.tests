@@ -2,25 +2,16 @@
 import server/scenarios {
   CommandResult, read_file, read_file_bytes, remove_file, run_command, write_file,
 }
-import ./scene { damage, files_in, parcels_in, set_up_district, visit }
+import ./scene { damage, files_in, parcels_in, visit, with_district, with_machine }
 
 with scenarios
-
-fn with_tool(scene: fn()) { scenarios.run(main, autostart: false, scene) }
-
-fn with_district(story: fn()) {
-  with_tool(() => {
-    set_up_district()
-    story()
-  })
-}
 
 fn refusal(message: Str) -> CommandResult {
   CommandResult { exit_code: 2, stderr: "courier: {message}\n" }
 }
 
 test "a station is set up once, and gains partners later" {
-  with_tool(() => {
+  with_machine(() => {
     expect run_command("init office office chaska")
       == CommandResult { stdout: "office shares office/chaska with chaska.\n" }
     expect run_command("init office other chaska") == refusal(`"office" is already a station`)
@@ -30,7 +21,7 @@ test "a station is set up once, and gains partners later" {
 }
 
 test "bad names and homes are refused" {
-  with_tool(() => {
+  with_machine(() => {
     expect run_command("init a Chaska office").stderr.contains("lower-case letters")
     expect run_command("init a chaska chaska") == refusal("a station can't be its own partner")
     write_file("b/notes", "")

@@ -2,17 +2,9 @@
 // which those in year.tests never do.
 import io
 import server/scenarios { remove_file, write_file }
-import ./main
-import ./scene { copy_of, files_in, listing, parcels_in, restore, set_up_district, visit }
+import ./scene { copy_of, files_in, listing, parcels_in, restore, visit, with_district }
 
 with scenarios
-
-fn with_district(story: fn()) {
-  scenarios.run(main.main, autostart: false, () => {
-    set_up_district()
-    story()
-  })
-}
 
 table End | folder: Str {
   office  | "office/chaska"

@@ -1,17 +1,11 @@
 // What a visit leaves unfinished in the courier's folder, when that's snatched away.
 import sim
 import server/scenarios { main_host, read_file, run_command, write_file }
-import ./main
-import ./scene { FolderCopy, copy_of, files_in, kilobytes, parcels_in, set_up_district, visit }
+import ./scene {
+  FolderCopy, copy_of, deny, files_in, kilobytes, parcels_in, set_free_space, visit, with_district,
+}
 
 with scenarios
-
-fn with_district(story: fn()) {
-  scenarios.run(main.main, autostart: false, () => {
-    set_up_district()
-    story()
-  })
-}
 
 // As a real kill leaves it.
 const piece_of_video = "bag/to-office/from-pisac/.000001-219a3f3fda495d0d2f1fc37976b3b6e3.parcel.c90c8338bc05f892.saving~"
@@ -21,7 +15,7 @@ test "a piece of a closed school's video doesn't keep another's homework out" {
     write_file("chaska/office/homework", kilobytes(100))
     _ = visit("chaska", "--space 0")
     write_file(piece_of_video, kilobytes(580))
-    main_host().edit_disk((edit disk) => disk.free_bytes = 60 * 1024)
+    set_free_space(60 * 1024)
     expect visit("chaska").ends_with("#1 homework (in the folder)\n")
     expect read_file(piece_of_video) is none
   })
@@ -65,7 +59,7 @@ test "a piece is no sign of a trip, and nor is clearing it away" {
 test "a piece that can't be removed is reported, and holds up no other" {
   with_district(() => {
     for path in [piece_of_video, "bag/to-pisac/from-office/.trial"] { write_file(path, "half") }
-    main_host().edit_disk((edit disk) => disk.denied = [piece_of_video])
+    deny([piece_of_video])
     expect run_command("visit chaska bag").stdout
       .ends_with("Problems (1):\n  Couldn't clear away {piece_of_video}: access is denied.\n")
     expect files_in("bag/to-pisac").is_empty()

@@ -1,19 +1,16 @@
 // An office that has three schools, and says which of them a folder goes to.
-import server/scenarios {
-  CommandResult, main_host, read_file, remove_file, run_command, write_file,
+import server/scenarios { CommandResult, read_file, remove_file, run_command, write_file }
+import ./scene {
+  add_lares, copy_of, deny, files_in, kilobytes, leader, parcels_in, restore, visit, with_district,
 }
-import ./main
-import ./scene { copy_of, files_in, kilobytes, parcels_in, restore, set_up_district, visit }
 
 with scenarios
 
 const schools: List<Text> = ["chaska", "pisac", "lares"]
 
-fn with_district(story: fn()) {
-  scenarios.run(main.main, autostart: false, () => {
-    set_up_district()
-    expect run_command("init lares lares office").exit_code == 0
-    expect run_command("add office lares").exit_code == 0
+fn with_three_schools(story: fn()) {
+  with_district(() => {
+    add_lares()
     write_file("spare/label", "")
     story()
   })
@@ -32,15 +29,8 @@ fn route(options: Str = "", folder: Str = "bag") -> Text? {
   copy (try report.strip_prefix("This folder goes to ")).cut_text(".\n\n").0
 }
 
-// Visits the office with room for one lesson, and returns the school that gets it.
-fn leader(options: Str = "", folder: Str = "bag") -> Text {
-  _ = visit("office", "--space 5K {options}", folder)
-  [parcel] = parcels_in(folder) else panic("there's room for just one")
-  copy parcel.trim_prefix("{folder}/to-").cut('/').0
-}
-
 test "trips to two schools in alternate weeks bring each a lesson every time" {
-  with_district(() => {
+  with_three_schools(() => {
     write_lessons(12)
     for week in 0..12 {
       school = schools[week % 2]
@@ -53,7 +43,7 @@ test "trips to two schools in alternate weeks bring each a lesson every time" {
 }
 
 test "the ticket's own visits" {
-  with_district(() => {
+  with_three_schools(() => {
     for path in ["chaska/sums", "pisac/maps", "lares/poem", "lares/song"] {
       write_file("office/{path}.txt", "x".repeat(1000))
     }
@@ -106,7 +96,7 @@ test "the ticket's own visits" {
 }
 
 test "a route that's refused changes nothing" {
-  with_district(() => {
+  with_three_schools(() => {
     _ = visit("office", "--to chaska")
     _ = visit("chaska")
     write_lessons(1)
@@ -135,7 +125,7 @@ type Named = List<School> where 1 <= it.size <= 3
 type Lists = List<Named> where 1 <= it.size <= 3
 
 test "a route has every school that any --to names, and no other" (lists: Lists) {
-  with_district(() => {
+  with_three_schools(() => {
     options = lists.map(named => "--to {named.map(at => schools[at]).join(",")}")
     wanted = [0, 1, 2].filter(at => lists.any(named => named.has(at))).map(at => schools[at])
     expect route(options.join(" ")) == wanted.join(", ")
@@ -143,7 +133,7 @@ test "a route has every school that any --to names, and no other" (lists: Lists)
 }
 
 test "a route lasts until it's replaced or removed, and gains no partner" {
-  with_district(() => {
+  with_three_schools(() => {
     expect route("--to lares,pisac,lares,chaska") == "chaska, pisac, lares"
     _ = visit("chaska", "--to office")
     expect run_command("add office calca").exit_code == 0
@@ -157,7 +147,7 @@ test "a route lasts until it's replaced or removed, and gains no partner" {
 }
 
 test "a new, emptied or older folder has no route, even if it has a bad spot" {
-  with_district(() => {
+  with_three_schools(() => {
     _ = route("--to chaska")
     older = copy_of("bag")
     _ = route()
@@ -173,7 +163,7 @@ test "a new, emptied or older folder has no route, even if it has a bad spot" {
 }
 
 test "a partner that's off the route gets a receipt but no parcel, and loses no work" {
-  with_district(() => {
+  with_three_schools(() => {
     write_file("office/pisac/plan", "first")
     write_file("pisac/office/essay", "once upon a time")
     _ = visit("pisac", folder: "spare")
@@ -193,7 +183,7 @@ test "a partner that's off the route gets a receipt but no parcel, and loses no 
 }
 
 test "changing the route moves nobody, and a trip moves the school that led it" {
-  with_district(() => {
+  with_three_schools(() => {
     write_lessons(2)
     expect leader() == "pisac" and leader("--to chaska") == "chaska"
     expect leader("--to-all") == "pisac" and leader("--to chaska,lares") == "lares"
@@ -205,7 +195,7 @@ test "changing the route moves nobody, and a trip moves the school that led it" 
 }
 
 test "a change of route that changes the lead passes one" {
-  with_district(() => {
+  with_three_schools(() => {
     write_lessons(1)
     expect leader() == "pisac" and leader("--to lares") == "lares"
     expect leader(folder: "spare") == "chaska"
@@ -216,7 +206,7 @@ test "a change of route that changes the lead passes one" {
 }
 
 test "a folder that's emptied weekly loses its line, which can shut a school out" {
-  with_district(() => {
+  with_three_schools(() => {
     write_lessons(6)
     is_emptied = each(false, true)
     for week in 0..12 {
@@ -230,7 +220,7 @@ test "a folder that's emptied weekly loses its line, which can shut a school out
 
 test "a visit that's cut off leaves the old route or the new one, and costs no turn" {
   set_time_limit(120s)
-  with_district(() => {
+  with_three_schools(() => {
     write_lessons(1)
     expect leader("--to chaska,pisac") == "pisac"
     _ = visit("lares")
@@ -242,7 +232,7 @@ test "a visit that's cut off leaves the old route or the new one, and costs no t
 
 test "a trip moves just the school that led it, even if the next route's visit is cut off" {
   set_time_limit(120s)
-  with_district(() => {
+  with_three_schools(() => {
     write_lessons(1)
     expect leader("--to chaska,pisac") == "pisac"
     _ = visit("lares")
@@ -254,20 +244,20 @@ test "a trip moves just the school that led it, even if the next route's visit i
 }
 
 test "a trip that a failed read hides isn't counted against the next route's lead" {
-  with_district(() => {
+  with_three_schools(() => {
     write_lessons(1)
     expect leader("--to chaska,pisac") == "pisac"
     _ = visit("lares")
-    main_host().edit_disk((edit disk) => disk.denied = ["bag/to-office/from-lares/receipt"])
+    deny(["bag/to-office/from-lares/receipt"])
     expect route("--to chaska,lares") == "chaska, lares"
-    main_host().edit_disk((edit disk) => disk.denied = [])
+    deny([])
     expect leader() == "lares"
   })
 }
 
 test "a route outlasts a visit that's cut off while it replaces the folder's only receipt" {
   set_time_limit(120s)
-  with_district(() => {
+  with_three_schools(() => {
     _ = route("--to pisac")
     for school in schools[1..] { remove_file("bag/to-{school}/from-office/receipt") }
 
@@ -280,7 +270,7 @@ test "a route outlasts a visit that's cut off while it replaces the folder's onl
 
 test "a new folder doesn't get the route of another whose first visit was cut off" {
   set_time_limit(120s)
-  with_district(() => {
+  with_three_schools(() => {
     _ = simulate(() => run_command("visit office bag --to lares"))
     expect route(folder: "spare") is none
   })

@@ -1,17 +1,9 @@
 // Conflicts that one side settles, while the other goes on working.
 import io
 import server/scenarios { CommandResult, read_file, remove_file, run_command, write_file }
-import ./main
-import ./scene { files_in, listing, restore, set_up_district, visit, write_hex }
+import ./scene { files_in, listing, restore, visit, with_district, with_machine, write_hex }
 
 with scenarios
-
-fn with_district(story: fn()) {
-  scenarios.run(main.main, autostart: false, () => {
-    set_up_district()
-    story()
-  })
-}
 
 test "a teacher who takes the office's copy gets its weekly edits as updates" {
   with_district(() => {
@@ -237,7 +229,7 @@ test "a settling and a correction that an older program recorded both count" {
 }
 
 test "two conflicts, of which one is settled, have these reports" {
-  scenarios.run(main.main, autostart: false, () => {
+  with_machine(() => {
     write_file("stick/label.txt", "courier\n")
     write_file("district/chaska/marks.csv", "ana,0\n".repeat(100))
     write_file("district/chaska/plan.txt", "week 1\n")

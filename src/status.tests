@@ -1,17 +1,9 @@
 import io
 import sim
 import server/scenarios { CommandResult, main_host, remove_file, run_command, write_file }
-import ./main
-import ./scene { copy_of, damage, files_in, listing, set_up_district, visit }
+import ./scene { copy_of, damage, deny, files_in, listing, set_free_space, visit, with_district }
 
 with scenarios
-
-fn with_district(story: fn()) {
-  scenarios.run(main.main, autostart: false, () => {
-    set_up_district()
-    story()
-  })
-}
 
 // Asks for the office's status, which has to change nothing.
 fn ask() -> CommandResult {
@@ -49,7 +41,7 @@ test "problems come afterwards, just as a visit lists them" {
     damage("office/.courier/partners/pisac/ledger", 0)
     for name in ["lesson", "locked/a"] { write_file("office/chaska/{name}", "sums") }
     video = io.open_to_write("office/chaska/video")
-    main_host().edit_disk((edit disk) => disk.denied = ["office/chaska/locked/a"])
+    deny(["office/chaska/locked/a"])
 
     asked = run_command("status office")
     (_, some(problems)) =
@@ -67,7 +59,7 @@ test "a shared folder that can't be listed still has its line" {
   with_district(() => {
     write_file("office/chaska/secret", "sums")
     _ = visit("office")
-    main_host().edit_disk((edit disk) => disk.denied = ["office/chaska/secret"])
+    deny(["office/chaska/secret"])
     expect run_command("status office") == CommandResult {
       exit_code: 1,
       stdout: "chaska: 1 owed (4 bytes), 0 still to come\n{idle_pisac}\nProblems (1):\n"
@@ -88,7 +80,7 @@ test "a shared folder that was removed has no new work, and stays removed" {
 test "new work is counted in a home that has no room to queue it" {
   with_district(() => {
     write_file("office/chaska/lesson", "sums")
-    main_host().edit_disk((edit disk) => disk.free_bytes = 0)
+    set_free_space(0)
     expect ask()
       == CommandResult { stdout: "chaska: 1 owed (4 bytes), 0 still to come\n{idle_pisac}" }
   })

@@ -1,9 +1,8 @@
 // How an office that has three schools tells its sticks apart.
 import io
-import server/scenarios { main_host, remove_file, run_command, write_file }
-import ./main
+import server/scenarios { remove_file, run_command, write_file }
 import ./scene {
-  copy_of, damage, kilobytes, parcels_in, restore, set_up_district, visit, write_hex,
+  damage, deny, kilobytes, leader, parcels_in, restore, visit, with_district, write_hex,
 }
 
 with scenarios
@@ -11,20 +10,12 @@ with scenarios
 const schools: List<Text> = ["chaska", "pisac", "lares"]
 
 fn with_sticks(story: fn()) {
-  scenarios.run(main.main, autostart: false, () => {
-    set_up_district()
+  with_district(() => {
     expect run_command("add office lares").exit_code == 0
     for school in schools { write_file("office/{school}/lesson", kilobytes(3)) }
     for stick in ["red", "blue", "green"] { write_file("{stick}/label", "") }
     story()
   })
-}
-
-// Visits the office, and returns the school whose lesson is packed.
-fn leader(stick: Str) -> Text {
-  _ = visit("office", "--space 5K", stick)
-  [parcel] = parcels_in(stick) else panic("there's room for just one")
-  copy parcel.trim_prefix("{stick}/to-").cut('/').0
 }
 
 // No read fails here, since a visit that can't read a stick's receipts can't tell which it is.
@@ -34,13 +25,13 @@ fn interrupted_visit(stick: Str) {
 
 test "a stick is known by any one of its receipts, whatever its path" {
   with_sticks(() => {
-    expect leader("red") == "pisac" and leader("blue") == "lares"
+    expect leader(folder: "red") == "pisac" and leader(folder: "blue") == "lares"
     spared = schools[each(0..3)]
     lost = schools.filter(school => school != spared)
     remove_file("red/to-{lost[0]}/from-office/receipt")
     damage("red/to-{lost[1]}/from-office/receipt", -1)
     io.rename("red", "pink")
-    expect leader("pink") == "lares"
+    expect leader(folder: "pink") == "lares"
   })
 }
 
@@ -48,54 +39,56 @@ test "a stick is still known after more than a hundred others" {
   set_time_limit(120s)
   run_as_written()
   with_sticks(() => {
-    expect leader("red") == "pisac"
+    expect leader(folder: "red") == "pisac"
     for _ in 0..102 {
       restore("blue", [])
-      _ = leader("blue")
+      _ = leader(folder: "blue")
     }
 
-    expect leader("red") == "pisac" and leader("green") == "lares"
+    expect leader(folder: "red") == "pisac" and leader(folder: "green") == "lares"
   })
 }
 
 test "a new stick's first visit costs no turn if it's cut off, even with another in between" {
   set_time_limit(120s)
   with_sticks(() => {
-    expect leader("red") == "pisac"
+    expect leader(folder: "red") == "pisac"
     interrupted_visit("blue")
-    expect leader("red") == "pisac" and leader("blue") == "lares" and leader("green") == "chaska"
+    expect leader(folder: "red") == "pisac"
+      and leader(folder: "blue") == "lares"
+      and leader(folder: "green") == "chaska"
   })
 }
 
 test "a known stick's visit that's cut off doesn't give its lead to a new stick" {
   set_time_limit(120s)
   with_sticks(() => {
-    expect leader("red") == "pisac"
+    expect leader(folder: "red") == "pisac"
     _ = simulate(() => run_command("visit office red --space 5K"))
-    expect leader("blue") == "lares" and leader("red") == "pisac"
+    expect leader(folder: "blue") == "lares" and leader(folder: "red") == "pisac"
   })
 }
 
 test "a visit costs no turn if it's cut off while it replaces a stick's only receipt" {
   set_time_limit(120s)
   with_sticks(() => {
-    expect leader("red") == "pisac"
+    expect leader(folder: "red") == "pisac"
     for school in schools[1..] { remove_file("red/to-{school}/from-office/receipt") }
     interrupted_visit("red")
-    expect leader("red") == "lares"
+    expect leader(folder: "red") == "lares"
   })
 }
 
 test "a visit that can't read a stick's receipts costs no turn" {
   with_sticks(() => {
     _ = visit("chaska", folder: "red")
-    expect leader("red") == "pisac" and leader("blue") == "lares"
+    expect leader(folder: "red") == "pisac" and leader(folder: "blue") == "lares"
     receipts = schools.map(school => "red/to-{school}/from-office/receipt")
-    main_host().edit_disk((edit disk) => disk.denied = receipts)
+    deny(receipts)
     expect run_command("visit office red --space 5K").exit_code == 1
     expect parcels_in("red/to-pisac").size == 1
-    main_host().edit_disk((edit disk) => disk.denied = [])
-    expect leader("red") == "pisac" and leader("green") == "chaska"
+    deny([])
+    expect leader(folder: "red") == "pisac" and leader(folder: "green") == "chaska"
   })
 }
 
@@ -135,11 +128,11 @@ test "an upgrade costs no turn in the last stick that the older program visited"
   with_sticks(() => {
     write_older_records()
     match each(0..3) {
-      0 => expect leader("red") == "pisac" and leader("blue") == "lares"
-      1 => expect leader("blue") == "lares" and leader("red") == "pisac"
+      0 => expect leader(folder: "red") == "pisac" and leader(folder: "blue") == "lares"
+      1 => expect leader(folder: "blue") == "lares" and leader(folder: "red") == "pisac"
       else => {
         _ = visit("chaska", folder: "red")
-        expect leader("red") == "lares"
+        expect leader(folder: "red") == "lares"
       }
     }
   })
@@ -170,9 +163,9 @@ test "a stick that was known before there were lines goes on in the order added"
   with_sticks(() => {
     // Two of its receipts are gone, which is a sign of a trip.
     write_records_without_lines()
-    expect leader("green") == "chaska"
+    expect leader(folder: "green") == "chaska"
     for school in ["lares", "chaska", "pisac", "lares"] {
-      expect leader("red") == school
+      expect leader(folder: "red") == school
       _ = visit("chaska", folder: "red")
     }
   })

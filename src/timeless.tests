@@ -2,8 +2,7 @@
 import random
 import system { FileTime }
 import server/scenarios { move_clock, remove_file, write_file }
-import ./main
-import ./scene { copy_of, files_in, listing, restore, set_up_district, visit }
+import ./scene { copy_of, files_in, listing, restore, visit, with_district }
 
 with scenarios
 
@@ -73,8 +72,7 @@ fn set_time(path: Str, seconds: Int) {
 
 test "no clock or file time changes a report or a file" (steps: Steps, seed: Int, is_frozen: Bool) {
   set_time_limit(120s)
-  scenarios.run(main.main, autostart: false, () => {
-    set_up_district()
+  with_district(() => {
     at_first = folders.map(folder => copy_of(folder))
     with_true_times = play(steps + ending, () => move_clock(1h))
     for at, folder in folders { restore(folder, at_first[at]) }

@@ -2,17 +2,12 @@
 import server/scenarios {
   CommandResult, main_host, read_file, read_file_bytes, remove_file, run_command, write_file,
 }
-import ./main
-import ./scene { copy_of, damage, kilobytes, listing, parcels_in, restore, set_up_district, visit }
+import ./scene {
+  copy_of, damage, kilobytes, listing, parcels_in, restore, set_free_space, set_up_district, visit,
+  with_district, with_machine,
+}
 
 with scenarios
-
-fn with_district(story: fn()) {
-  scenarios.run(main.main, autostart: false, () => {
-    set_up_district()
-    story()
-  })
-}
 
 // The office writes a file for Chaska, and packs it.
 fn office_sends(name: Str, text: Str) {
@@ -350,7 +345,7 @@ test "a folder from before a fresh start brings the old list back, until more is
 }
 
 test "work that has come from a school that started afresh isn't still to come" {
-  scenarios.run(main.main, autostart: false, () => {
+  with_machine(() => {
     for stick in ["red", "blue"] { write_file("{stick}/label.txt", "{stick}\n") }
     for home in ["school", "afresh"] { write_file("{home}/office/hw.txt", "3/4\n") }
     write_file("district/chaska/sums.txt", "sums\n".repeat(200))
@@ -511,14 +506,14 @@ test "a disk that's nearly full takes what fits, and keeps some room for receipt
   with_district(() => {
     for name in ["a", "b", "c"] { write_file("office/chaska/{name}", kilobytes(100)) }
     _ = visit("office", "--space 0")
-    main_host().edit_disk((edit disk) => disk.free_bytes = 310 * 1024)
+    set_free_space(310 * 1024)
     expect visit("office").contains("#3 c (left behind: no room")
     expect parcels_in("bag").size == 2
   })
 }
 
 test "trips work on a disk that has no more than FAT has" {
-  scenarios.run(main.main, autostart: false, () => {
+  with_machine(() => {
     main_host().edit_disk((edit disk) => {
       disk.ignores_case = true
       disk.supports_links = false

@@ -3,27 +3,15 @@ import codec
 import server/scenarios {
   CommandResult, main_host, read_file_bytes, remove_file, run_command, write_file,
 }
-import ./main
 import ./scene {
-  damage, files_in, kilobytes, parcels_in, room_taken, set_up_district, visit, write_hex,
+  add_lares, damage, files_in, kilobytes, leader, recipient_in, room_taken, set_free_space, visit,
+  with_district, write_hex,
 }
 
 with scenarios
 
-fn with_district(story: fn()) {
-  scenarios.run(main.main, autostart: false, () => {
-    set_up_district()
-    story()
-  })
-}
-
 // There's room for one lesson.
 const space = "--space 5K"
-
-fn add_lares() {
-  expect run_command("init lares lares office").exit_code == 0
-  expect run_command("add office lares").exit_code == 0
-}
 
 // Adds a lesson for each school for twelve weeks, and returns how many each of them got.
 fn term(schools: [Str], visits_a_week: Size) -> List<Size> {
@@ -115,11 +103,10 @@ fn write_lessons() {
   }
 }
 
-// Visits the office, and returns the school whose lesson is packed.
-fn leader() -> Text {
+// Like `leader`, for a visit that may report damage.
+fn leader_despite_damage() -> Text {
   _ = run_command("visit office bag {space}")
-  [parcel] = parcels_in("bag") else panic("there's room for just one")
-  copy parcel.trim_prefix("bag/to-").cut('/').0
+  recipient_in("bag")
 }
 
 test "a visit that's cut off while it tries the disk's limit leaves nothing behind" {
@@ -174,7 +161,7 @@ test "a visit shows even if its receipt is damaged, or it took a parcel and left
       else => remove_file(receipt)
     }
 
-    expect leader() == "chaska"
+    expect leader_despite_damage() == "chaska"
     expect leader() == "chaska"
   })
 }
@@ -186,7 +173,7 @@ test "a partner whose records are damaged doesn't move the lead" {
     write_file("office/lares/lesson", kilobytes(3))
     expect leader() == "pisac"
     damage("office/.courier/partners/chaska/ledger", 0)
-    expect leader() == "pisac"
+    expect leader_despite_damage() == "pisac"
   })
 }
 
@@ -222,7 +209,7 @@ test "on a disk that holds less than it says, the lead's parcel comes before one
     for school in ["chaska", "pisac"] { write_file("office/{school}/{school}", kilobytes(100)) }
     _ = visit("office", "--space 150K")
     _ = visit("chaska")
-    main_host().edit_disk((edit disk) => disk.free_bytes = 50_000)
+    set_free_space(50_000)
     expect visit_with_disk_of(300_000).contains("#1 chaska (in the folder)")
   })
 }

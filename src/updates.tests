@@ -3,8 +3,7 @@ import file_details
 import io
 import sim
 import server/scenarios { main_host, read_file, remove_file, run_command, write_file }
-import ./main
-import ./scene { copy_of, files_in, restore, set_up_district, visit }
+import ./scene { copy_of, deny, files_in, restore, texts_in, visit, with_district }
 
 with scenarios
 
@@ -12,8 +11,7 @@ const marks = "chaska/office/math/marks"
 
 // Chaska has the old marks, and the new ones are in the bag.
 fn with_update(story: fn()) {
-  scenarios.run(main.main, autostart: false, () => {
-    set_up_district()
+  with_district(() => {
     write_file("office/chaska/math/marks", "old")
     for station in ["office", "chaska"] { _ = visit(station) }
     write_file("office/chaska/math/marks", "new")
@@ -33,8 +31,6 @@ fn at_each_step(act: concurrent fn()) -> Bool {
   expect acted is none or operation < last_operation
   acted is not none
 }
-
-fn texts_in(folder: Str) -> List<Text> { copy_of(folder).map(file => file.1.utf8_lossy()) }
 
 // The harm, at whatever moment. A kill leaves the disk just as it's seen here.
 test "a file that's being updated always holds the old version or the new one" {
@@ -168,9 +164,9 @@ test "a file whose old version can't be kept stays as it was, and holds up no ot
 test "an update whose folder can't be read after its swap waits, and is finished once it can" {
   with_update(() => {
     _ = kill_after_swap()
-    main_host().edit_disk((edit disk) => disk.denied = ["chaska/office/math"])
+    deny(["chaska/office/math"])
     expect run_command("visit chaska bag").stdout.contains("Couldn't finish trading with office")
-    main_host().edit_disk((edit disk) => disk.denied = [])
+    deny([])
     expect visit("chaska").contains("Arrived (1):\n  #2 math/marks (updated;")
     expect texts_in("chaska/office") == ["new"] and texts_in("chaska/earlier_versions") == ["old"]
   })

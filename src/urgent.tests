@@ -1,19 +1,10 @@
 // Work below `urgent/`, which skips the backlog when space is short.
 import server/scenarios {
-  CommandResult, main_host, read_file, read_file_bytes, remove_file, run_command, write_file,
+  CommandResult, read_file, read_file_bytes, remove_file, run_command, write_file,
 }
-import ./main
-import ./scene { damage, files_in, parcels_in, set_up_district, visit }
+import ./scene { damage, files_in, parcels_in, set_free_space, visit, with_district, with_machine }
 
 with scenarios
-
-// Pisac leads the office's first trip.
-fn with_district(story: fn()) {
-  scenarios.run(main.main, autostart: false, () => {
-    set_up_district()
-    story()
-  })
-}
 
 fn write(path: Str, size: Size = 1000) { write_file(path, path.pad_end(size)) }
 
@@ -120,7 +111,7 @@ test "on a disk that holds less than it says, a lesson that's there gives way to
     write("office/chaska/lesson", 100_000)
     write("office/chaska/urgent/exam", 110_000)
     expect packed("--space 105000") == ["lesson"]
-    main_host().edit_disk((edit disk) => disk.free_bytes = 50_000)
+    set_free_space(50_000)
     Disk.free_space.answer_next(:ok(200_000))
     expect packed("") == ["urgent/exam"]
   })
@@ -144,7 +135,7 @@ test "with room for everything, urgent work doesn't change the order of the prob
 }
 
 test "the ticket's own visits" {
-  scenarios.run(main.main, autostart: false, () => {
+  with_machine(() => {
     write_file("stick/label.txt", "courier\n")
     expect_output(
       "init district office chaska pisac",

@@ -3,17 +3,9 @@ import io
 import sim
 import tasks
 import server/scenarios { CommandResult, read_file, run_command, write_file }
-import ./main
-import ./scene { copy_of, listing, set_up_district, visit }
+import ./scene { listing, texts_in, visit, with_district }
 
 with scenarios
-
-fn with_district(story: fn()) {
-  scenarios.run(main.main, autostart: false, () => {
-    set_up_district()
-    story()
-  })
-}
 
 fn open_video() -> io.File { io.open_to_write("office/chaska/video.mp4") }
 
@@ -73,8 +65,7 @@ test "an arrival waits for an edit that's held back, and then both copies surviv
 // Takes the bag to Chaska, and returns every version that has ever arrived there, sorted.
 fn delivered() -> List<Text> {
   _ = visit("chaska")
-  files = copy_of("chaska/office") + copy_of("chaska/earlier_versions")
-  files.map(file => file.1.utf8_lossy()).sorted()
+  (texts_in("chaska/office") + texts_in("chaska/earlier_versions")).sorted()
 }
 
 data Day { adds_to_it: Bool, is_left_open: Bool, has_trip: Bool }

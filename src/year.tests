@@ -5,8 +5,7 @@ import sim
 import server/scenarios {
   main_host, move_clock, read_file, read_file_bytes, remove_file, run_command, write_file,
 }
-import ./main
-import ./scene { FolderCopy, copy_of, damage, files_in, restore, set_up_district, visit }
+import ./scene { FolderCopy, copy_of, damage, files_in, restore, texts_in, visit, with_district }
 
 with scenarios
 
@@ -32,8 +31,6 @@ table End.other(self) -> End {
 
 fn End.folder(self) -> Text { "{@station}/{@partner}" }
 fn End.earlier(self) -> Text { "{@station}/earlier_versions/{@partner}" }
-
-fn texts_in(folder: Str) -> List<Text> { copy_of(folder).map(file => file.1.utf8_lossy()) }
 
 // Something that a person wrote. No two have the same text. It's owed once it has been through a
 // visit that wasn't cut off.
@@ -141,7 +138,6 @@ fn Year.inspect_at_the_end(self, end: End) {
 }
 
 fn rehearse(seed: Int) {
-  set_up_district()
   var year = Year { rng: random.new(seed) }
   for _ in 0..weeks {
     for _ in 0..year.rng.below(9) { year.work_on_a_file() }
@@ -170,5 +166,5 @@ fn rehearse(seed: Int) {
 test "a school year of bad trips loses nothing and doubles nothing" {
   set_time_limit(300s)
   seed = each(1..=12)
-  scenarios.run(main.main, autostart: false, () => rehearse(seed))
+  with_district(() => rehearse(seed))
 }
