@@ -2,24 +2,15 @@
 // which those in year.tests never do.
 import io
 import server/scenarios { remove_file, write_file }
-import ./scene { copy_of, files_in, listing, parcels_in, restore, visit, with_district }
+import ./ends { End, disagree, make_good_trips }
+import ./scene { copy_of, listing, parcels_in, restore, visit, with_district }
 
 with scenarios
 
-table End | folder: Str {
-  office  | "office/chaska"
-  chaska  | "chaska/office"
-}
-
 // Writes the plan, and queues it on a trip that's lost.
-fn End.write(self, text: Str) {
-  write_file("{@folder}/plan", text)
-  _ = visit(@name)
-  restore("bag", [])
-}
-
-fn make_good_trips() {
-  for station in ["office", "chaska", "office", "chaska"] { _ = visit(station) }
+fn End.draft(self, text: Str) {
+  @write(text)
+  @queue()
 }
 
 fn expect_only(text: Str) {
@@ -28,9 +19,9 @@ fn expect_only(text: Str) {
 
 test "when both sides have written the same thing, the next edit by either is an update" {
   with_district(() => {
-    for end in End.all { end.write("agreed") }
+    for end in End.all { end.draft("agreed") }
     make_good_trips()
-    each(End.all).write("next")
+    each(End.all).draft("next")
     make_good_trips()
     expect_only("next")
   })
@@ -38,8 +29,8 @@ test "when both sides have written the same thing, the next edit by either is an
 
 test "a file that both sides agree on still remembers its drafts" {
   with_district(() => {
-    End.chaska.write("agreed")
-    for text in ["draft", "agreed"] { End.office.write(text) }
+    End.chaska.draft("agreed")
+    for text in ["draft", "agreed"] { End.office.draft(text) }
     _ = visit("chaska")
     expect visit("office").contains("#1 plan (the same as yours)")
 
@@ -49,7 +40,7 @@ test "a file that both sides agree on still remembers its drafts" {
     _ = visit("chaska")
     expect listing("chaska/office") == ["plan: draft"]
 
-    End.office.write("final")
+    End.office.draft("final")
     make_good_trips()
     expect_only("final")
   })
@@ -57,9 +48,9 @@ test "a file that both sides agree on still remembers its drafts" {
 
 test "a version that took a file's place still knows the ones that it skipped" {
   with_district(() => {
-    End.office.write("first")
+    End.office.draft("first")
     make_good_trips()
-    for text in ["second", "third"] { End.office.write(text) }
+    for text in ["second", "third"] { End.office.draft(text) }
     _ = visit("office")
     remove_file(parcels_in("bag")[0])
     expect visit("chaska").contains("#3 plan (updated;")
@@ -68,19 +59,13 @@ test "a version that took a file's place still knows the ones that it skipped" {
   })
 }
 
-// Both sides change the plan, and each gets the other's copy.
-fn disagree() {
-  for end in End.all { end.write("by {end.name}") }
-  make_good_trips()
-}
-
 test "once I've taken the other side's copy, my next edit is an update, even after a lost trip" {
   with_district(() => {
-    disagree()
+    disagree(loses_first_trips: true)
     remove_file("office/chaska/plan (from chaska, parcel 1)")
-    End.office.write("by chaska")
+    End.office.draft("by chaska")
     remove_file("chaska/office/plan (from office, parcel 1)")
-    End.office.write("next")
+    End.office.draft("next")
     make_good_trips()
     expect_only("next")
   })
@@ -97,8 +82,8 @@ type Round =
 type Rounds = List<Round> where it.size <= 5
 
 fn End.work(self, drafts: [Wording], last: Wording) {
-  for wording in drafts { @write(wording.name) }
-  @write(last.name)
+  for wording in drafts { @draft(wording.name) }
+  @draft(last.name)
 }
 
 // The harm, whatever the rule is.
@@ -126,14 +111,6 @@ test "people who never disagree get no conflict, and both end with the last word
   })
 }
 
-table End.other(self) -> End {
-  :office => :chaska
-  :chaska => :office
-}
-
-// Returns the conflicting copies that are at this end.
-fn End.copies(self) -> List<Text> { files_in(@folder).filter(path => path.contains(" (from ")) }
-
 // Which of the waiting parcels get through on one trip.
 type Trip = [Bool; 3]
 type Trips = List<Trip> where it.size <= 3
@@ -149,18 +126,18 @@ test "after one side has settled a conflict, none of its edits is a conflict" (
   set_time_limit(120s)
   with_district(() => {
     other = settler.other()
-    settler.write("mine")
-    for number in 0..rivals { other.write("theirs {number}") }
+    settler.draft("mine")
+    for number in 0..rivals { other.draft("theirs {number}") }
     make_good_trips()
     for end in End.all {
       for path in end.copies() { remove_file(path) }
     }
 
     var last = "theirs {rivals - 1}"
-    settler.write(last)
+    settler.draft(last)
     for wording in edits {
       last = copy wording.name
-      settler.write(last)
+      settler.draft(last)
     }
 
     for gets_through in trips {

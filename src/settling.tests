@@ -1,7 +1,8 @@
 // Conflicts that one side settles, while the other goes on working.
 import io
 import server/scenarios { CommandResult, read_file, remove_file, run_command, write_file }
-import ./scene { files_in, listing, restore, visit, with_district, with_machine, write_hex }
+import ./ends { End, disagree }
+import ./scene { listing, restore, visit, with_district, with_machine, write_hex }
 
 with scenarios
 
@@ -27,26 +28,12 @@ test "a teacher who takes the office's copy gets its weekly edits as updates" {
   })
 }
 
-table End | folder: Str {
-  office  | "office/chaska"
-  chaska  | "chaska/office"
-}
-
-table End.other(self) -> End {
-  :office => :chaska
-  :chaska => :office
-}
-
-fn End.write(self, text: Str, name: Str = "plan") { write_file("{@folder}/{name}", text) }
-fn End.text(self, name: Str = "plan") -> Text? { read_file("{@folder}/{name}") }
-
 // Makes a visit, and returns how many conflicts it warns of.
 fn End.warnings(self) -> Int { visit(@name).count("YOU BOTH CHANGED IT") }
 
 // Moves the conflicting copy that holds `text` over the file.
 fn End.take_copy(self, text: Str, name: Str = "plan") {
-  [path] = files_in(@folder).filter(path => path.contains(" (from ") and read_file(path) == text)
-    else panic("one has it")
+  [path] = @copies().filter(path => read_file(path) == text) else panic("one has it")
   remove_file(path)
   @write(text, name)
 }
@@ -91,20 +78,10 @@ test "once a side has taken the other's copy, all the other's edits are updates"
   })
 }
 
-fn make_good_trips() {
-  for station in ["office", "chaska", "office", "chaska"] { _ = visit(station) }
-}
-
-// Queues what's changed at this end, on a trip that's lost.
-fn End.queue(self) {
+// Queues what's changed at this end, while no mail comes or goes.
+fn End.queue_alone(self) {
   restore("bag", [])
-  _ = visit(@name)
-  restore("bag", [])
-}
-
-fn disagree() {
-  for end in End.all { end.write("by {end.name}") }
-  make_good_trips()
+  @queue()
 }
 
 // Checks that good trips leave each end's file alone, and warn both.
@@ -120,7 +97,7 @@ test "if each side takes the other's copy, that's still a conflict, even if one 
     disagree()
     for end in End.all {
       end.take_copy("by {end.other().name}")
-      end.queue()
+      end.queue_alone()
     }
 
     if each(true, false) { End.office.write("by chaska, and more") }
@@ -151,11 +128,11 @@ test "work on a file is a conflict, even if it ends with the bytes that the offi
     if origin is :written_too { End.chaska.write("by office") }
     for station in ["office", "chaska"] { _ = visit(station) }
     if origin is :taken { End.chaska.take_copy("by office") }
-    End.chaska.queue()
+    End.chaska.queue_alone()
 
     work = each(Work.all)
     if work is :puts_back { remove_file("chaska/office/plan") } else { End.chaska.write("hers") }
-    End.chaska.queue()
+    End.chaska.queue_alone()
     if work is not :edits { End.chaska.write("by office") }
     End.office.write("next")
     expect_conflict()

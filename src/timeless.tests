@@ -1,17 +1,13 @@
 // Plays one history twice, the second time with wrong clocks and scrambled file times.
 import random
 import system { FileTime }
-import server/scenarios { move_clock, remove_file, write_file }
+import server/scenarios { move_clock, remove_file }
+import ./ends { End }
 import ./scene { copy_of, files_in, listing, restore, visit, with_district }
 
 with scenarios
 
 const folders: List<Text> = ["office", "chaska", "bag"]
-
-table End | folder: Str {
-  office  | "office/chaska"
-  chaska  | "chaska/office"
-}
 
 type Name = plan | marks
 
@@ -47,7 +43,7 @@ fn play(steps: [Step], before_each_visit: fn()) -> List<Text> {
   var seen = List<Text>()
   for step in steps {
     match step {
-      :write(end, name, wording) => write_file("{end.folder}/{name.name}", wording.name)
+      :write(end, name, wording) => end.write(wording.name, name.name)
       :delete(end, name) => remove_file("{end.folder}/{name.name}")
       :lose_the_bag => restore("bag", [])
       :visit(end, is_tight) => {
