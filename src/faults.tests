@@ -1,9 +1,9 @@
 // Visits that are killed, lose power, meet a failing disk, or run beside a user or another visit.
 import file_details
 import io
-import sim
 import tasks
 import server/scenarios { main_host, read_file, remove_file, run_command, write_file }
+import ./cuts { cut_in_anywhere, kill_anywhere, kill_at, last_operation }
 import ./scene { FolderCopy, copy_of, deny, files_in, listing, restore, visit, with_district }
 
 with scenarios
@@ -206,28 +206,12 @@ test "two visits at once unpack a parcel once" {
   })
 }
 
-// Kills Chaska's visit at this file operation, and returns false if the visit ended before that.
-fn kill_visit_at(operation: Int) -> Bool {
-  (_, killed) = sim.pause_at_file_operation(
-    operation,
-    1m,
-    () => run_command("visit chaska bag"),
-    _ => main_host().kill(),
-  )
-  killed is not none
-}
-
-// No visit here gets this far, so none of its operations is left out.
-const last_operation = 450
-
 test "a copy that decays between a kill and the next visit never shows up as homework" {
   set_time_limit(120s)
   run_as_written()
   with_district(() => {
     prepare(:fresh)
-    operation = each(1..=last_operation)
-    if not kill_visit_at(operation) { return }
-    expect operation < last_operation
+    if not kill_anywhere("visit chaska bag") { return }
     for path in files_in("chaska/.courier/partners/office/incoming") { write_file(path, "nEw") }
     _ = run_command("visit chaska bag")
     expect listing("chaska/office").all(line => line == "math/a: new")
@@ -242,9 +226,7 @@ test "a parcel that matched my file isn't confirmed unsaved if I edit that after
   run_as_written()
   with_district(() => {
     prepare(:same)
-    operation = each(1..=last_operation)
-    if not kill_visit_at(operation) { return }
-    expect operation < last_operation
+    if not kill_anywhere("visit chaska bag") { return }
 
     // Once the checked copy is gone, the parcel has arrived, and the edit is just a newer version.
     if files_in("chaska/.courier/partners/office/incoming").is_empty() { return }
@@ -263,16 +245,7 @@ test "a parcel that matched a file I'd only just made isn't lost with that file 
     // Few programs sync what they save, but `write_file` does.
     io.make_folders("chaska/office/math", durable: false)
     io.save("chaska/office/math/a", "new", durable: false)
-    operation = each(1..=last_operation)
-    (_, cut) = sim.pause_at_file_operation(
-      operation,
-      1m,
-      () => run_command("visit chaska bag"),
-      _ => main_host().power_loss(),
-    )
-
-    if cut is none { return }
-    expect operation < last_operation
+    if not cut_in_anywhere("visit chaska bag", () => main_host().power_loss()) { return }
     _ = run_command("visit chaska bag")
     expect_unpacked(:same)
   })
@@ -288,7 +261,7 @@ test "a link that's made after a kill, where a lesson was going, doesn't stop my
   run_as_written()
   with_district(() => {
     prepare(:fresh)
-    if not kill_visit_at(each(1..=last_operation)) { return }
+    if not kill_anywhere("visit chaska bag") { return }
     put_link_in_place_of_math()
     write_file("chaska/office/essay", "once upon a time")
     expect run_command("visit chaska bag").stdout.contains("#1 essay (in the folder)")
@@ -307,7 +280,7 @@ test "an arrival that can't be moved holds up no other work, and comes once it c
   set_time_limit(120s)
   with_district(() => {
     prepare(case)
-    if not kill_visit_at(operation) { return }
+    if not kill_at(operation, "visit chaska bag") { return }
     if files_in("chaska/.courier/partners/office/incoming").is_empty() { return }
 
     // An update that has been swapped in has moved too. Then its folder has to be synced.
@@ -341,16 +314,9 @@ test "an edit that's saved at any moment of a visit stays in the teacher's folde
   with_district(() => {
     main_host().edit_disk((edit disk) => disk.supports_swaps = can_swap)
     prepare(:update)
-    operation = each(1..=400)
-    (_, edit_made) = sim.pause_at_file_operation(
-      operation,
-      1m,
-      () => run_command("visit chaska bag"),
-      _ => write_file("chaska/office/math/a", "my edit"),
-    )
-
-    if operation == 400 { expect edit_made is none }  // So no operation was left out.
-    if edit_made is none { return }
+    is_edited =
+      cut_in_anywhere("visit chaska bag", () => write_file("chaska/office/math/a", "my edit"))
+    if not is_edited { return }
     _ = visit("chaska")
     _ = visit("office")
     expect read_file("chaska/office/math/a") == "my edit"
@@ -365,9 +331,7 @@ test "a line that's appended after a kill joins the file's other lines" {
   run_as_written()
   with_district(() => {
     prepare(:update)
-    operation = each(1..=last_operation)
-    if not kill_visit_at(operation) { return }
-    expect operation < last_operation
+    if not kill_anywhere("visit chaska bag") { return }
     append_line("chaska/office/math/a")
     _ = run_command("visit chaska bag")
     expect listing("chaska/office").join("; ") is "math/a: new, and a line"

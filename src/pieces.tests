@@ -1,6 +1,6 @@
 // What a visit leaves unfinished in the courier's folder, when that's snatched away.
-import sim
 import server/scenarios { main_host, read_file, run_command, write_file }
+import ./cuts { kill_anywhere, last_operation }
 import ./scene {
   FolderCopy, copy_of, deny, files_in, kilobytes, parcels_in, set_free_space, visit, with_district,
 }
@@ -73,8 +73,6 @@ fn mail_of_others(station: Str) -> FolderCopy {
   copy_of("bag").filter(((path, _)) => is_mail(path) and not path.contains("-{station}/"))
 }
 
-const last_operation = 700
-
 // The harm, whatever was being written, and whoever comes next. Lares trades with neither end.
 test "after a kill, any station's visit leaves nothing but whole mail, and keeps the others'" {
   set_time_limit(120s)
@@ -88,16 +86,7 @@ test "after a kill, any station's visit leaves nothing but whole mail, and keeps
     }
 
     _ = visit("pisac")
-    operation = each(1..=last_operation)
-    (_, killed) = sim.pause_at_file_operation(
-      operation,
-      1m,
-      () => run_command("visit office bag --space 6K"),
-      _ => main_host().kill(),
-    )
-
-    if killed is none { return }
-    expect operation < last_operation
+    if not kill_anywhere("visit office bag --space 6K", last: 2 * last_operation) { return }
     if files_in("bag").all(path => is_mail(path) or path == "bag/README") { return }
     next = each("office", "chaska", "lares")
     before = mail_of_others(next)

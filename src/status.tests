@@ -1,6 +1,6 @@
 import io
-import sim
-import server/scenarios { CommandResult, main_host, remove_file, run_command, write_file }
+import server/scenarios { CommandResult, remove_file, run_command, write_file }
+import ./cuts { kill_anywhere, last_operation }
 import ./scene { copy_of, damage, deny, files_in, listing, set_free_space, visit, with_district }
 
 with scenarios
@@ -149,8 +149,6 @@ fn meddle(meddling: Meddling) -> List<io.File> {
   opened
 }
 
-const last_operation = 900
-
 test "after a kill, the counts are those of a visit, whatever is done to the files since" {
   meddling = each(Meddling.all)
   set_time_limit(120s)
@@ -159,15 +157,7 @@ test "after a kill, the counts are those of a visit, whatever is done to the fil
     send_homework()
 
     // A move takes more operations than this, so a kill comes between any two.
-    operation = 6 * each(1..=last_operation / 6)
-    (_, killed) = sim.pause_at_file_operation(
-      operation,
-      1m,
-      () => run_command("visit office bag"),
-      _ => main_host().kill(),
-    )
-
-    expect killed is none or operation < last_operation
+    _ = kill_anywhere("visit office bag", last: 2 * last_operation, step: 6)
     opened = meddle(meddling)
     expect ask().stdout.lines()[0] == line_from_a_visit()
     for file in take opened { file.close() }

@@ -1,8 +1,8 @@
 // A file that's being updated, while its owner works on it and the visit is cut off.
 import file_details
 import io
-import sim
 import server/scenarios { main_host, read_file, remove_file, run_command, write_file }
+import ./cuts { cut_in_anywhere, kill_anywhere, kill_at, last_operation }
 import ./scene { copy_of, deny, files_in, restore, texts_in, visit, with_district }
 
 with scenarios
@@ -20,24 +20,12 @@ fn with_update(story: fn()) {
   })
 }
 
-// No visit here gets this far, so none of its operations is left out.
-const last_operation = 450
-
-// Visits Chaska, and tries `act` before each file operation. Returns false if it came too late.
-fn at_each_step(act: concurrent fn()) -> Bool {
-  operation = each(1..=last_operation)
-  (_, acted) =
-    sim.pause_at_file_operation(operation, 1m, () => run_command("visit chaska bag"), _ => act())
-  expect acted is none or operation < last_operation
-  acted is not none
-}
-
 // The harm, at whatever moment. A kill leaves the disk just as it's seen here.
 test "a file that's being updated always holds the old version or the new one" {
   set_time_limit(120s)
   run_as_written()
   with_update(() => {
-    _ = at_each_step(() => {
+    _ = cut_in_anywhere("visit chaska bag", () => {
       expect read_file(marks) is some("old" | "new")
       main_host().power_loss()
     })
@@ -52,7 +40,9 @@ test "a line that's appended at any moment joins the others, and travels" {
   set_time_limit(120s)
   run_as_written()
   with_update(() => {
-    if not at_each_step(() => io.open_to_write(marks).add(", and a line")) { return }
+    is_cut_in =
+      cut_in_anywhere("visit chaska bag", () => io.open_to_write(marks).add(", and a line"))
+    if not is_cut_in { return }
     for station in ["chaska", "office"] { _ = visit(station) }
     at_school = texts_in("chaska/office")
     expect at_school.join("; ") is "new, and a line" | "old, and a line; new"
@@ -68,13 +58,7 @@ fn kill_after_swap() -> Text {
 
   // The old file is there for more operations than this step.
   for operation in 200..last_operation by 20 {
-    _ = sim.pause_at_file_operation(
-      operation,
-      1m,
-      () => run_command("visit chaska bag"),
-      _ => main_host().kill(),
-    )
-
+    _ = kill_at(operation, "visit chaska bag")
     if texts_in(incoming) == ["old"] { return files_in(incoming)[0] }
     restore("chaska", before)
     restore("bag", bag)
@@ -110,7 +94,7 @@ test "no edit is lost while a swap is undone, whenever another edit or a power c
   with_update(() => {
     write_file(kill_after_swap(), "old, and a line")
     cuts_power = each(true, false)
-    is_cut_in = at_each_step(() => {
+    is_cut_in = cut_in_anywhere("visit chaska bag", () => {
       if cuts_power { main_host().power_loss() } else { io.open_to_write(marks).add(", and more") }
     })
 
@@ -126,7 +110,7 @@ test "an update that's taken away after a kill doesn't arrive again" {
   set_time_limit(120s)
   run_as_written()
   with_update(() => {
-    if not at_each_step(() => main_host().kill()) { return }
+    if not kill_anywhere("visit chaska bag") { return }
     had_arrived = read_file(marks) == "new"
     remove_file(marks)
     _ = visit("chaska")
@@ -139,7 +123,7 @@ test "an update's copy that decays after a kill shows up nowhere" {
   set_time_limit(120s)
   run_as_written()
   with_update(() => {
-    if not at_each_step(() => main_host().kill()) { return }
+    if not kill_anywhere("visit chaska bag") { return }
     for path in files_in(incoming) {
       if read_file(path) == "new" { write_file(path, "nEw") }
     }

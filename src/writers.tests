@@ -1,8 +1,8 @@
 // Visits that are made while another program has a file open for writing.
 import io
-import sim
 import tasks
 import server/scenarios { CommandResult, read_file, run_command, write_file }
+import ./cuts { cut_in_anywhere }
 import ./scene { listing, texts_in, visit, with_district }
 
 with scenarios
@@ -116,19 +116,11 @@ test "half a file doesn't travel, whatever moment of the visit it's finished at"
   set_time_limit(120s)
   run_as_written()
   with_district(() => {
-    operation = each(1..=400)
     _ = tasks.all(
       () => write_video_until_told(),
       () => {
         _ = tasks.sleep(1s)
-        (_, finished) = sim.pause_at_file_operation(
-          operation,
-          1m,
-          () => run_command("visit office bag"),
-          _ => finish_video(),
-        )
-
-        if operation == 400 { expect finished is none }  // So no operation was left out.
+        _ = cut_in_anywhere("visit office bag", () => finish_video())
         finish_video()
       },
     )

@@ -1,10 +1,10 @@
 // Rehearses a school year of bad trips between the office and two schools. The model knows only
 // what people wrote, what they wrote over, and the files that they can see.
 import random { Rng }
-import sim
 import server/scenarios {
   main_host, move_clock, read_file, read_file_bytes, remove_file, run_command, write_file,
 }
+import ./cuts { cut_in_at }
 import ./scene { FolderCopy, copy_of, damage, files_in, restore, texts_in, visit, with_district }
 
 with scenarios
@@ -69,14 +69,9 @@ fn Year.stop_at(edit self, station: Str) {
   command = "visit {station} bag {@pick<Str>(["", "", "--space 2K"])}"
   if @rng.chance(0.3) {
     cuts_power = @rng.chance(0.5)
-    _ = sim.pause_at_file_operation(
-      @rng.between(1, 600),
-      1m,
-      () => run_command(command),
-      _ => {
-        if cuts_power { main_host().power_loss() } else { main_host().kill() }
-      },
-    )
+    _ = cut_in_at(@rng.between(1, 600), command, () => {
+      if cuts_power { main_host().power_loss() } else { main_host().kill() }
+    })
   } else {
     expect run_command(command).exit_code is 0 | 1
     for text, edit work in @works {
