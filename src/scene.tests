@@ -37,6 +37,12 @@ pub fn visit(station: Str, options: Str = "", folder: Str = "bag") -> Text {
   result.stdout
 }
 
+// The office writes a file for Chaska, and packs it.
+pub fn office_sends(name: Str, text: Str) {
+  write_file("office/chaska/{name}", text)
+  _ = visit("office")
+}
+
 // Visits the office with room for one lesson of 3 KB, and returns the school that gets it.
 pub fn leader(options: Str = "", folder: Str = "bag") -> Text {
   _ = visit("office", "--space 5K {options}", folder)
