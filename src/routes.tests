@@ -42,7 +42,7 @@ test "trips to two schools in alternate weeks bring each a lesson every time" {
   })
 }
 
-test "the ticket's own visits" {
+test "the reports and the status show a route that's given, kept and removed" {
   with_three_schools(() => {
     for path in ["chaska/sums", "pisac/maps", "lares/poem", "lares/song"] {
       write_file("office/{path}.txt", "x".repeat(1000))

@@ -1,6 +1,5 @@
 // Helpers for tests that run the real main on a simulated machine. The office and two schools each
 // have a home there, named after them, and the courier's folder is `bag`.
-import codec
 import server/scenarios {
   CommandResult, main_host, read_file_bytes, remove_file, run_command, write_file,
 }
@@ -73,10 +72,6 @@ pub fn files_in(folder: Str) -> List<Text> {
 
 pub fn parcels_in(folder: Str) -> List<Text> {
   files_in(folder).filter(path => path.ends_with(".parcel"))
-}
-
-pub fn write_hex(path: Str, hex: Str) {
-  write_file(path, codec.from_hex(hex) else panic("it's hex"))
 }
 
 // Flips a bit of the byte at `at`, which counts from the end if it's negative.

@@ -2,7 +2,8 @@
 import io
 import server/scenarios { CommandResult, read_file, remove_file, run_command, write_file }
 import ./ends { End, disagree }
-import ./scene { listing, restore, visit, with_district, with_machine, write_hex }
+import ./old_records { write_records_without_history }
+import ./scene { listing, restore, visit, with_district, with_machine }
 
 with scenarios
 
@@ -139,66 +140,9 @@ test "work on a file is a conflict, even if it ends with the bytes that the offi
   })
 }
 
-// The program from before this rule wrote these. Chaska got both files as conflicting copies, and
-// took the plan's. The bag has the draft of the marks, and the office's next plan.
-fn write_older_records() {
-  write_file("chaska/office/marks", "mine")
-  write_file("chaska/office/marks (from office, parcel 3)", "right")
-  write_file("chaska/office/plan", "week 1")
-  write_hex(
-    "chaska/.courier/partners/office/ledger",
-    "434f55524945523100000342fffffcbd89d90a7f10674cae57af79777d777ef88ff2a96003a303766bb1"
-      + "c9e6e801456d61726b7383392ad85ded826082d02520841f00cb765ff7fb67ba1f278b24c65917faff82"
-      + "2ea9fcfa58203fd30542fe3f61b14bd4a4b2dc0b6fb30fa6f63ebce52dd1778aaa8c4dc02cff04024470"
-      + "6c616e83392ad85ded826082d02520841ffc9524d65cf3cfb71fb014076f591c252c822ea9fcfa58203f"
-      + "d30542fe3f61b14bd4a4b2dc0b6fb30fa6f63ebce52dd1778aaa8c4dc02cff040344706c616e83392ad8"
-      + "5ded82a202d02520841ffc9524d65cf3cfb71fb014076f591c252c1f279516c9856251921fdbae04e74e"
-      + "18b8e482d02520841fd1586e8bea69d5cf1fd4eefbcc5077904e822ea9fcfa582065af16a60e0f952689"
-      + "25118a0d2b21b42a166bba1f36c031837031661a82b4b60660606282d02520841f279516c9856251921f"
-      + "dbae04e74e18b8e482d02520841f5621ef30af58c7921f5b7c516dc8cd570968456d61726b7383392ad8"
-      + "5ded826082d02520841f00cb765ff7fb67ba1f278b24c65917faff822ea9fcfa58203fd30542fe3f61b1"
-      + "4bd4a4b2dc0b6fb30fa6f63ebce52dd1778aaa8c4dc02cff0444706c616e83392ad85ded82a202d02520"
-      + "841ffc9524d65cf3cfb71fb014076f591c252c1f279516c9856251921fdbae04e74e18b8e482d0252084"
-      + "1fd1586e8bea69d5cf1fd4eefbcc5077904e822ea9fcfa582065af16a60e0f95268925118a0d2b21b42a"
-      + "166bba1f36c031837031661a82b4b606581c706c616e202866726f6d206f66666963652c207061726365"
-      + "6c20322983392ad85ded826082d02520841f279516c9856251921fdbae04e74e18b8e4822ea9fcfa5820"
-      + "65af16a60e0f95268925118a0d2b21b42a166bba1f36c031837031661a82b4b606581d6d61726b732028"
-      + "66726f6d206f66666963652c2070617263656c20332983392ad85ded82a102d02520841f79408e59d542"
-      + "68fa1fb9133d9ea286565f82d02520841f5621ef30af58c7921f5b7c516dc8cd5709822ea9fcfa582027"
-      + "042f4e6eca7d0b2a7ee4026df2ecfa51d3339e6d122aa099118ecd8563bad905606282d02520841f7940"
-      + "8e59d54268fa1fb9133d9ea286565f83d85d766bb1c982d02520841f79408e59d54268fa1fb9133d9ea2"
-      + "86565f01456d61726b73f66a8609851c247bc7cd287ede2139d36a34794fd9bf150119039079cbc14dc7",
-  )
-  write_hex(
-    "bag/to-chaska/from-office/1.parcel",
-    "434f5552494552310000006dffffff9282a828b1b882610ab81546636861736b61466f66666963658376"
-      + "6bb1c9e6e801456d61726b7383392ad85ded826082d02520841f79408e59d54268fa1fb9133d9ea28656"
-      + "5f822ea9fcfa58208810ad581e59f2bc3928b261707a71308f7e139eb04820366dc4d5c18d980225052a"
-      + "4aac9d2cd6485af0592fa1785d64e3bb990f60186a16c515863342944dccf477726f6e67",
-  )
-  write_hex(
-    "bag/to-chaska/from-office/4.parcel",
-    "434f55524945523100000083ffffff7c82a828b1b882610ab81546636861736b61466f66666963658376"
-      + "6bb1c9e6e80444706c616e83392ad85ded82a102d02520841f279516c9856251921fdbae04e74e18b8e4"
-      + "82d02520841fe5901718d8b223241f8c5e91220ade4909822ea9fcfa582074f01213f39c3289ac6b216f"
-      + "b1b61feed43707e29c4037118a0a53617b24f37c063f9768068d5c8c60f7321d2d12837c12b57d17e610"
-      + "b36aa9691bc8b484c8d39a7765656b2032",
-  )
-  write_hex(
-    "bag/to-chaska/from-office/receipt",
-    "434f555249455231000000a6ffffff5982a828a55882610ab81546636861736b61466f66666963658277"
-      + "7db3fc6382d02520841f00cb765ff7fb67ba1f278b24c65917faff82d02520841fd1586e8bea69d5cf1f"
-      + "d4eefbcc5077904e82d02520841ffc9524d65cf3cfb71fb014076f591c252ca203d85d766bb1c982d025"
-      + "20841f79408e59d54268fa1fb9133d9ea286565f01456d61726b7382d02520841fe5901718d8b223241f"
-      + "8c5e91220ade49090444706c616e92723d02b1795ea8cbb6563bfa0eda7376f44bf5b9b274a27762e036"
-      + "851c5ea4434f55524945523100000017ffffffe882d02520841f5482e8f59f8b34821f4e5803b16d7d33"
-      + "b911cfbfaa0ac53bfe9f550be38b14d3ed0631aff70dd53cf4f3050fc66113f948",
-  )
-}
-
 test "a settling and a correction that an older program recorded both count" {
   with_district(() => {
-    write_older_records()
+    write_records_without_history()
     report = visit("chaska")
     expect report.contains("#1 marks (older than yours") and report.contains("#4 plan (updated;")
     expect report.ends_with("Nothing is owed.\n")

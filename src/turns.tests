@@ -3,9 +3,10 @@ import codec
 import server/scenarios {
   CommandResult, main_host, read_file_bytes, remove_file, run_command, write_file,
 }
+import ./old_records { unstamped_profile, unstamped_receipt, write_hex }
 import ./scene {
   add_lares, damage, files_in, kilobytes, leader, recipient_in, room_taken, set_free_space, visit,
-  with_district, write_hex,
+  with_district,
 }
 
 with scenarios
@@ -57,7 +58,7 @@ test "a stick for each school shuts neither out" {
   })
 }
 
-test "the ticket's own visits" {
+test "the reports show a lead that passes once for each trip, and a film that takes no turn" {
   with_district(() => {
     write_file("office/chaska/a-film.txt", "x".repeat(3000))
     for path in ["chaska/b-lesson.txt", "pisac/week1.txt", "pisac/week2.txt"] {
@@ -214,20 +215,12 @@ test "on a disk that holds less than it says, the lead's parcel comes before one
   })
 }
 
-// The program from before stamps wrote these: the office's profile after three visits, and Pisac's
-// receipt for nothing.
-const old_profile = "434f5552494552310000001dffffffe283ee00df30e4ab03466f66666963656246636861736b61"
-  + "4570697361637d1960deed9411a1fbca9a2b224ddccf35ea869265c93626600ae5d34a2faa2a"
-
-const old_receipt = "434f5552494552310000001effffffe182a828a55882610ab815466f6666696365457069736163"
-  + "82777db3fc60608f35121510012c1e3450255338913dfaa52c6ca5ed9b026a6fc4788c54c7e1a3"
-
 test "an older program's home goes on in its order, and its visits to the folder show" {
   with_district(() => {
-    write_hex("office/.courier/station", old_profile)
+    write_hex("office/.courier/station", unstamped_profile)
     write_lessons()
     for school in ["chaska", "pisac", "chaska"] {
-      write_hex("bag/to-office/from-pisac/receipt", old_receipt)
+      write_hex("bag/to-office/from-pisac/receipt", unstamped_receipt)
       _ = visit("office", space)
       expect leader() == school
     }
@@ -238,6 +231,6 @@ test "a receipt begins with all that an older program reads" {
   with_district(() => {
     _ = visit("pisac")
     written = read_file_bytes("bag/to-office/from-pisac/receipt") else panic("it was packed")
-    expect codec.hex(written).starts_with(old_receipt)
+    expect codec.hex(written).starts_with(unstamped_receipt)
   })
 }

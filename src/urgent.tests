@@ -134,7 +134,7 @@ test "with room for everything, urgent work doesn't change the order of the prob
   })
 }
 
-test "the ticket's own visits" {
+test "the reports show which files are urgent, and that those go first at both ends" {
   with_machine(() => {
     write_file("stick/label.txt", "courier\n")
     expect_output(
