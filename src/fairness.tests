@@ -84,7 +84,7 @@ fn limit_files_to(size: Int) {
 
 // The office's visit whose receipts a folder has, and whether a school has had it since.
 type Past { left_by: Int? = none, has_traveled: Bool = false }
-type Folder { files: FolderCopy = [], past: Past = Past {} }
+type SpareBag { files: FolderCopy = [], past: Past = Past {} }
 
 type District {
   partners: List<School> = [:chaska, :pisac],
@@ -94,7 +94,7 @@ type District {
   last_passed_to: Size = 0,
   visits: Int = 0,
   past: Past = Past {},  // the bag's
-  spare: Folder = Folder {},
+  spare: SpareBag = SpareBag {},
 }
 
 fn District.new() -> District {
@@ -124,29 +124,29 @@ fn District.write(edit self, school: School, work: Work, kind: Kind = :ordinary)
 
 fn in_turns(files: [Text], schools: [School]) -> List<Text> {
   var queues = schools.map(school => files.filter(name => name.contains(school.name)))
-  var line = List<Text>()
+  var ranking = List<Text>()
   while queues.any(queue => not queue.is_empty()) {
     for edit queue in queues {
-      if not queue.is_empty() { line.push(queue.remove(0)) }
+      if not queue.is_empty() { ranking.push(queue.remove(0)) }
     }
   }
 
-  line
+  ranking
 }
 
 // Returns the files that should travel.
 fn District.load(self, owed: [Text], lead: Size, units: Size, leaves_half: Bool) -> List<Text> {
   schools = @partners[lead..] + @partners[..lead]
   able = owed.filter(name => @works[name].can_travel)
-  var line = in_turns(able.filter(name => name.contains("/")), schools)
+  var ranking = in_turns(able.filter(name => name.contains("/")), schools)
     + in_turns(able.filter(name => not name.contains("/")), schools)
   if able.first_where(name => name.contains(schools[0].name)) is some(oldest) {
     if leaves_half and 2 * @works[oldest].units > units { return [oldest] }
-    line = [oldest] + line.filter(name => name != oldest)
+    ranking = [oldest] + ranking.filter(name => name != oldest)
   }
 
   var packed = List<Text>(), left: Int = if leaves_half { units / 2 } else { units }
-  for name in line {
+  for name in ranking {
     if @works[name].units > left { continue }
     left -= @works[name].units
     packed.push(name)
@@ -200,9 +200,9 @@ fn District.take_step(edit self, step: Step) {
       restore("bag", [])
       @past = Past {}
     }
-    :copy_the_folder => @spare = Folder { files: copy_of("bag"), past: @past }
+    :copy_the_folder => @spare = SpareBag { files: copy_of("bag"), past: @past }
     :swap_folders => {
-      other = replace(edit @spare, Folder { files: copy_of("bag"), past: @past })
+      other = replace(edit @spare, SpareBag { files: copy_of("bag"), past: @past })
       restore("bag", other.files)
       @past = other.past
     }

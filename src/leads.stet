@@ -1,4 +1,4 @@
-// Where each of the couriers' folders goes, and which partner has the first turn in it. A folder is
+// Where each of the couriers' bags goes, and which partner has the first turn in it. A bag is
 // known by the stamps on this station's own receipts in it, since every stick may be mounted at the
 // same path.
 import bytes { Bytes }
@@ -7,31 +7,31 @@ import ./loading { next_lead }
 import ./survey { Sighting, Survey }
 import ./versions { Id }
 
-// A folder, as this station's latest visit to it left it.
-pub data Folder {
+// A bag, as this station's latest visit to it left it.
+pub data KnownBag {
   line: Line,  // Any partner that's missing joins it at the next visit.
   route: Route = :everyone,
   left: Survey,
-  // That visit's stamp. Until it's seen to be in the folder, those that the visit found count too.
+  // That visit's stamp. Until it's seen to be in the bag, those that the visit found count too.
   stamps: List<Id>,
   // A visit that's cut off may leave no receipt, since it removes each before it writes the next.
   may_be_unstamped: Bool = true,
-  // It never removes a pocket, though, so only a folder that it found blank can still be so.
+  // It never removes a pocket, though, so only a bag that it found blank can still be so.
   may_be_blank: Bool,
 }
 
-pub Folder is Bytes {
+pub KnownBag is Bytes {
   version = 2
 
   // The partners after the lead join the line as new ones do, which puts them in their old order.
-  fn upgrade(take old: FolderV1) -> Folder {
-    FolderV1 { lead, left, stamps, may_be_unstamped, may_be_blank } = take old
-    Folder { line: Line.starting_with(lead), left, stamps, may_be_unstamped, may_be_blank }
+  fn upgrade(take old: KnownBagV1) -> KnownBag {
+    KnownBagV1 { lead, left, stamps, may_be_unstamped, may_be_blank } = take old
+    KnownBag { line: Line.starting_with(lead), left, stamps, may_be_unstamped, may_be_blank }
   }
 }
 
 // From when the lead always passed in the order added.
-data FolderV1 {
+data KnownBagV1 {
   lead: Size,
   left: Survey,
   stamps: List<Id>,
@@ -39,66 +39,64 @@ data FolderV1 {
   may_be_blank: Bool,
 }
 
-pub FolderV1 is Bytes
+pub KnownBagV1 is Bytes
 
-fn Folder.lead(self) -> Size { @line.lead(@route) }
+fn KnownBag.lead(self) -> Size { @line.lead(@route) }
 
-fn Folder.is_known_in(self, found: Sighting) -> Bool {
+fn KnownBag.is_known_in(self, found: Sighting) -> Bool {
   claim result == any stamp in found.stamps { @stamps.has(stamp) }
 
   @stamps.any(stamp => found.stamps.has(stamp))
 }
 
-// Whether `found` could be this folder, untouched, though no stamp says so.
-fn Folder.could_be(self, found: Sighting) -> Bool {
+// Whether `found` could be this bag, untouched, though no stamp says so.
+fn KnownBag.could_be(self, found: Sighting) -> Bool {
   if (found.is_blank and not @may_be_blank) or not @left.matches(found.survey) { return false }
   has_other_stamps = not @stamps.is_empty() and not found.stamps.is_empty()
   not found.survey.shows_own_mail() or (@may_be_unstamped and not has_other_stamps)
 }
 
-// The route of a folder that's taken for this one. A wrong route would shut schools out, so a guess
+// The route of a bag that's taken for this one. A wrong route would shut schools out, so a guess
 // only keeps it where a visit that was cut off may have removed the last stamp.
-fn Folder.route_for(self, found: Sighting) -> Route {
+fn KnownBag.route_for(self, found: Sighting) -> Route {
   has_lost_stamps = @may_be_unstamped and not @may_be_blank and found.stamps.is_empty()
   if @is_known_in(found) or has_lost_stamps { @route } else { :everyone }
 }
 
 pub type Leads {
-  // The position of the partner that any folder's lead last passed to.
+  // The position of the partner that any bag's lead last passed to.
   pub readonly last_passed_to: Size = 0,
   // In the order of their latest visits. Forgetting one could cost a school its turn.
-  pub readonly folders: List<Folder> = [],
+  pub readonly bags: List<KnownBag> = [],
 }
 
-pub Leads is Bytes
+pub Leads is Bytes { bags as "folders" }
 
-// Older programs had one lead, and knew only their last folder, by how they `left` it.
+// Older programs had one lead, and knew only their last bag, by how they `left` it.
 pub fn Leads.new(lead: Size = 0, take left: Survey? = none) -> Leads {
   last = left else return Leads { last_passed_to: lead }
   Leads {
     last_passed_to: lead,
-    folders: [
-      Folder { line: Line.starting_with(lead), left: last, stamps: [], may_be_blank: true },
-    ],
+    bags: [KnownBag { line: Line.starting_with(lead), left: last, stamps: [], may_be_blank: true }],
   }
 }
 
-// The position of the partner that leads the folder in hand.
-pub fn Leads.current(self) -> Size { @folders.last()?.lead() else panic("the visit has begun") }
+// The position of the partner that leads the bag in hand.
+pub fn Leads.current(self) -> Size { @bags.last()?.lead() else panic("the visit has begun") }
 
-// Where the folder in hand goes.
-pub fn Leads.route(self) -> Route { @folders.last()?.route else panic("the visit has begun") }
+// Where the bag in hand goes.
+pub fn Leads.route(self) -> Route { @bags.last()?.route else panic("the visit has begun") }
 
-// Settles the route and the lead of the folder that's `found`, whose receipts are about to get this
+// Settles the route and the lead of the bag that's `found`, whose receipts are about to get this
 // `stamp`. It keeps its route unless there's a `new_route`.
 pub fn Leads.begin_visit(edit self, found: Sighting, stamp: Id, partners: Size, new_route: Route?) {
   require partners > 0
 
-  spec known = (old @folders).last_where(folder => folder.is_known_in(found))
-    else (old @folders).last_where(folder => folder.could_be(found))
+  spec known = (old @bags).last_where(bag => bag.is_known_in(found))
+    else (old @bags).last_where(bag => bag.could_be(found))
 
   // Only a trip moves anyone back in the line, and that goes by the route that the trip had.
-  claim @folders.last() is some(now)
+  claim @bags.last() is some(now)
     and if known is some(was) {
       now.line.order
         == if was.left.matches(found.survey) {
@@ -110,7 +108,7 @@ pub fn Leads.begin_visit(edit self, found: Sighting, stamp: Id, partners: Size, 
       now.line.order == lines.filled([next_lead(old @last_passed_to, partners)], partners)
     }
 
-  // A route lasts while the folder is known. One that's blank or has other stamps gets none.
+  // A route lasts while the bag is known. One that's blank or has other stamps gets none.
   claim if new_route is some(given) {
     @route() == given
   } else if known is some(was) and was.is_known_in(found) {
@@ -119,16 +117,16 @@ pub fn Leads.begin_visit(edit self, found: Sighting, stamp: Id, partners: Size, 
     @route() is :everyone
   }
 
-  // Any change of a folder's lead counts as passing one.
+  // Any change of a bag's lead counts as passing one.
   claim @last_passed_to
     == if known?.lead() == @current() { old @last_passed_to } else { @current() }
 
-  // Wherever the visit is cut off, any receipt in the folder will show which it is.
-  claim @folders.last()?.stamps == found.stamps + [stamp]
+  // Wherever the visit is cut off, any receipt in the bag will show which it is.
+  claim @bags.last()?.stamps == found.stamps + [stamp]
 
-  // No other folder loses its lead, or what it's known by.
-  claim every other in old @folders {
-    other.is_known_in(found) or any kept in @folders[..@folders.size - 1] {
+  // No other bag loses its lead, or what it's known by.
+  claim every other in old @bags {
+    other.is_known_in(found) or any kept in @bags[..@bags.size - 1] {
       kept.line == other.line
         and kept.route == other.route
         and kept.stamps == other.stamps
@@ -154,35 +152,35 @@ pub fn Leads.begin_visit(edit self, found: Sighting, stamp: Id, partners: Size, 
   }
 
   stamps = found.stamps + [stamp]
-  @folders.push(Folder { line, route, left, stamps, may_be_blank: found.is_blank })
+  @bags.push(KnownBag { line, route, left, stamps, may_be_blank: found.is_blank })
 }
 
 // Returns the record that a visit to `found` carries on from, and that no other visit should.
-fn Leads.recall(edit self, found: Sighting) -> Folder? {
-  if @folders.find_last_where(folder => folder.is_known_in(found)) is some(known) {
-    return @folders.remove(known)
+fn Leads.recall(edit self, found: Sighting) -> KnownBag? {
+  if @bags.find_last_where(bag => bag.is_known_in(found)) is some(known) {
+    return @bags.remove(known)
   }
 
-  // This is a guess, so the record stays, in case its stamp turns up in another folder.
-  guess = try @folders.find_last_where(folder => folder.could_be(found))
-  record = @folders[guess]
-  @folders[guess].may_be_unstamped = false
+  // This is a guess, so the record stays, in case its stamp turns up in another bag.
+  guess = try @bags.find_last_where(bag => bag.could_be(found))
+  record = @bags[guess]
+  @bags[guess].may_be_unstamped = false
   record
 }
 
-// Notes how the visit that has this `stamp` leaves the folder in hand.
+// Notes how the visit that has this `stamp` leaves the bag in hand.
 pub fn Leads.end_visit(edit self, last: Sighting, stamp: Id) {
-  // No lead, line or route changes, and no other folder's record does.
-  claim @folders.last()?.line == (old @folders).last()?.line and @route() == (old self).route()
+  // No lead, line or route changes, and no other bag's record does.
+  claim @bags.last()?.line == (old @bags).last()?.line and @route() == (old self).route()
   claim @current() == (old self).current() and @last_passed_to == old @last_passed_to
-  claim identical(@folders[..@folders.size - 1], (old @folders)[..(old @folders).size - 1])
+  claim identical(@bags[..@bags.size - 1], (old @bags)[..(old @bags).size - 1])
 
-  // From now on, an older copy is another folder.
-  claim if last.stamps.has(stamp) { @folders.last()?.stamps == [stamp] }
+  // From now on, an older copy is another bag.
+  claim if last.stamps.has(stamp) { @bags.last()?.stamps == [stamp] }
 
-  edit folder = @folders.last() else panic("the visit has begun")
-  folder.left = folder.left.completed_by(last.survey)
-  folder.may_be_unstamped = last.stamps.is_empty()
-  folder.may_be_blank = folder.may_be_blank and folder.may_be_unstamped
-  if last.stamps.has(stamp) { folder.stamps = [stamp] }
+  edit bag = @bags.last() else panic("the visit has begun")
+  bag.left = bag.left.completed_by(last.survey)
+  bag.may_be_unstamped = last.stamps.is_empty()
+  bag.may_be_blank = bag.may_be_blank and bag.may_be_unstamped
+  if last.stamps.has(stamp) { bag.stamps = [stamp] }
 }

@@ -1,7 +1,7 @@
-// The line in which partners wait to lead a folder. A partner is its position in the order added.
+// The line in which partners wait to lead a bag. A partner is its position in the order added.
 import bytes { Bytes }
 
-// The partners that a folder goes to. Those that are listed are in the order added.
+// The partners that a bag goes to. Those that are listed are in the order added.
 pub type Route = everyone | only(List<Size>)
 
 pub fn Route.has(self, partner: Size) -> Bool {

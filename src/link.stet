@@ -1,4 +1,4 @@
-// A station's trade with one partner, as it's kept in the station's home:
+// A link is a station's trade with one partner, as it's kept in the station's home:
 //
 //     PARTNER/                                the work that they share
 //     earlier_versions/PARTNER/               versions of it that newer ones have replaced
@@ -72,7 +72,7 @@ fn folders_to_make(partner: Str) -> List<Text> {
   [copy partner, queue_folder(partner), incoming_folder(partner)]
 }
 
-pub fn open(home: io.Folder, partner: StationName) -> Link {
+pub fn Link.open(home: io.Folder, partner: StationName) -> Link {
   var link = Link { home, partner, ledger: read_ledger(home, partner) }
   for folder in folders_to_make(partner) { home.make_folders(folder) }
 
@@ -83,7 +83,7 @@ pub fn open(home: io.Folder, partner: StationName) -> Link {
 
 // Like `open`, but it writes nothing. So a folder may be missing, and the ledger isn't safe to act
 // on.
-pub fn open_to_read(home: io.Folder, partner: StationName) -> Link {
+pub fn Link.open_to_read(home: io.Folder, partner: StationName) -> Link {
   link = Link { home, partner, ledger: read_ledger(home, partner) }
   for folder in folders_to_make(partner) {
     match timeless.kind_at(home, folder) {

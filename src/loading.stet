@@ -3,16 +3,16 @@
 // A parcel's place among those of its kind, urgent or ordinary: its position among its partner's
 // that can travel, and then that partner's turn. So partners take turns, each with its oldest
 // first. A different partner leads on each trip, so that every partner gets the first pick.
-pub fn place_in_line(position: Size, partner: Size, partners: Size, lead: Size) -> (Int, Int) {
+pub fn turn_of(position: Size, partner: Size, partners: Size, lead: Size) -> (Int, Int) {
   require partner < partners
 
   (position, (partner - lead).floor_mod(partners))
 }
 
-// Whatever else is in line, nothing is ahead of the oldest parcel of the partner that leads.
+// Whatever else is waiting, nothing is ahead of the oldest parcel of the partner that leads.
 pub proof fn lead_goes_first(position: Size, partner: Size, partners: Size, lead: Size) {
   require partner < partners and lead < partners and (position > 0 or partner != lead)
-  claim place_in_line(0, lead, partners, lead) < place_in_line(position, partner, partners, lead)
+  claim turn_of(0, lead, partners, lead) < turn_of(position, partner, partners, lead)
 }
 
 // The position of the partner that leads the next trip.
@@ -47,7 +47,7 @@ proof fn lead_goes_round(wait: Int, lead: Size, partners: Size) {
   if wait > 0 { lead_goes_round(wait - 1, lead, partners) }
 }
 
-// Says which parcels travel, given their sizes in the order of the line. One that doesn't fit
+// Says which parcels travel, given their sizes in the order that they rank. One that doesn't fit
 // doesn't hold up the smaller ones behind it.
 pub fn choose(sizes: [Size], room: Size) -> List<Bool> {
   claim result.size == sizes.size
@@ -75,19 +75,19 @@ pub spec fn load(sizes: [Size], chosen: [Bool]) -> Int {
   load(sizes, chosen[..at]) + if is_chosen and at < sizes.size { sizes[at] } else { 0 }
 }
 
-// Given the partner and the size of each parcel in line, returns the positions of the parcels that
+// Given the partner and the size of each ranked parcel, returns the positions of the parcels that
 // are passed over and whose turns may cost their partners something. That's where another partner's
 // parcel travels from further back, while one of their own stays behind that would have fitted.
-pub fn costly_turns(line: [(Str, Size)], room: Size) -> List<Size> {
-  travels = choose(line.map(parcel => parcel.1), room)
+pub fn costly_turns(ranking: [(Str, Size)], room: Size) -> List<Size> {
+  travels = choose(ranking.map(parcel => parcel.1), room)
   var left = room
-  for at, (_, size) in line {
+  for at, (_, size) in ranking {
     if travels[at] { left -= size }
   }
 
   // Going backward, these describe the parcels that are behind the one at `at`.
   var served = Set<Str>(), smallest_staying = Map<Str, Size>(), costly = List<Size>()
-  for at, (partner, size) in reverse line {
+  for at, (partner, size) in reverse ranking {
     if travels[at] {
       left += size
       served.add(partner)
@@ -114,6 +114,6 @@ expect costly_turns([("a", 3), ("a", 4), ("a", 2), ("a", 2)], 5).is_empty()
 
 test "every partner leads in turn" {
   for lead in 0..7 {
-    expect [0, 1, 2].min_by(partner => place_in_line(0, partner, 3, lead)) == lead % 3
+    expect [0, 1, 2].min_by(partner => turn_of(0, partner, 3, lead)) == lead % 3
   }
 }

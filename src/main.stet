@@ -1,4 +1,14 @@
 // courier carries lessons and homework between schools and an office in a hand-delivered folder.
+//
+// The code has words of its own for some things that README.md and the reports name:
+//
+//     bag       the courier's folder
+//     pocket    a subfolder of that, for one station's mail to another
+//     ledger    a station's records of its trade with one partner
+//     profile   the rest of its records: its name, its partners and the bags that it knows
+//     link      a ledger and that partner's folders in the home, opened together
+//     line      the order in which partners wait to lead a bag
+//     ranking   the order in which parcels get the room in it
 import cli
 import io
 import settings
@@ -88,7 +98,7 @@ claim never uses contents.save_checked except [
 claim never uses ledger.Ledger.new except [link.create]
 
 // A ledger that may not be durable is only ever read.
-claim never uses link.open_to_read except [run_status]
+claim never uses link.Link.open_to_read except [run_status]
 
 // A lead can pass only once in a run.
 claim never uses leads.Leads.begin_visit except [Station.begin_visit]
@@ -100,10 +110,10 @@ data Options { command: Command }
 type Command =
   | init(home: cli.File, name: StationName, partners: Partners)  // set up a school or an office
   | add(home: cli.File, partners: Partners)                      // trade with more stations
-  | visit(home: cli.File, folder: cli.File, Visit)               // trade with the courier's folder
+  | visit(home: cli.File, folder: cli.File, VisitOptions)        // trade with the courier's folder
   | status(home: cli.File)                                       // see who is waiting
 
-data Visit {
+data VisitOptions {
   // pack at most this much, such as 500K or 2G
   space: Space?,
   // from now on, pack this folder only for these partners, such as chaska,lares
@@ -112,8 +122,8 @@ data Visit {
   to_all: Bool,
 }
 
-// Returns none if the folder is to keep the route that it has.
-fn Visit.new_route(self, here: Profile) -> Route? {
+// Returns none if the bag is to keep the route that it has.
+fn VisitOptions.new_route(self, here: Profile) -> Route? {
   if @to.is_empty() {
     return if @to_all { some(Route.everyone) } else { none }
   }
@@ -139,7 +149,7 @@ Space is FromText {
 
 type Partners = List<StationName> where it.size > 0
 
-Visit is cli.Cli { space as "--space SIZE", to as "--to PARTNERS" }
+VisitOptions is cli.Cli { space as "--space SIZE", to as "--to PARTNERS" }
 Options is cli.Cli { command as "COMMAND" }
 
 fn print_partners(here: Station) {
@@ -148,7 +158,7 @@ fn print_partners(here: Station) {
   }
 }
 
-fn run_visit(home: Path, folder: Path, options: Visit) -> u8 {
+fn run_visit(home: Path, folder: Path, options: VisitOptions) -> u8 {
   if io.is_within(folder, home) or io.is_within(home, folder) { fail station.Refusal.overlap }
   var here = station.open(home)
   new_route = options.new_route(here.profile)

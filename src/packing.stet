@@ -39,11 +39,11 @@ pub fn pack(
   }
 
   // It goes by this folder's own lead.
-  claim before line_up(_, _, first) { first == here.partners[here.leads.current()] }
+  claim before rank(_, _, first) { first == here.partners[here.leads.current()] }
 
-  // Only the partners on its route have parcels in line.
-  claim before line_up(lined_up, _, _) {
-    every candidate in lined_up { here.stops().has(candidate.pocket.to) }
+  // Only the partners on its route have their parcels ranked.
+  claim before rank(entered, _, _) {
+    every candidate in entered { here.stops().has(candidate.pocket.to) }
   }
 
   // However urgent it is, nothing is written for a partner that's off the route, or beyond `space`.
@@ -63,10 +63,10 @@ pub fn pack(
 
   var packer = Packer { carried, here, links, allowance }
   waiting = packer.rule_out(take mail.parcels, edit problems)
-  var load = packer.choose(waiting, edit problems)
+  var selection = packer.select(waiting, edit problems)
   put_receipts(carried, mail.receipts, edit problems)
-  load = packer.write_until_settled(load, edit problems)
-  if allowance.leaves_half { packer.trim_to_blocks(load.chosen, edit problems) }
+  selection = packer.write_until_settled(selection, edit problems)
+  if allowance.leaves_half { packer.trim_to_blocks(selection.chosen, edit problems) }
   packer.outcomes
 }
 
@@ -126,10 +126,11 @@ fn put_receipts(carried: Bag, receipts: [(Pocket, List<u8>)], edit problems: Lis
 // `headroom` stays free on the disk besides.
 type Allowance { room: Size, headroom: Size, leaves_half: Bool, leader: StationName }
 
-// How much of the room the parcels in `line` may take. The lead's oldest is first, if it has any.
-fn Allowance.share(self, line: [Candidate]) -> Size {
+// How much of the room the parcels in `ranking` may take. The lead's oldest is first, if it has
+// any.
+fn Allowance.share(self, ranking: [Candidate]) -> Size {
   if not @leaves_half { return @room }
-  if line.first() is some(first) and first.pocket.to == @leader {
+  if ranking.first() is some(first) and first.pocket.to == @leader {
     max(first.size, @room / 2)
   } else {
     @room / 2
@@ -193,40 +194,44 @@ fn Packer.rule_out(
 }
 
 // One choice of what travels.
-type Load {
+type Selection {
   waiting: List<Candidate>,  // All that may travel, with each partner's oldest first.
-  line: List<Candidate>,     // The same, in the order that they get the room.
+  ranking: List<Candidate>,  // The same, in the order that they get the room.
   chosen: List<Candidate>,   // Those that get it.
 }
 
-// Whether a load keeps to the route and to the room.
-spec fn Packer.allows(self, load: Load) -> Bool {
-  (every candidate in load.waiting { @here.stops().has(candidate.pocket.to) })
-    and (every candidate in load.chosen { load.waiting.has(candidate) })
-    and (@allowance.leaves_half or load.chosen.sum(each => each.size) <= @allowance.room)
+// Whether a selection keeps to the route and to the room.
+spec fn Packer.allows(self, selection: Selection) -> Bool {
+  (every candidate in selection.waiting { @here.stops().has(candidate.pocket.to) })
+    and (every candidate in selection.chosen { selection.waiting.has(candidate) })
+    and (@allowance.leaves_half or selection.chosen.sum(each => each.size) <= @allowance.room)
 }
 
-fn Packer.choose(edit self, take waiting: List<Candidate>, edit problems: List<Text>) -> Load {
-  line = line_up(waiting, @here, @allowance.leader)
-  chosen = @make_room(line, edit problems)
-  Load { waiting, line, chosen }
+fn Packer.select(edit self, take waiting: List<Candidate>, edit problems: List<Text>) -> Selection {
+  ranking = rank(waiting, @here, @allowance.leader)
+  chosen = @make_room(ranking, edit problems)
+  Selection { waiting, ranking, chosen }
 }
 
 // A parcel that can't travel gives its turn, and its share of the room, to those behind it. So this
-// chooses again until a load has no such parcel, and returns that load.
-fn Packer.write_until_settled(edit self, take load: Load, edit problems: List<Text>) -> Load {
-  proved require @allows(load)
+// chooses again until a selection has no such parcel, and returns that selection.
+fn Packer.write_until_settled(
+  edit self,
+  take selection: Selection,
+  edit problems: List<Text>,
+) -> Selection {
+  proved require @allows(selection)
 
   var examined = Set<Id>()
   loop {
-    invariant @allows(load)
+    invariant @allows(selection)
 
-    var dropped = @find_stuck(load.line, edit examined)
-    if dropped.is_empty() { dropped = @write(load, edit problems) }
-    if dropped.is_empty() { return load }
-    var waiting = take load.waiting
+    var dropped = @find_stuck(selection.ranking, edit examined)
+    if dropped.is_empty() { dropped = @write(selection, edit problems) }
+    if dropped.is_empty() { return selection }
+    var waiting = take selection.waiting
     waiting.retain(candidate => not dropped.has(candidate.id()))
-    load = @choose(waiting, edit problems)
+    selection = @select(waiting, edit problems)
   }
 }
 
@@ -240,12 +245,12 @@ spec fn is_for(candidate: Candidate, partner: StationName) -> Bool {
   candidate.pocket.to == partner
 }
 
-// Urgent parcels take their turns, and then ordinary ones take theirs. `waiting` has each partner's
-// parcels oldest first.
-fn line_up(waiting: [Candidate], here: Profile, leader: StationName) -> List<Candidate> {
+// Returns the parcels in the order that they get the room. Urgent ones take their turns, and then
+// ordinary ones take theirs. `waiting` has each partner's parcels oldest first.
+fn rank(waiting: [Candidate], here: Profile, leader: StationName) -> List<Candidate> {
   claim is_permutation(result, waiting)
 
-  // The oldest parcel of the partner that leads is first in line.
+  // The oldest parcel of the partner that leads ranks first.
   claim if waiting.first_where(each => is_for(each, leader)) is some(oldest) {
     result.first() == oldest
   }
@@ -264,16 +269,16 @@ fn line_up(waiting: [Candidate], here: Profile, leader: StationName) -> List<Can
     result == take_turns(waiting, here, leader)
   }
 
-  var line = take_turns(waiting.filter(each => each.is_urgent()), here, leader)
-  line.append(take_turns(waiting.filter(each => not each.is_urgent()), here, leader))
+  var ranking = take_turns(waiting.filter(each => each.is_urgent()), here, leader)
+  ranking.append(take_turns(waiting.filter(each => not each.is_urgent()), here, leader))
 
   // If urgent work could pass this one too, it could shut a partner out for good.
   if waiting.first_where(each => each.partner() == leader) is some(oldest) {
-    first = line.remove(line.find(oldest) else panic("each parcel is in line"))
-    line.insert(0, first)
+    first = ranking.remove(ranking.find(oldest) else panic("each parcel is ranked"))
+    ranking.insert(0, first)
   }
 
-  line
+  ranking
 }
 
 // Partners take turns from the lead, each with its parcels in the order that they're `waiting`.
@@ -285,10 +290,10 @@ fn take_turns(waiting: [Candidate], here: Profile, leader: StationName) -> List<
 
   lead = here.partners.find(leader) else panic("the leader is a partner")
   var ranked = List<((Int, Int), read Candidate)>()
-  var lined_up = List<Size>.filled(here.partners.size, 0)
+  var turns_taken = List<Size>.filled(here.partners.size, 0)
   for at, candidate in waiting {
-    invariant ranked.size == at and lined_up.size == here.partners.size
-    invariant (lined_up[lead] == 0) == every i in 0..at { not is_for(waiting[i], leader) }
+    invariant ranked.size == at and turns_taken.size == here.partners.size
+    invariant (turns_taken[lead] == 0) == every i in 0..at { not is_for(waiting[i], leader) }
     invariant every i in 0..at {
       if waiting.find_where(each => is_for(each, leader)) == i {
         ranked[i].0 == (0, 0)
@@ -298,9 +303,9 @@ fn take_turns(waiting: [Candidate], here: Profile, leader: StationName) -> List<
     }
 
     partner = here.partners.find(candidate.pocket.to) else panic("each link is with a partner")
-    place = loading.place_in_line(lined_up[partner], partner, here.partners.size, lead)
+    place = loading.turn_of(turns_taken[partner], partner, here.partners.size, lead)
     ranked.push((place, candidate))
-    lined_up[partner] += 1
+    turns_taken[partner] += 1
   }
 
   prove ranked.map(item => item.1) == waiting
@@ -309,10 +314,10 @@ fn take_turns(waiting: [Candidate], here: Profile, leader: StationName) -> List<
 }
 
 // Returns the parcels that fit, and takes the others out of the bag.
-fn Packer.make_room(edit self, line: [Candidate], edit problems: List<Text>) -> List<Candidate> {
-  // The first in line travels, if it fits by itself. While half is left, that's only sure for the
-  // lead.
-  claim if line.first() is some(first)
+fn Packer.make_room(edit self, ranking: [Candidate], edit problems: List<Text>) -> List<Candidate> {
+  // The parcel that ranks first travels, if it fits by itself. While half is left, that's only sure
+  // for the lead.
+  claim if ranking.first() is some(first)
       and first.size <= @allowance.room
       and (not @allowance.leaves_half or first.pocket.to == @allowance.leader) {
     result.first() == first
@@ -321,21 +326,21 @@ fn Packer.make_room(edit self, line: [Candidate], edit problems: List<Text>) -> 
   // Nothing but the lead's first parcel cuts into the half that's left free.
   spec taken = result.sum(each => each.size)
   claim if @allowance.leaves_half and 2 * taken > @allowance.room {
-    line.first() is some(first) and first.pocket.to == @allowance.leader and taken == first.size
+    ranking.first() is some(first) and first.pocket.to == @allowance.leader and taken == first.size
   }
 
-  // Only parcels from the line are chosen, and they fit the room.
-  claim every each in result { line.has(each) }
+  // Only parcels from the ranking are chosen, and they fit the room.
+  claim every each in result { ranking.has(each) }
   claim if not @allowance.leaves_half { taken <= @allowance.room }
 
-  sizes = line.map(candidate => candidate.size)
-  choices = loading.choose(sizes, @allowance.share(line))
+  sizes = ranking.map(candidate => candidate.size)
+  choices = loading.choose(sizes, @allowance.share(ranking))
   var chosen = List<Candidate>()
   for at, travels in choices {
     invariant chosen.sum(each => each.size) == loading.load(sizes, choices[..at])
-    invariant at == 0 or not choices[0] or loading.load(sizes, choices[..at]) >= line[0].size
+    invariant at == 0 or not choices[0] or loading.load(sizes, choices[..at]) >= ranking[0].size
 
-    if travels { chosen.push(line[at]) } else { @leave_behind(line[at], edit problems) }
+    if travels { chosen.push(ranking[at]) } else { @leave_behind(ranking[at], edit problems) }
   }
 
   chosen
@@ -349,11 +354,11 @@ fn Packer.leave_behind(edit self, candidate: Candidate, edit problems: List<Text
 
 // A parcel that's passed over is never tried, so nothing would show that it can't travel anyway.
 // This returns such parcels. To save reading them all, it looks only at those whose turns matter.
-fn Packer.find_stuck(self, line: [Candidate], edit examined: Set<Id>) -> Set<Id> {
+fn Packer.find_stuck(self, ranking: [Candidate], edit examined: Set<Id>) -> Set<Id> {
   var stuck = Set<Id>(), largest_held = 0
-  sizes = line.map(candidate => (candidate.partner(), candidate.size))
-  for at in loading.costly_turns(sizes, @allowance.share(line)) {
-    candidate = line[at]
+  sizes = ranking.map(candidate => (candidate.partner(), candidate.size))
+  for at in loading.costly_turns(sizes, @allowance.share(ranking)) {
+    candidate = ranking[at]
     if examined.has(candidate.id()) { continue }
     examined.add(candidate.id())
     if candidate.size > largest_held and @carried.is_too_large(candidate.pocket, candidate.size) {
@@ -379,12 +384,12 @@ fn has_sound_copy(link: Link, parcel: Parcel) -> Bool {
 type Attempt { outcome: Outcome, problems: List<Text> }
 
 // Returns the chosen parcels that couldn't be packed after all.
-fn Packer.write(edit self, load: Load, edit problems: List<Text>) -> Set<Id> {
-  attempts = @pack_all(load.chosen)
+fn Packer.write(edit self, selection: Selection, edit problems: List<Text>) -> Set<Id> {
+  attempts = @pack_all(selection.chosen)
 
   // Urgency decides what's packed first, but a report goes by the partners' plain turns.
   if attempts.any((_, attempt) => not attempt.problems.is_empty()) {
-    for candidate in take_turns(load.waiting, @here, @allowance.leader) {
+    for candidate in take_turns(selection.waiting, @here, @allowance.leader) {
       if attempts.get(candidate.id()) is some(attempt) { problems.extend(attempt.problems) }
     }
   }
@@ -397,7 +402,7 @@ fn Packer.write(edit self, load: Load, edit problems: List<Text>) -> Set<Id> {
 type WhenFull =
   | clear_behind  // Take the parcels behind it out of the bag, and try again.
   | drop          // Those are out already, so it can't travel.
-  | stop          // One that's packed may have jumped ahead of it, so the load is chosen again.
+  | stop          // One that's packed may have jumped ahead of it, so the selection is made again.
 
 // Tries the parcels in order. It only stops early if one couldn't be packed.
 fn Packer.pack_all(edit self, chosen: [Candidate]) -> Map<Id, Attempt> {
@@ -417,7 +422,7 @@ fn Packer.pack_all(edit self, chosen: [Candidate]) -> Map<Id, Attempt> {
       }
     }
 
-    // A drop changes the line, so a parcel that's packed after one may be out of turn.
+    // A drop changes the ranking, so a parcel that's packed after one may be out of turn.
     follows_a_drop = at > 0 and attempts[chosen[at - 1].id()].outcome is not :packed
     if outcome is :packed and follows_a_drop { when_full = :stop }
     @outcomes[candidate.id()] = outcome

@@ -10,8 +10,8 @@ import ./versions { Fingerprint, Version }
 // The user is working on the file that an arrival concerns, so that has to wait for another visit.
 pub data InUse {}
 
-// What's at a path. An obstacle is a folder or a link there, or a file in place of a folder above
-// it.
+// What's at a path. An obstacle is a folder or a symlink there, or a file in place of a folder
+// above it.
 pub type Found = nothing | obstacle | file(Fingerprint)
 
 type Choice = fill_gap | replace(Fingerprint) | keep_same | file_away | keep_both | wait

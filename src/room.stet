@@ -28,9 +28,9 @@ pub fn Reserve.new(home: io.Folder) -> Reserve {
 
 // Sets room aside for the records of a version that has `past` others before it. Fails with `full`
 // if a copy of `size` bytes would then cut into the reserve.
-pub fn Reserve.admit(edit self, trade: Link, path: Str, past: Size, size: Size) {
+pub fn Reserve.admit(edit self, link: Link, path: Str, past: Size, size: Size) {
   needed = @size + room_for_records(path, past)
-  if free_on(trade.home) - size < needed { fail trade.home.error(trade.work_file(path), :full) }
+  if free_on(link.home) - size < needed { fail link.home.error(link.work_file(path), :full) }
   @size = needed
 }
 

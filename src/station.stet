@@ -53,7 +53,7 @@ pub fn Profile.route_to(self, named: [Text]) -> Route {
   :only(route)
 }
 
-// The partners that the folder in hand goes to, in the order added.
+// The partners that the bag in hand goes to, in the order added.
 pub fn Profile.stops(self) -> List<StationName> {
   match @leads.route() {
     :everyone => @partners
@@ -61,10 +61,10 @@ pub fn Profile.stops(self) -> List<StationName> {
   }
 }
 
-// The partner that has the first turn in the folder in hand.
+// The partner that has the first turn in the bag in hand.
 pub fn Profile.leader(self) -> StationName { @partners[@leads.current()] }
 
-// From when there was one lead for all folders.
+// From when there was one lead for all bags.
 data ProfileV1 {
   name: StationName,
   partners: List<StationName> = [],
@@ -181,7 +181,7 @@ pub fn Station.end_visit(self, last: Sighting, stamp: Id) {
   claim before Station.save(_, saved) {
     saved.leads.current() == @profile.leads.current()
       and saved.leads.route() == @profile.leads.route()
-      and saved.leads.folders.last()?.line == @profile.leads.folders.last()?.line
+      and saved.leads.bags.last()?.line == @profile.leads.bags.last()?.line
       and saved.leads.last_passed_to == @profile.leads.last_passed_to
       and saved.partners == @profile.partners
   }

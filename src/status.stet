@@ -12,17 +12,17 @@ import ./station { Station }
 pub fn status(here: Station) -> Bool {
   var report = Report {}, problems = List<Text>()
   for partner in here.profile.partners {
-    trade = link.open_to_read(here.home, partner) catch e {
+    link = Link.open_to_read(here.home, partner) catch e {
       problems.push("Couldn't trade with {partner}: {e}.")
       continue
     }
 
     var tally = Tally {
-      owed_sizes: trade.ledger.queue.map(parcel => parcel.version.contents.size),
-      to_come: trade.ledger.expected.size,
+      owed_sizes: link.ledger.queue.map(parcel => parcel.version.contents.size),
+      to_come: link.ledger.expected.size,
     }
 
-    look_ahead(trade, edit tally, edit problems) catch e {
+    look_ahead(link, edit tally, edit problems) catch e {
       problems.push("Couldn't finish trading with {partner}: {e.unquoted()}.")
     }
 
@@ -36,11 +36,11 @@ pub fn status(here: Station) -> Bool {
 
 // Counts in what a visit to an empty folder would do. It would first finish any unpacking that was
 // cut off, so that an arrival isn't taken for the user's own work.
-fn look_ahead(trade: Link, edit tally: Tally, edit problems: List<Text>) {
+fn look_ahead(link: Link, edit tally: Tally, edit problems: List<Text>) {
   var unrecorded = Unrecorded {}, taken = TakenPaths {}
-  for arrival in trade.ledger.unpacking {
-    target = trade.destination(arrival)
-    match moving.foresee(trade, arrival) {
+  for arrival in link.ledger.unpacking {
+    target = link.destination(arrival)
+    match moving.foresee(link, arrival) {
       :has_arrived => unrecorded.arrived[target] = arrival.parcel.version.contents
       :arrives => if not taken.try_add(target) { continue }
       :given_up => continue
@@ -51,10 +51,10 @@ fn look_ahead(trade: Link, edit tally: Tally, edit problems: List<Text>) {
       }
     }
 
-    if trade.ledger.expected.has(arrival.parcel.version.id) { tally.to_come -= 1 }
+    if link.ledger.expected.has(arrival.parcel.version.id) { tally.to_come -= 1 }
   }
 
-  tally.owed_sizes.append(queueing.sizes_of_changes(trade, unrecorded, edit problems))
+  tally.owed_sizes.append(queueing.sizes_of_changes(link, unrecorded, edit problems))
 }
 
 // What the arrivals so far would make. A partner may have sent both `math` and `math/sums`.

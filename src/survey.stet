@@ -54,13 +54,13 @@ fn trace_in(carried: Bag, pocket: Pocket) -> Trace {
 // `traces` has one for each pocket.
 fn hash_own_mail(carried: Bag, pockets: [Pocket], traces: [Trace]) -> [u8; 32]? {
   if traces.has(:unknown) { return none }
-  var lines = List<Text>()
+  var parts = List<Text>()
   for at, pocket in pockets {
-    if traces[at] is :stamped(stamp) { lines.push(stamp.hex()) }
-    lines.append(carried.parcel_files(pocket) catch _ { return none })
+    if traces[at] is :stamped(stamp) { parts.push(stamp.hex()) }
+    parts.append(carried.parcel_files(pocket) catch _ { return none })
   }
 
-  sha256.sha256(lines.join("\n"))
+  sha256.sha256(parts.join("\n"))
 }
 
 pub fn Survey.shows_own_mail(self) -> Bool { @ours is not none }

@@ -48,9 +48,9 @@ test "each kind takes its own turns from the lead, behind the lead's oldest parc
   with_district(() => {
     for name in ["c1", "c2", "urgent/c3"] { write("office/chaska/{name}") }
     for name in ["p1", "p2", "urgent/p3", "urgent/p4"] { write("office/pisac/{name}") }
-    line: List<Text> = ["p1", "urgent/p3", "urgent/c3", "urgent/p4", "c1"]
-    for count in 1..=line.size {
-      expect packed(room_for(count)).sorted() == line[..count].sorted()
+    ranking: List<Text> = ["p1", "urgent/p3", "urgent/c3", "urgent/p4", "c1"]
+    for count in 1..=ranking.size {
+      expect packed(room_for(count)).sorted() == ranking[..count].sorted()
     }
   })
 }

@@ -18,7 +18,7 @@ import ./versions { Id }
 pub fn visit(edit here: Station, carried: Bag, space: Size?, new_route: Route?) -> Bool {
   // No partner is left out, however many there are.
   claim if succeeds {
-    every partner in (old here).profile.partners { link.open(_, partner) called }
+    every partner in (old here).profile.partners { Link.open(_, partner) called }
   }
 
   // A station only ever acts under its own name.
@@ -38,24 +38,24 @@ pub fn visit(edit here: Station, carried: Bag, space: Size?, new_route: Route?) 
   carried.clear_pieces(edit problems)
   var links = List<Link>(), repeats = Map<Text, Int>()
   for partner in here.profile.partners {
-    var trade = link.open(here.home, partner) catch e {
+    var link = Link.open(here.home, partner) catch e {
       problems.push("Couldn't trade with {partner}: {e}.")
       continue
     }
 
     {
-      repeats[partner] = catch_up(edit trade, name, carried, edit problems)
+      repeats[partner] = catch_up(edit link, name, carried, edit problems)
     } catch e {
       problems.push("Couldn't finish trading with {partner}: {e.unquoted()}.")
     }
 
-    links.push(trade)
+    links.push(link)
   }
 
   note_strangers(here, carried, edit problems)
   outcomes = packing.pack(carried, here.profile, stamp, links, space, edit problems)
-  for trade in links {
-    carried.flush(name, trade.partner) catch e { problems.push("Couldn't sync {e.unquoted()}.") }
+  for link in links {
+    carried.flush(name, link.partner) catch e { problems.push("Couldn't sync {e.unquoted()}.") }
   }
 
   here.end_visit(survey.of(carried, name, here.profile.partners), stamp) catch e {
@@ -65,14 +65,14 @@ pub fn visit(edit here: Station, carried: Bag, space: Size?, new_route: Route?) 
   var report = Report {}
   stops = here.profile.stops()
   if here.profile.leads.route() is :only(_) { report.add_route(stops) }
-  for trade in links {
+  for link in links {
     report.add_partner(
       name,
-      trade.partner,
-      trade.ledger,
-      stops.has(trade.partner),
+      link.partner,
+      link.ledger,
+      stops.has(link.partner),
       outcomes,
-      repeats.get(trade.partner) else 0,
+      repeats.get(link.partner) else 0,
     )
   }
 
@@ -80,8 +80,8 @@ pub fn visit(edit here: Station, carried: Bag, space: Size?, new_route: Route?) 
   io.write_stdout(report.text)
 
   // News is only forgotten once it's told, so a visit that's cut off leaves its news to the next.
-  for edit trade in links {
-    if trade.ledger.has_news() { trade.change((edit ledger) => ledger.forget_news()) }
+  for edit link in links {
+    if link.ledger.has_news() { link.change((edit ledger) => ledger.forget_news()) }
   }
 
   problems.is_empty()
@@ -89,26 +89,26 @@ pub fn visit(edit here: Station, carried: Bag, space: Size?, new_route: Route?) 
 
 // Brings the ledger up to date with the user's files and the bag, and returns the number of
 // repeats.
-fn catch_up(edit trade: Link, here: StationName, carried: Bag, edit problems: List<Text>) -> Int {
+fn catch_up(edit link: Link, here: StationName, carried: Bag, edit problems: List<Text>) -> Int {
   // It only opens what this partner has addressed to this station.
   claim before unpacking.take_parcels(_, _, pocket, _) {
-    pocket.from == old trade.partner and pocket.to == here
+    pocket.from == old link.partner and pocket.to == here
   }
 
   // The only receipt that counts is a sound one from this partner to this station.
   claim before Ledger.accept(_, receipt) {
     any Bag.read_receipt(_, pocket) returned :sound(found, _) {
-      identical(found, receipt) and pocket.from == old trade.partner and pocket.to == here
+      identical(found, receipt) and pocket.from == old link.partner and pocket.to == here
     }
   }
 
   // The order matters. A half-unpacked file would look like the user's own edit, and an edit has
   // to be queued before an arrival can be compared with it. A receipt frees room for both.
-  pocket = Pocket { from: trade.partner, to: here }
-  unpacking.finish(edit trade, edit problems)
-  unpacking.take_receipt(edit trade, carried, pocket, edit problems)
-  queueing.queue_changes(edit trade, edit problems)
-  unpacking.take_parcels(edit trade, carried, pocket, edit problems)
+  pocket = Pocket { from: link.partner, to: here }
+  unpacking.finish(edit link, edit problems)
+  unpacking.take_receipt(edit link, carried, pocket, edit problems)
+  queueing.queue_changes(edit link, edit problems)
+  unpacking.take_parcels(edit link, carried, pocket, edit problems)
 }
 
 fn note_strangers(here: Station, carried: Bag, edit problems: List<Text>) {
