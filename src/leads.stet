@@ -3,7 +3,6 @@
 // same path.
 import bytes { Bytes }
 import ./lines { Line, Route }
-import ./loading { next_lead }
 import ./survey { Sighting, Survey }
 import ./versions { Id }
 
@@ -86,6 +85,26 @@ pub fn Leads.current(self) -> Size { @bags.last()?.lead() else panic("the visit 
 
 // Where the bag in hand goes.
 pub fn Leads.route(self) -> Route { @bags.last()?.route else panic("the visit has begun") }
+
+// The partner that a new bag's line starts with, if a lead was last passed to `lead`.
+fn next_lead(lead: Size, partners: Size) -> Size {
+  require partners > 0
+  claim result < partners
+
+  (lead + 1) % partners
+}
+
+// lines.stet proves rule 8 for a bag that keeps its line. This is for a station whose only bag is
+// emptied or replaced after every trip, and has no route. Each new line is just what the trip would
+// have made of the last, so that proof covers it too.
+pub proof fn new_bag_carries_on(lead: Size, partners: Size) {
+  require lead < partners
+  claim lines.filled([next_lead(lead, partners)], partners)
+    == lines.after_trip(lines.filled([lead], partners), :everyone)
+
+  lines.new_line_goes_round(lead, partners)
+  lines.new_line_goes_round(next_lead(lead, partners), partners)
+}
 
 // Settles the route and the lead of the bag that's `found`, whose receipts are about to get this
 // `stamp`. It keeps its route unless there's a `new_route`.

@@ -2,49 +2,17 @@
 
 // A parcel's place among those of its kind, urgent or ordinary: its position among its partner's
 // that can travel, and then that partner's turn. So partners take turns, each with its oldest
-// first. A different partner leads on each trip, so that every partner gets the first pick.
+// first. lines.stet says who leads, and proves that every partner does.
 pub fn turn_of(position: Size, partner: Size, partners: Size, lead: Size) -> (Int, Int) {
   require partner < partners
 
   (position, (partner - lead).floor_mod(partners))
 }
 
-// Whatever else is waiting, nothing is ahead of the oldest parcel of the partner that leads.
+// This is what leading is worth: whatever else is waiting, nothing is ahead of the lead's oldest.
 pub proof fn lead_goes_first(position: Size, partner: Size, partners: Size, lead: Size) {
   require partner < partners and lead < partners and (position > 0 or partner != lead)
   claim turn_of(0, lead, partners, lead) < turn_of(position, partner, partners, lead)
-}
-
-// The position of the partner that leads the next trip.
-pub fn next_lead(lead: Size, partners: Size) -> Size {
-  require partners > 0
-
-  (lead + 1) % partners
-}
-
-spec fn lead_after(trips: Int, lead: Size, partners: Size) -> Size {
-  if trips <= 0 or partners == 0 { return lead }
-  next_lead(lead_after(trips - 1, lead, partners), partners)
-}
-
-// However many partners there are, and whoever leads now, each leads one of the next N trips.
-pub proof fn every_partner_leads(partner: Size, lead: Size, partners: Size) {
-  require partner < partners
-  claim any trips in 1..=partners { lead_after(trips, lead, partners) == partner }
-
-  first = next_lead(lead, partners)
-  wait = if partner >= first { partner - first } else { partner - first + partners }
-  lead_goes_round(wait, lead, partners)
-}
-
-proof fn lead_goes_round(wait: Int, lead: Size, partners: Size) {
-  require 0 <= wait < partners
-
-  spec ahead = next_lead(lead, partners) + wait
-  claim lead_after(wait + 1, lead, partners)
-    == if ahead < partners { ahead } else { ahead - partners }
-
-  if wait > 0 { lead_goes_round(wait - 1, lead, partners) }
 }
 
 // Says which parcels travel, given their sizes in the order that they rank. One that doesn't fit
