@@ -29,42 +29,41 @@ type State =
   | has_both_names      // On some disks, a move that's cut off leaves the copy's name too.
   | moved               // The copy's name is gone.
   | decayed             // The copy hasn't moved, and has lost the parcel's bytes.
-  | blocked(io.Error)   // The copy hasn't moved, and its place can't be looked at.
-
-fn state_of(link: Link, arrival: Arrival) -> State {
-  is_sound = has_sound_copy(link, arrival)
-  if not is_sound and Update.of(link, arrival) is some(update) and update.is_swapped() {
-    return :swapped(update)
-  }
-
-  by_names = state_by_names(link, arrival)
-  if by_names is not :waiting { return by_names }
-  if not is_sound { return :decayed }
-  update = Update.of(link, arrival) else return :waiting
-  if update.is_old_file_in_place() { :ready(update) } else { :half_moved(update) }
-}
+  | blocked(io.Error)   // The copy's name is still there, and its place can't be looked at.
 
 // The part of the state that shows even if no file can be read. It takes whatever has the copy's
 // name for a sound copy.
 fn state_by_names(link: Link, arrival: Arrival) -> State {
-  claim if succeeds and result is not :moved | :has_both_names { was_seen_unmoved(link, arrival) }
-
   incoming = link.incoming_file(arrival.parcel.version.id)
   if not link.home.exists(incoming) { return :moved }
   has_both_names = is_same_file(link.home, incoming, link.destination(arrival)) catch e {
-    // Whatever stopped the move may stop this look too, and for good.
-    if not timeless.has_one_name(link.home, incoming) { fail e }
     return :blocked(e)
   }
 
   if has_both_names { :has_both_names } else { :waiting }
 }
 
-// Whether the copy was found under its own name, and not in its place as well.
-spec fn was_seen_unmoved(link: Link, arrival: Arrival) -> Bool {
-  io.Folder.exists(_, link.incoming_file(arrival.parcel.version.id)) returned true
-    and (is_same_file(_, _, link.destination(arrival)) returned false
-      or timeless.has_one_name(_, link.incoming_file(arrival.parcel.version.id)) returned true)
+// Works out the rest of the state, by reading the files.
+fn whole_state(link: Link, arrival: Arrival, by_names: State) -> State {
+  if by_names is :moved { return :moved }
+  is_sound = has_sound_copy(link, arrival)
+  if not is_sound and Update.of(link, arrival) is some(update) and update.is_swapped() {
+    return :swapped(update)
+  }
+
+  if by_names is not :waiting { return by_names }
+  if not is_sound { return :decayed }
+  update = Update.of(link, arrival) else return :waiting
+  if update.is_old_file_in_place() { :ready(update) } else { :half_moved(update) }
+}
+
+// Whether the names show that the copy has reached its place. Fails if they can't tell.
+fn is_in_its_place(link: Link, arrival: Arrival, by_names: State) -> Bool {
+  // Whatever stopped the move may stop a look at its place too, and for good. But a copy that has
+  // no second name can't be there.
+  incoming = link.incoming_file(arrival.parcel.version.id)
+  if by_names is :blocked(e) and not timeless.has_one_name(link.home, incoming) { fail e }
+  by_names is :moved | :has_both_names
 }
 
 fn has_sound_copy(link: Link, arrival: Arrival) -> Bool {
@@ -128,7 +127,7 @@ pub fn put_in_place(link: Link, arrival: Arrival) {
   home = link.home
   incoming = link.incoming_file(arrival.parcel.version.id)
   target = link.destination(arrival)
-  match state_of(link, arrival) {
+  match whole_state(link, arrival, state_by_names(link, arrival)) {
     :waiting if arrival.placement is :already_here => {
       if not holds(home, target, arrival.parcel.version.contents) { fail InUse {} }
       make_durable(home, target)
@@ -155,14 +154,19 @@ pub fn put_in_place(link: Link, arrival: Arrival) {
 // Whether the user can have seen the file, even though `put_in_place` failed. That may have been
 // for want of reading the copy, so this can't ask for the whole state.
 pub fn has_moved(link: Link, arrival: Arrival) -> Bool {
-  claim if succeeds and not result { was_seen_unmoved(link, arrival) }
+  // A file that has both names has moved too.
+  claim if succeeds and not result {
+    io.Folder.exists(_, link.incoming_file(arrival.parcel.version.id)) returned true
+      and (is_same_file(_, _, link.destination(arrival)) returned false
+        or timeless.has_one_name(_, link.incoming_file(arrival.parcel.version.id)) returned true)
+  }
 
   if Update.of(link, arrival) is some(update) {
     is_sound = has_sound_copy(link, arrival) catch _ { false }
     if not is_sound and update.is_swapped() { return true }
   }
 
-  state_by_names(link, arrival) is :moved | :has_both_names
+  is_in_its_place(link, arrival, state_by_names(link, arrival))
 }
 
 pub type Prospect =
@@ -173,10 +177,11 @@ pub type Prospect =
 
 // What the next visit would make of an arrival. This only reads.
 pub fn foresee(link: Link, arrival: Arrival) -> Prospect {
-  if state_by_names(link, arrival) is :moved | :has_both_names { return :has_arrived }
+  by_names = state_by_names(link, arrival)
+  if is_in_its_place(link, arrival, by_names) { return :has_arrived }
 
   // A visit gives up an arrival whose files can't be read.
-  prospect_in(state_of(link, arrival), link, arrival) catch io.Error(_) { :given_up }
+  prospect_in(whole_state(link, arrival, by_names), link, arrival) catch io.Error(_) { :given_up }
 }
 
 // Each arm says how the same one in `put_in_place` would end.
@@ -271,9 +276,8 @@ fn Update.replace_file(self) {
 }
 
 fn Update.foresee_replacing(self) -> Prospect {
-  found = placing.look(@home, @target)
-  can_replace = found == :file(@old_contents)
-    and (placing.look(@home, @kept_as) is :nothing or is_same_file(@home, @target, @kept_as))
+  can_replace = holds(@home, @target, @old_contents)
+    and not placing.is_blocked(@home, @kept_as)
     and @home.is_open_for_writing(@target) != true
   if can_replace { :arrives } else { :given_up }
 }

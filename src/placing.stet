@@ -152,7 +152,7 @@ pub fn look(home: io.Folder, path: Str) -> Found {
 }
 
 // Whether something other than a folder is in the place of one above `path`.
-fn is_blocked(home: io.Folder, path: Str) -> Bool {
+pub fn is_blocked(home: io.Folder, path: Str) -> Bool {
   for folder in names.folders_above(path) {
     if timeless.kind_at(home, folder) is some(kind) and kind is not :folder { return true }
   }
