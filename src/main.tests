@@ -124,3 +124,102 @@ test "one courier takes each school its own lessons" {
     expect visit("chaska").contains("Nothing arrived.")
   })
 }
+
+test "each of these troubles has its own line in the report, and holds up nothing else" {
+  with_machine(() => {
+    write_file("stick/label.txt", "courier\n")
+    write_file("district/chaska/form.txt", "blank\n")
+    write_file("district/chaska/math/sums.txt", "2+2\n")
+    write_file("district/chaska/.draft.txt", "hidden\n")
+    write_file("school/office/form.txt", "blank\n")
+    write_file("school/office/math", "a file\n")
+    expect run_command("init district office chaska")
+      == CommandResult { stdout: "office shares district/chaska with chaska.\n" }
+    expect run_command("init school chaska office")
+      == CommandResult { stdout: "chaska shares school/office with office.\n" }
+    write_file("stick/to-office/from-lares/note.txt", "hola\n")
+    expect run_command("visit district stick") == CommandResult {
+      exit_code: 1,
+      stdout: """
+        == office and chaska ==
+        Nothing arrived.
+        Owed to chaska, until it confirms (2):
+          #1 form.txt (in the folder)
+          #2 math/sums.txt (in the folder)
+
+        Problems (1):
+          Left mail from lares in the folder. To trade with it, use `courier add`.
+
+        """,
+    }
+
+    write_file("stick/to-chaska/from-office/torn.parcel", "?")
+    expect run_command("visit school stick") == CommandResult {
+      exit_code: 1,
+      stdout: """
+        == chaska and office ==
+        Arrived (2):
+          #1 form.txt (the same as yours)
+          #2 math/sums.txt (YOU BOTH CHANGED IT: yours is untouched, and theirs is office/sums (from office, parcel 2).txt)
+        Owed to office, until it confirms (2):
+          #1 form.txt (in the folder)
+          #2 math (in the folder)
+
+        Problems (1):
+          Threw away a damaged parcel from office. If it's owed, it will come again.
+
+        """,
+    }
+
+    expect run_command("add district lares") == CommandResult {
+      stdout: "office shares district/chaska with chaska.\noffice shares district/lares with lares.\n",
+    }
+
+    write_file("stick/to-office/from-chaska/receipt", "?")
+    expect run_command("visit district stick") == CommandResult {
+      exit_code: 1,
+      stdout: """
+        == office and chaska ==
+        Arrived (2):
+          #1 form.txt (the same as yours)
+          #2 math (YOU BOTH CHANGED IT: yours is untouched, and theirs is chaska/math (from chaska, parcel 2))
+        Owed to chaska, until it confirms (2):
+          #1 form.txt (in the folder)
+          #2 math/sums.txt (in the folder)
+
+        == office and lares ==
+        Nothing arrived.
+        Nothing is owed.
+
+        Problems (1):
+          Threw away a damaged receipt from chaska. The next will make up for it.
+
+        """,
+    }
+
+    expect run_command("visit school stick") == CommandResult {
+      stdout: """
+        == chaska and office ==
+        Nothing arrived.
+        Skipped 2 parcels that had arrived before.
+        Confirmed as saved by office (2):
+          #1 form.txt
+          #2 math
+        Nothing is owed.
+
+        """,
+    }
+
+    write_file("district/.courier/partners/lares/ledger", "scribble")
+    expect run_command("status district") == CommandResult {
+      exit_code: 1,
+      stdout: """
+        chaska: 2 owed (10 bytes), 0 still to come
+
+        Problems (1):
+          Couldn't trade with lares: "district/.courier/partners/lares/ledger" is damaged.
+
+        """,
+    }
+  })
+}
