@@ -1,5 +1,5 @@
 // Draws histories of work, visits and folders, and checks who gets the room. The model is written
-// from README.md's rule, and takes only the list of what's owed from the program.
+// from NOTES.md's rules, and takes only the list of what's owed from the program.
 import server/scenarios {
   main_host, read_file, read_file_bytes, remove_file, run_command, write_file,
 }
