@@ -17,7 +17,6 @@ pub type Outcome = packed | no_room | too_large | failed
 type Candidate { pocket: Pocket, parcel: Parcel, size: Size }
 
 fn Candidate.id(self) -> Id { @parcel.version.id }
-fn Candidate.partner(self) -> Str { @pocket.to }
 fn Candidate.path(self) -> Text { @pocket.parcel_file(@parcel) }
 fn Candidate.is_urgent(self) -> Bool { names.is_urgent(@parcel.path) }
 
@@ -38,7 +37,7 @@ pub fn pack(
     }
   }
 
-  // It goes by this folder's own lead.
+  // It goes by this bag's own lead.
   claim before rank(_, _, first) { first == here.partners[here.leads.current()] }
 
   // Only the partners on its route have their parcels ranked.
@@ -170,7 +169,7 @@ type Packer {
 }
 
 fn Packer.link_for(self, candidate: Candidate) -> read Link {
-  @links.first_where(link => link.partner == candidate.partner()) else panic("a link queued it")
+  @links.first_where(link => link.partner == candidate.pocket.to) else panic("a link queued it")
 }
 
 // Takes out the parcels that are off the route or larger than the room, and returns the others.
@@ -273,7 +272,7 @@ fn rank(waiting: [Candidate], here: Profile, leader: StationName) -> List<Candid
   ranking.append(take_turns(waiting.filter(each => not each.is_urgent()), here, leader))
 
   // If urgent work could pass this one too, it could shut a partner out for good.
-  if waiting.first_where(each => each.partner() == leader) is some(oldest) {
+  if waiting.first_where(each => each.pocket.to == leader) is some(oldest) {
     first = ranking.remove(ranking.find(oldest) else panic("each parcel is ranked"))
     ranking.insert(0, first)
   }
@@ -356,7 +355,7 @@ fn Packer.leave_behind(edit self, candidate: Candidate, edit problems: List<Text
 // This returns such parcels. To save reading them all, it looks only at those whose turns matter.
 fn Packer.find_stuck(self, ranking: [Candidate], edit examined: Set<Id>) -> Set<Id> {
   var stuck = Set<Id>(), largest_held = 0
-  sizes = ranking.map(candidate => (candidate.partner(), candidate.size))
+  sizes = ranking.map(candidate => (candidate.pocket.to[..], candidate.size))
   for at in loading.costly_turns(sizes, @allowance.share(ranking)) {
     candidate = ranking[at]
     if examined.has(candidate.id()) { continue }
