@@ -167,6 +167,8 @@ type Packer {
   allowance: Allowance,
   outcomes: Map<Id, Outcome> = Map(),
 }
+  // Every step goes by the room as it was measured.
+  claim every method { @allowance == (old self).allowance }
 
 fn Packer.link_for(self, candidate: Candidate) -> read Link {
   @links.first_where(link => link.partner == candidate.pocket.to) else panic("a link queued it")
